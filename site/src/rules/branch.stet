@@ -30,12 +30,16 @@ pub fn Branch.open_stops(self, bridges: [Size]) -> List<Stop> {
     if @bridge_stop(place, bridges[place]) is some(bridge) { result.has(bridge) }
   }
 
-  claim every stop in result { is_safe(self, bridges, stop) }
+  // Nothing else is.
+  claim every stop in result { @is_landmark(bridges, stop) and is_safe(bridges, stop) }
 
   var stops: List<Stop> = [@nest_stop()]
   for place in 0..@gaps.size {
     invariant stops.first() == @nest_stop() and is_in_order(stops)
-    invariant every stop in stops { stop.place < place and is_safe(self, bridges, stop) }
+    invariant every stop in stops {
+      stop.place < place and @is_landmark(bridges, stop) and is_safe(bridges, stop)
+    }
+
     invariant every passed in 0..place { stops.has(@tip_stop(passed)) }
     invariant every passed in 0..min(place, bridges.size) {
       if @bridge_stop(passed, bridges[passed]) is some(bridge) { stops.has(bridge) }
@@ -50,10 +54,15 @@ pub fn Branch.open_stops(self, bridges: [Size]) -> List<Stop> {
   stops
 }
 
+spec fn Branch.is_landmark(self, bridges: [Size], stop: Stop) -> Bool {
+  if not (0 <= stop.place < @gaps.size) { return stop == @nest_stop() or stop == @food_stop() }
+  if stop == @tip_stop(stop.place) { return true }
+  stop.place < bridges.size and @bridge_stop(stop.place, bridges[stop.place]) == stop
+}
+
 // A stop only leads over open air if a finished bridge is there, with enough ants to reach.
-pub spec fn is_safe(branch: Branch, bridges: [Size], stop: Stop) -> Bool {
+pub spec fn is_safe(bridges: [Size], stop: Stop) -> Bool {
   if stop.entry == stop.exit { return true }
   ants = bridges.get(stop.place) else return false
-  gap = branch.gaps.get(stop.place) else return false
-  ants >= gap.ants_to_span() and stop.exit.x - stop.entry.x <= ants * ant_reach
+  stop.entry.y == stop.exit.y and stop.exit.x - stop.entry.x <= ants * ant_reach
 }

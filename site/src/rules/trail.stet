@@ -18,11 +18,14 @@ pub spec fn is_shortest(trail: Trail, branch: Branch, bridges: [Size]) -> Bool {
     }
 }
 
+// No walker is ever led out over a gap with too few ants beneath it.
+pub spec fn is_supported(trail: Trail, bridges: [Size]) -> Bool {
+  every stop in trail.stops { is_safe(bridges, stop) }
+}
+
 pub fn shortest_trail(branch: Branch, bridges: [Size]) -> Trail {
   claim is_shortest(result, branch, bridges)
-
-  // No walker is ever led out over a gap with too few ants beneath it.
-  claim every stop in result.stops { is_safe(branch, bridges, stop) }
+  claim is_supported(result, bridges)
 
   open = branch.open_stops(bridges)
   found = cheapest(branch.gaps, open, Prices {})

@@ -1,0 +1,56 @@
+// How a walker moves along the trail, and onto a new one.
+import ./branch { Branch }
+import ./trail { Passage, Trail }
+
+// `position` is how far the ant is through its round trip, which starts and ends at the nest.
+pub data Ant { id: Int, position: Int }
+
+// Spreads a colony round the trail, a little unevenly so that its two lanes aren't in step.
+pub fn line_up(colony: Size, trail: Trail) -> List<Ant> {
+  claim result.size == colony
+
+  List.filled_by(colony, id => {
+    tenths = 10 * id + id * id % 7
+    Ant { id, position: trail.round_trip() * tenths / (10 * colony) }
+  })
+}
+
+// An ant on its way home is carrying a crumb.
+pub fn Ant.is_homebound(self, trail: Trail) -> Bool { @position >= trail.length }
+
+pub fn Ant.distance_from_nest(self, trail: Trail) -> Int {
+  min(@position, trail.round_trip() - @position)
+}
+
+pub fn Ant.advanced(self, trail: Trail, stride: Size) -> Ant {
+  Ant { ..self, position: (@position + stride) % trail.round_trip() }
+}
+
+// Whether the next stride brings the ant to a gap, from either side.
+pub fn Ant.reaches(self, trail: Trail, passage: Passage, stride: Size) -> Bool {
+  trip = trail.round_trip()
+  going_out = (passage.arrives - @position).floor_mod(trip)
+  coming_home = (trip - passage.leaves - @position).floor_mod(trip)
+  min(going_out, coming_home) < stride
+}
+
+// On the new trail, the ant is between the same two gaps, and the same part of the way along.
+pub fn Ant.rerouted(self, branch: Branch, from: Trail, to: Trail) -> Ant {
+  (before, after) = (milestones(branch, from), milestones(branch, to))
+  walked = @distance_from_nest(from)
+  leg = before.find_last_where(milestone => milestone < walked) else return self
+  part = (walked - before[leg]) * (after[leg + 1] - after[leg]) / (before[leg + 1] - before[leg])
+  from_nest = after[leg] + part
+  position = if @is_homebound(from) { to.round_trip() - from_nest } else { from_nest }
+  Ant { ..self, position: position % to.round_trip() }
+}
+
+fn milestones(branch: Branch, trail: Trail) -> List<Int> {
+  var distances: List<Int> = [0]
+  for place in 0..branch.gaps.size {
+    passage = trail.passage(branch, place)
+    distances.extend([passage.arrives, passage.leaves])
+  }
+
+  distances + [trail.length]
+}

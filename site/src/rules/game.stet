@@ -1,0 +1,92 @@
+// One play of a branch. A bridge is built at each gap in turn, and then the colony forages.
+import ./branch { Branch }
+import ./column { Ant, line_up }
+import ./harvest { day_march, food_gathered }
+import ./trail { Trail, is_shortest, is_supported, shortest_trail }
+
+pub type Phase = building | foraging | finished
+
+pub type Game {
+  pub readonly branch: Branch,
+  pub readonly walkers: List<Ant>,
+  // The number of ants in each finished bridge. The current gap is the first that has no entry.
+  pub readonly bridges: List<Size> = [],
+  // The number of ants in the bridge at the current gap.
+  pub readonly recruits: Size = 0,
+  pub readonly trail: Trail,
+  // How far each walker has gone since the last bridge was finished.
+  pub readonly foraged: Size = 0,
+}
+  // Walking ants and bridge ants always add up to the whole colony.
+  claim @walkers.size + @bridges.sum() + @recruits == @branch.colony
+  // Walkers take the shortest route that the finished bridges allow.
+  claim is_shortest(@trail, @branch, @bridges)
+  // A bridge carries traffic only when it has enough ants to span its gap.
+  claim is_supported(@trail, @bridges)
+
+pub fn Game.new(branch: Branch) -> Game {
+  trail = shortest_trail(branch, [])
+  Game { branch, walkers: line_up(branch.colony, trail), trail }
+}
+
+pub fn Game.phase(self) -> Phase {
+  if @bridges.size < @branch.gaps.size { return :building }
+  if @foraged < day_march { :foraging } else { :finished }
+}
+
+// The index of the gap that has the player's attention.
+pub fn Game.current_place(self) -> Int? {
+  if @phase() == :building { @bridges.size } else { none }
+}
+
+pub fn Game.bridge_ants(self) -> Int {
+  claim result + @walkers.size == @branch.colony
+
+  @bridges.sum() + @recruits
+}
+
+pub fn Game.food(self) -> Int {
+  food_gathered(@walkers.size, @trail.length, marched: @foraged)
+}
+
+// Moves every walker on by a stride, and returns the ones that joined the bridge instead.
+pub fn Game.march(edit self, stride: Size, is_holding: Bool) -> List<Ant> {
+  spec passage = old @trail.passage(@branch, @bridges.size)
+  claim if is_holding and old @phase() == :building {
+    result == (old @walkers).filter(ant => ant.reaches(@trail, passage, stride))
+  } else {
+    result.is_empty()
+  }
+
+  claim @recruits == old @recruits + result.size
+  claim @bridges == old @bridges and @trail == old @trail
+
+  var joining = List<Ant>()
+  if @phase() != :building {
+    @foraged = min(@foraged + stride, day_march)
+  } else if is_holding {
+    gap = @trail.passage(@branch, @bridges.size)
+    joining = @walkers.filter(ant => ant.reaches(@trail, gap, stride))
+    @walkers = @walkers.filter(ant => not ant.reaches(@trail, gap, stride))
+    @recruits += joining.size
+  }
+
+  @walkers = @walkers.map(ant => ant.advanced(@trail, stride))
+  joining
+}
+
+// Fixes the current bridge as it is, even if it's too short or has no ants, and moves on a gap.
+pub fn Game.release(edit self) {
+  claim if old @phase() == :building {
+    @bridges == old @bridges + [old @recruits] and @recruits == 0
+  } else {
+    identical(self, old self)
+  }
+
+  if @phase() != :building { return }
+  @bridges.push(@recruits)
+  @recruits = 0
+  shorter = shortest_trail(@branch, @bridges)
+  @walkers = @walkers.map(ant => ant.rerouted(@branch, @trail, shorter))
+  @trail = shorter
+}

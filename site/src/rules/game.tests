@@ -1,0 +1,64 @@
+import ./point { pace }
+import ./samples { notched, zigzag }
+
+fn recruit(edit game: Game, ants: Int) {
+  while game.recruits < ants { _ = game.march(pace / 4, true) }
+}
+
+test "nobody joins a bridge unless the button is held" {
+  var game = Game(notched)
+  expect game.march(2_000 * pace, false).is_empty()
+  expect game.walkers.size == 100 and game.food() == 0
+}
+
+test "ants 20 paces apart join from both sides of the gap" {
+  var game = Game(notched)
+  joined = game.march(60 * pace, true)
+  expect joined.map(ant => ant.id) == [22, 23, 24, 72, 73, 74]
+  expect game.recruits == 6 and game.walkers.size == 94
+}
+
+test "a bridge only shortens the trail once it's released" {
+  var game = Game(notched)
+  recruit(edit game, 32)
+  expect game.trail.length == 1_000 * pace
+  game.release()
+  expect game.trail.length == 600 * pace and game.phase() == :foraging
+}
+
+test "only the walkers gather food, and only until dusk" {
+  var game = Game(notched)
+  recruit(edit game, 32)
+  game.release()
+  _ = game.march(1_200 * pace, true)
+  expect game.food() == 680
+  _ = game.march(9_000 * pace, false)
+  expect game.food() == 2_266 and game.phase() == :finished
+}
+
+test "a colony that's all bridge gathers nothing" {
+  var game = Game(zigzag)
+  _ = game.march(9_000 * pace, true)
+  for _ in 0..4 { game.release() }
+  _ = game.march(day_march, false)
+  expect game.bridges == [150, 0, 0] and game.food() == 0
+}
+
+type Move = walk(u16) | hold(u16) | release
+
+test "every ant is in just one place, and the trail never grows" (moves: List<Move>) {
+  var game = Game(zigzag), joined = List<Ant>()
+  for move in moves {
+    length = game.trail.length
+    match move {
+      :walk(stride) => joined.append(game.march(stride, false))
+      :hold(stride) => joined.append(game.march(stride / 4, true))
+      :release => game.release()
+    }
+
+    expect game.trail.length <= length
+    expect game.walkers.all(ant => 0 <= ant.position < game.trail.round_trip())
+  }
+
+  expect (game.walkers + joined).map(ant => ant.id).sorted() == List.filled_by(150, id => id)
+}
