@@ -5,14 +5,28 @@ import ./bark { bark_pattern }
 import ./brush { Pen }
 import ./camera { overview }
 import ./forest { draw_forest, paint_forest }
-import ./spot { Spot, spot }
+import ./landmarks { draw_fig, draw_nest, draw_nest_shadow }
+import ./plants { Plants, grow_plants }
+import ./spot { Spot, spot, spot_of }
 import ./wood { Wood, carve }
 
 // What's kept from frame to frame, since it's slow to paint.
-pub type Scene { forest: HTMLCanvasElement, bark: CanvasPattern, branch: Branch, wood: Wood }
+pub type Scene {
+  forest: HTMLCanvasElement,
+  bark: CanvasPattern,
+  branch: Branch,
+  wood: Wood,
+  plants: Plants,
+}
 
 pub fn Scene.new(branch: Branch) -> Scene {
-  Scene { forest: paint_forest(), bark: bark_pattern(), branch, wood: carve(branch) }
+  Scene {
+    forest: paint_forest(),
+    bark: bark_pattern(),
+    branch,
+    wood: carve(branch),
+    plants: grow_plants(branch),
+  }
 }
 
 pub fn Scene.draw(self, pen: Pen, screen: Spot) {
@@ -21,5 +35,9 @@ pub fn Scene.draw(self, pen: Pen, screen: Spot) {
   origin = camera.on_screen(spot(0.0, 0.0), screen)
   pen.translate(origin.x, origin.y)
   pen.scale(camera.zoom, camera.zoom)
+  @plants.draw(pen)
   @wood.draw(pen, @bark)
+  draw_nest(pen, spot_of(@branch.nest))
+  draw_fig(pen, spot_of(@branch.food))
+  draw_nest_shadow(pen, spot_of(@branch.nest))
 }
