@@ -3,7 +3,7 @@ import browser
 import ./picture/brush { Pen }
 import ./picture/scene { Scene }
 import ./picture/spot { Spot, spot }
-import ./rules/levels { Level }
+import ./play
 
 pub view Stage() {
   <canvas
@@ -15,10 +15,10 @@ pub view Stage() {
 
 fn paint(canvas: HTMLCanvasElement) {
   pen = canvas.get_context("2d") else return
-  scene = Scene(Level.first_crack.branch(0))
+  scene = Scene(play.game.branch)
   loop {
     _ = await Window.next_frame()
-    scene.draw(pen, fit(pen))
+    scene.draw(pen, fit(pen), play.game)
   }
 }
 

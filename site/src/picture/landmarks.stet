@@ -5,7 +5,7 @@ import ./brush { Pen, add_leaf, fill, fill_glow, fill_oval, path_through, stroke
 import ./spot { Spot, spot, toward }
 
 pub fn draw_nest(pen: Pen, door: Spot) {
-  center = door - spot(22.0, 0.0)
+  center = door - spot(8.0, 0.0)
   fill_glow(pen, center, 125.0, "70 38 18", 0.55)
   for ring in reverse 0..4 {
     (across, down) = (52.0 + 11.0 * F64(ring), 46.0 + 7.0 * F64(ring))
@@ -19,7 +19,7 @@ pub fn draw_nest(pen: Pen, door: Spot) {
 
 // This goes over the ants, so that they fade into the dark.
 pub fn draw_nest_shadow(pen: Pen, door: Spot) {
-  for _ in 0..3 { fill_glow(pen, door - spot(12.0, 0.0), 36.0, "23 12 7", 1.0) }
+  for _ in 0..3 { fill_glow(pen, door - spot(5.0, 0.0), 42.0, "23 12 7", 1.0) }
 }
 
 pub fn draw_fig(pen: Pen, edge: Spot) {
