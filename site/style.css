@@ -11,7 +11,6 @@
   --ink: #f4ecd8;
   --faint: #a5b8ab;
   --amber: #ffbe4a;
-  --rust: #d9764a;
   --gain: #a6e57a;
   --loss: #ff9481;
 }
@@ -20,7 +19,7 @@ body { background: var(--floor); }
 
 main {
   display: grid;
-  grid-template: auto 1fr / minmax(0, 1fr);
+  grid-template: auto 1fr auto / minmax(0, 1fr);
   min-height: 100dvh;
   background: var(--floor);
   color: var(--ink);
@@ -31,3 +30,22 @@ h1 { margin: 0; font-size: 1.4rem; white-space: nowrap; }
 
 .stage { position: relative; min-height: 15rem; }
 .stage canvas { position: absolute; inset: 0; width: 100%; height: 100%; }
+
+.deck {
+  display: grid;
+  grid-template-columns: minmax(0, 1fr) minmax(13rem, 19rem) minmax(0, 1fr);
+  gap: 0.75rem clamp(1.25rem, 4vw, 3.5rem);
+  width: min(100%, 78rem);
+  min-height: 10.5rem;
+  margin-inline: auto;
+  padding: 1rem 1.5rem;
+}
+
+.tally { display: grid; align-content: center; gap: 0.4rem; color: var(--faint); text-align: center; }
+.tally progress { width: 100%; }
+.food { margin: 0; color: var(--ink); font: 700 2.4rem/1.1 var(--font-heading); font-variant-numeric: lining-nums tabular-nums; }
+
+@media (max-width: 50rem) {
+  .deck { grid-template-columns: minmax(0, 1fr); padding: 0.75rem 1rem; }
+  .deck .controls { order: 1; }
+}

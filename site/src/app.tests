@@ -1,9 +1,27 @@
-import test_tabs { css, open_tab, wait }
+import test_tabs { css, wait }
+import ./player { build, census, open_game }
 
 with test_tabs
 
-test "the page opens on a branch" {
-  tab = open_tab("/")
-  wait(100ms)
-  expect tab.is_visible("The Living Shortcut") and tab.is_visible(css("canvas"))
+// The nest is at (0, 170), the tip at (300, -220) and the fig at (600, 150), so that's 492 + 476.
+test "the whole colony takes the detour until the button is held" {
+  tab = open_game()
+  wait(1s)
+  expect census(tab) == ["90 walking", "0 in bridges", "968 paces of trail", "0 saved"]
+}
+
+// 17 ants make a bridge of 119 paces, from (248, 42) to (367, 42), so the trail is 279 + 119 + 257.
+// In a day of 4,000 paces, 73 walkers then make 222.8 round trips, at 10 mg each.
+test "a bridge shortens the trail, and the walkers that are left bring in the food" {
+  tab = open_game()
+  build(tab, 17)
+  expect census(tab) == ["73 walking", "17 in bridges", "655 paces of trail", "313 saved"]
+  wait(7s)
+  expect tab.texts(css(".food")) == ["2,228 mg"]
+}
+
+test "a bridge that's too short keeps its ants and saves nothing" {
+  tab = open_game()
+  build(tab, 4)
+  expect census(tab) == ["86 walking", "4 in bridges", "968 paces of trail", "0 saved"]
 }

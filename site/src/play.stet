@@ -1,14 +1,53 @@
-// The game that's being played, and the passing of time in it.
+// The game that's being played, the player's hold on it, and the passing of time.
 import ./rules/game { Game }
+import ./rules/harvest { day_march }
 import ./rules/levels { Level }
-import ./rules/point { pace }
+import ./rules/point { in_paces, pace }
 
-const paces_a_second = 64.0
+// These are in paces a second. Time slows during a hold, so that each recruit can be judged.
+const marching_speed = 64.0
+const holding_speed = 28.0
+const time_lapse_speed = 1_600.0
 
 // A hidden tab gets no frames, so a longer gap between two counts as this many seconds.
 const longest_frame = 0.1
 
+// What's holding the button. Not everyone can keep one down, so a click that comes from Enter or
+// from assistive software holds it until the next.
+pub type Hand = space_bar | pointer(Int) | click
+
 pub var game = Game(Level.first_crack.branch(0))
+var holder: Hand? = none
+
+pub live phase = @game.phase()
+pub live is_holding = @holder is not none
+
+pub fn press(hand: Hand) {
+  if @phase == :building and not @is_holding { @holder = hand }
+}
+
+// Only the hand that began a hold can end it, so that a second finger doesn't skip a gap.
+pub fn let_go(hand: Hand) {
+  if @holder != hand { return }
+  @holder = none
+  move_on()
+}
+
+// Ends the hold without fixing the bridge, so that the player can carry on with it.
+pub fn interrupt() { @holder = none }
+
+pub fn move_on() {
+  if @phase != :building or @is_holding { return }
+  @game.release()
+}
+
+// A key that's let go in another window is never reported.
+task notice_leaving {
+  loop {
+    await Window.wait_for(["blur"])
+    interrupt()
+  }
+}
 
 task march {
   var last_frame = await Window.next_frame()
@@ -20,6 +59,13 @@ task march {
 }
 
 fn advance(seconds: F64) {
-  stride = (seconds * paces_a_second * F64(pace)).round().to_int_clamped(0)
-  _ = @game.march(stride, false)
+  stride = (seconds * speed() * F64(pace)).round().to_int_clamped(0)
+  _ = @game.march(stride, @is_holding)
+}
+
+// The day of foraging passes in a few seconds, speeding up from dawn and slowing toward dusk.
+fn speed() -> F64 {
+  if @is_holding { return holding_speed }
+  from_twilight = in_paces(min(@game.foraged, day_march - @game.foraged))
+  min(marching_speed + 1.6 * F64(from_twilight), time_lapse_speed)
 }

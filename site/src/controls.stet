@@ -1,0 +1,57 @@
+// The button that builds bridges.
+import ./play
+
+pub view Controls() {
+  live gap_count = play.game.branch.gaps.size
+  live gap_number = play.game.bridges.size + 1
+  live has_recruits = play.game.recruits > 0
+
+  <section class="controls">
+    <HoldButton/>
+    <p>
+      <span class="gap-count">"Gap {@gap_number} of {@gap_count}"</span>
+      <button class="link" disabled={play.is_holding} on.click={play.move_on()}>
+        if @has_recruits and not play.is_holding { "Fix it here" } else { "Skip this gap" }
+      </button>
+    </p>
+  </section>
+}
+
+view HoldButton() {
+  <button
+    id="hold"
+    class="plain"
+    autofocus
+    aria-label="Hold to build"
+    aria-pressed={play.is_holding}
+    on.pointerdown={if event.button == 0 { play.press(:pointer(event.id)) }}
+    on.pointermove={}
+    on.pointerup={play.let_go(:pointer(event.id))}
+    on.pointercancel={play.interrupt()}
+    on.contextmenu.prevent={}
+    on.click={if event.click_count == 0 { toggle() }}
+  >
+    <strong>
+      if play.is_holding { "Let go to fix it" } else { "Hold to build" }
+    </strong>
+    <small>"or hold Space"</small>
+  </button>
+}
+
+fn toggle() {
+  if play.is_holding { play.let_go(:click) } else { play.press(:click) }
+}
+
+pub fn press_key(event: KeyEvent) {
+  if event.key != " " or play.phase != :building { return }
+  event.prevent_default()
+  if not event.repeat { play.press(:space_bar) }
+}
+
+pub fn release_key(event: KeyEvent) {
+  if event.key != " " or not play.is_holding { return }
+
+  // Some browsers would otherwise click whichever button has the focus.
+  event.prevent_default()
+  play.let_go(:space_bar)
+}

@@ -1,0 +1,69 @@
+import test_tabs { css, wait }
+import ./player { bridge_ants, hold_button, open_game }
+
+with test_tabs
+
+test "a mouse builds until it's let go, even if it has slid off the button" {
+  tab = open_game()
+  tab.hover(hold_button)
+  tab.pointer_down()
+  wait(1s)
+  tab.point_at(hold_button, 20.0, -200.0)
+  expect tab.is_visible("Let go to fix it")
+  tab.pointer_up()
+  built = bridge_ants(tab)
+  wait(1s)
+  expect built > 0 and bridge_ants(tab) == built and tab.is_visible(css(".tally"))
+}
+
+test "only the hand that began a hold ends it" {
+  tab = open_game()
+  tab.key_down("space")
+  tab.key_repeat("space")
+  tab.tap(hold_button)
+  expect tab.is_visible("Let go to fix it") and tab.is_disabled("Skip this gap")
+  tab.key_up("space")
+  expect tab.is_visible(css(".tally"))
+}
+
+test "an interrupted touch leaves the bridge unfinished, to carry on with or to fix" {
+  tab = open_game()
+  tab.finger_down(hold_button, 40.0, 20.0)
+  wait(1s)
+  tab.cancel_touch()
+  built = bridge_ants(tab)
+  wait(1s)
+  expect bridge_ants(tab) == built and tab.is_visible("Gap 1 of 1")
+
+  tab.finger_down(hold_button, 40.0, 20.0)
+  wait(1s)
+  tab.cancel_touch()
+  tab.click("Fix it here")
+  expect bridge_ants(tab) > built and tab.is_visible(css(".tally"))
+}
+
+test "leaving the tab ends a hold without fixing the bridge" {
+  tab = open_game()
+  tab.key_down("space")
+  wait(1s)
+  tab.hide()
+  built = bridge_ants(tab)
+  tab.show()
+  wait(1s)
+  tab.key_up("space")
+  expect bridge_ants(tab) == built and tab.is_visible("Fix it here")
+}
+
+test "one press of Enter starts a hold, and the next ends it" {
+  tab = open_game()
+  tab.press("enter")
+  wait(1s)
+  tab.press("enter")
+  expect bridge_ants(tab) > 0 and tab.is_visible(css(".tally"))
+}
+
+test "a gap can be skipped without losing an ant" {
+  tab = open_game()
+  tab.click("Skip this gap")
+  expect bridge_ants(tab) == 0 and tab.is_visible(css(".tally"))
+}

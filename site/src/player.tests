@@ -1,0 +1,31 @@
+// What the page tests do and read, as a player would.
+import test_tabs { BrowserTab, becomes_true, css, open_blank_tab }
+
+pub const hold_button = "Hold to build"
+
+// Ten frames a second is the fewest at which the game keeps its speed.
+pub fn open_game() -> BrowserTab {
+  tab = open_blank_tab()
+  tab.set_frame_rate(10)
+  tab.visit("/")
+  tab
+}
+
+pub fn census(tab: BrowserTab) -> List<Text> { tab.texts(css(".census p")) }
+
+pub fn bridge_ants(tab: BrowserTab) -> Int {
+  tab.texts(css(".census b"))[1].to_int() else panic("the census has no number")
+}
+
+pub fn wait_for_bridge_ants(tab: BrowserTab, ants: Int) {
+  expect becomes_true(30s, () => bridge_ants(tab) >= ants)
+  expect bridge_ants(tab) == ants
+}
+
+// Holds Space until this many more ants have joined.
+pub fn build(tab: BrowserTab, ants: Int) {
+  before = bridge_ants(tab)
+  tab.key_down("space")
+  wait_for_bridge_ants(tab, before + ants)
+  tab.key_up("space")
+}
