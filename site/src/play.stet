@@ -1,4 +1,6 @@
 // The game that's being played, the player's hold on it, and the passing of time.
+import ./picture/motion { Motion }
+import ./picture/walkers { poses_on }
 import ./rules/game { Game }
 import ./rules/harvest { day_march }
 import ./rules/levels { Level }
@@ -17,6 +19,7 @@ const longest_frame = 0.1
 pub type Hand = space_bar | pointer(Int) | click
 
 pub var game = Game(Level.first_crack.branch(0))
+pub var motion = Motion {}
 var holder: Hand? = none
 
 pub live phase = @game.phase()
@@ -38,6 +41,7 @@ pub fn interrupt() { @holder = none }
 
 pub fn move_on() {
   if @phase != :building or @is_holding { return }
+  @motion.leave(@game.trail)
   @game.release()
 }
 
@@ -60,7 +64,9 @@ task march {
 
 fn advance(seconds: F64) {
   stride = (seconds * speed() * F64(pace)).round().to_int_clamped(0)
-  _ = @game.march(stride, @is_holding)
+  joined = @game.march(stride, @is_holding)
+  @motion.now += seconds
+  for pose in poses_on(@game.trail, joined) { @motion.enlist(@game.bridges.size, pose) }
 }
 
 // The day of foraging passes in a few seconds, speeding up from dawn and slowing toward dusk.

@@ -18,7 +18,7 @@ fn paint(canvas: HTMLCanvasElement) {
   scene = Scene(play.game.branch)
   loop {
     _ = await Window.next_frame()
-    scene.draw(pen, fit(pen), play.game)
+    scene.draw(pen, fit(pen), play.game, play.motion)
   }
 }
 

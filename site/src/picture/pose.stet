@@ -1,10 +1,10 @@
 // How an ant is to be drawn.
 import ./spot { Spot }
 
-pub table Look | body: Str | shine: Str | limbs: Str {
-  walking      | "#42190e" | "#9a5433"  | "#2d130a"
-  laden        | "#42190e" | "#9a5433"  | "#2d130a"
-  bridging     | "#ffb030" | "#fff0b8"  | "#ffcf70"
+pub table Look | body: Str | shine: Str | limbs: Str | size: F64 {
+  walking      | "#42190e" | "#9a5433"  | "#2d130a"  | 0.82
+  laden        | "#42190e" | "#9a5433"  | "#2d130a"  | 0.82
+  bridging     | "#ffb030" | "#fff0b8"  | "#ffcf70"  | 1.05
 }
 
 // `gait` goes up by one for each full cycle of the legs.

@@ -3,10 +3,12 @@ import browser
 import ../rules/branch { Branch }
 import ../rules/game { Game }
 import ./bark { bark_pattern }
+import ./bridges { bridge_poses }
 import ./brush { Pen, path_through, stroke }
 import ./camera { overview }
 import ./forest { draw_forest, paint_forest }
 import ./landmarks { draw_fig, draw_nest, draw_nest_shadow }
+import ./motion { Motion }
 import ./plants { Plants, grow_plants }
 import ./spot { Spot, spot, spot_of }
 import ./sprites { draw_ants, paint_sprites }
@@ -34,7 +36,7 @@ pub fn Scene.new(branch: Branch) -> Scene {
   }
 }
 
-pub fn Scene.draw(self, pen: Pen, screen: Spot, game: Game) {
+pub fn Scene.draw(self, pen: Pen, screen: Spot, game: Game, motion: Motion) {
   camera = overview(@branch, screen)
   draw_forest(pen, @forest, screen)
   origin = camera.on_screen(spot(0.0, 0.0), screen)
@@ -45,6 +47,6 @@ pub fn Scene.draw(self, pen: Pen, screen: Spot, game: Game) {
   stroke(pen, path_through(corners(game.trail)), 34.0, "rgb(255 240 200 / 0.16)")
   draw_nest(pen, spot_of(@branch.nest))
   draw_fig(pen, spot_of(@branch.food))
-  draw_ants(pen, @sprites, walker_poses(game))
+  draw_ants(pen, @sprites, bridge_poses(game.branch, motion) + walker_poses(game, motion))
   draw_nest_shadow(pen, spot_of(@branch.nest))
 }

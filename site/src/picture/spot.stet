@@ -10,3 +10,21 @@ pub fn spot_of(point: Point) -> Spot { spot(F64(point.x), F64(point.y)) / F64(pa
 
 // A step of one pace, at an angle clockwise from the right.
 pub fn toward(angle: F64) -> Spot { spot(angle.cos(), angle.sin()) }
+
+// The spot that's this many paces along a line, or else the nearer end.
+pub fn along(line: [Spot], paces: F64) -> Spot {
+  var remaining = max(paces, 0.0)
+  for next in 1..line.size {
+    length = (line[next] - line[next - 1]).length()
+    if remaining < length { return line[next - 1].mix(line[next], remaining / length) }
+    remaining -= length
+  }
+
+  line[line.size - 1]
+}
+
+pub fn length_of(line: [Spot]) -> F64 {
+  var length = 0.0
+  for next in 1..line.size { length += (line[next] - line[next - 1]).length() }
+  length
+}

@@ -16,6 +16,7 @@ pub fn paint_sprites() -> HTMLCanvasElement {
     for step in 0..steps {
       (x, y) = (step * cell_pixels + cell_pixels / 2, row * cell_pixels + cell_pixels / 2)
       pen.set_transform(pixels_per_pace, 0, 0, pixels_per_pace, x, y)
+      pen.scale(look.size, look.size)
       paint_limbs(pen, look, tau * F64(step) / F64(steps))
       paint_body(pen, look)
       if look == :laden { paint_crumb(pen) }

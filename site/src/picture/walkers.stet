@@ -3,16 +3,26 @@ import ../rules/column { Ant }
 import ../rules/game { Game }
 import ../rules/point { pace }
 import ../rules/trail { Trail }
+import ./motion { Motion }
 import ./pose { Pose, quirk }
-import ./spot { Spot, spot_of }
+import ./spot { Spot, along, spot, spot_of }
 
 pub fn corners(trail: Trail) -> List<Spot> {
   trail.stops.flat_map(stop => [spot_of(stop.entry), spot_of(stop.exit)])
 }
 
-pub fn walker_poses(game: Game) -> List<Pose> {
-  line = corners(game.trail)
-  game.walkers.map(ant => pose_on(game.trail, line, ant))
+// Just after a release, the column slides across from its old trail like a string pulled taut.
+pub fn walker_poses(game: Game, motion: Motion) -> List<Pose> {
+  var poses = poses_on(game.trail, game.walkers)
+  (former, progress) = motion.rerouting() else return poses
+  before = poses_on(former, game.walkers.map(ant => ant.rerouted(game.branch, game.trail, former)))
+  for i, pose in before { poses[i].at = pose.at.mix(poses[i].at, progress) }
+  poses
+}
+
+pub fn poses_on(trail: Trail, ants: [Ant]) -> List<Pose> {
+  line = corners(trail)
+  ants.map(ant => pose_on(trail, line, ant))
 }
 
 fn pose_on(trail: Trail, line: [Spot], ant: Ant) -> Pose {
@@ -23,25 +33,25 @@ fn pose_on(trail: Trail, line: [Spot], ant: Ant) -> Pose {
   glance = if is_homebound { -12.0 } else { 12.0 }
   heading = (along(line, walked + glance) - along(line, walked - glance)).normalize_or_zero()
 
-  // Ants keep to their right, and each weaves about in its own way.
+  // Ants keep to their right and weave about, but close ranks at a bridge or a tip.
+  at = along(line, walked)
   weave = walked / 19.0 + F64(ant.id)
-  lane = 3.0 + 9.0 * quirk(ant.id) + 2.0 * weave.sin()
+  lane = (4.0 + 17.0 * quirk(ant.id) + 2.0 * weave.sin()) * elbow_room(trail, at)
   Pose {
     look: if is_homebound { :laden } else { :walking },
-    at: along(line, walked) + heading.perpendicular() * lane,
+    at: at + heading.perpendicular() * lane,
     angle: heading.y.atan2(heading.x) + 0.12 * weave.cos(),
     gait: F64(ant.position) / F64(12 * pace) + quirk(ant.id),
   }
 }
 
-// The spot that's this many paces along a line, or else the nearer end.
-fn along(line: [Spot], paces: F64) -> Spot {
-  var remaining = max(paces, 0.0)
-  for next in 1..line.size {
-    length = (line[next] - line[next - 1]).length()
-    if remaining < length { return line[next - 1].mix(line[next], remaining / length) }
-    remaining -= length
+fn elbow_room(trail: Trail, at: Spot) -> F64 {
+  var room = 1.0
+  for stop in trail.stops {
+    (entry, exit) = (spot_of(stop.entry), spot_of(stop.exit))
+    nearest = spot(at.x.clamp(entry.x, exit.x), entry.y)
+    room = min(room, 0.4 + (at - nearest).length() / 130.0)
   }
 
-  line[line.size - 1]
+  room
 }
