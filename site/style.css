@@ -19,15 +19,13 @@ body { background: var(--floor); }
 
 main {
   display: grid;
-  grid-template: auto 1fr auto / minmax(0, 1fr);
+  grid-template: auto 1fr / minmax(0, 1fr);
   min-height: 100dvh;
   background: var(--floor);
   color: var(--ink);
 }
 
-main > header { display: flex; align-items: center; gap: 0.25rem 1.5rem; padding: 0.5rem 1.25rem; }
-h1 { margin: 0; font-size: 1.4rem; white-space: nowrap; }
-
+.game { display: grid; grid-template: 1fr auto / minmax(0, 1fr); margin: 0; padding: 0; }
 .stage { position: relative; min-height: 15rem; }
 .stage canvas { position: absolute; inset: 0; width: 100%; height: 100%; }
 

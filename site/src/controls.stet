@@ -11,7 +11,7 @@ pub view Controls() {
     <p>
       <span class="gap-count">"Gap {@gap_number} of {@gap_count}"</span>
       <button class="link" disabled={play.is_holding} on.click={play.move_on()}>
-        if @has_recruits and not play.is_holding { "Fix it here" } else { "Skip this gap" }
+        if @has_recruits and not play.is_holding { "Finish it here" } else { "Skip this gap" }
       </button>
     </p>
   </section>
@@ -32,9 +32,11 @@ view HoldButton() {
     on.click={if event.click_count == 0 { toggle() }}
   >
     <strong>
-      if play.is_holding { "Let go to fix it" } else { "Hold to build" }
+      if play.is_holding { "Let go to finish" } else { "Hold to build" }
     </strong>
-    <small>"or hold Space"</small>
+    <small>
+      if play.is_holding { "{play.game.recruits.with_noun("ant")} so far" } else { "or hold Space" }
+    </small>
   </button>
 }
 
@@ -45,7 +47,9 @@ fn toggle() {
 pub fn press_key(event: KeyEvent) {
   if event.key != " " or play.phase != :building { return }
   event.prevent_default()
-  if not event.repeat { play.press(:space_bar) }
+  if event.repeat { return }
+  Window.focus("hold")
+  play.press(:space_bar)
 }
 
 pub fn release_key(event: KeyEvent) {

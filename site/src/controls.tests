@@ -9,7 +9,7 @@ test "a mouse builds until it's let go, even if it has slid off the button" {
   tab.pointer_down()
   wait(1s)
   tab.point_at(hold_button, 20.0, -200.0)
-  expect tab.is_visible("Let go to fix it")
+  expect tab.is_visible("Let go to finish")
   tab.pointer_up()
   built = bridge_ants(tab)
   wait(1s)
@@ -21,7 +21,7 @@ test "only the hand that began a hold ends it" {
   tab.key_down("space")
   tab.key_repeat("space")
   tab.tap(hold_button)
-  expect tab.is_visible("Let go to fix it") and tab.is_disabled("Skip this gap")
+  expect tab.is_visible("Let go to finish") and tab.is_disabled("Skip this gap")
   tab.key_up("space")
   expect tab.is_visible(css(".tally"))
 }
@@ -38,7 +38,7 @@ test "an interrupted touch leaves the bridge unfinished, to carry on with or to 
   tab.finger_down(hold_button, 40.0, 20.0)
   wait(1s)
   tab.cancel_touch()
-  tab.click("Fix it here")
+  tab.click("Finish it here")
   expect bridge_ants(tab) > built and tab.is_visible(css(".tally"))
 }
 
@@ -51,7 +51,7 @@ test "leaving the tab ends a hold without fixing the bridge" {
   tab.show()
   wait(1s)
   tab.key_up("space")
-  expect bridge_ants(tab) == built and tab.is_visible("Fix it here")
+  expect bridge_ants(tab) == built and tab.is_visible("Finish it here")
 }
 
 test "one press of Enter starts a hold, and the next ends it" {

@@ -1,6 +1,7 @@
 // The game that's being played, the player's hold on it, and the passing of time.
 import ./picture/motion { Motion }
 import ./picture/walkers { poses_on }
+import ./rules/branch { Branch }
 import ./rules/game { Game }
 import ./rules/harvest { day_march }
 import ./rules/levels { Level }
@@ -18,12 +19,30 @@ const longest_frame = 0.1
 // from assistive software holds it until the next.
 pub type Hand = space_bar | pointer(Int) | click
 
+pub var level = Level.first_crack
+
+// This goes up each time that a game begins.
+pub var round = 0
 pub var game = Game(Level.first_crack.branch(0))
 pub var motion = Motion {}
 var holder: Hand? = none
 
 pub live phase = @game.phase()
 pub live is_holding = @holder is not none
+
+pub fn start(chosen: Level) {
+  @level = chosen
+  begin(chosen.branch(Random.below(1_000_000)))
+}
+
+pub fn start_over() { begin(@game.branch) }
+
+fn begin(take branch: Branch) {
+  @round += 1
+  @game = Game(branch)
+  @motion = Motion {}
+  @holder = none
+}
 
 pub fn press(hand: Hand) {
   if @phase == :building and not @is_holding { @holder = hand }

@@ -1,26 +1,45 @@
 // The canvas, and the loop that paints it.
 import browser
 import ./picture/brush { Pen }
-import ./picture/scene { Scene }
+import ./picture/camera { Camera, framing }
+import ./picture/scene { Scene, Textures }
 import ./picture/spot { Spot, spot }
 import ./play
 
 pub view Stage() {
   <canvas
     role="img"
-    aria-label="A branch with jagged gaps"
+    aria-label="A column of ants, marching round the gaps in a branch from their nest to a fig"
     on.mount={await paint(element)}
   ></canvas>
 }
 
 fn paint(canvas: HTMLCanvasElement) {
   pen = canvas.get_context("2d") else return
-  scene = Scene(play.game.branch)
-  loop {
+  textures = Textures()
+  loop { await film_game(pen, textures) }
+}
+
+// Paints one game, and returns when another has begun.
+fn film_game(pen: Pen, textures: Textures) {
+  round = play.round
+  scene = Scene(textures, play.game.branch)
+  var camera = wanted_framing(fit(pen)), filmed_until = play.motion.now
+  while play.round == round {
+    screen = fit(pen)
+    camera.glide(wanted_framing(screen), play.motion.now - filmed_until)
+    if prefers_stillness() { camera = wanted_framing(screen) }
+    filmed_until = play.motion.now
+    scene.draw(pen, screen, camera, play.game, play.motion)
     _ = await Window.next_frame()
-    scene.draw(pen, fit(pen), play.game, play.motion)
   }
 }
+
+fn wanted_framing(screen: Spot) -> Camera {
+  framing(play.game, play.motion.now, play.is_holding and not prefers_stillness(), screen)
+}
+
+fn prefers_stillness() -> Bool { Window.matches_media("(prefers-reduced-motion: reduce)") }
 
 // Gives the canvas enough pixels to be sharp, and returns its size on the page.
 fn fit(pen: Pen) -> Spot {

@@ -47,7 +47,7 @@ fn Chains.latched_pose(self, wall: Wall, rank: Int, now: F64) -> Pose {
   angle = if wall == :left { droop } else { pi - droop }
 
   // They hang in three rows, which spread out if the bridge has more ants than it needs.
-  row = F64(rank / 2 % 3) * min(60.0 / spacing, 24.0)
+  row = (F64(rank / 2 % 3) - 0.3) * min(72.0 / spacing, 24.0)
   sag = (0.04 * width + (2.0 * now).sin()) * (pi * from_wall / width).sin()
   Pose {
     look: :bridging,

@@ -13,7 +13,7 @@ fn settled_bridge(ants: Int) -> List<Spot> {
 test "twenty ants are drawn from wall to wall halfway down, with no hole between them" {
   spots = settled_bridge(20)
   expect spots[0].x.is_near(230.0, 4.0) and spots[19].x.is_near(370.0, 4.0)
-  expect spots.all(at => at.y.is_near(61.0, 14.0))
+  expect spots.all(at => 45.0 < at.y < 75.0)
   for next in 1..20 { expect spots[next].x - spots[next - 1].x < 11.0 }
 }
 

@@ -1,19 +1,49 @@
 // Which part of the branch is on the screen.
 import ../rules/branch { Branch }
+import ../rules/game { Game }
+import ../rules/gap { at_mouth }
 import ./spot { Spot, spot, spot_of }
+
+const end_margin = 170.0
 
 // `zoom` is in screen pixels to the pace.
 pub data Camera { center: Spot, zoom: F64 }
 
+// A game opens on the whole branch for this many seconds.
+const opening_shot = 1.6
+
+// Where the camera would like to be. It leans in while the button is held.
+pub fn framing(game: Game, seconds: F64, is_holding: Bool, screen: Spot) -> Camera {
+  whole = overview(game.branch, screen)
+  place = game.current_place() else return whole
+  if seconds < opening_shot and not is_holding { return whole }
+
+  gap = game.branch.gaps[place]
+  in_view = if is_holding { spot(480.0, 580.0) } else { spot(620.0, 790.0) }
+  zoom = max(min(screen.x / in_view.x, screen.y / in_view.y), whole.zoom)
+
+  // There's no point in panning past the nest or the food.
+  leeway = max(whole.center.x + end_margin - screen.x / zoom / 2.0, 0.0)
+  x = F64(gap.x).clamp(whole.center.x - leeway, whole.center.x + leeway)
+  y = if is_holding { spot_of(gap.wall_at(:left, at_mouth * 2 / 5)).y } else { 0.0 }
+  Camera { center: spot(x, y + whole.center.y), zoom }
+}
+
 // Shows everything from the nest to the food.
-pub fn overview(branch: Branch, screen: Spot) -> Camera {
+fn overview(branch: Branch, screen: Spot) -> Camera {
   length = spot_of(branch.food).x
   Camera {
     center: spot(length / 2.0, -20.0),
-    zoom: min(screen.x / (length + 340.0), screen.y / 840.0),
+    zoom: min(screen.x / (length + 2.0 * end_margin), screen.y / 840.0),
   }
 }
 
 pub fn Camera.on_screen(self, at: Spot, screen: Spot) -> Spot {
   (at - @center) * @zoom + screen / 2.0
+}
+
+pub fn Camera.glide(edit self, goal: Camera, seconds: F64) {
+  part = 1.0 - (-2.6 * seconds).exp()
+  @center = @center.mix(goal.center, part)
+  @zoom += (goal.zoom - @zoom) * part
 }

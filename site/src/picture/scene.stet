@@ -4,49 +4,42 @@ import ../rules/branch { Branch }
 import ../rules/game { Game }
 import ./bark { bark_pattern }
 import ./bridges { bridge_poses }
-import ./brush { Pen, path_through, stroke }
-import ./camera { overview }
+import ./brush { Pen }
+import ./camera { Camera }
 import ./forest { draw_forest, paint_forest }
+import ./guides { draw_guides }
 import ./landmarks { draw_fig, draw_nest, draw_nest_shadow }
 import ./motion { Motion }
 import ./plants { Plants, grow_plants }
 import ./spot { Spot, spot, spot_of }
 import ./sprites { draw_ants, paint_sprites }
-import ./walkers { corners, walker_poses }
+import ./walkers { walker_poses }
 import ./wood { Wood, carve }
 
-// What's kept from frame to frame, since it's slow to paint.
-pub type Scene {
-  forest: HTMLCanvasElement,
-  bark: CanvasPattern,
-  sprites: HTMLCanvasElement,
-  branch: Branch,
-  wood: Wood,
-  plants: Plants,
+// These are slow to paint, and are the same for every branch.
+pub type Textures { forest: HTMLCanvasElement, bark: CanvasPattern, sprites: HTMLCanvasElement }
+
+pub fn Textures.new() -> Textures {
+  Textures { forest: paint_forest(), bark: bark_pattern(), sprites: paint_sprites() }
 }
 
-pub fn Scene.new(branch: Branch) -> Scene {
-  Scene {
-    forest: paint_forest(),
-    bark: bark_pattern(),
-    sprites: paint_sprites(),
-    branch,
-    wood: carve(branch),
-    plants: grow_plants(branch),
-  }
+pub type Scene { textures: Textures, wood: Wood, plants: Plants }
+
+pub fn Scene.new(textures: Textures, branch: Branch) -> Scene {
+  Scene { textures, wood: carve(branch), plants: grow_plants(branch) }
 }
 
-pub fn Scene.draw(self, pen: Pen, screen: Spot, game: Game, motion: Motion) {
-  camera = overview(@branch, screen)
-  draw_forest(pen, @forest, screen)
+pub fn Scene.draw(self, pen: Pen, screen: Spot, camera: Camera, game: Game, motion: Motion) {
+  draw_forest(pen, @textures.forest, screen)
   origin = camera.on_screen(spot(0.0, 0.0), screen)
   pen.translate(origin.x, origin.y)
   pen.scale(camera.zoom, camera.zoom)
+
   @plants.draw(pen)
-  @wood.draw(pen, @bark)
-  stroke(pen, path_through(corners(game.trail)), 34.0, "rgb(255 240 200 / 0.16)")
-  draw_nest(pen, spot_of(@branch.nest))
-  draw_fig(pen, spot_of(@branch.food))
-  draw_ants(pen, @sprites, bridge_poses(game.branch, motion) + walker_poses(game, motion))
-  draw_nest_shadow(pen, spot_of(@branch.nest))
+  @wood.draw(pen, @textures.bark)
+  draw_guides(pen, game, motion.now)
+  draw_nest(pen, spot_of(game.branch.nest))
+  draw_fig(pen, spot_of(game.branch.food))
+  draw_ants(pen, @textures.sprites, bridge_poses(game.branch, motion) + walker_poses(game, motion))
+  draw_nest_shadow(pen, spot_of(game.branch.nest))
 }

@@ -1,0 +1,23 @@
+import ../rules/levels { Level }
+
+fn shows(camera: Camera, at: Spot, screen: Spot) -> Bool {
+  pixel = camera.on_screen(at, screen)
+  0.0 < pixel.x < screen.x and 0.0 < pixel.y < screen.y
+}
+
+test "the current gap is always in view, and at the end so is the whole trail" (level: Level) {
+  screen = each(spot(1280.0, 560.0), spot(390.0, 400.0), spot(840.0, 240.0))
+  var game = Game(level.branch(1))
+  for gap in copy game.branch.gaps {
+    for is_holding in [false, true] {
+      camera = framing(game, 9.0, is_holding, screen)
+      expect shows(camera, spot_of(gap.tip()), screen)
+      expect shows(camera, spot_of(gap.wall_at(:left, at_mouth * 3 / 4)), screen)
+    }
+
+    game.release()
+  }
+
+  camera = framing(game, 9.0, false, screen)
+  expect [game.branch.nest, game.branch.food].all(end => shows(camera, spot_of(end), screen))
+}

@@ -1,0 +1,44 @@
+// Marks on the branch that show the trail, the current gap, and what letting go would do.
+import browser
+import ../rules/game { Game }
+import ../rules/gap { Gap, at_mouth, first_foothold }
+import ../rules/trail { shortest_trail }
+import ./brush { Pen, fill_glow, path_through, stroke }
+import ./spot { spot, spot_of }
+import ./walkers { corners }
+
+pub fn draw_guides(pen: Pen, game: Game, now: F64) {
+  stroke(pen, path_through(corners(game.trail)), 36.0, "rgb(255 240 200 / 0.14)")
+  detour = shortest_trail(game.branch, [])
+  if detour != game.trail {
+    dot(pen, path_through(corners(detour)), "rgb(60 32 16 / 0.4)")
+  }
+
+  place = game.current_place() else return
+  promised = shortest_trail(game.branch, game.bridges + [game.recruits])
+  if promised != game.trail { dot(pen, path_through(corners(promised)), "#fffbe8") }
+
+  gap = game.branch.gaps[place]
+  fill_glow(pen, spot_of(gap.tip()), 70.0 + 8.0 * (4.0 * now).sin(), "255 236 150", 0.85)
+  if game.recruits == 0 { draw_arrows(pen, gap, now) }
+}
+
+fn dot(pen: Pen, path: Path2D, color: Str) {
+  pen.save()
+  pen.set_line_dash([1, 10])
+  stroke(pen, path, 4.0, color)
+  pen.restore()
+}
+
+// A ripple of arrows shows which way the bridge will creep.
+fn draw_arrows(pen: Pen, gap: Gap, now: F64) {
+  for i in 0..4 {
+    creep = 2 * first_foothold + i * at_mouth / 10
+    middle = spot_of(gap.wall_at(:left, creep)).mix(spot_of(gap.wall_at(:right, creep)), 0.53)
+    size = 8.0 + 3.0 * F64(i)
+    point = middle + spot(0.0, size * F64(gap.edge.outward))
+    arrow = path_through([middle - spot(size, 0.0), point, middle + spot(size, 0.0)])
+    brightness = 0.6 + 0.35 * (4.0 * now - F64(i)).sin()
+    stroke(pen, arrow, 4.0, "rgb(255 200 90 / {brightness.to_fixed(2)})")
+  }
+}

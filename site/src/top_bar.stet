@@ -1,0 +1,31 @@
+// The title, the choice of branch, and the buttons that always apply.
+import icons { Icon }
+import widgets/tabs
+import ./play
+import ./rules/levels { Level }
+
+pub view TopBar() {
+  <header>
+    <h1>"The Living Shortcut"</h1>
+    <tabs.Tabs
+      id="branches"
+      class="branches"
+      aria-label="Branches"
+      items={Level.all}
+      selected={play.level}
+      on.select={if value != play.level { play.start(value) }}
+    >
+      view label(level) { <span>{level.title}</span> }
+    </tabs.Tabs>
+    <div class="tools">
+      <button
+        class="ghost icon"
+        aria-label="Start over"
+        data-tip="Start over"
+        on.click={play.start_over()}
+      >
+        <Icon name={icons.rotate_ccw}/>
+      </button>
+    </div>
+  </header>
+}
