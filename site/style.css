@@ -29,6 +29,19 @@ main {
 .stage { position: relative; min-height: 15rem; }
 .stage canvas { position: absolute; inset: 0; width: 100%; height: 100%; }
 
+.coach {
+  position: absolute;
+  inset: 0.75rem 0.75rem auto;
+  width: fit-content;
+  margin: 0 auto;
+  padding: 0.4rem 1.1rem;
+  border-radius: 1.25rem;
+  background: rgb(8 20 18 / 0.85);
+  font-size: clamp(0.85rem, 2vw, 1rem);
+  text-align: center;
+  text-wrap: balance;
+}
+
 .deck {
   display: grid;
   grid-template-columns: minmax(0, 1fr) minmax(13rem, 19rem) minmax(0, 1fr);

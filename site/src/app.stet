@@ -1,7 +1,9 @@
 import widgets/tabs
 import widgets/tooltips
 import ./census { Census }
+import ./coach { Coach }
 import ./controls { Controls, press_key, release_key }
+import ./gauge { Gauge }
 import ./play
 import ./stage { Stage }
 import ./tally { Tally }
@@ -11,10 +13,11 @@ view Page() {
   <main class="dark" on.keydown={press_key(event)} on.keyup={release_key(event)}>
     <TopBar/>
     <tabs.Panel id="branches" class="game">
-      <div class="stage"><Stage/></div>
+      <div class="stage"><Stage/><Coach/></div>
       <div class="deck">
         <Census/>
         if play.phase == :building { <Controls/> } else { <Tally/> }
+        <Gauge/>
       </div>
     </tabs.Panel>
     <tooltips.Tooltips/>

@@ -2,9 +2,11 @@
 import ./picture/motion { Motion }
 import ./picture/walkers { poses_on }
 import ./rules/branch { Branch }
+import ./rules/forecast { best_food }
 import ./rules/game { Game }
 import ./rules/harvest { day_march }
 import ./rules/levels { Level }
+import ./rules/payoff { latest_payoff }
 import ./rules/point { in_paces, pace }
 
 // These are in paces a second. Time slows during a hold, so that each recruit can be judged.
@@ -25,10 +27,14 @@ pub var level = Level.first_crack
 pub var round = 0
 pub var game = Game(Level.first_crack.branch(0))
 pub var motion = Motion {}
+
+// The forecast for each size that the latest bridge has had.
+pub var forecasts: List<Int> = [forecast(@game, 0)]
 var holder: Hand? = none
 
 pub live phase = @game.phase()
 pub live is_holding = @holder is not none
+pub live payoff = latest_payoff(@game, @forecasts, @level.light)
 
 pub fn start(chosen: Level) {
   @level = chosen
@@ -41,6 +47,7 @@ fn begin(take branch: Branch) {
   @round += 1
   @game = Game(branch)
   @motion = Motion {}
+  @forecasts = [forecast(@game, 0)]
   @holder = none
 }
 
@@ -62,7 +69,10 @@ pub fn move_on() {
   if @phase != :building or @is_holding { return }
   @motion.leave(@game.trail)
   @game.release()
+  if @phase == :building { @forecasts = [forecast(@game, 0)] }
 }
+
+fn forecast(played: Game, ants: Size) -> Int { best_food(played.branch, played.bridges + [ants]) }
 
 // A key that's let go in another window is never reported.
 task notice_leaving {
@@ -85,7 +95,10 @@ fn advance(seconds: F64) {
   stride = (seconds * speed() * F64(pace)).round().to_int_clamped(0)
   joined = @game.march(stride, @is_holding)
   @motion.now += seconds
-  for pose in poses_on(@game.trail, joined) { @motion.enlist(@game.bridges.size, pose) }
+  for pose in poses_on(@game.trail, joined) {
+    @motion.enlist(@game.bridges.size, pose)
+    @forecasts.push(forecast(@game, @forecasts.size))
+  }
 }
 
 // The day of foraging passes in a few seconds, speeding up from dawn and slowing toward dusk.

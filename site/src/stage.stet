@@ -30,7 +30,7 @@ fn film_game(pen: Pen, textures: Textures) {
     camera.glide(wanted_framing(screen), play.motion.now - filmed_until)
     if prefers_stillness() { camera = wanted_framing(screen) }
     filmed_until = play.motion.now
-    scene.draw(pen, screen, camera, play.game, play.motion)
+    scene.draw(pen, screen, camera, play.game, play.motion, play.payoff)
     _ = await Window.next_frame()
   }
 }

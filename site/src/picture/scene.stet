@@ -2,10 +2,12 @@
 import browser
 import ../rules/branch { Branch }
 import ../rules/game { Game }
+import ../rules/payoff { Payoff }
 import ./bark { bark_pattern }
 import ./bridges { bridge_poses }
 import ./brush { Pen }
 import ./camera { Camera }
+import ./effects { draw_dropped_crumbs, draw_payoff }
 import ./forest { draw_forest, paint_forest }
 import ./guides { draw_guides }
 import ./landmarks { draw_fig, draw_nest, draw_nest_shadow }
@@ -29,7 +31,15 @@ pub fn Scene.new(textures: Textures, branch: Branch) -> Scene {
   Scene { textures, wood: carve(branch), plants: grow_plants(branch) }
 }
 
-pub fn Scene.draw(self, pen: Pen, screen: Spot, camera: Camera, game: Game, motion: Motion) {
+pub fn Scene.draw(
+  self,
+  pen: Pen,
+  screen: Spot,
+  camera: Camera,
+  game: Game,
+  motion: Motion,
+  payoff: Payoff?,
+) {
   draw_forest(pen, @textures.forest, screen)
   origin = camera.on_screen(spot(0.0, 0.0), screen)
   pen.translate(origin.x, origin.y)
@@ -42,4 +52,6 @@ pub fn Scene.draw(self, pen: Pen, screen: Spot, camera: Camera, game: Game, moti
   draw_fig(pen, spot_of(game.branch.food))
   draw_ants(pen, @textures.sprites, bridge_poses(game.branch, motion) + walker_poses(game, motion))
   draw_nest_shadow(pen, spot_of(game.branch.nest))
+  draw_dropped_crumbs(pen, motion)
+  if payoff is some(latest) { draw_payoff(pen, latest, game, motion) }
 }

@@ -1,0 +1,53 @@
+// A line of advice over the picture.
+import ./play
+import ./rules/game { Game }
+import ./rules/levels { Level }
+import ./rules/payoff { Payoff }
+
+pub view Coach() {
+  live advice = if play.is_holding or play.payoff is not none {
+    while_building(play.payoff)
+  } else {
+    about_last_bridge(play.game) else introduction(play.level)
+  }
+
+  <p class="coach" role="status">{@advice}</p>
+}
+
+table introduction(level: Level) -> Text {
+  :first_crack    => "Hold to turn marching ants into a bridge. It shortens the trail, but its ants carry no food."
+  :switchback     => "Letting go finishes one bridge, and moves you on to the next gap."
+  :false_economy  => "Not every gap is worth a bridge."
+  :lightning_scar => "A narrow gap is cheap to bridge, and quick to overshoot."
+  :moonrise       => "There's no forecast at night. Go by eye, and leave some work for the second bridge."
+  :long_night     => "Five gaps in the dark. Does every one of them need a bridge?"
+  :wild           => "No colony has crossed this branch before."
+}
+
+fn while_building(latest: Payoff?) -> Text {
+  payoff = latest else return "Keep holding. The bridge has to reach across."
+  match (payoff, payoff.mood()) {
+    (:short_by(_), _) => "Keep holding. The bridge has to reach across."
+    (_, :paying) => "Each new ant is still paying off."
+    (_, :fading) => "The gains are nearly gone."
+    (_, :costing) => "That ant cost more than it saved."
+    (_, :neutral) => "The dotted line is the trail you'd get by letting go."
+  }
+}
+
+fn about_last_bridge(game: Game) -> Text? {
+  ants = try game.bridges.last()
+  place = game.bridges.size - 1
+  if game.walkers.is_empty() {
+    return "The whole colony is bridge. Nobody is left to carry food."
+  }
+
+  if ants == 0 { return "No ants joined, so that gap has no bridge." }
+  if game.trail.uses_bridge(place) { return "The column takes your bridge of {ants} ants." }
+  missing = game.branch.gaps[place].ants_to_span() - ants
+  if missing > 0 {
+    return "That bridge is {missing.with_noun("ant")} short, so nobody can cross it."
+  }
+
+  "That bridge is out of the way, so the column ignores it."
+}

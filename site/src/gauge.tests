@@ -1,0 +1,47 @@
+// The figures here were worked out separately, in floating point, from the shapes in levels.stet.
+import test_tabs { BrowserTab, css }
+import ./player { build, open_game, wait_for_bridge_ants }
+
+with test_tabs
+
+fn gauge(tab: BrowserTab) -> List<Text> { tab.texts(css(".gauge p")) }
+
+fn advice(tab: BrowserTab) -> Text { tab.texts(css(".coach")).join("") }
+
+test "the forecast dips until the bridge spans, climbs to a peak, and then falls" {
+  tab = open_game()
+  expect gauge(tab) == ["Forecast 1,858 mg"]
+  tab.key_down("space")
+  for (ants, forecast, payoff, said) in [
+    (3, "1,796", "2 more to span", "Keep holding. The bridge has to reach across."),
+    (10, "2,118", "+23 mg", "Each new ant is still paying off."),
+    (19, "2,236", "+2 mg", "The gains are nearly gone."),
+    (22, "2,219", "−10 mg", "That ant cost more than it saved."),
+  ] {
+    wait_for_bridge_ants(tab, ants)
+    expect gauge(tab) == ["Forecast {forecast} mg", payoff] and advice(tab) == said
+    line = tab.attribute(css(".hill polyline"), "points") else ""
+    expect line.split(' ').list().size == ants + 1
+  }
+}
+
+test "at night there's no forecast, only the length of the trail" {
+  tab = open_game()
+  expect tab.is_visible(css(".hill"))
+  tab.click("Moonrise")
+  tab.key_down("space")
+  wait_for_bridge_ants(tab, 7)
+  expect gauge(tab) == ["No forecast", "19 paces shorter"] and not tab.is_visible(css(".hill"))
+  expect tab.texts(css(".offer")) == ["Let go now for 133 walkers on a trail of 1,284 paces."]
+}
+
+test "after a release, the advice says whether the bridge can be crossed" {
+  (ants, said) = each(
+    (0, "No ants joined, so that gap has no bridge."),
+    (4, "That bridge is 1 ant short, so nobody can cross it."),
+    (5, "The column takes your bridge of 5 ants."),
+  )
+  tab = open_game()
+  build(tab, ants)
+  expect advice(tab) == said
+}
