@@ -5,6 +5,7 @@ import ./coach { Coach }
 import ./controls { Controls, press_key, release_key }
 import ./gauge { Gauge }
 import ./play
+import ./results { Results }
 import ./stage { Stage }
 import ./tally { Tally }
 import ./top_bar { TopBar }
@@ -14,12 +15,16 @@ view Page() {
     <TopBar/>
     <tabs.Panel id="branches" class="game">
       <div class="stage"><Stage/><Coach/></div>
-      <div class="deck">
-        <Census/>
-        if play.phase == :building { <Controls/> } else { <Tally/> }
-        <Gauge/>
-      </div>
+      if play.review is some(review) { <Results review={review}/> } else { <Deck/> }
     </tabs.Panel>
     <tooltips.Tooltips/>
   </main>
+}
+
+view Deck() {
+  <div class="deck">
+    <Census/>
+    if play.phase == :building { <Controls/> } else { <Tally/> }
+    <Gauge/>
+  </div>
 }

@@ -5,7 +5,9 @@ import ./rules/levels { Level }
 import ./rules/payoff { Payoff }
 
 pub view Coach() {
-  live advice = if play.is_holding or play.payoff is not none {
+  live advice = if play.review is some(review) {
+    "You won {review.percent()}% of what bridges could add. A ring marks the best place to stop."
+  } else if play.is_holding or play.payoff is not none {
     while_building(play.payoff)
   } else {
     about_last_bridge(play.game) else introduction(play.level)

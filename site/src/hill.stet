@@ -4,8 +4,15 @@ import ./picture/spot { Spot, spot }
 const height = 76.0
 const inset = 7.0
 
-// `forecasts` starts at no ants, and the chart has room for at least `room` of them.
-pub view Hill(forecasts: List<Int>, built: Int, room: Int = 1, width: F64 = 360.0) {
+// `forecasts` starts at no ants, and the chart has room for at least `room` of them. A dot marks
+// the bridge that was built, and a ring the ideal one.
+pub view Hill(
+  forecasts: List<Int>,
+  built: Int,
+  ideal: Int? = none,
+  room: Int = 1,
+  width: F64 = 360.0,
+) {
   live spots = plot(forecasts, max(room, forecasts.size - 1), width)
   live line = @spots.map(at => "{at.x.to_fixed(1)},{at.y.to_fixed(1)}").join(" ")
 
@@ -19,6 +26,9 @@ pub view Hill(forecasts: List<Int>, built: Int, room: Int = 1, width: F64 = 360.
     <polygon points="{start.x},{height} {@line} {end.x},{height}"/>
     <line x1="0" x2={width} y1={start.y} y2={start.y}/>
     <polyline points={@line}/>
+    if ideal is some(ants) and @spots.get(ants) is some(at) {
+      <circle class="ideal" cx={at.x} cy={at.y} r="6"/>
+    }
     if @spots.get(built) is some(at) { <circle class="built" cx={at.x} cy={at.y} r="3.6"/> }
   </svg>
 }

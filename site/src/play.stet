@@ -2,12 +2,13 @@
 import ./picture/motion { Motion }
 import ./picture/walkers { poses_on }
 import ./rules/branch { Branch }
-import ./rules/forecast { best_food }
+import ./rules/forecast { best_food_with }
 import ./rules/game { Game }
 import ./rules/harvest { day_march }
 import ./rules/levels { Level }
 import ./rules/payoff { latest_payoff }
 import ./rules/point { in_paces, pace }
+import ./rules/review { Review, review_of }
 
 // These are in paces a second. Time slows during a hold, so that each recruit can be judged.
 const marching_speed = 64.0
@@ -30,6 +31,7 @@ pub var motion = Motion {}
 
 // The forecast for each size that the latest bridge has had.
 pub var forecasts: List<Int> = [forecast(@game, 0)]
+pub var review: Review? = none
 var holder: Hand? = none
 
 pub live phase = @game.phase()
@@ -47,6 +49,7 @@ fn begin(take branch: Branch) {
   @round += 1
   @game = Game(branch)
   @motion = Motion {}
+  @review = none
   @forecasts = [forecast(@game, 0)]
   @holder = none
 }
@@ -72,7 +75,7 @@ pub fn move_on() {
   if @phase == :building { @forecasts = [forecast(@game, 0)] }
 }
 
-fn forecast(played: Game, ants: Size) -> Int { best_food(played.branch, played.bridges + [ants]) }
+fn forecast(played: Game, ants: Size) -> Int { best_food_with(played.branch, played.bridges, ants) }
 
 // A key that's let go in another window is never reported.
 task notice_leaving {
@@ -99,6 +102,8 @@ fn advance(seconds: F64) {
     @motion.enlist(@game.bridges.size, pose)
     @forecasts.push(forecast(@game, @forecasts.size))
   }
+
+  if @phase == :finished and @review is none { @review = review_of(@game.branch, @game.bridges) }
 }
 
 // The day of foraging passes in a few seconds, speeding up from dawn and slowing toward dusk.

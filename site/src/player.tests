@@ -17,6 +17,7 @@ pub fn bridge_ants(tab: BrowserTab) -> Int {
   tab.texts(css(".census b"))[1].to_int() else panic("the census has no number")
 }
 
+// Two ants can arrive in one slow frame, so a test has to choose a number that is not passed over.
 pub fn wait_for_bridge_ants(tab: BrowserTab, ants: Int) {
   expect becomes_true(30s, () => bridge_ants(tab) >= ants)
   expect bridge_ants(tab) == ants
@@ -28,4 +29,10 @@ pub fn build(tab: BrowserTab, ants: Int) {
   tab.key_down("space")
   wait_for_bridge_ants(tab, before + ants)
   tab.key_up("space")
+}
+
+// Builds each bridge in turn, and waits for the day to end.
+pub fn play_through(tab: BrowserTab, bridges: [Int]) {
+  for ants in bridges { build(tab, ants) }
+  expect becomes_true(10s, () => tab.is_visible("Try again"))
 }

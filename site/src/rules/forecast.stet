@@ -24,6 +24,11 @@ pub fn best_food(branch: Branch, bridges: [Size]) -> Int {
   food_gathered(walkers, length)
 }
 
+// The same, once the next gap has a bridge of this many ants.
+pub fn best_food_with(branch: Branch, bridges: [Size], ants: Size) -> Int {
+  best_food(branch, copy bridges + [ants])
+}
+
 // The stops that are open now, and a bridge of each size at every gap that's still to come.
 fn possible_stops(branch: Branch, bridges: [Size]) -> List<Stop> {
   claim result.size > 0 and is_in_order(result)

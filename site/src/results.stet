@@ -1,0 +1,61 @@
+// The final tally, and a look back at each gap.
+import ./hill { Hill }
+import ./play
+import ./rules/levels { Level }
+import ./rules/review { GapReview, Review }
+import ./stars { StarRow }
+
+pub view Results(review: Review) {
+  <section class="results" aria-label="Results">
+    <div class="score">
+      <h2>{headline(review)} <StarRow earned={review.stars()}/></h2>
+      <p class="food">"{review.food.with_commas()} mg"</p>
+      <p class="compared">{comparison(review)}</p>
+      <p class="compared">"The best possible is {review.best.with_commas()} mg."</p>
+    </div>
+    <ol>
+      for place, gap in review.gaps key place { <GapCard number={place + 1} gap={gap}/> }
+    </ol>
+    <WhatNext is_won={review.stars() > 0}/>
+  </section>
+}
+
+view GapCard(number: Int, gap: GapReview) {
+  <li>
+    <h3>"Gap {number}: {gap.built.with_noun("ant")}"</h3>
+    <Hill forecasts={gap.forecasts} built={gap.built} ideal={gap.ideal} width={170.0}/>
+    <p class.ideal={gap.food_lost == 0}>{verdict(gap)}</p>
+    if gap.food_lost > 0 { <p class="lost">"−{gap.food_lost.with_commas()} mg"</p> }
+  </li>
+}
+
+view WhatNext(is_won: Bool) {
+  live next = Level.all.get(Int(play.level) + 1) else Level.wild
+
+  <div class="next">
+    <button class.primary={is_won} autofocus={is_won} on.click={play.start(@next)}>
+      if play.level == :wild { "Grow another" } else { "Next branch" }
+    </button>
+    <button class.primary={not is_won} autofocus={not is_won} on.click={play.start_over()}>
+      "Try again"
+    </button>
+  </div>
+}
+
+fn headline(review: Review) -> Text {
+  if review.percent() == 100 { return "Perfect!" }
+  ["A lean day", "A fair haul", "Well judged", "A feast"][review.stars()]
+}
+
+fn comparison(review: Review) -> Text {
+  gain = review.food - review.unbridged
+  if gain == 0 { return "The same as with no bridges." }
+  "{gain.abs().with_commas()} mg {if gain > 0 { "more" } else { "less" }} than with no bridges."
+}
+
+fn verdict(gap: GapReview) -> Text {
+  if gap.built == gap.ideal { return "Just right" }
+  if gap.ideal == 0 { return "Best skipped" }
+  if gap.built < gap.ideal { return "{gap.ideal - gap.built} too few" }
+  "{gap.built - gap.ideal} too many"
+}

@@ -1,0 +1,56 @@
+// The figures here were worked out separately, in floating point, from the shapes in levels.stet.
+import test_tabs { BrowserTab, css }
+import ./player { bridge_ants, open_game, play_through }
+
+with test_tabs
+
+fn score(tab: BrowserTab) -> List<Text> { tab.texts(css(".score h2, .score p")) }
+
+fn cards(tab: BrowserTab) -> List<Text> { tab.texts(css(".results h3, .results li p")) }
+
+test "stopping at each peak is perfect, and leads on to the next branch" {
+  tab = open_game()
+  tab.click("Switchback")
+  play_through(tab, [15, 13])
+  expect score(tab) == [
+    "Perfect!",
+    "2,729 mg",
+    "570 mg more than with no bridges.",
+    "The best possible is 2,729 mg.",
+  ]
+  expect cards(tab) == ["Gap 1: 15 ants", "Just right", "Gap 2: 13 ants", "Just right"]
+  expect tab.count(css(".score .earned")) == 3
+  tab.press("space")
+  expect tab.is_visible("Gap 1 of 3") and bridge_ants(tab) == 0
+}
+
+test "each gap is charged for its own mistake" {
+  tab = open_game()
+  tab.click("Switchback")
+  play_through(tab, [9, 0])
+  expect cards(tab)[..5] == ["Gap 1: 9 ants", "6 too few", "−50 mg", "Gap 2: 0 ants", "17 too few"]
+
+  // The first chart runs from 0 to 21 ants, across 156 units from x = 7.
+  expect chart_x(tab, "built").is_near(7.0 + 156.0 * 9.0 / 21.0, 0.1)
+  expect chart_x(tab, "ideal").is_near(7.0 + 156.0 * 15.0 / 21.0, 0.1)
+}
+
+fn chart_x(tab: BrowserTab, mark: Str) -> F64 {
+  tab.attribute(css("li:first-child circle.{mark}"), "cx")?.to_float() else panic("it has no mark")
+}
+
+test "holding too long loses food" {
+  tab = open_game()
+  play_through(tab, [23])
+  expect score(tab)[..2] == ["Well judged", "2,205 mg"] and tab.count(css(".score .earned")) == 2
+  expect cards(tab) == ["Gap 1: 23 ants", "4 too many", "−31 mg"]
+  expect tab.has_text(css(".coach"), "You won 91% of what bridges could add.")
+}
+
+test "a bridge that doesn't span is worse than none, and the branch can be tried again" {
+  tab = open_game()
+  play_through(tab, [3])
+  expect score(tab)[..3] == ["A lean day", "1,796 mg", "62 mg less than with no bridges."]
+  tab.press("enter")
+  expect tab.is_visible("Gap 1 of 1") and tab.is_visible("Forecast 1,858 mg")
+}

@@ -1,0 +1,20 @@
+import ./levels { Level }
+
+test "the food lost at each gap adds up to the shortfall" (level: Level, sizes: [u8; 5]) {
+  branch = level.branch(3)
+  var bridges = List<Size>()
+  for size in sizes[..branch.gaps.size] {
+    bridges.push(min(size / 2, branch.colony - bridges.sum()))
+  }
+
+  review = review_of(branch, bridges)
+  expect review.gaps.sum(gap => gap.food_lost) == review.best - review.food
+  expect review.gaps.all(gap => gap.forecasts.max() == gap.forecasts[gap.ideal])
+  expect review.gaps.all(gap => (gap.food_lost == 0) == (gap.built == gap.ideal))
+}
+
+test "stars go by the share of the possible gain" {
+  (food, stars) =
+    each((900, 0), (1499, 0), (1500, 1), (1849, 1), (1850, 2), (1969, 2), (1970, 3), (2000, 3))
+  expect Review { food, unbridged: 1000, best: 2000, gaps: [] }.stars() == stars
+}

@@ -1,0 +1,10 @@
+import icons { Icon }
+import ./rules/review { Stars }
+
+pub view StarRow(earned: Stars) {
+  <span class="stars" role="img" aria-label="{earned} of 3 stars">
+    for star in 1..=3 {
+      <span class.earned={star <= earned}><Icon name={icons.star}/></span>
+    }
+  </span>
+}
