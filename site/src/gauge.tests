@@ -1,6 +1,6 @@
 // The figures here were worked out separately, in floating point, from the shapes in levels.stet.
 import test_tabs { BrowserTab, css }
-import ./player { build, open_game, wait_for_bridge_ants }
+import ./player { branch_tab, build, open_game, wait_for_bridge_ants }
 
 with test_tabs
 
@@ -28,7 +28,7 @@ test "the forecast dips until the bridge spans, climbs to a peak, and then falls
 test "at night there's no forecast, only the length of the trail" {
   tab = open_game()
   expect tab.is_visible(css(".hill"))
-  tab.click("Moonrise")
+  tab.click(branch_tab("Moonrise"))
   tab.key_down("space")
   wait_for_bridge_ants(tab, 7)
   expect gauge(tab) == ["No forecast", "19 paces shorter"] and not tab.is_visible(css(".hill"))

@@ -1,6 +1,7 @@
 // The game that's being played, the player's hold on it, and the passing of time.
 import ./picture/motion { Motion }
 import ./picture/walkers { poses_on }
+import ./progress
 import ./rules/branch { Branch }
 import ./rules/forecast { best_food_with }
 import ./rules/game { Game }
@@ -103,7 +104,13 @@ fn advance(seconds: F64) {
     @forecasts.push(forecast(@game, @forecasts.size))
   }
 
-  if @phase == :finished and @review is none { @review = review_of(@game.branch, @game.bridges) }
+  if @phase == :finished and @review is none { finish() }
+}
+
+fn finish() {
+  outcome = review_of(@game.branch, @game.bridges)
+  progress.record(@level, outcome.stars())
+  @review = outcome
 }
 
 // The day of foraging passes in a few seconds, speeding up from dawn and slowing toward dusk.

@@ -36,3 +36,5 @@ pub fn play_through(tab: BrowserTab, bridges: [Int]) {
   for ants in bridges { build(tab, ants) }
   expect becomes_true(10s, () => tab.is_visible("Try again"))
 }
+
+pub fn branch_tab(title: Str) -> Text { css("[role=tab]", showing: title) }

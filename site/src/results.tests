@@ -1,6 +1,6 @@
 // The figures here were worked out separately, in floating point, from the shapes in levels.stet.
 import test_tabs { BrowserTab, css }
-import ./player { bridge_ants, open_game, play_through }
+import ./player { branch_tab, bridge_ants, open_game, play_through }
 
 with test_tabs
 
@@ -10,7 +10,7 @@ fn cards(tab: BrowserTab) -> List<Text> { tab.texts(css(".results h3, .results l
 
 test "stopping at each peak is perfect, and leads on to the next branch" {
   tab = open_game()
-  tab.click("Switchback")
+  tab.click(branch_tab("Switchback"))
   play_through(tab, [15, 13])
   expect score(tab) == [
     "Perfect!",
@@ -26,7 +26,7 @@ test "stopping at each peak is perfect, and leads on to the next branch" {
 
 test "each gap is charged for its own mistake" {
   tab = open_game()
-  tab.click("Switchback")
+  tab.click(branch_tab("Switchback"))
   play_through(tab, [9, 0])
   expect cards(tab)[..5] == ["Gap 1: 9 ants", "6 too few", "−50 mg", "Gap 2: 0 ants", "17 too few"]
 

@@ -9,6 +9,7 @@ header {
 h1 { margin: 0; font-size: clamp(1.15rem, 5vw, 1.5rem); white-space: nowrap; }
 .branches { justify-content: safe center; gap: 0.25rem; margin: 0; border: 0; box-shadow: none; }
 .branches :global([role="tab"]) { display: grid; height: 3rem; padding-inline: 0.6rem; place-content: center; gap: 0.1rem; }
+.branches :global(.stars) { font-size: 0.7rem; }
 .tools { display: flex; }
 
 @media (max-width: 70rem) {

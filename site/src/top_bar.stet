@@ -2,7 +2,9 @@
 import icons { Icon }
 import widgets/tabs
 import ./play
+import ./progress
 import ./rules/levels { Level }
+import ./stars { StarRow }
 
 pub view TopBar() {
   <header>
@@ -15,7 +17,10 @@ pub view TopBar() {
       selected={play.level}
       on.select={if value != play.level { play.start(value) }}
     >
-      view label(level) { <span>{level.title}</span> }
+      view label(level) {
+        <span>{level.title}</span>
+        <StarRow earned={progress.stars_on(level)}/>
+      }
     </tabs.Tabs>
     <div class="tools">
       <button

@@ -1,11 +1,11 @@
 import test_tabs { wait }
-import ./player { bridge_ants, build, census, open_game }
+import ./player { branch_tab, bridge_ants, build, census, open_game }
 
 with test_tabs
 
 test "Space builds on a branch that was just chosen, and each release moves on a gap" {
   tab = open_game()
-  tab.click("False Economy")
+  tab.click(branch_tab("False Economy"))
   expect census(tab)[0] == "170 walking" and tab.is_visible("Gap 1 of 3")
   build(tab, 2)
   expect tab.is_visible("Gap 2 of 3")
@@ -19,7 +19,7 @@ test "starting over in the middle of a hold frees every ant, and ignores the rel
   tab = open_game()
   tab.key_down("space")
   wait(1s)
-  tab.click(each("Start over", "Switchback"))
+  tab.click(each("Start over", branch_tab("Switchback")))
   tab.key_repeat("space")
   wait(1s)
   tab.key_up("space")
@@ -28,11 +28,11 @@ test "starting over in the middle of a hold frees every ant, and ignores the rel
 
 test "the wild branch is the same after starting over, and new on the next visit" {
   tab = open_game()
-  tab.click("Wild Branch")
+  tab.click(branch_tab("Wild Branch"))
   first = census(tab)
   tab.click("Start over")
   expect census(tab) == first
-  tab.click("Switchback")
-  tab.click("Wild Branch")
+  tab.click(branch_tab("Switchback"))
+  tab.click(branch_tab("Wild Branch"))
   expect census(tab) != first
 }

@@ -8,7 +8,7 @@ import ./spot { spot, spot_of }
 import ./walkers { corners }
 
 pub fn draw_guides(pen: Pen, game: Game, now: F64) {
-  stroke(pen, path_through(corners(game.trail)), 36.0, "rgb(255 240 200 / 0.14)")
+  stroke(pen, path_through(corners(game.trail)), 16.0, "rgb(255 240 200 / 0.16)")
   detour = shortest_trail(game.branch, [])
   if detour != game.trail {
     dot(pen, path_through(corners(detour)), "rgb(60 32 16 / 0.4)")

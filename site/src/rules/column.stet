@@ -1,6 +1,10 @@
 // How a walker moves along the trail, and onto a new one.
 import ./branch { Branch }
+import ./point { pace }
 import ./trail { Passage, Trail }
+
+// A column evens itself out over a march of about this length.
+const settling_march = 500 * pace
 
 // `position` is how far the ant is through its round trip, which starts and ends at the nest.
 pub data Ant { id: Int, position: Int }
@@ -12,6 +16,26 @@ pub fn line_up(colony: Size, trail: Trail) -> List<Ant> {
   List.filled_by(colony, id => {
     tenths = 10 * id + id * id % 7
     Ant { id, position: trail.round_trip() * tenths / (10 * colony) }
+  })
+}
+
+// Recruiting leaves holes in the column, and a shortcut leaves crowds. So each ant drifts toward an
+// even spacing, by a small part of its stride, while the column as a whole stays where it is.
+pub fn spread_out(ants: [Ant], trail: Trail, stride: Size) -> List<Ant> {
+  claim result.size == ants.size
+
+  first = ants.first() else return []
+  trip = trail.round_trip()
+  leads = List.filled_by(ants.size, rank => {
+    // Rounding can leave an ant just behind the first, which mustn't count as a whole trip ahead.
+    ahead = (ants[rank].position - first.position + pace).floor_mod(trip) - pace
+    ahead - trip * rank / ants.size
+  })
+
+  usual_lead = leads.sum() / ants.size
+  List.filled_by(ants.size, rank => {
+    drift = (usual_lead - leads[rank]) * min(stride, settling_march) / settling_march
+    Ant { ..ants[rank], position: (ants[rank].position + drift).floor_mod(trip) }
   })
 }
 

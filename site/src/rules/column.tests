@@ -1,4 +1,4 @@
-import ./point { pace }
+import ./point { in_paces }
 import ./samples { notched }
 import ./trail { shortest_trail }
 
@@ -27,4 +27,10 @@ test "whatever its stride, an ant reaches a gap twice in each round trip" (start
 test "a new trail keeps an ant's heading, and its part of the way to the gap" {
   (before, after) = each((0, 0), (250, 94), (750, 506), (1000, 600), (1250, 694), (1750, 1106))
   expect ant_at(before).rerouted(notched, detour, shortcut) == ant_at(after)
+}
+
+test "a crowd spreads out evenly about its middle, even across the nest" {
+  var ants: List<Ant> = [ant_at(1970), ant_at(1990), ant_at(10), ant_at(30)]
+  for _ in 0..100 { ants = spread_out(ants, detour, 50 * pace) }
+  expect ants.map(ant => in_paces(ant.position)) == [1250, 1750, 250, 750]
 }

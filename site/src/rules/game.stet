@@ -1,6 +1,6 @@
 // One play of a branch. A bridge is built at each gap in turn, and then the colony forages.
 import ./branch { Branch }
-import ./column { Ant, line_up }
+import ./column { Ant, line_up, spread_out }
 import ./harvest { day_march, food_gathered }
 import ./trail { Trail, is_shortest, is_supported, shortest_trail }
 
@@ -72,6 +72,7 @@ pub fn Game.march(edit self, stride: Size, is_holding: Bool) -> List<Ant> {
   }
 
   @walkers = @walkers.map(ant => ant.advanced(@trail, stride))
+  if not is_holding and not @bridges.is_empty() { @walkers = spread_out(@walkers, @trail, stride) }
   joining
 }
 

@@ -1,0 +1,19 @@
+// The stars that have been earned, which the browser keeps between visits.
+import json { Json }
+import storage
+import ./rules/levels { Level }
+import ./rules/review { Stars }
+
+// The keys are the levels' names.
+data Progress { stars: Map<Text, Stars> = Map() }
+Progress is Json
+
+live saved = storage.slot("progress", Progress {})
+
+pub fn stars_on(level: Level) -> Stars { @saved.value.stars.get(level.name) else 0 }
+
+pub fn record(level: Level, stars: Stars) { @saved.change(it => it.keep_best(level.name, stars)) }
+
+fn Progress.keep_best(edit self, name: Str, earned: Stars) {
+  @stars[name] = max(earned, @stars.get(name) else 0)
+}
