@@ -2,6 +2,8 @@
 import browser
 import ../rules/branch { Branch }
 import ../rules/game { Game }
+import ../rules/harvest { day_march }
+import ../rules/levels { Light }
 import ../rules/payoff { Payoff }
 import ./bark { bark_pattern }
 import ./bridges { bridge_poses }
@@ -11,6 +13,7 @@ import ./effects { draw_dropped_crumbs, draw_payoff }
 import ./forest { draw_forest, paint_forest }
 import ./guides { draw_guides }
 import ./landmarks { draw_fig, draw_nest, draw_nest_shadow }
+import ./lighting { draw_motes, draw_sun, tint }
 import ./motion { Motion }
 import ./plants { Plants, grow_plants }
 import ./spot { Spot, spot, spot_of }
@@ -25,12 +28,13 @@ pub fn Textures.new() -> Textures {
   Textures { forest: paint_forest(), bark: bark_pattern(), sprites: paint_sprites() }
 }
 
-pub type Scene { textures: Textures, wood: Wood, plants: Plants }
+pub type Scene { textures: Textures, wood: Wood, plants: Plants, light: Light }
 
-pub fn Scene.new(textures: Textures, branch: Branch) -> Scene {
-  Scene { textures, wood: carve(branch), plants: grow_plants(branch) }
+pub fn Scene.new(textures: Textures, branch: Branch, light: Light) -> Scene {
+  Scene { textures, wood: carve(branch), plants: grow_plants(branch), light }
 }
 
+// The ants go on after the tint, so that they stand out at night.
 pub fn Scene.draw(
   self,
   pen: Pen,
@@ -40,18 +44,36 @@ pub fn Scene.draw(
   motion: Motion,
   payoff: Payoff?,
 ) {
+  day_part = F64(game.foraged) / F64(day_march)
   draw_forest(pen, @textures.forest, screen)
-  origin = camera.on_screen(spot(0.0, 0.0), screen)
-  pen.translate(origin.x, origin.y)
-  pen.scale(camera.zoom, camera.zoom)
+  through_camera(pen, screen, camera, () => @draw_branch(pen, game.branch))
+  tint(pen, screen, @light, day_part)
+  through_camera(pen, screen, camera, () => @draw_colony(pen, game, motion, payoff))
+  draw_sun(pen, screen, day_part)
+  draw_motes(pen, screen, @light, motion.now)
+}
 
+fn Scene.draw_branch(self, pen: Pen, branch: Branch) {
   @plants.draw(pen)
   @wood.draw(pen, @textures.bark)
+  draw_nest(pen, spot_of(branch.nest))
+  draw_fig(pen, spot_of(branch.food))
+}
+
+fn Scene.draw_colony(self, pen: Pen, game: Game, motion: Motion, payoff: Payoff?) {
   draw_guides(pen, game, motion.now)
-  draw_nest(pen, spot_of(game.branch.nest))
-  draw_fig(pen, spot_of(game.branch.food))
   draw_ants(pen, @textures.sprites, bridge_poses(game.branch, motion) + walker_poses(game, motion))
   draw_nest_shadow(pen, spot_of(game.branch.nest))
   draw_dropped_crumbs(pen, motion)
   if payoff is some(latest) { draw_payoff(pen, latest, game, motion) }
+}
+
+// Runs `paint` with the pen measuring in paces, and not in screen pixels.
+fn through_camera(pen: Pen, screen: Spot, camera: Camera, paint: fn()) {
+  origin = camera.on_screen(spot(0.0, 0.0), screen)
+  pen.save()
+  pen.translate(origin.x, origin.y)
+  pen.scale(camera.zoom, camera.zoom)
+  paint()
+  pen.restore()
 }
