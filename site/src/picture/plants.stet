@@ -5,15 +5,15 @@ import random { Rng }
 import ../rules/branch { Branch }
 import ../rules/gap { Edge }
 import ./brush { Pen, add_leaf, fill, path_through, pick, stroke }
-import ./spot { Spot, spot, spot_of, toward }
+import ./spot { Spot, spot, toward }
 import ./wood { edge_at, mouth }
 
 const up = -pi / 2.0
 
-// Everything of one color is in one path, which is quick to draw.
+// Everything of one color is in one path.
 pub type Plants { stems: Path2D, shaded: Path2D, sunlit: Path2D, stalks: Path2D, caps: Path2D }
 
-pub fn grow_plants(branch: Branch) -> Plants {
+pub fn grow_plants(branch: Branch, from_x: F64, to_x: F64) -> Plants {
   plants = Plants {
     stems: Path2D(),
     shaded: Path2D(),
@@ -22,8 +22,8 @@ pub fn grow_plants(branch: Branch) -> Plants {
     caps: Path2D(),
   }
 
-  var rng = random.new(branch.colony), x = -1_000.0
-  while x < spot_of(branch.food).x + 1_000.0 {
+  var rng = random.new(branch.colony), x = from_x
+  while x < to_x {
     if has_wood(branch, :top, x) {
       root = edge_at(:top, x) + spot(0.0, 5.0)
       match rng.below(7) {

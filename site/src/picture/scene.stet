@@ -12,26 +12,35 @@ import ./camera { Camera }
 import ./effects { draw_dropped_crumbs, draw_payoff }
 import ./forest { draw_forest, paint_forest }
 import ./guides { draw_guides }
-import ./landmarks { draw_fig, draw_nest, draw_nest_shadow }
+import ./landmarks { draw_nest_shadow }
 import ./lighting { draw_motes, draw_sun, tint }
 import ./motion { Motion }
-import ./plants { Plants, grow_plants }
+import ./scenery { Scenery, new_scenery_sheet }
 import ./spot { Spot, spot, spot_of }
 import ./sprites { draw_ants, paint_sprites }
 import ./walkers { walker_poses }
-import ./wood { Wood, carve }
 
-// These are slow to paint, and are the same for every branch.
-pub type Textures { forest: HTMLCanvasElement, bark: CanvasPattern, sprites: HTMLCanvasElement }
-
-pub fn Textures.new() -> Textures {
-  Textures { forest: paint_forest(), bark: bark_pattern(), sprites: paint_sprites() }
+// These are slow to make, and are the same for every branch.
+pub type Textures {
+  forest: HTMLCanvasElement,
+  bark: CanvasPattern,
+  sprites: HTMLCanvasElement,
+  sheet: Pen,
 }
 
-pub type Scene { textures: Textures, wood: Wood, plants: Plants, light: Light }
+pub fn Textures.new() -> Textures {
+  Textures {
+    forest: paint_forest(),
+    bark: bark_pattern(),
+    sprites: paint_sprites(),
+    sheet: new_scenery_sheet(),
+  }
+}
+
+pub type Scene { textures: Textures, scenery: Scenery, light: Light }
 
 pub fn Scene.new(textures: Textures, branch: Branch, light: Light) -> Scene {
-  Scene { textures, wood: carve(branch), plants: grow_plants(branch), light }
+  Scene { textures, scenery: Scenery(branch, textures.bark, textures.sheet), light }
 }
 
 // The ants go on after the tint, so that they stand out at night.
@@ -46,18 +55,11 @@ pub fn Scene.draw(
 ) {
   day_part = F64(game.foraged) / F64(day_march)
   draw_forest(pen, @textures.forest, screen)
-  through_camera(pen, screen, camera, () => @draw_branch(pen, game.branch))
+  through_camera(pen, screen, camera, () => @scenery.draw(pen))
   tint(pen, screen, @light, day_part)
   through_camera(pen, screen, camera, () => @draw_colony(pen, game, motion, payoff))
   draw_sun(pen, screen, day_part)
   draw_motes(pen, screen, @light, motion.now)
-}
-
-fn Scene.draw_branch(self, pen: Pen, branch: Branch) {
-  @plants.draw(pen)
-  @wood.draw(pen, @textures.bark)
-  draw_nest(pen, spot_of(branch.nest))
-  draw_fig(pen, spot_of(branch.food))
 }
 
 fn Scene.draw_colony(self, pen: Pen, game: Game, motion: Motion, payoff: Payoff?) {

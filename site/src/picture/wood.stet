@@ -6,8 +6,8 @@ import ../rules/gap { Edge, Gap, Wall, at_mouth, half_thickness }
 import ./brush { Pen, fill, path_through, pick, stroke }
 import ./spot { Spot, spot, spot_of }
 
-// The branch runs on this far to each side, which is past the edge of any screen.
-const overrun = 6_000.0
+// The branch runs on this far to each side of the nest, which is past the edges of the scenery.
+const overrun = 3_200.0
 
 // A gap is drawn this much narrower than the rules have it, so that the column has room at its tip.
 const margin = 6.0
