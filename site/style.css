@@ -60,3 +60,13 @@ main {
   .deck { grid-template-columns: minmax(0, 1fr); padding: 0.75rem 1rem; }
   .deck .controls { order: 1; }
 }
+
+/* A phone on its side has the controls beside the picture. */
+@media (max-height: 34rem) and (min-width: 35rem) {
+  .game { grid-template: 1fr / minmax(0, 1fr) 19rem; }
+  .stage { min-height: 0; }
+  .deck { grid-template-columns: minmax(0, 1fr); padding: 0.5rem 1rem; }
+  .deck .controls { order: 1; }
+  .deck .gauge .hill { display: none; }
+  .game > section.results { align-content: start; height: 0; min-height: 100%; overflow-y: auto; }
+}

@@ -1,5 +1,5 @@
 import test_tabs { css, wait }
-import ./player { build, census, open_game }
+import ./player { branch_tab, build, census, hold_button, open_game, play_through }
 
 with test_tabs
 
@@ -24,4 +24,16 @@ test "a bridge that's too short keeps its ants and saves nothing" {
   tab = open_game()
   build(tab, 4)
   expect census(tab) == ["86 walking", "4 in bridges", "968 paces of trail", "0 saved"]
+}
+
+test "the button and the results fit a phone, either way up" {
+  set_time_limit(120s)
+  (width, height) = each((360, 660), (740, 360))
+  tab = open_game()
+  tab.resize(width, height)
+  tab.click(branch_tab("Lightning Scar"))
+  button = tab.bounding_box(hold_button)
+  expect button.y + button.height <= F64(height) and not tab.overflows_horizontally(css("html"))
+  play_through(tab, [0, 0, 0, 0])
+  expect not tab.overflows_horizontally(css("html"))
 }

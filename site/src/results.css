@@ -38,5 +38,6 @@ h3 { width: 100%; margin: 0; font: 700 0.85rem var(--font-sans); }
 @media (max-width: 70rem) {
   .results { flex-wrap: wrap; column-gap: 1rem; padding-inline: 0.75rem; }
   ol { order: 1; flex-wrap: wrap; width: 100%; }
-  li { flex: 1 1 6.5rem; max-width: 11rem; }
+  li { width: clamp(7.25rem, 18%, 12rem); padding-inline: 0.45rem; font-size: 0.7rem; }
+  h3 { font-size: 0.8rem; }
 }

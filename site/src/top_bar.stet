@@ -7,6 +7,13 @@ import ./rules/levels { Level }
 import ./stars { StarRow }
 
 pub view TopBar() {
+  // On a phone the tabs scroll sideways, and the next branch's may be out of sight.
+  task reveal_tab {
+    restart on play.level
+
+    Window.scroll_into_view("title-{play.level.name}")
+  }
+
   <header>
     <h1>"The Living Shortcut"</h1>
     <tabs.Tabs
@@ -18,7 +25,7 @@ pub view TopBar() {
       on.select={if value != play.level { play.start(value) }}
     >
       view label(level) {
-        <span>{level.title}</span>
+        <span id="title-{level.name}">{level.title}</span>
         <StarRow earned={progress.stars_on(level)}/>
       }
     </tabs.Tabs>

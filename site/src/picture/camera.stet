@@ -4,7 +4,7 @@ import ../rules/game { Game }
 import ../rules/gap { at_mouth }
 import ./spot { Spot, spot, spot_of }
 
-const end_margin = 170.0
+const end_margin = 200.0
 
 // `zoom` is in screen pixels to the pace.
 pub data Camera { center: Spot, zoom: F64 }

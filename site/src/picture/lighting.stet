@@ -7,7 +7,7 @@ import ./motion { eased }
 import ./pose { quirk }
 import ./spot { Spot, spot }
 
-const moonlight: Vec3<F64> = vec3(112.0, 146.0, 235.0)
+const moonlight: Vec3<F64> = vec3(100.0, 150.0, 255.0)
 const noon: Vec3<F64> = vec3(255.0, 255.0, 255.0)
 const sunset: Vec3<F64> = vec3(255.0, 200.0, 170.0)
 
@@ -20,6 +20,14 @@ pub fn tint(pen: Pen, screen: Spot, light: Light, day_part: F64) {
   pen.global_composite_operation = :multiply
   pen.fill_style = "rgb({color.x} {color.y} {color.z})"
   pen.fill_rect(0, 0, screen.x, screen.y)
+
+  // Brown bark only turns gray under blue light, so the moon adds some blue of its own.
+  if light == :night {
+    pen.global_composite_operation = :screen
+    pen.fill_style = "rgb(6 14 52 / {(1.0 - eased(3.0 * day_part)).to_fixed(2)})"
+    pen.fill_rect(0, 0, screen.x, screen.y)
+  }
+
   pen.restore()
 }
 
