@@ -37,3 +37,11 @@ test "the button and the results fit a phone, either way up" {
   play_through(tab, [0, 0, 0, 0])
   expect not tab.overflows_horizontally(css("html"))
 }
+
+test "clicking about at random breaks nothing" {
+  set_time_limit(120s)
+  tab = open_game()
+  tab.set_frame_rate(2)
+  tab.run_random_steps(40)
+  expect tab.title() == "The Living Shortcut"
+}

@@ -44,16 +44,16 @@ fn toggle() {
   if play.is_holding { play.let_go(:click) } else { play.press(:click) }
 }
 
-pub fn press_key(event: KeyEvent) {
-  if event.key != " " or play.phase != :building { return }
+pub fn press_space(event: KeyEvent) {
+  if play.phase != :building { return }
   event.prevent_default()
   if event.repeat { return }
   Window.focus("hold")
   play.press(:space_bar)
 }
 
-pub fn release_key(event: KeyEvent) {
-  if event.key != " " or not play.is_holding { return }
+pub fn release_space(event: KeyEvent) {
+  if not play.is_holding { return }
 
   // Some browsers would otherwise click whichever button has the focus.
   event.prevent_default()

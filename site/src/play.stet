@@ -10,6 +10,7 @@ import ./rules/levels { Level }
 import ./rules/payoff { latest_payoff }
 import ./rules/point { in_paces, pace }
 import ./rules/review { Review, review_of }
+import ./sound
 
 // These are in paces a second. Time slows during a hold, so that each recruit can be judged.
 const marching_speed = 64.0
@@ -73,6 +74,7 @@ pub fn move_on() {
   if @phase != :building or @is_holding { return }
   @motion.leave(@game.trail)
   @game.release()
+  sound.release(@game.trail.uses_bridge(@game.bridges.size - 1))
   if @phase == :building { @forecasts = [forecast(@game, 0)] }
 }
 
@@ -104,12 +106,14 @@ fn advance(seconds: F64) {
     @forecasts.push(forecast(@game, @forecasts.size))
   }
 
+  if not joined.is_empty() and @payoff is some(payoff) { sound.recruit(payoff, @game.recruits) }
   if @phase == :finished and @review is none { finish() }
 }
 
 fn finish() {
   outcome = review_of(@game.branch, @game.bridges)
   progress.record(@level, outcome.stars())
+  sound.fanfare(outcome.stars())
   @review = outcome
 }
 

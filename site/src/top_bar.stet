@@ -1,9 +1,11 @@
 // The title, the choice of branch, and the buttons that always apply.
 import icons { Icon }
 import widgets/tabs
+import ./commands { Command }
 import ./play
 import ./progress
 import ./rules/levels { Level }
+import ./sound
 import ./stars { StarRow }
 
 pub view TopBar() {
@@ -30,14 +32,24 @@ pub view TopBar() {
       }
     </tabs.Tabs>
     <div class="tools">
-      <button
-        class="ghost icon"
-        aria-label="Start over"
-        data-tip="Start over"
-        on.click={play.start_over()}
-      >
-        <Icon name={icons.rotate_ccw}/>
-      </button>
+      <Tool command={:start_over}><Icon name={icons.rotate_ccw}/></Tool>
+      <Tool command={:toggle_sound} aria-pressed={sound.is_muted}>
+        <Icon name={if sound.is_muted { icons.volume_x } else { icons.volume_2 }}/>
+      </Tool>
+      <Tool command={:show_help}><Icon name={icons.circle_question_mark}/></Tool>
     </div>
   </header>
+}
+
+view Tool(command: Command, children: view(), ...button) {
+  listed = commands.all.first_where(entry => entry.id == command) else return
+  <button
+    class="ghost icon"
+    aria-label={listed.label}
+    data-tip={listed.label}
+    on.click={commands.run(command)}
+    ...
+  >
+    children()
+  </button>
 }

@@ -1,0 +1,34 @@
+// What the top bar's buttons and their shortcuts do.
+import widgets/shortcuts
+import ./play
+import ./sound
+
+pub type Command = skip_gap | start_over | toggle_sound | show_help
+
+pub const all: List<shortcuts.Command<Command>> = [
+  shortcuts.Command { id: Command.skip_gap, label: "Skip this gap", keys: "s" },
+  shortcuts.Command { id: Command.start_over, label: "Start over", keys: "r" },
+  shortcuts.Command { id: Command.toggle_sound, label: "Mute", keys: "m" },
+  shortcuts.Command { id: Command.show_help, label: "How to play", keys: "?" },
+]
+
+pub var is_help_open = false
+var listener = shortcuts.Listener()
+
+pub fn run(command: Command) {
+  match command {
+    :skip_gap => play.move_on()
+    :start_over => play.start_over()
+    :toggle_sound => sound.toggle()
+    :show_help => {
+      play.interrupt()
+      @is_help_open = true
+    }
+  }
+}
+
+pub fn close_help() { @is_help_open = false }
+
+pub fn press_key(event: KeyEvent) {
+  if not event.repeat and @listener.press(event, all) is some(command) { run(command) }
+}
