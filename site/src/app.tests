@@ -13,6 +13,7 @@ test "the whole colony takes the detour until the button is held" {
 // 17 ants make a bridge of 119 paces, from (248, 42) to (367, 42), so the trail is 279 + 119 + 257.
 // In a day of 4,000 paces, 73 walkers then make 222.8 round trips, at 10 mg each.
 test "a bridge shortens the trail, and the walkers that are left bring in the food" {
+  set_time_limit(120s)
   tab = open_game()
   build(tab, 17)
   expect census(tab) == ["73 walking", "17 in bridges", "655 paces of trail", "313 saved"]

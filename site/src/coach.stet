@@ -5,15 +5,24 @@ import ./rules/levels { Level }
 import ./rules/payoff { Payoff }
 
 pub view Coach() {
-  live advice = if play.review is some(review) {
-    "You won {review.percent()}% of what bridges could add. A ring marks the best place to stop."
-  } else if play.is_holding or play.payoff is not none {
-    while_building(play.payoff)
-  } else {
-    about_last_bridge(play.game) else introduction(play.level)
+  <p class="coach" role="status">{advice()}</p>
+}
+
+fn advice() -> Text {
+  if play.game.walkers.is_empty() {
+    return "The whole colony is bridge. Nobody is left to carry food."
   }
 
-  <p class="coach" role="status">{@advice}</p>
+  if play.review is some(review) {
+    return "You won {review.percent()}% of what bridges could add. Rings mark where to stop."
+  }
+
+  if play.is_holding { return while_building(play.payoff) }
+  if play.game.recruits > 0 {
+    return "Hold again to carry on with this bridge, or finish it here."
+  }
+
+  about_last_bridge(play.game) else introduction(play.level)
 }
 
 table introduction(level: Level) -> Text {
@@ -40,9 +49,6 @@ fn while_building(latest: Payoff?) -> Text {
 fn about_last_bridge(game: Game) -> Text? {
   ants = try game.bridges.last()
   place = game.bridges.size - 1
-  if game.walkers.is_empty() {
-    return "The whole colony is bridge. Nobody is left to carry food."
-  }
 
   if ants == 0 { return "No ants joined, so that gap has no bridge." }
   if game.trail.uses_bridge(place) { return "The column takes your bridge of {ants} ants." }

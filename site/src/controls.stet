@@ -17,6 +17,7 @@ pub view Controls() {
   </section>
 }
 
+// The empty on.pointermove makes the button follow a pointer that slides off it.
 view HoldButton() {
   <button
     id="hold"
@@ -29,6 +30,7 @@ view HoldButton() {
     on.pointerup={play.let_go(:pointer(event.id))}
     on.pointercancel={play.interrupt()}
     on.contextmenu.prevent={}
+    on.keydown.enter={if event.repeat { event.prevent_default() }}
     on.click={if event.click_count == 0 { toggle() }}
   >
     <strong>

@@ -34,6 +34,7 @@ test "an interrupted touch leaves the bridge unfinished, to carry on with or to 
   built = bridge_ants(tab)
   wait(1s)
   expect bridge_ants(tab) == built and tab.is_visible("Gap 1 of 1")
+  expect tab.is_visible("Hold again to carry on with this bridge, or finish it here.")
 
   tab.finger_down(hold_button, 40.0, 20.0)
   wait(1s)
@@ -66,4 +67,16 @@ test "a gap can be skipped without losing an ant" {
   tab = open_game()
   tab.click("Skip this gap")
   expect bridge_ants(tab) == 0 and tab.is_visible(css(".tally"))
+}
+
+test "keeping Enter down doesn't click through the gaps" {
+  tab = open_game()
+  tab.key_down("enter")
+  for _ in 0..3 { tab.key_repeat("enter") }
+  tab.key_up("enter")
+  expect tab.is_visible("Let go to finish")
+
+  // The mouse can end that hold too.
+  tab.click(hold_button)
+  expect tab.is_visible(css(".tally"))
 }

@@ -17,6 +17,7 @@ view Forecast() {
     "Forecast " <b>"{latest.with_commas()} mg"</b>
   </p>
   <LastAnt/>
+  if play.phase == :building and play.payoff is none { <small>"Let go when it peaks"</small> }
   <div><Hill forecasts={play.forecasts} built={play.forecasts.size - 1} room={26}/></div>
 }
 

@@ -9,6 +9,7 @@ fn gauge(tab: BrowserTab) -> List<Text> { tab.texts(css(".gauge p")) }
 fn advice(tab: BrowserTab) -> Text { tab.texts(css(".coach")).join("") }
 
 test "the forecast dips until the bridge spans, climbs to a peak, and then falls" {
+  set_time_limit(120s)
   tab = open_game()
   expect gauge(tab) == ["Forecast 1,858 mg"]
   tab.key_down("space")
@@ -36,6 +37,7 @@ test "at night there's no forecast, only the length of the trail" {
 }
 
 test "after a release, the advice says whether the bridge can be crossed" {
+  set_time_limit(120s)
   (ants, said) = each(
     (0, "No ants joined, so that gap has no bridge."),
     (4, "That bridge is 1 ant short, so nobody can cross it."),

@@ -56,8 +56,9 @@ fn begin(take branch: Branch) {
   @holder = none
 }
 
+// A real press takes over from a click, so that a hold is never left stuck on.
 pub fn press(hand: Hand) {
-  if @phase == :building and not @is_holding { @holder = hand }
+  if @phase == :building and (@holder is none or @holder == Hand.click) { @holder = hand }
 }
 
 // Only the hand that began a hold can end it, so that a second finger doesn't skip a gap.

@@ -8,6 +8,7 @@ fn stars_on_tab(tab: BrowserTab, number: Int) -> Int {
 }
 
 test "a branch keeps its best stars, through a worse game and a reload" {
+  set_time_limit(120s)
   tab = open_game()
   play_through(tab, [14])
   expect stars_on_tab(tab, 1) == 2

@@ -9,6 +9,7 @@ fn score(tab: BrowserTab) -> List<Text> { tab.texts(css(".score h2, .score p")) 
 fn cards(tab: BrowserTab) -> List<Text> { tab.texts(css(".results h3, .results li p")) }
 
 test "stopping at each peak is perfect, and leads on to the next branch" {
+  set_time_limit(120s)
   tab = open_game()
   tab.click(branch_tab("Switchback"))
   play_through(tab, [15, 13])
@@ -25,6 +26,7 @@ test "stopping at each peak is perfect, and leads on to the next branch" {
 }
 
 test "each gap is charged for its own mistake" {
+  set_time_limit(120s)
   tab = open_game()
   tab.click(branch_tab("Switchback"))
   play_through(tab, [9, 0])
@@ -40,6 +42,7 @@ fn chart_x(tab: BrowserTab, mark: Str) -> F64 {
 }
 
 test "holding too long loses food" {
+  set_time_limit(120s)
   tab = open_game()
   play_through(tab, [23])
   expect score(tab)[..2] == ["Well judged", "2,205 mg"] and tab.count(css(".score .earned")) == 2

@@ -12,20 +12,22 @@ pub data Camera { center: Spot, zoom: F64 }
 // A game opens on the whole branch for this many seconds.
 const opening_shot = 1.6
 
-// Where the camera would like to be. It leans in while the button is held.
+// Where the camera would like to be. It leans in during a hold, until the bridge nears the mouth.
 pub fn framing(game: Game, seconds: F64, is_holding: Bool, screen: Spot) -> Camera {
   whole = overview(game.branch, screen)
   place = game.current_place() else return whole
   if seconds < opening_shot and not is_holding { return whole }
 
   gap = game.branch.gaps[place]
-  in_view = if is_holding { spot(480.0, 580.0) } else { spot(620.0, 790.0) }
+  creep = gap.span(game.recruits)?.creep else 0
+  is_close = is_holding and creep < at_mouth * 2 / 3
+  in_view = if is_close { spot(480.0, 580.0) } else { spot(620.0, 790.0) }
   zoom = max(min(screen.x / in_view.x, screen.y / in_view.y), whole.zoom)
 
   // There's no point in panning past the nest or the food.
   leeway = max(whole.center.x + end_margin - screen.x / zoom / 2.0, 0.0)
   x = F64(gap.x).clamp(whole.center.x - leeway, whole.center.x + leeway)
-  y = if is_holding { spot_of(gap.wall_at(:left, at_mouth * 2 / 5)).y } else { 0.0 }
+  y = if is_close { spot_of(gap.wall_at(:left, at_mouth * 2 / 5)).y } else { 0.0 }
   Camera { center: spot(x, y + whole.center.y), zoom }
 }
 

@@ -21,3 +21,13 @@ test "the current gap is always in view, and at the end so is the whole trail" (
   camera = framing(game, 9.0, false, screen)
   expect [game.branch.nest, game.branch.food].all(end => shows(camera, spot_of(end), screen))
 }
+
+test "a bridge stays in view all the way to the mouth" {
+  screen = each(spot(1280.0, 560.0), spot(436.0, 276.0))
+  var game = Game(each(Level.first_crack, Level.moonrise).branch(0))
+  while game.recruits < 60 {
+    _ = game.march(500, true)
+    span = game.branch.gaps[0].span(game.recruits) else continue
+    expect shows(framing(game, 9.0, true, screen), spot_of(span.left), screen)
+  }
+}
