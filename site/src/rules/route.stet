@@ -38,9 +38,9 @@ fn step_cost(prices: Prices, from: Stop, to: Stop) -> Int {
 pub spec fn is_route(gaps: [Gap], stops: [Stop], route: [Stop]) -> Bool {
   if route.size <= 1 { return route.size == 1 and stops.first() == route[0] }
   last = route.size - 1
-  stops.has(route[last])
+  is_route(gaps, stops, route[..last])
+    and stops.has(route[last])
     and can_walk(gaps, route[last - 1], route[last])
-    and is_route(gaps, stops, route[..last])
 }
 
 pub spec fn cost_of(prices: Prices, route: [Stop]) -> Int {
