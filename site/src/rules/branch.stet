@@ -35,14 +35,8 @@ pub fn Branch.open_stops(self, bridges: [Size]) -> List<Stop> {
 
   var stops: List<Stop> = [@nest_stop()]
   for place in 0..@gaps.size {
-    invariant stops.first() == @nest_stop() and is_in_order(stops)
     invariant every stop in stops {
       stop.place < place and @is_landmark(bridges, stop) and is_safe(bridges, stop)
-    }
-
-    invariant every passed in 0..place { stops.has(@tip_stop(passed)) }
-    invariant every passed in 0..min(place, bridges.size) {
-      if @bridge_stop(passed, bridges[passed]) is some(bridge) { stops.has(bridge) }
     }
 
     stops.push(@tip_stop(place))

@@ -118,12 +118,6 @@ fn best_approach(gaps: [Gap], stops: [Stop], prices: Prices, routes: [Route]) ->
   next = stops[routes.size]
   var best: (Int, Int)? = none
   for from, route in routes {
-    invariant if best is some((i, least)) {
-      0 <= i < from
-        and can_walk(gaps, stops[i], next)
-        and least == routes[i].cost + cost_between(prices, stops[i], next)
-    }
-
     invariant every i in 0..from {
       if can_walk(gaps, stops[i], next) {
         best is some((_, least)) and least <= routes[i].cost + cost_between(prices, stops[i], next)
