@@ -47,3 +47,13 @@ test "after a release, the advice says whether the bridge can be crossed" {
   build(tab, ants)
   expect advice(tab) == said
 }
+
+test "the forecast starts afresh at the next gap, and counts the bridge before it" {
+  tab = open_game()
+  tab.click(branch_tab("Switchback"))
+  build(tab, 9)
+  expect gauge(tab) == ["Forecast 2,411 mg"]
+  tab.key_down("space")
+  wait_for_bridge_ants(tab, 9 + 12)
+  expect gauge(tab) == ["Forecast 2,651 mg", "+12 mg"]
+}

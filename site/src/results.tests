@@ -57,3 +57,8 @@ test "a bridge that doesn't span is worse than none, and the branch can be tried
   tab.press("enter")
   expect tab.is_visible("Gap 1 of 1") and tab.is_visible("Forecast 1,858 mg")
 }
+
+test "a bridge at a gap that didn't need one was best skipped" {
+  expect verdict(GapReview { forecasts: [90, 80, 70], built: 2, ideal: 0, food_lost: 20 })
+    == "Best skipped"
+}

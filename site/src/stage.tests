@@ -1,12 +1,18 @@
 import test_tabs { BrowserTab, TestColor, css, wait }
-import ./player { branch_tab, build, open_game }
+import ./player { branch_tab, build, open_game, wait_for_bridge_ants }
 
 with test_tabs
 
 // The color at a place on the branch, while the camera shows all of one that's `length` paces long.
-fn color_on_branch(tab: BrowserTab, length: F64, x: F64, y: F64) -> TestColor {
+fn color_on_branch(
+  tab: BrowserTab,
+  length: F64,
+  x: F64,
+  y: F64,
+  paces_high: F64 = 840.0,
+) -> TestColor {
   box = tab.bounding_box(css("canvas"))
-  zoom = box.height / 840.0
+  zoom = box.height / paces_high
   across = box.width / 2.0 + (x - length / 2.0) * zoom
   tab.color_at(css("canvas"), across, box.height / 2.0 + (y + 20.0) * zoom)
 }
@@ -49,4 +55,28 @@ test "a night branch is lit in blue" {
   wait(200ms)
   wood = color_on_branch(tab, 840.0, 0.0, 120.0)
   expect wood.b >= wood.r
+}
+
+test "the second bridge is drawn in the second gap" {
+  tab = open_game()
+  tab.set_reduced_motion(true)
+  tab.click(branch_tab("Switchback"))
+  for ants in [0, 13] { build(tab, ants) }
+  wait(700ms)
+
+  // The trail crosses from (520, 30) to (611, 30).
+  expect 20.any_below(i => is_amber(color_on_branch(tab, 820.0, 545.0 + 2.0 * F64(i), 50.0)))
+}
+
+test "during a hold, a dotted line runs from the nest to the end of the bridge" {
+  tab = open_game()
+  tab.set_reduced_motion(true)
+  tab.key_down("space")
+  wait_for_bridge_ants(tab, 17)
+
+  // The line is from (0, 170) to (248, 42), and nothing else there is nearly white.
+  expect 20.any_below(i => {
+    x = 170.0 + F64(i)
+    color_on_branch(tab, 600.0, x, 170.0 - 128.0 * x / 248.0, paces_high: 790.0).b > 210
+  })
 }
