@@ -9,9 +9,18 @@ const settling_march = 500 * pace
 // `position` is how far the ant is through its round trip, which starts and ends at the nest.
 pub data Ant { id: Int, position: Int }
 
+pub spec fn ids(ants: [Ant]) -> [Int] { ants.map(ant => ant.id) }
+
+// The ids go up along the column, so no two are the same.
+pub spec fn are_in_rank(ants: [Ant]) -> Bool {
+  every later in 0..ants.size {
+    every earlier in 0..later { ants[earlier].id < ants[later].id }
+  }
+}
+
 // Spreads a colony round the trail, a little unevenly so that its two lanes aren't in step.
 pub fn line_up(colony: Size, trail: Trail) -> List<Ant> {
-  claim result.size == colony
+  claim result.size == colony and are_in_rank(result)
 
   List.filled_by(colony, id => {
     tenths = 10 * id + id * id % 7
@@ -22,7 +31,7 @@ pub fn line_up(colony: Size, trail: Trail) -> List<Ant> {
 // Recruiting leaves holes in the column, and a shortcut leaves crowds. So each ant drifts toward an
 // even spacing, by a small part of its stride, while the column as a whole stays where it is.
 pub fn spread_out(ants: [Ant], trail: Trail, stride: Size) -> List<Ant> {
-  claim result.size == ants.size
+  claim ids(result) == ids(ants)
 
   first = ants.first() else return []
   trip = trail.round_trip()

@@ -1,6 +1,6 @@
 // One play of a branch. A bridge is built at each gap in turn, and then the colony forages.
 import ./branch { Branch }
-import ./column { Ant, line_up, spread_out }
+import ./column { Ant, are_in_rank, ids, line_up, spread_out }
 import ./harvest { day_march, food_gathered }
 import ./trail { Trail, is_shortest, is_supported, shortest_trail }
 
@@ -19,12 +19,16 @@ pub type Game {
 }
   // Walking ants and bridge ants always add up to the whole colony.
   claim @walkers.size + @bridges.sum() + @recruits == @branch.colony
+  // No ant is counted as two walkers.
+  claim are_in_rank(@walkers)
   // Walkers take the shortest route that the finished bridges allow.
   claim is_shortest(@trail, @branch, @bridges)
   // A bridge carries traffic only when it has enough ants to span its gap.
   claim is_supported(@trail, @bridges)
 
 pub fn Game.new(branch: Branch) -> Game {
+  claim result.branch == branch and result.bridges.is_empty() and result.recruits == 0
+
   trail = shortest_trail(branch, [])
   Game { branch, walkers: line_up(branch.colony, trail), trail }
 }
@@ -58,8 +62,14 @@ pub fn Game.march(edit self, stride: Size, is_holding: Bool) -> List<Ant> {
     result.is_empty()
   }
 
+  // The ants that join are the ones that stop walking.
+  claim ids(@walkers) == ids((old @walkers).filter(ant => not result.has(ant)))
+  claim every recruit in result {
+    every walker in @walkers { walker.id != recruit.id }
+  }
+
   claim @recruits == old @recruits + result.size
-  claim @bridges == old @bridges and @trail == old @trail
+  claim @branch == old @branch and @bridges == old @bridges and @trail == old @trail
 
   var joining = List<Ant>()
   if @phase() != :building {
@@ -83,6 +93,8 @@ pub fn Game.release(edit self) {
   } else {
     identical(self, old self)
   }
+
+  claim @branch == old @branch and ids(@walkers) == ids(old @walkers)
 
   if @phase() != :building { return }
   @bridges.push(@recruits)
