@@ -1,7 +1,7 @@
 // One play of a branch. A bridge is built at each gap in turn, and then the colony forages.
 import ./branch { Branch }
 import ./column { Ant, are_in_rank, ids, line_up, spread_out }
-import ./harvest { day_march, food_gathered }
+import ./harvest { crumb_weight, day_march, food_gathered }
 import ./trail { Trail, is_shortest, is_supported, shortest_trail }
 
 pub type Phase = building | foraging | finished
@@ -25,6 +25,9 @@ pub type Game {
   claim is_shortest(@trail, @branch, @bridges)
   // A bridge carries traffic only when it has enough ants to span its gap.
   claim is_supported(@trail, @bridges)
+  // The day begins with the last release, and ends at dusk.
+  claim @bridges.size <= @branch.gaps.size and @foraged <= day_march
+  claim if @bridges.size < @branch.gaps.size { @foraged == 0 } else { @recruits == 0 }
 
 pub fn Game.new(branch: Branch) -> Game {
   claim result.branch == branch and result.bridges.is_empty() and result.recruits == 0
@@ -34,6 +37,9 @@ pub fn Game.new(branch: Branch) -> Game {
 }
 
 pub fn Game.phase(self) -> Phase {
+  claim (result == :building) == (@bridges.size < @branch.gaps.size)
+  claim (result == :finished) == (@foraged == day_march)
+
   if @bridges.size < @branch.gaps.size { return :building }
   if @foraged < day_march { :foraging } else { :finished }
 }
@@ -50,6 +56,13 @@ pub fn Game.bridge_ants(self) -> Int {
 }
 
 pub fn Game.food(self) -> Int {
+  // Each ant that isn't in a bridge brings a crumb for each round trip that it has walked.
+  spec carriers = @branch.colony - @bridges.sum() - @recruits
+  claim result == carriers * @foraged * crumb_weight / (2 * @trail.length)
+
+  // Nothing is gathered before the last release, or by a colony that's all bridge.
+  claim if @bridges.size < @branch.gaps.size or carriers == 0 { result == 0 }
+
   food_gathered(@walkers.size, @trail.length, marched: @foraged)
 }
 
@@ -70,6 +83,10 @@ pub fn Game.march(edit self, stride: Size, is_holding: Bool) -> List<Ant> {
 
   claim @recruits == old @recruits + result.size
   claim @branch == old @branch and @bridges == old @bridges and @trail == old @trail
+
+  // The day passes as the ants walk, and no food comes in after dusk.
+  claim if old @phase() != :building { @foraged == min(old @foraged + stride, day_march) }
+  claim if old @phase() == :finished { @food() == old @food() }
 
   var joining = List<Ant>()
   if @phase() != :building {
