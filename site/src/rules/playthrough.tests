@@ -1,0 +1,78 @@
+// Whole games on the branches that players meet, from the first move to the review.
+import ./column { Ant }
+import ./game { Game }
+import ./harvest { day_march }
+import ./levels { Level }
+import ./review { Review, review_of }
+
+type Move = walk(u16) | hold(u16) | hold_for_everyone | release
+type Moves = List<Move> where it.size <= 24
+
+// Returns the ants that joined a bridge.
+fn make(edit game: Game, move: Move) -> List<Ant> {
+  match move {
+    :walk(stride) => game.march(stride, false)
+    :hold(stride) => game.march(stride / 4, true)
+    :hold_for_everyone => game.march(game.trail.round_trip(), true)
+    :release => {
+      game.release()
+      []
+    }
+  }
+}
+
+// Makes the moves, skips any gaps that are left, and lets the day pass.
+fn play_out(edit game: Game, moves: [Move]) -> Review {
+  var joined = List<Ant>()
+  for move in copy moves + game.branch.gaps.map(_ => Move.release) {
+    length = game.trail.length
+    joined.append(make(edit game, move))
+    expect game.trail.length <= length
+    expect game.walkers.all(ant => 0 <= ant.position < game.trail.round_trip())
+    expect game.bridge_ants() == joined.size
+  }
+
+  _ = game.march(day_march, false)
+  expect game.phase() == :finished
+  everyone = List.filled_by(game.branch.colony, id => id)
+  expect (game.walkers + joined).map(ant => ant.id).sorted() == everyone
+
+  review = review_of(game.branch, game.bridges)
+  expect review.food == game.food() and review.food <= review.best
+  expect review.gaps.map(gap => gap.built) == game.bridges.map(ants => Int(ants))
+  expect review.gaps.all(gap => gap.food_lost >= 0)
+  expect review.gaps.sum(gap => gap.food_lost) == review.best - review.food
+  review
+}
+
+// Left to itself, nearly every drawn game would run out of ants at its first gap or two.
+fn tempered(moves: [Move], is_sparing: Bool) -> List<Move> {
+  moves.filter(move => not (is_sparing and move == :hold_for_everyone))
+}
+
+test "any moves on a fixed branch lead to a review of that game" (moves: Moves, is_sparing: Bool) {
+  set_time_limit(120s)
+  for level in Level.all.filter(level => level != :wild) {
+    var game = Game(level.branch(0))
+    _ = play_out(edit game, tempered(moves, is_sparing))
+  }
+}
+
+test "so do any moves on a wild branch" (seed: u32, moves: Moves, is_sparing: Bool) {
+  set_time_limit(120s)
+  var game = Game(Level.wild.branch(seed))
+  _ = play_out(edit game, tempered(moves, is_sparing))
+}
+
+test "a hold that uses up the colony, at any gap, ends with no food and no stars" {
+  set_time_limit(120s)
+  var game = Game(Level.all[each(0..Level.all.size)].branch(7)), moves = List<Move>()
+  place = each(0..game.branch.gaps.size)
+  for _ in 0..place { moves += [:hold(50_000), :release, :walk(3_000)] }
+  review = play_out(edit game, moves + [:hold_for_everyone, :hold(900), :release, :hold(900)])
+  expect game.walkers.is_empty() and review.food == 0 and review.stars() == 0
+
+  // With nobody left to recruit, the later gaps aren't blamed.
+  expect review.gaps[place].food_lost > 0
+  expect review.gaps[place + 1..].all(gap => gap.forecasts == [0] and gap.food_lost == 0)
+}
