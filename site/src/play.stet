@@ -102,7 +102,7 @@ fn advance(seconds: F64) {
   stride = (seconds * speed() * F64(pace)).round().to_int_clamped(0)
   joined = @game.march(stride, @is_holding)
   @motion.now += seconds
-  for pose in poses_on(@game.trail, joined) {
+  for pose in poses_on(@game.branch, @game.trail, joined) {
     @motion.enlist(@game.bridges.size, pose)
     @forecasts.push(forecast(@game, @forecasts.size))
   }

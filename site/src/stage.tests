@@ -80,3 +80,31 @@ test "during a hold, a dotted line runs from the nest to the end of the bridge" 
     color_on_branch(tab, 600.0, x, 170.0 - 128.0 * x / 248.0, paces_high: 790.0).b > 210
   })
 }
+
+// Whether a crumb passes a spot on the first branch, which shows that ants are walking there.
+fn sees_a_crumb(tab: BrowserTab, x: F64, y: F64, paces_high: F64 = 840.0) -> Bool {
+  8.any_below(_ => {
+    wait(100ms)
+    16.any_below(i => {
+      color = color_on_branch(tab, 600.0, x, y - 30.0 + 2.0 * F64(i), paces_high: paces_high)
+      color.r > 215 and color.b > color.g + 15
+    })
+  })
+}
+
+// At x = 420 the detour is at y = -72, and the way to a bridge of 17 ants is at y = 67.
+test "the column is painted on the detour until the bridge is finished" {
+  set_time_limit(120s)
+  tab = open_game()
+  tab.set_reduced_motion(true)
+  tab.key_down("space")
+  wait_for_bridge_ants(tab, 17)
+  tab.hide()
+  tab.show()
+  expect sees_a_crumb(tab, 420.0, -72.0, paces_high: 790.0)
+  expect not sees_a_crumb(tab, 420.0, 67.0, paces_high: 790.0)
+
+  tab.click("Finish it here")
+  wait(1s)
+  expect sees_a_crumb(tab, 420.0, 67.0) and not sees_a_crumb(tab, 420.0, -72.0)
+}

@@ -1,4 +1,5 @@
 // Where each walker is drawn. The rules only say how far along the trail it is.
+import ../rules/branch { Branch }
 import ../rules/column { Ant }
 import ../rules/game { Game }
 import ../rules/point { pace }
@@ -13,19 +14,20 @@ pub fn corners(trail: Trail) -> List<Spot> {
 
 // Just after a release, the column slides across from its old trail like a string pulled taut.
 pub fn walker_poses(game: Game, motion: Motion) -> List<Pose> {
-  var poses = poses_on(game.trail, game.walkers)
+  var poses = poses_on(game.branch, game.trail, game.walkers)
   (former, progress) = motion.rerouting() else return poses
-  before = poses_on(former, game.walkers.map(ant => ant.rerouted(game.branch, game.trail, former)))
+  as_before = game.walkers.map(ant => ant.rerouted(game.branch, game.trail, former))
+  before = poses_on(game.branch, former, as_before)
   for i, pose in before { poses[i].at = pose.at.mix(poses[i].at, progress) }
   poses
 }
 
-pub fn poses_on(trail: Trail, ants: [Ant]) -> List<Pose> {
+pub fn poses_on(branch: Branch, trail: Trail, ants: [Ant]) -> List<Pose> {
   line = corners(trail)
-  ants.map(ant => pose_on(trail, line, ant))
+  ants.map(ant => pose_on(branch, trail, line, ant))
 }
 
-fn pose_on(trail: Trail, line: [Spot], ant: Ant) -> Pose {
+fn pose_on(branch: Branch, trail: Trail, line: [Spot], ant: Ant) -> Pose {
   walked = F64(ant.distance_from_nest(trail)) / F64(pace)
   is_homebound = ant.is_homebound(trail)
 
@@ -36,7 +38,7 @@ fn pose_on(trail: Trail, line: [Spot], ant: Ant) -> Pose {
   // Ants keep to their right and weave about, but close ranks at a bridge or a tip.
   at = along(line, walked)
   weave = walked / 19.0 + F64(ant.id)
-  lane = (4.0 + 17.0 * quirk(ant.id) + 2.0 * weave.sin()) * elbow_room(trail, at)
+  lane = (4.0 + 17.0 * quirk(ant.id) + 2.0 * weave.sin()) * elbow_room(branch, trail, at)
   Pose {
     look: if is_homebound { :laden } else { :walking },
     at: at + heading.perpendicular() * lane,
@@ -45,12 +47,17 @@ fn pose_on(trail: Trail, line: [Spot], ant: Ant) -> Pose {
   }
 }
 
-fn elbow_room(trail: Trail, at: Spot) -> F64 {
+fn elbow_room(branch: Branch, trail: Trail, at: Spot) -> F64 {
   var room = 1.0
   for stop in trail.stops {
     (entry, exit) = (spot_of(stop.entry), spot_of(stop.exit))
     nearest = spot(at.x.clamp(entry.x, exit.x), entry.y)
     room = min(room, 0.4 + (at - nearest).length() / 130.0)
+  }
+
+  // The trail can graze a tip that isn't one of its stops.
+  for gap in branch.gaps {
+    room = min(room, 0.25 + (at - spot_of(gap.tip())).length() / 130.0)
   }
 
   room

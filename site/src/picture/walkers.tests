@@ -1,3 +1,5 @@
+import ../rules/gap { Gap, at_mouth }
+import ../rules/levels { Level }
 import ../rules/samples { notched }
 import ./pose { Look }
 
@@ -23,4 +25,123 @@ test "after a release, the column slides from the old trail to the new one" {
   // With 32 ants in the bridge, the trail is level.
   motion.now += 1.0
   expect walker_poses(game, motion).all(pose => (pose.at.y - 200.0).abs() <= 23.0)
+}
+
+// Ants walk beside the trail, so they cut the corner at a tip by up to this many paces. The nearest
+// that any bridge comes to its tip is 52.
+const corner_cut = 30.0
+
+// How far an ant's middle may be from the line of the bridge that it's on.
+const leg_reach = 13.0
+
+// A gap is drawn 6 paces narrower on each side than the rules have it.
+const drawn_ledge = 6.0
+
+// Where a spot is in a gap, in paces. On the wood, one of these is negative.
+data InGap { from_tip: F64, from_left: F64, from_right: F64 }
+
+fn in_gap(gap: Gap, at: Spot) -> InGap {
+  from_tip = (at.y - spot_of(gap.tip()).y) * F64(gap.edge.outward)
+  creep = (F64(at_mouth) * from_tip / F64(gap.depth)).to_int_clamped(0, at_mouth)
+  (left, right) = (spot_of(gap.wall_at(:left, creep)), spot_of(gap.wall_at(:right, creep)))
+  InGap { from_tip, from_left: at.x - left.x, from_right: right.x - at.x }
+}
+
+fn InGap.is_on_left(self) -> Bool { @from_left < @from_right }
+
+// Watches the column for a while. `spans` has the y of each gap's bridge, if that may be crossed.
+fn watch(edit game: Game, edit motion: Motion, spans: [F64?]) {
+  var before = walker_poses(game, motion)
+  for _ in 0..12 {
+    _ = game.march(3 * pace, false)
+    motion.now += 0.15
+    poses = walker_poses(game, motion)
+    expect poses.size == game.walkers.size
+    for place, gap in game.branch.gaps {
+      span = spans.get(place) else none
+
+      // The column is in the air for a moment, as it slides onto a bridge that can bear it.
+      if span is not none and motion.rerouting() is not none { continue }
+      for i, pose in poses {
+        if span is some(y) and pose.at.y.is_near(y, leg_reach) { continue }
+        now = in_gap(gap, pose.at)
+        has_crossed = now.is_on_left() != in_gap(gap, before[i].at).is_on_left()
+        if has_crossed { expect now.from_tip < corner_cut }
+        if span is none { expect min(now.from_left, now.from_right) < drawn_ledge }
+      }
+    }
+
+    before = poses
+  }
+}
+
+fn recruit(edit game: Game, ants: Int) {
+  while game.recruits < ants and not game.walkers.is_empty() { _ = game.march(pace, true) }
+}
+
+test "a walker is only drawn across a gap on a finished bridge that spans it" (
+  level: Level,
+  seed: u32,
+  sizes: [u8; 5],
+) {
+  set_time_limit(120s)
+  var game = Game(level.branch(seed)), motion = Motion {}, spans = List<F64?>()
+  for place, gap in copy game.branch.gaps {
+    recruit(edit game, sizes[place] % 48)
+    watch(edit game, edit motion, spans)
+    spans.push(gap.span(game.recruits).map(span => spot_of(span.left).y))
+    motion.leave(game.trail)
+    game.release()
+    watch(edit game, edit motion, spans)
+  }
+}
+
+// How far from a gap's tip each walker is drawn, as it passes from one side to the other.
+fn crossings(edit game: Game, gap: Gap) -> List<F64> {
+  var found = List<F64>(), before = walker_poses(game, Motion {})
+  for _ in 0..game.trail.length / (5 * pace) {
+    _ = game.march(5 * pace, false)
+    poses = walker_poses(game, Motion {})
+    for i, pose in poses {
+      now = in_gap(gap, pose.at)
+      if now.is_on_left() != in_gap(gap, before[i].at).is_on_left() { found.push(now.from_tip) }
+    }
+
+    if found.size >= 10 { return found }
+    before = poses
+  }
+
+  panic("nobody is getting past the gap")
+}
+
+test "at every gap, the column goes round a bridge that's one ant short, or isn't finished" {
+  set_time_limit(120s)
+  var game = Game(Level.all[each(0..Level.all.size)].branch(7))
+  place = each(0..game.branch.gaps.size)
+  gap = copy game.branch.gaps[place]
+  for _ in 0..place { game.release() }
+  while game.recruits < gap.ants_to_span() - 1 { _ = game.march(pace / 20, true) }
+
+  var too_short = copy game
+  too_short.release()
+  expect too_short.bridges.last() == gap.ants_to_span() - 1
+  expect crossings(edit too_short, gap).all(from_tip => from_tip.abs() < corner_cut)
+
+  recruit(edit game, 20)
+  expect crossings(edit game, gap).all(from_tip => from_tip.abs() < corner_cut)
+
+  // Once the same bridge is finished, everyone takes it.
+  span = gap.span(game.recruits) else panic("twenty ants should span it")
+  bridge = in_gap(gap, spot_of(span.left))
+  game.release()
+  expect crossings(edit game, gap).all(from_tip => from_tip.is_near(bridge.from_tip, leg_reach))
+}
+
+test "a column that only grazes a tip keeps to the wood there" {
+  var game = Game(Level.false_economy.branch(0)), motion = Motion {}
+  recruit(edit game, 34)
+  span = game.branch.gaps[0].span(game.recruits) else panic("there's no span")
+  game.release()
+  expect game.trail.stops.all(stop => stop.place != 1)
+  for _ in 0..20 { watch(edit game, edit motion, [spot_of(span.left).y]) }
 }
