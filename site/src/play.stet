@@ -40,6 +40,21 @@ pub live phase = @game.phase()
 pub live is_holding = @holder is not none
 pub live payoff = latest_payoff(@game, @forecasts, @level.light)
 
+// The picture has each bridge's ants, and no others.
+tested claim @motion.recruits.size == @game.bridge_ants()
+
+tested claim every place, ants in @game.bridges + [@game.recruits] {
+  @motion.recruits.count(recruit => recruit.place == place) == ants
+}
+
+// The forecast is for the bridge as it stands, and the review is of the food that came in.
+tested claim if @phase == :building { @forecasts.size == @game.recruits + 1 }
+tested claim (@review is not none) == (@phase == :finished)
+
+tested claim if @review is some(review) {
+  review.food == @game.food() and @forecasts.last() == review.food
+}
+
 pub fn start(chosen: Level) {
   @level = chosen
   begin(chosen.branch(Random.below(1_000_000)))
