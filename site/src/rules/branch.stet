@@ -1,10 +1,35 @@
 // A branch to forage along, and the places on it that are open to walkers.
 import ./gap { Gap, ant_reach }
 import ./point { Point }
-import ./route { Stop, is_in_order }
+import ./route { Stop, covers, has_stop_at, is_in_order, most_gaps }
 
-// The gaps are in order from the nest to the food.
-pub data Branch { colony: Size, nest: Point, gaps: List<Gap>, food: Point }
+// The largest colony in the game has 350 ants.
+pub const most_ants = 10_000
+pub type Colony = Int where 0 <= it <= most_ants
+
+pub data Branch { colony: Colony, nest: Point, gaps: List<Gap>, food: Point }
+  where gaps.size <= most_gaps
+    and are_apart(gaps)
+    and nest.x < food.x
+    and gaps.all(gap => nest.x < gap.tip().x < food.x)
+
+// The gaps go from left to right, and none spreads as far as another's tip.
+pub fn are_apart(gaps: [Gap]) -> Bool {
+  claim never panics
+  claim result == every later in 0..gaps.size {
+    every earlier in 0..later { is_before(gaps[earlier], gaps[later]) }
+  }
+
+  for place, gap in gaps {
+    if not gaps[..place].all(earlier => is_before(earlier, gap)) { return false }
+  }
+
+  true
+}
+
+fn is_before(left: Gap, right: Gap) -> Bool {
+  right.tip().x - left.tip().x > max(left.sprawl(), right.sprawl())
+}
 
 pub fn Branch.nest_stop(self) -> Stop { Stop { place: -1, entry: @nest, exit: @nest } }
 
@@ -15,14 +40,16 @@ pub fn Branch.tip_stop(self, place: Int) -> Stop {
   Stop { place, entry: tip, exit: tip }
 }
 
-pub fn Branch.bridge_stop(self, place: Int, ants: Int) -> Stop? {
+pub fn Branch.bridge_stop(self, place: Int, ants: Size) -> Stop? {
   span = try @gaps[place].span(ants)
   Stop { place, entry: span.left, exit: span.right }
 }
 
 // `bridges` has the number of ants in each finished bridge, from the first gap on.
 pub fn Branch.open_stops(self, bridges: [Size]) -> List<Stop> {
+  claim never panics
   claim result.first() == @nest_stop() and result.last() == @food_stop() and is_in_order(result)
+  claim covers(@gaps, result)
 
   // The way round every gap is open, and so is every finished bridge that reaches across.
   claim every place in 0..@gaps.size { result.has(@tip_stop(place)) }

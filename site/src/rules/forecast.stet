@@ -1,7 +1,7 @@
 // Works out how much food is still within reach, which is what tells whether a recruit pays off.
 import ./branch { Branch }
 import ./harvest { food_gathered }
-import ./route { Prices, Stop, cheapest, is_in_order }
+import ./route { Prices, Stop, cheapest, covers, is_in_order }
 import ./trail { shortest_trail }
 
 // The final tally if the first gaps have these bridges, and the rest are bridged perfectly.
@@ -31,7 +31,7 @@ pub fn best_food_with(branch: Branch, bridges: [Size], ants: Size) -> Int {
 
 // The stops that are open now, and a bridge of each size at every gap that's still to come.
 fn possible_stops(branch: Branch, bridges: [Size]) -> List<Stop> {
-  claim result.size > 0 and is_in_order(result)
+  claim result.size > 0 and is_in_order(result) and covers(branch.gaps, result)
 
   var ahead = branch.open_stops(bridges)
   for place in bridges.size..branch.gaps.size {

@@ -25,15 +25,17 @@ pub type Wall = left | right
 // A wedge that has split out of the branch. Its sizes are in paces.
 pub data Gap {
   edge: Edge,
-  x: Int,
-  depth: Size,
-  mouth_width: Size,
+  x: Offset,
+  depth: Extent,
+  mouth_width: Extent,
   // At 0 the walls are straight, and at 100 they curve out like a trumpet's.
   flare: Flare,
   // How far the middle of the mouth is to the right of the tip.
-  lean: Int = 0,
+  lean: Offset = 0,
 }
 
+pub type Offset = Int where -4_000 <= it <= 4_000
+pub type Extent = Int where 1 <= it <= 1_000
 pub type Flare = Int where 0 <= it <= 100
 
 // A bridge that reaches from wall to wall.
@@ -44,11 +46,20 @@ pub fn Gap.tip(self) -> Point {
 }
 
 pub fn Gap.width_at(self, creep: Creep) -> Int {
+  claim never panics
+  claim 0 <= result <= @mouth_width * pace
+
   opening = (100 - @flare) * at_mouth + @flare * creep
   @mouth_width * pace * creep * opening / (100 * at_mouth * at_mouth)
 }
 
+// No part of either wall is further than this to one side of the tip.
+pub fn Gap.sprawl(self) -> Int { @lean.abs() * pace + @mouth_width * pace / 2 }
+
 pub fn Gap.wall_at(self, wall: Wall, creep: Creep) -> Point {
+  claim never panics
+  claim (result.x - @tip().x).abs() <= @sprawl()
+
   tip = @tip()
   left = tip.x + @lean * pace * creep / at_mouth - @width_at(creep) / 2
   Point {
@@ -63,7 +74,8 @@ pub fn Gap.ants_to_span(self) -> Int { @width_at(first_foothold).ceil_div(ant_re
 pub fn Gap.ants_to_reach_mouth(self) -> Int { @width_at(at_mouth).ceil_div(ant_reach) }
 
 // Returns where a bridge of this many ants sits, or none if they can't reach across.
-pub fn Gap.span(self, ants: Int) -> Span? {
+pub fn Gap.span(self, ants: Size) -> Span? {
+  claim never panics
   claim (result is none) == (ants < @ants_to_span())
 
   // Both ends rest on wood, and the ants between them are never stretched past their reach.
@@ -79,7 +91,7 @@ pub fn Gap.span(self, ants: Int) -> Span? {
     span.creep == at_mouth or @width_at(span.creep + 1) > ants * ant_reach
   }
 
-  reach = ants * ant_reach
+  reach = min(ants, @ants_to_reach_mouth()) * ant_reach
   if @width_at(first_foothold) > reach { return none }
   room = at_mouth - first_foothold
   steps = room.partition_point(step => @width_at(first_foothold + step + 1) <= reach)

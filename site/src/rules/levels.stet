@@ -1,6 +1,6 @@
 // The branches that the player can choose from.
 import random
-import ./branch { Branch }
+import ./branch { Branch, Colony, are_apart }
 import ./gap { Edge, Gap }
 import ./point { Point, pace }
 
@@ -19,6 +19,8 @@ pub table Level  | title: Str       | light: Light {
 
 // Only the wild branch depends on the seed.
 pub fn Level.branch(self, seed: Int) -> Branch {
+  claim never panics
+
   match self {
     :first_crack => branch_of(90, nest_y: 170, food_y: 150, gaps: [
       Gap { edge: :bottom, x: 300, depth: 520, mouth_width: 270, flare: 25, lean: 15 },
@@ -54,7 +56,9 @@ pub fn Level.branch(self, seed: Int) -> Branch {
 }
 
 // The food is as far beyond the last gap as the nest is before the first.
-fn branch_of(colony: Size, nest_y: Int = 0, food_y: Int = 0, gaps: List<Gap> = []) -> Branch {
+fn branch_of(colony: Colony, nest_y: Int = 0, food_y: Int = 0, gaps: List<Gap> = []) -> Branch {
+  proved require 1 <= gaps.size <= 5 and gaps[0].x > 0 and are_apart(gaps)
+
   food_x = gaps[0].x + gaps[gaps.size - 1].x
   nest = Point { x: 0, y: nest_y * pace }
   Branch { colony, nest, gaps, food: Point { x: food_x * pace, y: food_y * pace } }
@@ -65,7 +69,10 @@ fn wild_branch(seed: Int) -> Branch {
   var rng = random.new(seed), gaps = List<Gap>(), x = 0
   var edge = if rng.chance(0.5) { Edge.top } else { Edge.bottom }
   nest_y = edge.outward * rng.between(0, 160)
-  for _ in 0..rng.between(3, 5) {
+  for place in 0..rng.between(3, 5) {
+    invariant gaps.size == place and 0 <= x <= 330 * place and are_apart(gaps)
+    invariant every gap in gaps { 0 < gap.x <= x and gap.sprawl() < 280 * pace }
+
     x += rng.between(280, 330)
     gaps.push(Gap {
       edge,

@@ -1,7 +1,16 @@
 // Finds the cheapest way along a branch. A taut line only bends at the tip of a gap or at the end
 // of a bridge, so a route is a list of those places, with a straight walk from each to the next.
 import ./gap { Gap }
-import ./point { Point, distance }
+import ./point { Point, distance, longest_line }
+
+// With these limits, no route's cost can overflow.
+pub const most_gaps = 100
+const highest_price = 1_000_000_000
+const most_recruits = 1_000
+const dearest_step = highest_price * (2 * longest_line + most_recruits)
+
+pub type Price = Int where 0 <= it <= highest_price
+pub type Recruits = Int where 0 <= it <= most_recruits
 
 // A place that a route can pass through. Only at a bridge do the entry and the exit differ.
 pub data Stop {
@@ -10,14 +19,16 @@ pub data Stop {
   entry: Point,
   exit: Point,
   // How many more ants would have to be recruited before it could be used.
-  recruits: Int = 0,
+  recruits: Recruits = 0,
 }
 
 // Walkers only care about length, but a planner has to weigh that against ants.
-pub data Prices { length: Int = 1, recruit: Int = 0 }
+pub data Prices { length: Price = 1, recruit: Price = 0 }
 
 // Whether a straight line passes a gap on the side where there's wood.
 fn clears(gap: Gap, from: Point, to: Point) -> Bool {
+  claim never panics
+
   tip = gap.tip()
   tip_below_line = (tip.y - from.y) * (to.x - from.x) - (to.y - from.y) * (tip.x - from.x)
   tip_below_line * gap.edge.outward >= 0
@@ -25,11 +36,16 @@ fn clears(gap: Gap, from: Point, to: Point) -> Bool {
 
 // The wood between neighboring gaps is solid, so only the gaps that a walk skips can be in its way.
 pub fn can_walk(gaps: [Gap], from: Stop, to: Stop) -> Bool {
-  from.place < to.place
+  claim never panics
+
+  -1 <= from.place < to.place <= gaps.size
     and gaps[from.place + 1..to.place].all(gap => clears(gap, from.exit, to.entry))
 }
 
 fn step_cost(prices: Prices, from: Stop, to: Stop) -> Int {
+  claim never panics
+  claim result == cost_between(prices, from, to) and 0 <= result <= dearest_step
+
   length = distance(from.exit, to.entry) + distance(to.entry, to.exit)
   prices.length * length + prices.recruit * to.recruits
 }
@@ -62,12 +78,24 @@ pub spec fn is_in_order(stops: [Stop]) -> Bool {
   }
 }
 
+// There's a stop at the nest and at every gap, and none beyond the food.
+pub spec fn covers(gaps: [Gap], stops: [Stop]) -> Bool {
+  (every stop in stops { -1 <= stop.place <= gaps.size })
+    and every place in -1..gaps.size { has_stop_at(stops, place) }
+}
+
+pub spec fn has_stop_at(stops: [Stop], place: Int) -> Bool {
+  any stop in stops { stop.place == place }
+}
+
 pub data Route { stops: List<Stop>, cost: Int }
 
 // Returns the cheapest route from the first of `stops` to the last.
 pub fn cheapest(gaps: [Gap], stops: [Stop], prices: Prices) -> Route {
   proved require stops.size > 0 and is_in_order(stops)
+  proved require gaps.size <= most_gaps and covers(gaps, stops)
 
+  claim never panics
   claim is_route(gaps, stops, result.stops) and result.stops.last() == stops.last()
   claim result.cost == cost_of(prices, result.stops)
   claim every other: List<Stop> {
@@ -87,7 +115,9 @@ pub fn cheapest(gaps: [Gap], stops: [Stop], prices: Prices) -> Route {
     }
 
     invariant routes[0].cost == 0 and has_no_shortcut(gaps, stops, prices, routes)
+    invariant every i in 0..next { 0 <= routes[i].cost <= (stops[i].place + 1) * dearest_step }
 
+    prove has_stop_at(stops, stops[next].place - 1)
     (from, cost) = best_approach(gaps, stops, prices, routes)
     routes.push(Route { stops: routes[from].stops + [stops[next]], cost })
   }
@@ -106,8 +136,14 @@ pub fn cheapest(gaps: [Gap], stops: [Stop], prices: Prices) -> Route {
 // Returns which route to extend to the first stop that has none, and what it then costs.
 fn best_approach(gaps: [Gap], stops: [Stop], prices: Prices, routes: [Route]) -> (Int, Int) {
   proved require routes.size < stops.size
+  proved require any i in 0..routes.size { stops[i].place + 1 == stops[routes.size].place }
+  proved require 0 <= stops[routes.size].place <= gaps.size
+  proved require every route in routes { 0 <= route.cost <= (most_gaps + 1) * dearest_step }
+
   spec goal = stops[routes.size]
+  claim never panics
   claim 0 <= result.0 < routes.size and can_walk(gaps, stops[result.0], goal)
+  claim 0 <= result.1 - routes[result.0].cost <= dearest_step
   claim result.1 == routes[result.0].cost + cost_between(prices, stops[result.0], goal)
   claim every i in 0..routes.size {
     if can_walk(gaps, stops[i], goal) {
