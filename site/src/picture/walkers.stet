@@ -3,7 +3,7 @@ import ../rules/branch { Branch }
 import ../rules/column { Ant }
 import ../rules/game { Game }
 import ../rules/point { pace }
-import ../rules/trail { Trail }
+import ../rules/trail { Trail, shortest_trail }
 import ./motion { Motion }
 import ./pose { Pose, quirk }
 import ./spot { Spot, along, spot, spot_of }
@@ -15,7 +15,8 @@ pub fn corners(trail: Trail) -> List<Spot> {
 // Just after a release, the column slides across from its old trail like a string pulled taut.
 pub fn walker_poses(game: Game, motion: Motion) -> List<Pose> {
   var poses = poses_on(game.branch, game.trail, game.walkers)
-  (former, progress) = motion.rerouting() else return poses
+  progress = motion.rerouting() else return poses
+  former = shortest_trail(game.branch, game.bridges[..game.bridges.size - 1])
   as_before = game.walkers.map(ant => ant.rerouted(game.branch, game.trail, former))
   before = poses_on(game.branch, former, as_before)
   for i, pose in before { poses[i].at = pose.at.mix(poses[i].at, progress) }

@@ -18,7 +18,7 @@ test "after a release, the column slides from the old trail to the new one" {
   var game = Game(notched), motion = Motion {}
   while game.recruits < 32 { _ = game.march(pace / 4, true) }
   before = walker_poses(game, motion)
-  motion.leave(game.trail)
+  motion.note_release()
   game.release()
   for i, pose in walker_poses(game, motion) { expect (pose.at - before[i].at).length() < 0.1 }
 
@@ -90,7 +90,7 @@ test "a walker is only drawn across a gap on a finished bridge that spans it" (
     recruit(edit game, sizes[place] % 48)
     watch(edit game, edit motion, spans)
     spans.push(gap.span(game.recruits).map(span => spot_of(span.left).y))
-    motion.leave(game.trail)
+    motion.note_release()
     game.release()
     watch(edit game, edit motion, spans)
   }

@@ -36,11 +36,17 @@ pub fn Branch.nest_stop(self) -> Stop { Stop { place: -1, entry: @nest, exit: @n
 pub fn Branch.food_stop(self) -> Stop { Stop { place: @gaps.size, entry: @food, exit: @food } }
 
 pub fn Branch.tip_stop(self, place: Int) -> Stop {
+  require 0 <= place < @gaps.size
+  claim never panics
+
   tip = @gaps[place].tip()
   Stop { place, entry: tip, exit: tip }
 }
 
 pub fn Branch.bridge_stop(self, place: Int, ants: Size) -> Stop? {
+  require 0 <= place < @gaps.size
+  claim never panics
+
   span = try @gaps[place].span(ants)
   Stop { place, entry: span.left, exit: span.right }
 }
@@ -75,10 +81,20 @@ pub fn Branch.open_stops(self, bridges: [Size]) -> List<Stop> {
   stops
 }
 
-spec fn Branch.is_landmark(self, bridges: [Size], stop: Stop) -> Bool {
+pub spec fn Branch.is_landmark(self, bridges: [Size], stop: Stop) -> Bool {
+  claim if result { @has_room_for(stop) }
+
   if not (0 <= stop.place < @gaps.size) { return stop == @nest_stop() or stop == @food_stop() }
   if stop == @tip_stop(stop.place) { return true }
   stop.place < bridges.size and @bridge_stop(stop.place, bridges[stop.place]) == stop
+}
+
+// The stop is to the right of the earlier gaps' tips, and to the left of the later ones'.
+pub spec fn Branch.has_room_for(self, stop: Stop) -> Bool {
+  every place, gap in @gaps {
+    (place >= stop.place or gap.tip().x < stop.entry.x)
+      and (place <= stop.place or stop.exit.x < gap.tip().x)
+  }
 }
 
 // A stop only leads over open air if a finished bridge is there, with enough ants to reach.

@@ -1,7 +1,7 @@
 // How a walker moves along the trail, and onto a new one.
-import ./branch { Branch }
+import ./branch { Branch, Colony, most_ants }
 import ./point { pace }
-import ./trail { Passage, Trail }
+import ./trail { Passage, Trail, runs_along }
 
 // A column evens itself out over a march of about this length.
 const settling_march = 500 * pace
@@ -18,9 +18,16 @@ pub spec fn are_in_rank(ants: [Ant]) -> Bool {
   }
 }
 
+pub spec fn Ant.is_on(self, trail: Trail) -> Bool { 0 <= @position < trail.round_trip() }
+
+pub spec fn are_on(ants: [Ant], trail: Trail) -> Bool {
+  every ant in ants { ant.is_on(trail) }
+}
+
 // Spreads a colony round the trail, a little unevenly so that its two lanes aren't in step.
-pub fn line_up(colony: Size, trail: Trail) -> List<Ant> {
-  claim result.size == colony and are_in_rank(result)
+pub fn line_up(colony: Colony, trail: Trail) -> List<Ant> {
+  claim never panics
+  claim result.size == colony and are_in_rank(result) and are_on(result, trail)
 
   List.filled_by(colony, id => {
     tenths = 10 * id + id * id % 7
@@ -31,7 +38,9 @@ pub fn line_up(colony: Size, trail: Trail) -> List<Ant> {
 // Recruiting leaves holes in the column, and a shortcut leaves crowds. So each ant drifts toward an
 // even spacing, by a small part of its stride, while the column as a whole stays where it is.
 pub fn spread_out(ants: [Ant], trail: Trail, stride: Size) -> List<Ant> {
-  claim ids(result) == ids(ants)
+  proved require ants.size <= most_ants and are_on(ants, trail)
+  claim never panics
+  claim ids(result) == ids(ants) and are_on(result, trail)
 
   first = ants.first() else return []
   trip = trail.round_trip()
@@ -41,7 +50,10 @@ pub fn spread_out(ants: [Ant], trail: Trail, stride: Size) -> List<Ant> {
     ahead - trip * rank / ants.size
   })
 
+  prove every lead in leads { -trip - pace <= lead <= trip }
+  prove (-trip - pace) * ants.size <= leads.sum() <= trip * ants.size
   usual_lead = leads.sum() / ants.size
+  prove -trip - pace <= usual_lead <= trip
   List.filled_by(ants.size, rank => {
     drift = (usual_lead - leads[rank]) * min(stride, settling_march) / settling_march
     Ant { ..ants[rank], position: (ants[rank].position + drift).floor_mod(trip) }
@@ -56,6 +68,8 @@ pub fn Ant.distance_from_nest(self, trail: Trail) -> Int {
 }
 
 pub fn Ant.advanced(self, trail: Trail, stride: Size) -> Ant {
+  claim if @is_on(trail) { result.is_on(trail) }
+
   Ant { ..self, position: (@position + stride) % trail.round_trip() }
 }
 
@@ -69,6 +83,10 @@ pub fn Ant.reaches(self, trail: Trail, passage: Passage, stride: Size) -> Bool {
 
 // On the new trail, the ant is between the same two gaps, and the same part of the way along.
 pub fn Ant.rerouted(self, branch: Branch, from: Trail, to: Trail) -> Ant {
+  proved require runs_along(from, branch) and runs_along(to, branch) and @is_on(from)
+  claim never panics
+  claim result.id == @id and result.is_on(to)
+
   (before, after) = (milestones(branch, from), milestones(branch, to))
   walked = @distance_from_nest(from)
   leg = before.find_last_where(milestone => milestone < walked) else return self
@@ -79,6 +97,12 @@ pub fn Ant.rerouted(self, branch: Branch, from: Trail, to: Trail) -> Ant {
 }
 
 fn milestones(branch: Branch, trail: Trail) -> List<Int> {
+  proved require runs_along(trail, branch)
+  claim never panics
+  claim result.size == 2 * branch.gaps.size + 2
+  claim result.first() == 0 and result.last() == trail.length
+  claim every milestone in result { 0 <= milestone <= trail.length }
+
   var distances: List<Int> = [0]
   for place in 0..branch.gaps.size {
     passage = trail.passage(branch, place)

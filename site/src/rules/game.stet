@@ -1,8 +1,8 @@
 // One play of a branch. A bridge is built at each gap in turn, and then the colony forages.
 import ./branch { Branch }
-import ./column { Ant, are_in_rank, ids, line_up, spread_out }
+import ./column { Ant, are_in_rank, are_on, ids, line_up, spread_out }
 import ./harvest { crumb_weight, day_march, food_gathered }
-import ./trail { Trail, is_shortest, is_supported, shortest_trail }
+import ./trail { Trail, is_shortest, is_supported, runs_along, shortest_trail }
 
 pub type Phase = building | foraging | finished
 
@@ -23,6 +23,7 @@ pub type Game {
   claim are_in_rank(@walkers)
   // Walkers take the shortest route that the finished bridges allow.
   claim is_shortest(@trail, @branch, @bridges)
+  claim runs_along(@trail, @branch) and are_on(@walkers, @trail)
   // A bridge carries traffic only when it has enough ants to span its gap.
   claim is_supported(@trail, @bridges)
   // The day begins with the last release, and ends at dusk.
@@ -30,6 +31,7 @@ pub type Game {
   claim if @bridges.size < @branch.gaps.size { @foraged == 0 } else { @recruits == 0 }
 
 pub fn Game.new(branch: Branch) -> Game {
+  claim never panics
   claim result.branch == branch and result.bridges.is_empty() and result.recruits == 0
 
   trail = shortest_trail(branch, [])
@@ -50,12 +52,15 @@ pub fn Game.current_place(self) -> Int? {
 }
 
 pub fn Game.bridge_ants(self) -> Int {
+  claim never panics
   claim result + @walkers.size == @branch.colony
 
   @bridges.sum() + @recruits
 }
 
 pub fn Game.food(self) -> Int {
+  claim never panics
+
   // Each ant that isn't in a bridge brings a crumb for each round trip that it has walked.
   spec carriers = @branch.colony - @bridges.sum() - @recruits
   claim result == carriers * @foraged * crumb_weight / (2 * @trail.length)
@@ -68,8 +73,9 @@ pub fn Game.food(self) -> Int {
 
 // Moves every walker on by a stride, and returns the ones that joined the bridge instead.
 pub fn Game.march(edit self, stride: Size, is_holding: Bool) -> List<Ant> {
-  spec passage = old @trail.passage(@branch, @bridges.size)
+  claim never panics
   claim if is_holding and old @phase() == :building {
+    passage = @trail.passage(@branch, @bridges.size)
     result == (old @walkers).filter(ant => ant.reaches(@trail, passage, stride))
   } else {
     result.is_empty()
@@ -84,8 +90,9 @@ pub fn Game.march(edit self, stride: Size, is_holding: Bool) -> List<Ant> {
   claim @recruits == old @recruits + result.size
   claim @branch == old @branch and @bridges == old @bridges and @trail == old @trail
 
-  // The day passes as the ants walk, and no food comes in after dusk.
+  // The day passes as the ants walk. Food is never lost, and none comes in after dusk.
   claim if old @phase() != :building { @foraged == min(old @foraged + stride, day_march) }
+  claim @food() >= old @food()
   claim if old @phase() == :finished { @food() == old @food() }
 
   var joining = List<Ant>()
@@ -105,6 +112,7 @@ pub fn Game.march(edit self, stride: Size, is_holding: Bool) -> List<Ant> {
 
 // Fixes the current bridge as it is, even if it's too short or has no ants, and moves on a gap.
 pub fn Game.release(edit self) {
+  claim never panics
   claim if old @phase() == :building {
     @bridges == old @bridges + [old @recruits] and @recruits == 0
   } else {

@@ -60,6 +60,8 @@ pub spec fn is_route(gaps: [Gap], stops: [Stop], route: [Stop]) -> Bool {
 }
 
 pub spec fn cost_of(prices: Prices, route: [Stop]) -> Int {
+  claim result >= 0
+
   if route.size <= 1 { return 0 }
   last = route.size - 1
   cost_of(prices, route[..last]) + cost_between(prices, route[last - 1], route[last])

@@ -1,9 +1,12 @@
 // The trail that the walkers follow between the nest and the food.
 import ./branch { Branch, is_safe }
-import ./point { distance }
-import ./route { Prices, Stop, cheapest, cost_of, is_route }
+import ./point { distance, longest_line }
+import ./route { Prices, Stop, cheapest, cost_of, is_route, most_gaps }
 
-pub data Trail { stops: List<Stop>, length: Int }
+pub const longest_trail = (most_gaps + 1) * 2 * longest_line
+pub type Length = Int where 1 <= it <= longest_trail
+
+pub data Trail { stops: List<Stop>, length: Length }
 
 // Whether `trail` joins the nest to the food by open stops, and nothing that does so is shorter.
 pub spec fn is_shortest(trail: Trail, branch: Branch, bridges: [Size]) -> Bool {
@@ -23,13 +26,24 @@ pub spec fn is_supported(trail: Trail, bridges: [Size]) -> Bool {
   every stop in trail.stops { is_safe(bridges, stop) }
 }
 
+// Whether `trail` goes past each gap in turn, and is as long as it says.
+pub spec fn runs_along(trail: Trail, branch: Branch) -> Bool {
+  trail.stops.first() == branch.nest_stop()
+    and trail.stops.last() == branch.food_stop()
+    and trail.length == cost_of(Prices {}, trail.stops)
+    and every stop in trail.stops { branch.has_room_for(stop) }
+}
+
 pub fn shortest_trail(branch: Branch, bridges: [Size]) -> Trail {
+  claim never panics
+  claim runs_along(result, branch)
   claim is_shortest(result, branch, bridges)
   claim is_supported(result, bridges)
 
   open = branch.open_stops(bridges)
   found = cheapest(branch.gaps, open, Prices {})
   proof keeps_to_open_stops(branch, open, found.stops)
+  proof length_is_limited(branch, open, found.stops)
   Trail { stops: found.stops, length: found.cost }
 }
 
@@ -38,6 +52,25 @@ proof fn keeps_to_open_stops(branch: Branch, open: [Stop], taken: [Stop]) {
   claim every i in 0..taken.size { open.has(taken[i]) }
 
   if taken.size > 1 { keeps_to_open_stops(branch, open, taken[..taken.size - 1]) }
+}
+
+// A route is at least as long as the ground that it gains, and takes at most one step for each gap.
+pub proof fn length_is_limited(branch: Branch, stops: [Stop], route: [Stop]) {
+  require is_route(branch.gaps, stops, route) and stops.first() == branch.nest_stop()
+
+  spec end = route[route.size - 1]
+  claim route[0] == branch.nest_stop()
+  claim end.exit.x - branch.nest.x <= cost_of(Prices {}, route)
+  claim cost_of(Prices {}, route) <= (end.place + 1) * 2 * longest_line
+
+  if route.size > 1 { length_is_limited(branch, stops, route[..route.size - 1]) }
+}
+
+proof fn part_is_no_longer(route: [Stop], size: Int) {
+  require 0 <= size <= route.size
+  claim cost_of(Prices {}, route[..size]) <= cost_of(Prices {}, route)
+
+  if size < route.size { part_is_no_longer(route[..route.size - 1], size) }
 }
 
 pub fn Trail.round_trip(self) -> Int { 2 * @length }
@@ -50,8 +83,15 @@ pub fn Trail.uses_bridge(self, place: Int) -> Bool {
 pub data Passage { arrives: Int, leaves: Int }
 
 pub fn Trail.passage(self, branch: Branch, place: Int) -> Passage {
+  proved require runs_along(self, branch) and 0 <= place < branch.gaps.size
+  claim never panics
+  claim 0 <= result.arrives <= result.leaves <= @length
+
   var walked = 0
   for next in 1..@stops.size {
+    invariant walked == cost_of(Prices {}, @stops[..next]) and @stops[next - 1].place < place
+
+    proof part_is_no_longer(@stops, next + 1)
     (from, stop) = (@stops[next - 1].exit, @stops[next])
     approach = distance(from, stop.entry)
     crossing = distance(stop.entry, stop.exit)
