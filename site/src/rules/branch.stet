@@ -55,7 +55,7 @@ pub fn Branch.bridge_stop(self, place: Int, ants: Size) -> Stop? {
 pub fn Branch.open_stops(self, bridges: [Size]) -> List<Stop> {
   claim never panics
   claim result.first() == @nest_stop() and result.last() == @food_stop() and is_in_order(result)
-  claim covers(@gaps, result)
+  claim covers(@gaps, result) and result.size <= 2 * @gaps.size + 2
 
   // The way round every gap is open, and so is every finished bridge that reaches across.
   claim every place in 0..@gaps.size { result.has(@tip_stop(place)) }
@@ -68,6 +68,7 @@ pub fn Branch.open_stops(self, bridges: [Size]) -> List<Stop> {
 
   var stops: List<Stop> = [@nest_stop()]
   for place in 0..@gaps.size {
+    invariant stops.size <= 2 * place + 1
     invariant every stop in stops {
       stop.place < place and @is_landmark(bridges, stop) and is_safe(bridges, stop)
     }

@@ -15,6 +15,13 @@ pub fn food_gathered(walkers: Int, trail_length: Int, marched: Int = day_march) 
   walkers * marched * crumb_weight / (2 * trail_length)
 }
 
+// The same for a whole day, in a form that can't overflow.
+pub spec fn days_food(walkers: Int, trail_length: Int) -> Int {
+  require trail_length > 0
+
+  walkers * day_march * crumb_weight / (2 * trail_length)
+}
+
 // Losing a walker never brings in more food in a day, and nor does a longer trail.
 pub proof fn only_a_shorter_trail_pays(walkers: Size, fewer: Size, length: Size, longer: Size) {
   require fewer <= walkers and 0 < length <= longer

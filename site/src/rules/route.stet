@@ -113,6 +113,7 @@ pub fn cheapest(gaps: [Gap], stops: [Stop], prices: Prices) -> Route {
     invariant every i in 0..next {
       is_route(gaps, stops, routes[i].stops)
         and routes[i].stops.last() == stops[i]
+        and routes[i].stops.size <= stops[i].place + 2
         and routes[i].cost == cost_of(prices, routes[i].stops)
     }
 
