@@ -1,8 +1,8 @@
 // Works out how much food is still within reach, which is what tells whether a recruit pays off.
-import ./branch { Branch }
+import ./branch { Branch, most_ants }
 import ./harvest { crumb_weight, day_march, days_food, food_gathered }
 import ./route { Prices, Stop, cheapest, cost_of, covers, is_in_order, is_route }
-import ./trail { length_is_limited, longest_trail, shortest_trail }
+import ./trail { keeps_to_open_stops, length_is_limited, longest_trail, shortest_trail }
 
 part proofs/forecast
 
@@ -19,6 +19,16 @@ pub spec fn tally_of(branch: Branch, plan: List<Size>) -> Int {
   days_food(branch.colony - plan.sum(), shortest_trail(branch, plan).length)
 }
 
+// Some plan gathers this much food, and none gathers more.
+pub spec fn is_best(branch: Branch, bridges: [Size], food: Int) -> Bool {
+  (any plan: List<Size> {
+    is_plan(branch, bridges, plan) and tally_of(branch, plan) == food
+  })
+    and every plan: List<Size> {
+      if is_plan(branch, bridges, plan) { tally_of(branch, plan) <= food }
+    }
+}
+
 // The final tally if the first gaps have these bridges, and the rest are bridged perfectly.
 //
 // Food is a ratio of walkers to length, which a search for a cheapest route can't weigh directly.
@@ -27,16 +37,18 @@ pub spec fn tally_of(branch: Branch, plan: List<Size>) -> Int {
 pub fn best_food(branch: Branch, bridges: [Size]) -> Int {
   require bridges.size <= branch.gaps.size and bridges.sum() <= branch.colony
 
-  // No plan gathers more.
-  claim every plan: List<Size> {
-    if is_plan(branch, bridges, plan) { tally_of(branch, plan) <= result }
-  }
+  claim never panics
+  claim terminates
+  claim is_best(branch, bridges, result)
 
   stops = possible_stops(branch, bridges)
   free_ants = branch.colony - bridges.sum()
   var walkers = free_ants, length = shortest_trail(branch, bridges).length
+  proof trail_is_within_reach(branch, bridges)
   while walkers > 0 {
     invariant 0 <= walkers <= free_ants and (walkers > 0 or free_ants == 0)
+    invariant is_within_reach(branch, bridges, walkers, length)
+    decreases room_to_improve(walkers, length)
 
     prices = Prices { length: walkers, recruit: length }
     found = cheapest(branch.gaps, stops, prices)
@@ -56,9 +68,12 @@ pub fn best_food(branch: Branch, bridges: [Size]) -> Int {
       break
     }
 
+    proof route_is_within_reach(branch, bridges, stops, found.stops)
+    proof improving_uses_up_room(walkers, length, free_ants - recruits, shorter)
     (walkers, length) = (free_ants - recruits, shorter)
   }
 
+  proof food_is_within_reach(branch, bridges, walkers, length)
   food_gathered(walkers, length)
 }
 
@@ -69,6 +84,7 @@ pub fn best_food_with(branch: Branch, bridges: [Size], ants: Size) -> Int {
 
 // The stops that are open now, and a bridge of each size at every gap that's still to come.
 fn possible_stops(branch: Branch, bridges: [Size]) -> List<Stop> {
+  claim never panics
   claim result.size > 0 and is_in_order(result) and covers(branch.gaps, result)
   claim result.first() == branch.nest_stop() and result.last() == branch.food_stop()
   claim every stop in result { is_possible(branch, bridges, stop) }

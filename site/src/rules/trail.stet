@@ -47,7 +47,7 @@ pub fn shortest_trail(branch: Branch, bridges: [Size]) -> Trail {
   Trail { stops: found.stops, length: found.cost }
 }
 
-proof fn keeps_to_open_stops(branch: Branch, open: [Stop], taken: [Stop]) {
+pub proof fn keeps_to_open_stops(branch: Branch, open: [Stop], taken: [Stop]) {
   require is_route(branch.gaps, open, taken)
   claim every i in 0..taken.size { open.has(taken[i]) }
 

@@ -131,3 +131,127 @@ proof fn plan_is_no_better(
   prove spent(bridges, plan, branch.gaps.size) == plan.sum() - bridges.sum()
   better_ratio_pays(prices.length, prices.recruit, branch.colony - plan.sum(), trail.length)
 }
+
+// The plan that builds a route's bridges, and no others.
+spec fn plan_for(branch: Branch, bridges: [Size], route: [Stop]) -> [Size] {
+  require bridges.size <= branch.gaps.size
+  claim result.size == branch.gaps.size and result[..bridges.size] == bridges
+
+  stop = route.last() else return bridges + branch.gaps[bridges.size..].map(_ => Size(0))
+  plan = plan_for(branch, bridges, route[..route.size - 1])
+  if bridges.size <= stop.place < plan.size {
+    plan.with_item_at(stop.place, stop.recruits)
+  } else {
+    plan
+  }
+}
+
+// Each of the route's stops is open once the plan has been carried out.
+spec fn is_opened_by(branch: Branch, plan: [Size], route: [Stop]) -> Bool {
+  every stop in route { branch.is_landmark(plan, once_built(stop)) }
+}
+
+proof fn plan_opens_route(branch: Branch, bridges: [Size], stops: [Stop], route: [Stop]) {
+  require bridges.size <= branch.gaps.size and stops.first() == branch.nest_stop()
+  require every stop in stops { is_possible(branch, bridges, stop) }
+  require is_route(branch.gaps, stops, route)
+
+  spec plan = plan_for(branch, bridges, route)
+  spec end = route[route.size - 1]
+  claim every stop in route { stop.place <= end.place }
+  claim every place in bridges.size..plan.size { place <= end.place or plan[place] == 0 }
+  claim plan.sum() == bridges.sum() + recruits_for(route)
+  claim is_opened_by(branch, plan, route)
+
+  if route.size > 1 {
+    before = route[..route.size - 1]
+    plan_opens_route(branch, bridges, stops, before)
+    prove is_possible(branch, bridges, end)
+    prove branch.is_landmark(plan, once_built(end))
+    prove is_opened_by(branch, plan, before)
+  }
+}
+
+proof fn route_can_be_walked(branch: Branch, stops: [Stop], plan: List<Size>, route: [Stop]) {
+  require is_route(branch.gaps, stops, route) and stops.first() == branch.nest_stop()
+  require is_opened_by(branch, plan, route)
+  claim is_route(branch.gaps, branch.open_stops(plan), route.map(once_built))
+  claim cost_of(Prices {}, route.map(once_built)) == cost_of(Prices {}, route)
+
+  last = route.size - 1
+  if last > 0 {
+    route_can_be_walked(branch, stops, plan, route[..last])
+    prove route.map(once_built)[..last] == route[..last].map(once_built)
+    prove branch.open_stops(plan).has(once_built(route[last]))
+  }
+}
+
+// Some plan leaves this many walkers, on a trail that's no longer than this.
+spec fn is_within_reach(branch: Branch, bridges: [Size], walkers: Int, length: Int) -> Bool {
+  any plan: List<Size> {
+    is_plan(branch, bridges, plan)
+      and branch.colony - plan.sum() == walkers
+      and shortest_trail(branch, plan).length <= length
+  }
+}
+
+// Any route that the search finds can be built, if there are enough ants.
+proof fn route_is_within_reach(branch: Branch, bridges: [Size], stops: [Stop], route: [Stop]) {
+  require bridges.size <= branch.gaps.size and stops.first() == branch.nest_stop()
+  require every stop in stops { is_possible(branch, bridges, stop) }
+  require is_route(branch.gaps, stops, route) and route.last() == branch.food_stop()
+  require bridges.sum() + recruits_for(route) <= branch.colony
+
+  spec walkers = branch.colony - bridges.sum() - recruits_for(route)
+  claim is_within_reach(branch, bridges, walkers, cost_of(Prices {}, route))
+
+  plan = plan_for(branch, bridges, route)
+  plan_opens_route(branch, bridges, stops, route)
+  route_can_be_walked(branch, stops, plan, route)
+  prove route.map(once_built).last() == branch.food_stop()
+  prove is_plan(branch, bridges, plan)
+  prove shortest_trail(branch, plan).length <= cost_of(Prices {}, route)
+}
+
+// The search starts from the plan that builds nothing more.
+proof fn trail_is_within_reach(branch: Branch, bridges: List<Size>) {
+  require bridges.size <= branch.gaps.size and bridges.sum() <= branch.colony
+
+  spec trail = shortest_trail(branch, bridges)
+  claim is_within_reach(branch, bridges, branch.colony - bridges.sum(), trail.length)
+
+  open = branch.open_stops(bridges)
+  keeps_to_open_stops(branch, open, trail.stops)
+  prove every stop in trail.stops { stop.recruits == 0 }
+  prove recruits_for(trail.stops) == 0
+  route_is_within_reach(branch, bridges, open, trail.stops)
+}
+
+proof fn food_is_within_reach(branch: Branch, bridges: [Size], walkers: Int, length: Int) {
+  require length > 0 and is_within_reach(branch, bridges, walkers, length)
+  claim any plan: List<Size> {
+    is_plan(branch, bridges, plan) and tally_of(branch, plan) >= days_food(walkers, length)
+  }
+}
+
+// Two ratios of walkers to length that differ at all do so by at least one part in this many.
+const ratio_parts = longest_trail * longest_trail
+
+spec fn room_to_improve(walkers: Int, length: Int) -> Int {
+  require length > 0
+  claim if 0 <= walkers <= most_ants { result >= 0 }
+
+  most_ants * ratio_parts - walkers * ratio_parts / length
+}
+
+proof fn improving_uses_up_room(walkers: Int, length: Int, others: Int, other_length: Int) {
+  require walkers >= 0 and 0 < length <= longest_trail and 0 < other_length <= longest_trail
+  require others * length > walkers * other_length
+  claim room_to_improve(others, other_length) < room_to_improve(walkers, length)
+
+  ratio = walkers * ratio_parts / length
+  mul_monotonic(ratio * length, walkers * ratio_parts, other_length)
+  prove length * other_length <= ratio_parts
+  prove (ratio + 1) * other_length * length <= others * ratio_parts * length
+  prove (ratio + 1) * other_length <= others * ratio_parts
+}
