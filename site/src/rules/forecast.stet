@@ -6,6 +6,8 @@ import ./trail { keeps_to_open_stops, length_is_limited, longest_trail, shortest
 
 part proofs/forecast
 
+pub const most_food = most_ants * day_march * crumb_weight
+
 // A plan keeps the finished bridges, and has a size for each of the rest that the colony can
 // afford.
 pub spec fn is_plan(branch: Branch, bridges: [Size], plan: [Size]) -> Bool {
@@ -16,11 +18,15 @@ pub spec fn is_plan(branch: Branch, bridges: [Size], plan: [Size]) -> Bool {
 
 // What a game that follows the plan has gathered by dusk.
 pub spec fn tally_of(branch: Branch, plan: List<Size>) -> Int {
+  claim if plan.sum() <= branch.colony { 0 <= result <= most_food }
+
   days_food(branch.colony - plan.sum(), shortest_trail(branch, plan).length)
 }
 
 // Some plan gathers this much food, and none gathers more.
 pub spec fn is_best(branch: Branch, bridges: [Size], food: Int) -> Bool {
+  claim if result { 0 <= food <= most_food }
+
   (any plan: List<Size> {
     is_plan(branch, bridges, plan) and tally_of(branch, plan) == food
   })
@@ -79,6 +85,10 @@ pub fn best_food(branch: Branch, bridges: [Size]) -> Int {
 
 // The same, once the next gap has a bridge of this many ants.
 pub fn best_food_with(branch: Branch, bridges: [Size], ants: Size) -> Int {
+  require bridges.size < branch.gaps.size and bridges.sum() + ants <= branch.colony
+  claim never panics
+  claim is_best(branch, bridges + [ants], result)
+
   best_food(branch, copy bridges + [ants])
 }
 

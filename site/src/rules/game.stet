@@ -1,6 +1,7 @@
 // One play of a branch. A bridge is built at each gap in turn, and then the colony forages.
 import ./branch { Branch }
 import ./column { Ant, are_in_rank, are_on, ids, line_up, spread_out }
+import ./forecast { tally_of }
 import ./harvest { crumb_weight, day_march, food_gathered }
 import ./trail { Trail, is_shortest, is_supported, runs_along, shortest_trail }
 
@@ -64,6 +65,9 @@ pub fn Game.food(self) -> Int {
   // Each ant that isn't in a bridge brings a crumb for each round trip that it has walked.
   spec carriers = @branch.colony - @bridges.sum() - @recruits
   claim result == carriers * @foraged * crumb_weight / (2 * @trail.length)
+
+  // At dusk, that's the tally that the forecast and the review are about.
+  claim if @phase() == :finished { result == tally_of(@branch, @bridges) }
 
   // Nothing is gathered before the last release, or by a colony that's all bridge.
   claim if @bridges.size < @branch.gaps.size or carriers == 0 { result == 0 }

@@ -1,6 +1,8 @@
 // Looks back at a finished game, to say how good it was and where any food was lost.
 import ./branch { Branch }
-import ./forecast { best_food, best_food_with }
+import ./forecast { best_food, best_food_with, is_best, is_plan, most_food, tally_of }
+
+part proofs/review
 
 // A gap's chart goes on for this many ants past both the bridge that was built and the best one.
 const chart_margin = 6
@@ -8,11 +10,28 @@ const chart_margin = 6
 // `ideal` is the best size for the bridge, given those before it. If several tie, it's the nearest.
 pub data GapReview { forecasts: List<Int>, built: Int, ideal: Int, food_lost: Int }
 
-pub data Review { food: Int, unbridged: Int, best: Int, gaps: List<GapReview> }
+pub type Food = Int where 0 <= it <= most_food
+
+pub data Review { food: Food, unbridged: Food, best: Food, gaps: List<GapReview> }
 
 pub type Stars = Int where 0 <= it <= 3
 
 pub fn review_of(branch: Branch, bridges: [Size]) -> Review {
+  require bridges.size == branch.gaps.size and bridges.sum() <= branch.colony
+  claim never panics
+  claim terminates
+  claim result.food == tally_of(branch, bridges)
+  claim result.unbridged == tally_of(branch, bridges.map(_ => Size(0)))
+  claim is_best(branch, [], result.best)
+
+  // Nobody is told that the best possible is less than they got, or than doing nothing would get.
+  claim result.food <= result.best and result.unbridged <= result.best
+
+  claim result.gaps.size == bridges.size
+  claim every place, gap in result.gaps {
+    gap.built == bridges[place] and gap.is_fair(branch, bridges[..place])
+  }
+
   Review {
     food: best_food(branch, bridges),
     unbridged: best_food(branch, bridges.map(_ => Size(0))),
@@ -24,15 +43,42 @@ pub fn review_of(branch: Branch, bridges: [Size]) -> Review {
   }
 }
 
+// The chart is true, no bridge beats the ideal one, and the loss is the difference between the two.
+pub spec fn GapReview.is_fair(self, branch: Branch, earlier: [Size]) -> Bool {
+  is_chart(branch, earlier, @forecasts)
+    and 0 <= @built < @forecasts.size
+    and 0 <= @ideal < @forecasts.size
+    and is_best(branch, earlier, @forecasts[@ideal])
+    and @food_lost == @forecasts[@ideal] - @forecasts[@built]
+    and (@food_lost > 0 or @built == @ideal)
+}
+
+spec fn is_chart(branch: Branch, earlier: [Size], forecasts: [Int]) -> Bool {
+  forecasts.size <= branch.colony + 1
+    and every ants, food in forecasts { is_best(branch, earlier + [Size(ants)], food) }
+}
+
 fn review_gap(branch: Branch, earlier: [Size], built: Size) -> GapReview {
+  proved require earlier.size < branch.gaps.size and earlier.sum() + built <= branch.colony
+  claim never panics
+  claim result.built == built and result.is_fair(branch, earlier)
+
   peak = best_food(branch, earlier)
   var forecasts = List<Int>(), ties = List<Int>()
-  for ants in 0..=branch.colony - earlier.sum() {
+  for ants in 0..branch.colony - earlier.sum() + 1 {
+    invariant forecasts.size == ants and ties.size <= ants and is_chart(branch, earlier, forecasts)
+    invariant every tie in ties { 0 <= tie < ants and forecasts[tie] == peak }
+    invariant every size in 0..ants {
+      ties.has(size) or (forecasts[size] < peak and not keeps_forecast(branch, earlier, peak, size))
+    }
+
     if ties.last() is some(tie) and ants > max(tie, built) + chart_margin { break }
     forecasts.push(best_food_with(branch, earlier, ants))
+    proof forecast_never_rises(branch, earlier, peak, earlier + [Size(ants)], forecasts[ants])
     if forecasts[ants] == peak { ties.push(ants) }
   }
 
+  proof some_bridge_keeps_forecast(branch, earlier, peak)
   ideal = ties.min_by(ants => (ants - built).abs()) else panic("no bridge meets the forecast")
   GapReview { forecasts, built, ideal, food_lost: peak - forecasts[built] }
 }
