@@ -15,5 +15,10 @@ pub fn stars_on(level: Level) -> Stars { @saved.value.stars.get(level.name) else
 pub fn record(level: Level, stars: Stars) { @saved.change(it => it.keep_best(level.name, stars)) }
 
 fn Progress.keep_best(edit self, name: Str, earned: Stars) {
+  claim @stars.get(name) == max(earned, (old @stars).get(name) else 0)
+
+  // No branch ever loses a star.
+  claim every branch, stars in old @stars { @stars.get(branch) is some(kept) and kept >= stars }
+
   @stars[name] = max(earned, @stars.get(name) else 0)
 }

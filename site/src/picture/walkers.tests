@@ -145,3 +145,22 @@ test "a column that only grazes a tip keeps to the wood there" {
   expect game.trail.stops.all(stop => stop.place != 1)
   for _ in 0..20 { watch(edit game, edit motion, [spot_of(span.left).y]) }
 }
+
+test "an ant joins a bridge when it's abreast of the current gap" (
+  level: Level,
+  seed: u32,
+  strides: [u8; 5],
+) {
+  var game = Game(level.branch(seed))
+  for place, gap in copy game.branch.gaps {
+    for _ in 0..strides[place] / 2 {
+      joined = game.march(4 * pace, true)
+      for ant in joined {
+        at = along(corners(game.trail), F64(ant.distance_from_nest(game.trail)) / F64(pace))
+        expect at.x.is_near(F64(gap.x), 4.1)
+      }
+    }
+
+    game.release()
+  }
+}

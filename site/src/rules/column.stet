@@ -81,6 +81,24 @@ pub fn Ant.reaches(self, trail: Trail, passage: Passage, stride: Size) -> Bool {
   min(going_out, coming_home) < stride
 }
 
+// An ant comes to the near side of a gap on its way out, and to the far side on its way home.
+spec fn Ant.is_at_gap_after(self, trail: Trail, passage: Passage, steps: Int) -> Bool {
+  trip = trail.round_trip()
+  position = (@position + steps) % trip
+  position == passage.arrives or position == (trip - passage.leaves) % trip
+}
+
+// No stride is so long that an ant steps over the gap, or so short that it joins from afar.
+pub proof fn reaching_is_arriving(ant: Ant, trail: Trail, passage: Passage, stride: Size) {
+  require ant.is_on(trail) and 0 <= passage.arrives <= passage.leaves <= trail.length
+  claim ant.reaches(trail, passage, stride)
+    == any steps in 0..stride { ant.is_at_gap_after(trail, passage, steps) }
+
+  trip = trail.round_trip()
+  prove ant.is_at_gap_after(trail, passage, (passage.arrives - ant.position).floor_mod(trip))
+  prove ant.is_at_gap_after(trail, passage, (trip - passage.leaves - ant.position).floor_mod(trip))
+}
+
 // On the new trail, the ant is between the same two gaps, and the same part of the way along.
 pub fn Ant.rerouted(self, branch: Branch, from: Trail, to: Trail) -> Ant {
   proved require runs_along(from, branch) and runs_along(to, branch) and @is_on(from)

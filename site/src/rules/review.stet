@@ -88,12 +88,26 @@ pub fn Review.percent(self) -> Int {
   // Only a tally that can't be beaten is called perfect.
   claim (result >= 100) == (@food >= @best)
 
+  spec gain = max(@food - @unbridged, 0)
+  spec room = @best - @unbridged
+  claim if @food < @best and room > 0 { result * room <= 100 * gain < (result + 1) * room }
+  claim 0 <= result <= 100
+  claim never panics
+
   if @food >= @best { return 100 }
   if @food <= @unbridged { return 0 }
   100 * (@food - @unbridged) / (@best - @unbridged)
 }
 
-pub fn Review.stars(self) -> Stars { stars_for(@percent()) }
+pub fn Review.stars(self) -> Stars {
+  claim never panics
+  claim result == [50, 85, 97].count(mark => @percent() >= mark)
+
+  // A perfect game never misses a star, and bridges that added nothing never earn one.
+  claim if @food >= @best { result == 3 } else if @food <= @unbridged { result == 0 }
+
+  stars_for(@percent())
+}
 
 table stars_for(percent: Int) -> Stars {
   97..=100 => 3
