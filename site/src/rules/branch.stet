@@ -68,7 +68,6 @@ pub fn Branch.open_stops(self, bridges: [Size]) -> List<Stop> {
 
   var stops: List<Stop> = [@nest_stop()]
   for place in 0..@gaps.size {
-    invariant stops.size <= 2 * place + 1
     invariant every stop in stops {
       stop.place < place and @is_landmark(bridges, stop) and is_safe(bridges, stop)
     }

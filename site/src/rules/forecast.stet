@@ -117,7 +117,6 @@ fn possible_stops(branch: Branch, bridges: [Size]) -> List<Stop> {
   sorted = ahead.filter(stop => stop.place >= 0).sorted_by(stop => stop.place)
   prove every stop in sorted { ahead.has(stop) and stop.place >= 0 }
   prove every stop in ahead { stop.place < 0 or sorted.has(stop) }
-  prove sorted.has(branch.food_stop())
   prove sorted.last() == branch.food_stop()
   [branch.nest_stop()] + sorted
 }
@@ -133,7 +132,6 @@ fn possible_bridges(branch: Branch, place: Int) -> List<Stop> {
   gap = branch.gaps[place]
   var found = List<Stop>()
   for ants in gap.ants_to_span()..gap.ants_to_reach_mouth() + 1 {
-    invariant every stop in found { stop.place == place and is_new_bridge(branch, stop) }
     invariant every stop: Stop {
       if stop.place == place and is_new_bridge(branch, stop) and stop.recruits < ants {
         found.has(stop)

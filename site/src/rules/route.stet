@@ -117,6 +117,7 @@ pub fn cheapest(gaps: [Gap], stops: [Stop], prices: Prices) -> Route {
         and routes[i].cost == cost_of(prices, routes[i].stops)
     }
 
+    // This is what makes each route the cheapest.
     invariant routes[0].cost == 0 and has_no_shortcut(gaps, stops, prices, routes)
     invariant every i in 0..next { 0 <= routes[i].cost <= (stops[i].place + 1) * dearest_step }
 

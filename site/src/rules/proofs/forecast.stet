@@ -85,7 +85,6 @@ proof fn trail_is_searched(
   last = trail.size - 1
   if last > 0 {
     trail_is_searched(branch, bridges, stops, prices, plan, trail[..last])
-    prove route[..last] == trail[..last].map(stop => priced(branch, bridges, plan, stop))
     stop_is_searched(branch, bridges, plan, trail[last])
     stop_is_paid_for(branch, bridges, plan, trail[last - 1].place, trail[last])
   }
@@ -99,9 +98,7 @@ proof fn better_ratio_pays(walkers: Int, length: Int, others: Int, other_length:
 
   food = days_food(others, other_length)
   day = day_march * crumb_weight
-  mul_monotonic(food * 2 * other_length, others * day, length)
   prove food * 2 * length * other_length <= walkers * day * other_length
-  prove food * 2 * length <= walkers * day
 }
 
 // The prices are the walkers and the length of the best plan so far. If no route is cheaper than
@@ -125,10 +122,11 @@ proof fn plan_is_no_better(
 
   trail = shortest_trail(branch, plan)
   trail_is_searched(branch, bridges, stops, prices, plan, trail.stops)
+
   route = trail.stops.map(stop => priced(branch, bridges, plan, stop))
-  prove route.last() == branch.food_stop()
+
+  // The search weighed this plan's trail, and found it no cheaper.
   prove (branch.colony - bridges.sum()) * prices.recruit <= cost_of(prices, route)
-  prove spent(bridges, plan, branch.gaps.size) == plan.sum() - bridges.sum()
   better_ratio_pays(prices.length, prices.recruit, branch.colony - plan.sum(), trail.length)
 }
 
@@ -164,11 +162,7 @@ proof fn plan_opens_route(branch: Branch, bridges: [Size], stops: [Stop], route:
   claim is_opened_by(branch, plan, route)
 
   if route.size > 1 {
-    before = route[..route.size - 1]
-    plan_opens_route(branch, bridges, stops, before)
-    prove is_possible(branch, bridges, end)
-    prove branch.is_landmark(plan, once_built(end))
-    prove is_opened_by(branch, plan, before)
+    plan_opens_route(branch, bridges, stops, route[..route.size - 1])
   }
 }
 
@@ -179,11 +173,7 @@ proof fn route_can_be_walked(branch: Branch, stops: [Stop], plan: List<Size>, ro
   claim cost_of(Prices {}, route.map(once_built)) == cost_of(Prices {}, route)
 
   last = route.size - 1
-  if last > 0 {
-    route_can_be_walked(branch, stops, plan, route[..last])
-    prove route.map(once_built)[..last] == route[..last].map(once_built)
-    prove branch.open_stops(plan).has(once_built(route[last]))
-  }
+  if last > 0 { route_can_be_walked(branch, stops, plan, route[..last]) }
 }
 
 // Some plan leaves this many walkers, on a trail that's no longer than this.
@@ -223,7 +213,6 @@ proof fn trail_is_within_reach(branch: Branch, bridges: List<Size>) {
   open = branch.open_stops(bridges)
   keeps_to_open_stops(branch, open, trail.stops)
   prove every stop in trail.stops { stop.recruits == 0 }
-  prove recruits_for(trail.stops) == 0
   route_is_within_reach(branch, bridges, open, trail.stops)
 }
 
@@ -251,7 +240,5 @@ proof fn improving_uses_up_room(walkers: Int, length: Int, others: Int, other_le
 
   ratio = walkers * ratio_parts / length
   mul_monotonic(ratio * length, walkers * ratio_parts, other_length)
-  prove length * other_length <= ratio_parts
   prove (ratio + 1) * other_length * length <= others * ratio_parts * length
-  prove (ratio + 1) * other_length <= others * ratio_parts
 }

@@ -23,9 +23,6 @@ proof fn some_bridge_keeps_forecast(branch: Branch, earlier: [Size], peak: Int) 
     if is_plan(branch, earlier, plan) and tally_of(branch, plan) == peak {
       keeps_forecast(branch, earlier, peak, plan[earlier.size])
     }
-  } by {
-    prove plan[..earlier.size + 1] == earlier + [plan[earlier.size]]
-    prove is_plan(branch, earlier + [plan[earlier.size]], plan)
   }
 }
 
