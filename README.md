@@ -33,21 +33,45 @@ Where the brief is silent:
 
 ## What's proved, and what's only tested
 
-These are proved of the code in site/src/rules, for every call that returns. Nothing is proved never to panic.
+### Proved
 
-- Rule 1, in every state of a game.
-- No route from the nest to the food is shorter than the trail, among those that go in straight lines between the gaps' tips and the ends of finished bridges that span. Measuring a line, and deciding whether it clears a gap, are only tested. So is that such a route stays on the wood. Those tests use a separate slow model, with generated bridges on the fixed branches and on wild ones.
-- Every bridge that the trail uses is finished, and is no longer than its ants can reach.
-- Ants only join during a hold, and then exactly those that reach the current gap do. Deciding which ones reach it is only tested.
-- A release keeps the bridge at the size that it had and moves on one gap. Neither marching nor a later release changes a finished bridge.
-- In the tally's formula, fewer walkers or a longer trail never give more food, and no walkers give none.
-- A game only scores 100% if it matches the best tally that the forecast found. That this really is the best is only tested, against a search of every plan on a small branch.
+The ants:
 
-Everything else is only tested: the figures on the page, the review of each gap, the controls, saving, the camera, and where ants and bridges are drawn. No test listens to the sound.
+- Rule 1, in every state of a game. No move changes the branch or the size of its colony, and no ant is counted as two walkers.
+- Ants only join during a hold, and then exactly those whose stride brings them to the current gap do. They're the ones that stop walking. Where along the trail that gap lies is only tested.
+- A release keeps every walker, keeps the bridge at the size that it had, and moves on one gap. Neither marching nor a later release changes a finished bridge.
+
+The trail:
+
+- Every walker is somewhere on the trail. How it moves along it is only tested.
+- No route from the nest to the food is shorter than the trail, among those that go in straight lines between the gaps' tips and the ends of finished bridges that span. Each line is rounded down to a hundredth of a pace. Deciding whether a line clears a gap is only tested, and so is that such a route stays on the wood.
+- Every bridge that the trail uses is finished, and is no longer than its ants can reach. The shape of a gap's walls is only tested.
+
+The food:
+
+- The tally follows the formula above, counting just the ants that aren't in a bridge. It's nothing before the last release, never falls, and stops at dusk.
+- In that formula, fewer walkers or a longer trail never give more food, and no walkers give none.
+- The forecast and the best possible tally are exact: some choice of sizes for the remaining bridges gathers that much, and none gathers more. This rests on the same tested geometry as the trail.
+- The review gives the tally of the bridges that were built, the tally with none, and the best. Each chart has the true forecasts, its ring is on a size that can't be beaten, and the loss is the difference between that and the bridge that was built.
+- A game scores 100% exactly when it has the best tally. The stars follow the marks above, and adding a result to the saved stars never lowers any. Reading and writing the browser's storage are only tested.
+
+None of these can panic: growing a branch from any seed, starting a game, marching, releasing, the tally, the forecast, the review and the stars. That isn't proved of the last recruit's payoff, the picture, the views or play.stet.
+
+### Checked as it runs
+
+A forecast or a review is only asked for bridges that the branch has gaps and ants for. Their proofs assume that.
+
+### Only tested
+
+- The geometry and the forecast, against separate slow models, on the fixed branches and on wild ones.
+- That the trail never grows, and that the gaps' losses add up to the shortfall, in generated games on every branch. Those run through to the review, and include holds that use up the colony.
+- That walkers are drawn going round a bridge that's too short or unfinished, and never over the open gap there. For 0.9 seconds after a release, the column does slide through the air over gaps whose bridges span.
+- That the page hands the rules the right game. After each event in a page test, claims in play.stet compare the picture's bridge ants, the forecasts and the review with it.
+- Everything else: the figures on the page, the controls, saving, the camera, and where bridges are drawn. No test listens to the sound.
 
 ## The code
 
-- site/src/rules has the game, with no state or views. Start at game.stet.
+- site/src/rules has the game, with no state or views. Start at game.stet. The longer lemmas are in its proofs/.
 - site/src/picture draws it on the canvas. Start at scene.stet.
 - site/src/play.stet has the game in progress, and most of the files beside it are views.
 
