@@ -123,7 +123,7 @@ pub fn Game.release(edit self) {
     identical(self, old self)
   }
 
-  claim @branch == old @branch and ids(@walkers) == ids(old @walkers)
+  claim @branch == old @branch and @foraged == old @foraged and ids(@walkers) == ids(old @walkers)
 
   if @phase() != :building { return }
   @bridges.push(@recruits)
