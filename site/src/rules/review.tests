@@ -18,3 +18,13 @@ test "stars go by the share of the possible gain" {
     each((900, 0), (1499, 0), (1500, 1), (1849, 1), (1850, 2), (1969, 2), (1970, 3), (2000, 3))
   expect Review { food, unbridged: 1000, best: 2000, gaps: [] }.stars() == stars
 }
+
+test "if skipping a gap ties with a long bridge, the review rings whichever is nearer" {
+  branch = Level.long_night.branch(0)
+  for ants in [0, 15] {
+    expect best_food(branch, [12, 59, ants]) == best_food(branch, [12, 59])
+  }
+
+  (built, ideal) = each((7, 0), (8, 15))
+  expect review_of(branch, [12, 59, built, 0, 0]).gaps[2].ideal == ideal
+}
