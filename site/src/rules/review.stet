@@ -32,6 +32,8 @@ pub fn review_of(branch: Branch, bridges: [Size]) -> Review {
     gap.built == bridges[place] and gap.is_fair(branch, bridges[..place])
   }
 
+  claim every place, gap in result.gaps { gap.rings_the_nearest(branch, bridges[..place]) }
+
   Review {
     food: best_food(branch, bridges),
     unbridged: best_food(branch, bridges.map(_ => Size(0))),
@@ -53,6 +55,16 @@ pub spec fn GapReview.is_fair(self, branch: Branch, earlier: [Size]) -> Bool {
     and (@food_lost > 0 or @built == @ideal)
 }
 
+// Nobody is told that they were further from a best bridge than they were.
+pub spec fn GapReview.rings_the_nearest(self, branch: Branch, earlier: [Size]) -> Bool {
+  peak = @forecasts.get(@ideal) else return false
+  every ants: Size {
+    if keeps_forecast(branch, earlier, peak, ants) {
+      (@ideal - @built).abs() <= (ants - @built).abs()
+    }
+  }
+}
+
 spec fn is_chart(branch: Branch, earlier: [Size], forecasts: [Int]) -> Bool {
   forecasts.size <= branch.colony + 1
     and every ants, food in forecasts { is_best(branch, earlier + [Size(ants)], food) }
@@ -62,6 +74,7 @@ fn review_gap(branch: Branch, earlier: [Size], built: Size) -> GapReview {
   proved require earlier.size < branch.gaps.size and earlier.sum() + built <= branch.colony
   claim never panics
   claim result.built == built and result.is_fair(branch, earlier)
+  claim result.rings_the_nearest(branch, earlier)
 
   peak = best_food(branch, earlier)
   var forecasts = List<Int>(), ties = List<Int>()
