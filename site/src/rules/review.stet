@@ -85,7 +85,11 @@ fn review_gap(branch: Branch, earlier: [Size], built: Size) -> GapReview {
       ties.has(size) or (forecasts[size] < peak and not keeps_forecast(branch, earlier, peak, size))
     }
 
-    if ties.last() is some(tie) and ants > max(tie, built) + chart_margin { break }
+    // The forecast can have a second peak, so go on until any tie there would be further away.
+    if ties.last() is some(tie) and ants > max(tie, built) + chart_margin {
+      if ants - built > built - tie { break }
+    }
+
     forecasts.push(best_food_with(branch, earlier, ants))
     proof forecast_never_rises(branch, earlier, peak, earlier + [Size(ants)], forecasts[ants])
     if forecasts[ants] == peak { ties.push(ants) }
@@ -93,6 +97,7 @@ fn review_gap(branch: Branch, earlier: [Size], built: Size) -> GapReview {
 
   proof some_bridge_keeps_forecast(branch, earlier, peak)
   ideal = ties.min_by(ants => (ants - built).abs()) else panic("no bridge meets the forecast")
+  forecasts.truncate(max(ideal, built) + chart_margin + 1)
   GapReview { forecasts, built, ideal, food_lost: peak - forecasts[built] }
 }
 
