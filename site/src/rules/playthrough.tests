@@ -3,6 +3,7 @@ import ./column { Ant }
 import ./game { Game }
 import ./harvest { day_march }
 import ./levels { Level }
+import ./point { pace }
 import ./review { Review, review_of }
 
 type Move = walk(u16) | hold(u16) | hold_for_everyone | release
@@ -75,4 +76,15 @@ test "a hold that uses up the colony, at any gap, ends with no food and no stars
   // With nobody left to recruit, the later gaps aren't blamed.
   expect review.gaps[place].food_lost > 0
   expect review.gaps[place + 1..].all(gap => gap.forecasts == [0] and gap.food_lost == 0)
+}
+
+test "nobody walks backward to close the hole that a long hold leaves" {
+  var game = Game(Level.long_night.branch(0))
+  while game.recruits < 120 { _ = game.march(pace, true) }
+  game.release()
+  before = copy game.walkers
+  _ = game.march(pace, false)
+  for i, ant in game.walkers {
+    expect 0 < (ant.position - before[i].position).floor_mod(game.trail.round_trip()) < 2 * pace
+  }
 }
