@@ -24,6 +24,11 @@ pub spec fn are_on(ants: [Ant], trail: Trail) -> Bool {
   every ant in ants { ant.is_on(trail) }
 }
 
+// Whether the ant could have got here by going forward at least `least`, and at most `most`.
+pub spec fn Ant.has_gone(self, from: Ant, trail: Trail, least: Int, most: Int) -> Bool {
+  (@position - from.position - least).floor_mod(trail.round_trip()) <= most - least
+}
+
 // Spreads a colony round the trail, a little unevenly so that its two lanes aren't in step.
 pub fn line_up(colony: Colony, trail: Trail) -> List<Ant> {
   claim never panics

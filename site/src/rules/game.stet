@@ -91,6 +91,12 @@ pub fn Game.march(edit self, stride: Size, is_holding: Bool) -> List<Ant> {
     every walker in @walkers { walker.id != recruit.id }
   }
 
+  // The rest go forward by the stride, give or take half of it, so none backs up or sprints.
+  spec staying = (old @walkers).filter(ant => not result.has(ant))
+  claim every rank, ant in @walkers {
+    ant.has_gone(staying[rank], @trail, stride - stride / 2, stride + stride / 2)
+  }
+
   claim @recruits == old @recruits + result.size
   claim @branch == old @branch and @bridges == old @bridges and @trail == old @trail
 
