@@ -41,11 +41,13 @@ pub fn line_up(colony: Colony, trail: Trail) -> List<Ant> {
 }
 
 // Recruiting leaves holes in the column, and a shortcut leaves crowds. So each ant drifts toward an
-// even spacing, by a small part of its stride, while the column as a whole stays where it is.
+// even spacing, about the column's middle. It drifts by at most half its stride, so that it never
+// backs up.
 pub fn spread_out(ants: [Ant], trail: Trail, stride: Size) -> List<Ant> {
   proved require ants.size <= most_ants and are_on(ants, trail)
   claim never panics
   claim ids(result) == ids(ants) and are_on(result, trail)
+  claim every rank, ant in result { ant.has_gone(ants[rank], trail, -(stride / 2), stride / 2) }
 
   first = ants.first() else return []
   trip = trail.round_trip()
@@ -60,7 +62,8 @@ pub fn spread_out(ants: [Ant], trail: Trail, stride: Size) -> List<Ant> {
   usual_lead = leads.sum() / ants.size
   prove -trip - pace <= usual_lead <= trip
   List.filled_by(ants.size, rank => {
-    drift = (usual_lead - leads[rank]) * min(stride, settling_march) / settling_march
+    pull = (usual_lead - leads[rank]) * min(stride, settling_march) / settling_march
+    drift = pull.clamp(-(stride / 2), stride / 2)
     Ant { ..ants[rank], position: (ants[rank].position + drift).floor_mod(trip) }
   })
 }
@@ -73,7 +76,9 @@ pub fn Ant.distance_from_nest(self, trail: Trail) -> Int {
 }
 
 pub fn Ant.advanced(self, trail: Trail, stride: Size) -> Ant {
-  claim if @is_on(trail) { result.is_on(trail) }
+  claim if @is_on(trail) {
+    result.is_on(trail) and result.has_gone(self, trail, stride, stride)
+  }
 
   Ant { ..self, position: (@position + stride) % trail.round_trip() }
 }
