@@ -164,3 +164,24 @@ test "an ant joins a bridge when it's abreast of the current gap" (
     game.release()
   }
 }
+
+// Whether a spot is over the gap, and not on a bridge whose y is `span`.
+fn is_in_midair(at: Spot, gap: Gap, span: F64?) -> Bool {
+  if span is some(y) and at.y.is_near(y, leg_reach) { return false }
+  over = in_gap(gap, at)
+  min(over.from_left, over.from_right) >= drawn_ledge
+}
+
+test "the first ants to take a new bridge get there by the wood" {
+  var game = Game(Level.first_crack.branch(0)), motion = Motion {}
+  gap = copy game.branch.gaps[0]
+  recruit(edit game, 19)
+  span = gap.span(game.recruits).map(span => spot_of(span.left).y)
+  motion.note_release()
+  game.release()
+  for _ in 0..60 {
+    _ = game.march(pace, false)
+    motion.now += 1.0 / 60.0
+    for pose in walker_poses(game, motion) { expect not is_in_midair(pose.at, gap, span) }
+  }
+}
