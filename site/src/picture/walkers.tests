@@ -59,9 +59,6 @@ fn watch(edit game: Game, edit motion: Motion, spans: [F64?]) {
     expect poses.size == game.walkers.size
     for place, gap in game.branch.gaps {
       span = spans.get(place) else none
-
-      // The column is in the air for a moment, as it slides onto a bridge that can bear it.
-      if span is not none and motion.rerouting() is not none { continue }
       for i, pose in poses {
         if span is some(y) and pose.at.y.is_near(y, leg_reach) { continue }
         now = in_gap(gap, pose.at)
@@ -183,5 +180,32 @@ test "the first ants to take a new bridge get there by the wood" {
     _ = game.march(pace, false)
     motion.now += 1.0 / 60.0
     for pose in walker_poses(game, motion) { expect not is_in_midair(pose.at, gap, span) }
+  }
+}
+
+test "every walker always has wood or a finished bridge under it" (
+  level: Level,
+  seed: u32,
+  turns: [(u8, u8); 5],
+) {
+  set_time_limit(120s)
+  var game = Game(level.branch(seed)), motion = Motion {}, spans = List<F64?>()
+  for place in 0..game.branch.gaps.size {
+    (size, frames) = turns[place]
+    recruit(edit game, size % 48)
+    spans.push(game.branch.gaps[place].span(game.recruits).map(span => spot_of(span.left).y))
+    motion.note_release()
+    game.release()
+
+    // The next release may come before the column has settled.
+    for _ in 0..12 - frames % 12 {
+      _ = game.march(10 * pace, false)
+      motion.now += 0.1
+      for pose in walker_poses(game, motion) {
+        for i, gap in game.branch.gaps {
+          expect not is_in_midair(pose.at, gap, spans.get(i) else none)
+        }
+      }
+    }
   }
 }
