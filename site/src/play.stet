@@ -88,7 +88,7 @@ pub fn interrupt() { @holder = none }
 
 pub fn move_on() {
   if @phase != :building or @is_holding { return }
-  @motion.note_release()
+  @motion.note_release(@game)
   @game.release()
   sound.release(@game.trail.uses_bridge(@game.bridges.size - 1))
   if @phase == :building { @forecasts = [forecast(@game, 0)] }

@@ -1,4 +1,7 @@
 // When things happened. The rules change at once, and the picture takes a moment to catch up.
+import ../rules/column { Ant }
+import ../rules/game { Game }
+import ../rules/trail { Trail }
 import ./pose { Pose }
 
 const seconds_to_reroute = 0.9
@@ -6,19 +9,24 @@ const seconds_to_reroute = 0.9
 // An ant that left the trail for the bridge at gap `place`.
 pub data Recruit { place: Int, joined_at: F64, from: Pose }
 
+// The column as it was just before a bridge was finished.
+pub data Release { at: F64, trail: Trail, walkers: List<Ant> }
+
 // Times are in seconds since the game began.
-pub data Motion { now: F64 = 0.0, recruits: List<Recruit> = [], released_at: F64? = none }
+pub data Motion { now: F64 = 0.0, recruits: List<Recruit> = [], release: Release? = none }
 
 pub fn Motion.enlist(edit self, place: Int, from: Pose) {
   @recruits.push(Recruit { place, joined_at: @now, from })
 }
 
-pub fn Motion.note_release(edit self) { @released_at = @now }
+pub fn Motion.note_release(edit self, before: Game) {
+  @release = Release { at: @now, trail: before.trail, walkers: before.walkers }
+}
 
 // If the column is leaving its former trail, how far it has got, from 0 to 1.
 pub fn Motion.rerouting(self) -> F64? {
-  released_at = try @released_at
-  progress = (@now - released_at) / seconds_to_reroute
+  release = try @release
+  progress = (@now - release.at) / seconds_to_reroute
   if progress >= 1.0 { return none }
   eased(progress)
 }

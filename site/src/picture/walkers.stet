@@ -3,24 +3,61 @@ import ../rules/branch { Branch }
 import ../rules/column { Ant }
 import ../rules/game { Game }
 import ../rules/point { pace }
-import ../rules/trail { Trail, shortest_trail }
+import ../rules/trail { Trail }
 import ./motion { Motion }
 import ./pose { Pose, quirk }
-import ./spot { Spot, along, spot, spot_of }
+import ./spot { Spot, along, length_of, spot, spot_of }
 
 pub fn corners(trail: Trail) -> List<Spot> {
   trail.stops.flat_map(stop => [spot_of(stop.entry), spot_of(stop.exit)])
 }
 
-// Just after a release, the column slides across from its old trail like a string pulled taut.
+// A release puts the column on its new trail at once, and the picture takes a moment to catch up.
 pub fn walker_poses(game: Game, motion: Motion) -> List<Pose> {
   var poses = poses_on(game.branch, game.trail, game.walkers)
-  progress = motion.rerouting() else return poses
-  former = shortest_trail(game.branch, game.bridges[..game.bridges.size - 1])
-  as_before = game.walkers.map(ant => ant.rerouted(game.branch, game.trail, former))
-  before = poses_on(game.branch, former, as_before)
-  for i, pose in before { poses[i].at = pose.at.mix(poses[i].at, progress) }
+  (some(release), some(progress)) = (motion.release, motion.rerouting()) else return poses
+  as_released = Map.of(release.walkers, ant => (ant.id, ant))
+  for i, ant in game.walkers {
+    was = as_released.get(ant.id) else panic("a walker has come from nowhere")
+    poses[i].at = catching_up(game, release.trail, was, ant, progress)
+  }
+
   poses
+}
+
+// An ant runs across to where it was put on the new trail, and then along that to where it's got
+// to since. A straight line from the old trail to there could go over a gap.
+fn catching_up(game: Game, former: Trail, was: Ant, ant: Ant, progress: F64) -> Spot {
+  (branch, trail) = (game.branch, game.trail)
+  landed = was.rerouted(branch, former, trail)
+  way = [drawn_at(branch, former, was)]
+    + way_off_bridge(branch, former, trail, was)
+    + [drawn_at(branch, trail, landed)]
+
+  marched = (ant.position - landed.position).floor_mod(trail.round_trip())
+  run = length_of(way) * progress + F64(marched) / F64(pace)
+  if run < length_of(way) { return along(way, run) }
+  beyond = ((run - length_of(way)) * F64(pace)).round().to_int_clamped(0)
+  drawn_at(branch, trail, landed.advanced(trail, beyond))
+}
+
+// If the ant is on a bridge that the new trail doesn't use, this has the nearer end of that.
+fn way_off_bridge(branch: Branch, former: Trail, trail: Trail, ant: Ant) -> List<Spot> {
+  walked = ant.distance_from_nest(former)
+  for stop in former.stops {
+    if stop.entry == stop.exit or trail.uses_bridge(stop.place) { continue }
+    passage = former.passage(branch, stop.place)
+    (behind, ahead) = (walked - passage.arrives, passage.leaves - walked)
+    if behind > 0 and ahead > 0 {
+      return [spot_of(if behind < ahead { stop.entry } else { stop.exit })]
+    }
+  }
+
+  []
+}
+
+fn drawn_at(branch: Branch, trail: Trail, ant: Ant) -> Spot {
+  pose_on(branch, trail, corners(trail), ant).at
 }
 
 pub fn poses_on(branch: Branch, trail: Trail, ants: [Ant]) -> List<Pose> {
@@ -53,13 +90,12 @@ fn elbow_room(branch: Branch, trail: Trail, at: Spot) -> F64 {
   for stop in trail.stops {
     (entry, exit) = (spot_of(stop.entry), spot_of(stop.exit))
     nearest = spot(at.x.clamp(entry.x, exit.x), entry.y)
-    room = min(room, 0.4 + (at - nearest).length() / 130.0)
+    room = min(room, 0.25 + (at - nearest).length() / 130.0)
   }
 
-  // The trail can graze a tip that isn't one of its stops.
-  for gap in branch.gaps {
-    room = min(room, 0.25 + (at - spot_of(gap.tip())).length() / 130.0)
-  }
+  // They pass a tip in single file, so that nobody is drawn on the wrong side of it. The trail can
+  // graze one that isn't among its stops.
+  for gap in branch.gaps { room = min(room, (at - spot_of(gap.tip())).length() / 100.0) }
 
   room
 }

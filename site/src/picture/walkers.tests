@@ -18,7 +18,7 @@ test "after a release, the column slides from the old trail to the new one" {
   var game = Game(notched), motion = Motion {}
   while game.recruits < 32 { _ = game.march(pace / 4, true) }
   before = walker_poses(game, motion)
-  motion.note_release()
+  motion.note_release(game)
   game.release()
   for i, pose in walker_poses(game, motion) { expect (pose.at - before[i].at).length() < 0.1 }
 
@@ -49,6 +49,18 @@ fn in_gap(gap: Gap, at: Spot) -> InGap {
 
 fn InGap.is_on_left(self) -> Bool { @from_left < @from_right }
 
+// Whether a spot is over the gap, and not on a bridge whose y is `span`.
+fn is_in_midair(at: Spot, gap: Gap, span: F64?) -> Bool {
+  if span is some(y) and at.y.is_near(y, leg_reach) { return false }
+  over = in_gap(gap, at)
+  min(over.from_left, over.from_right) >= drawn_ledge
+}
+
+// Whether a spot is level with the way round the gap, or with that bridge.
+fn is_a_crossing(at: Spot, gap: Gap, span: F64?) -> Bool {
+  in_gap(gap, at).from_tip < corner_cut or (span is some(y) and at.y.is_near(y, leg_reach))
+}
+
 // Watches the column for a while. `spans` has the y of each gap's bridge, if that may be crossed.
 fn watch(edit game: Game, edit motion: Motion, spans: [F64?]) {
   var before = walker_poses(game, motion)
@@ -60,11 +72,12 @@ fn watch(edit game: Game, edit motion: Motion, spans: [F64?]) {
     for place, gap in game.branch.gaps {
       span = spans.get(place) else none
       for i, pose in poses {
-        if span is some(y) and pose.at.y.is_near(y, leg_reach) { continue }
-        now = in_gap(gap, pose.at)
-        has_crossed = now.is_on_left() != in_gap(gap, before[i].at).is_on_left()
-        if has_crossed { expect now.from_tip < corner_cut }
-        if span is none { expect min(now.from_left, now.from_right) < drawn_ledge }
+        expect not is_in_midair(pose.at, gap, span)
+        if in_gap(gap, pose.at).is_on_left() == in_gap(gap, before[i].at).is_on_left() { continue }
+
+        // An ant that's running to a new trail can be far from where it crossed by the next look.
+        if motion.rerouting() is not none and is_a_crossing(before[i].at, gap, span) { continue }
+        expect is_a_crossing(pose.at, gap, span)
       }
     }
 
@@ -87,7 +100,7 @@ test "a walker is only drawn across a gap on a finished bridge that spans it" (
     recruit(edit game, sizes[place] % 48)
     watch(edit game, edit motion, spans)
     spans.push(gap.span(game.recruits).map(span => spot_of(span.left).y))
-    motion.note_release()
+    motion.note_release(game)
     game.release()
     watch(edit game, edit motion, spans)
   }
@@ -143,6 +156,14 @@ test "a column that only grazes a tip keeps to the wood there" {
   for _ in 0..20 { watch(edit game, edit motion, [spot_of(span.left).y]) }
 }
 
+test "a column that leaves a bridge along the gap's wall keeps to the wood there" {
+  var game = Game(Level.lightning_scar.branch(0)), motion = Motion {}
+  recruit(edit game, 12)
+  span = game.branch.gaps[0].span(game.recruits) else panic("there's no span")
+  game.release()
+  for _ in 0..80 { watch(edit game, edit motion, [spot_of(span.left).y]) }
+}
+
 test "an ant joins a bridge when it's abreast of the current gap" (
   level: Level,
   seed: u32,
@@ -162,19 +183,12 @@ test "an ant joins a bridge when it's abreast of the current gap" (
   }
 }
 
-// Whether a spot is over the gap, and not on a bridge whose y is `span`.
-fn is_in_midair(at: Spot, gap: Gap, span: F64?) -> Bool {
-  if span is some(y) and at.y.is_near(y, leg_reach) { return false }
-  over = in_gap(gap, at)
-  min(over.from_left, over.from_right) >= drawn_ledge
-}
-
 test "the first ants to take a new bridge get there by the wood" {
   var game = Game(Level.first_crack.branch(0)), motion = Motion {}
   gap = copy game.branch.gaps[0]
   recruit(edit game, 19)
   span = gap.span(game.recruits).map(span => spot_of(span.left).y)
-  motion.note_release()
+  motion.note_release(game)
   game.release()
   for _ in 0..60 {
     _ = game.march(pace, false)
@@ -194,7 +208,7 @@ test "every walker always has wood or a finished bridge under it" (
     (size, frames) = turns[place]
     recruit(edit game, size % 48)
     spans.push(game.branch.gaps[place].span(game.recruits).map(span => spot_of(span.left).y))
-    motion.note_release()
+    motion.note_release(game)
     game.release()
 
     // The next release may come before the column has settled.
