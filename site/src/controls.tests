@@ -80,3 +80,12 @@ test "keeping Enter down doesn't click through the gaps" {
   tab.click(hold_button)
   expect tab.is_visible(css(".tally"))
 }
+
+test "a stray touch that's canceled doesn't stop Space from building" {
+  tab = open_game()
+  tab.key_down("space")
+  tab.finger_down(hold_button, 40.0, 20.0)
+  tab.cancel_touch()
+  wait(1s)
+  expect bridge_ants(tab) > 0 and tab.is_visible("Let go to finish")
+}
