@@ -1,4 +1,4 @@
-import test_tabs { css, wait }
+import test_tabs { BrowserTab, css, wait }
 import ./player { bridge_ants, hold_button, open_game }
 
 with test_tabs
@@ -88,4 +88,60 @@ test "a stray touch that's canceled doesn't stop Space from building" {
   tab.cancel_touch()
   wait(1s)
   expect bridge_ants(tab) > 0 and tab.is_visible("Let go to finish")
+}
+
+type Device = keyboard | mouse | finger
+
+table Gesture    | device: Device {
+  space          | :keyboard
+  enter          | :keyboard
+  skip           | :keyboard
+  click          | :mouse
+  right_click    | :mouse
+  tap            | :finger
+  canceled_touch | :finger
+}
+
+fn make(tab: BrowserTab, gesture: Gesture) {
+  match gesture {
+    :space | :enter => tab.press(gesture.name)
+    :skip => tab.press("s")
+    :click => tab.click(hold_button)
+    :right_click => tab.right_click(hold_button)
+    :tap => tab.tap(hold_button)
+    :canceled_touch => {
+      hold_with(tab, :finger)
+      tab.cancel_touch()
+    }
+  }
+}
+
+fn hold_with(tab: BrowserTab, device: Device) {
+  match device {
+    :keyboard => tab.key_down("space")
+    :finger => tab.finger_down(hold_button, 40.0, 20.0)
+    :mouse => {
+      tab.hover(hold_button)
+      tab.pointer_down()
+    }
+  }
+}
+
+test "a hold lasts until it's let go, whatever the other devices do" {
+  set_time_limit(120s)
+  holder = Device.all[each(0..Device.all.size)]
+  tab = open_game()
+  hold_with(tab, holder)
+  for gesture in Gesture.all.filter(gesture => gesture.device != holder) {
+    make(tab, gesture)
+    expect tab.is_visible("Let go to finish")
+  }
+
+  match holder {
+    :keyboard => tab.key_up("space")
+    :finger => tab.finger_up()
+    :mouse => tab.pointer_up()
+  }
+
+  expect tab.is_visible(css(".tally"))
 }
