@@ -28,7 +28,7 @@ view HoldButton() {
     on.pointerdown={if event.button == 0 { play.press(:pointer(event.id)) }}
     on.pointermove={}
     on.pointerup={play.let_go(:pointer(event.id))}
-    on.pointercancel={play.interrupt()}
+    on.pointercancel={play.cancel(:pointer(event.id))}
     on.contextmenu.prevent={}
     on.keydown.enter={if event.repeat { event.prevent_default() }}
     on.click={if event.click_count == 0 { toggle() }}

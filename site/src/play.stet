@@ -86,6 +86,11 @@ pub fn let_go(hand: Hand) {
 // Ends the hold without fixing the bridge, so that the player can carry on with it.
 pub fn interrupt() { @holder = none }
 
+// The browser has taken this hand off the button.
+pub fn cancel(hand: Hand) {
+  if @holder == hand { interrupt() }
+}
+
 pub fn move_on() {
   if @phase != :building or @is_holding { return }
   @motion.note_release(@game)
