@@ -1,5 +1,5 @@
 // The figures here were worked out separately, in floating point, from the shapes in levels.stet.
-import test_tabs { BrowserTab, css }
+import test_tabs { BrowserTab, becomes_true, css }
 import ./player { branch_tab, bridge_ants, open_game, play_through }
 
 with test_tabs
@@ -61,4 +61,15 @@ test "a bridge that doesn't span is worse than none, and the branch can be tried
 test "a bridge at a gap that didn't need one was best skipped" {
   expect verdict(GapReview { forecasts: [90, 80, 70], built: 2, ideal: 0, food_lost: 20 })
     == "Best skipped"
+}
+
+test "holding Space through the day doesn't dismiss the results" {
+  set_time_limit(120s)
+  tab = open_game()
+  tab.press("space")
+  tab.key_down("space")
+  expect becomes_true(10s, () => tab.is_visible("Try again"))
+  tab.key_repeat("space")
+  tab.key_up("space")
+  expect tab.is_visible("Try again")
 }
