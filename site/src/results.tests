@@ -73,3 +73,23 @@ test "holding Space through the day doesn't dismiss the results" {
   tab.key_up("space")
   expect tab.is_visible("Try again")
 }
+
+test "only a key that goes down after the results appear can dismiss them" {
+  set_time_limit(120s)
+  key = each("space", "enter", "r")
+  tab = open_game()
+  tab.key_down(key)
+
+  // Starting over ends any hold that the key began.
+  tab.click("Start over")
+  tab.click("Skip this gap")
+  expect becomes_true(10s, () => tab.is_visible("Try again"))
+  tab.key_repeat(key)
+  tab.key_up(key)
+  expect tab.is_visible("Try again")
+
+  tab.key_down(key)
+  tab.key_repeat(key)
+  tab.key_up(key)
+  expect tab.is_visible("Gap 1 of 1") and not tab.is_visible("Let go to finish")
+}
