@@ -47,9 +47,14 @@ fn toggle() {
 }
 
 pub fn press_space(event: KeyEvent) {
+  // A repeat would otherwise press whichever button has taken the focus since the key went down.
+  if event.repeat {
+    event.prevent_default()
+    return
+  }
+
   if play.phase != :building { return }
   event.prevent_default()
-  if event.repeat { return }
   Window.focus("hold")
   play.press(:space_bar)
 }
