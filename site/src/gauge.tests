@@ -1,5 +1,5 @@
 // The figures here were worked out separately, in floating point, from the shapes in levels.stet.
-import test_tabs { BrowserTab, css }
+import test_tabs { BrowserTab, css, role, wait }
 import ./player { branch_tab, build, open_game, wait_for_bridge_ants }
 
 with test_tabs
@@ -56,4 +56,13 @@ test "the forecast starts afresh at the next gap, and counts the bridge before i
   tab.key_down("space")
   wait_for_bridge_ants(tab, 9 + 12)
   expect gauge(tab) == ["Forecast 2,651 mg", "+12 mg"]
+}
+
+test "the keyboard can find out what the forecast means" {
+  tab = open_game()
+  tab.focus("Skip this gap")
+  tab.press("tab")
+  wait(500ms)
+  expect tab.texts(role(:tooltip))
+    == ["The final tally if you let go now, and judge any later gaps perfectly"]
 }
