@@ -1,4 +1,4 @@
-import test_tabs { css, wait }
+import test_tabs { BrowserTab, css, role, wait }
 import ./player { branch_tab, build, census, hold_button, open_game, play_through }
 
 with test_tabs
@@ -45,4 +45,22 @@ test "clicking about at random breaks nothing" {
   tab.set_frame_rate(2)
   tab.run_random_steps(40)
   expect tab.title() == "The Living Shortcut"
+}
+
+fn tab_shows_every_tip(tab: BrowserTab) -> Bool {
+  var shown = Set<Text>()
+  for _ in 0..=tab.count(css("button, a, input, [tabindex]")) {
+    tab.press("tab")
+    for tip in tab.texts(role(:tooltip)) { _ = shown.add(tip) }
+  }
+
+  shown.size == tab.count(css("[data-tip], [title]"))
+}
+
+test "Tab reaches every tooltip, while building and at the results" {
+  set_time_limit(120s)
+  tab = open_game()
+  expect tab_shows_every_tip(tab)
+  play_through(tab, [0])
+  expect tab_shows_every_tip(tab)
 }
