@@ -13,7 +13,7 @@ pub view Gauge() {
 view Forecast() {
   latest = play.forecasts.last() else return
 
-  <p data-tip="The final tally if you let go now, and judge any later gaps perfectly">
+  <p tabindex="0" data-tip="The final tally if you let go now, and judge any later gaps perfectly">
     "Forecast " <b>"{latest.with_commas()} mg"</b>
   </p>
   <LastAnt/>
