@@ -1,7 +1,5 @@
 // When things happened. The rules change at once, and the picture takes a moment to catch up.
-import ../rules/column { Ant }
 import ../rules/game { Game }
-import ../rules/trail { Trail }
 import ./pose { Pose }
 
 const seconds_to_reroute = 0.9
@@ -9,8 +7,8 @@ const seconds_to_reroute = 0.9
 // An ant that left the trail for the bridge at gap `place`.
 pub data Recruit { place: Int, joined_at: F64, from: Pose }
 
-// The column as it was just before a bridge was finished.
-pub data Release { at: F64, trail: Trail, walkers: List<Ant> }
+// When a bridge was finished, and the game as it was until then.
+pub data Release { at: F64, before: Game }
 
 // Times are in seconds since the game began.
 pub data Motion { now: F64 = 0.0, recruits: List<Recruit> = [], release: Release? = none }
@@ -19,9 +17,7 @@ pub fn Motion.enlist(edit self, place: Int, from: Pose) {
   @recruits.push(Recruit { place, joined_at: @now, from })
 }
 
-pub fn Motion.note_release(edit self, before: Game) {
-  @release = Release { at: @now, trail: before.trail, walkers: before.walkers }
-}
+pub fn Motion.note_release(edit self, before: Game) { @release = Release { at: @now, before } }
 
 // If the column is leaving its former trail, how far it has got, from 0 to 1.
 pub fn Motion.rerouting(self) -> F64? {

@@ -16,10 +16,8 @@ pub fn corners(trail: Trail) -> List<Spot> {
 pub fn walker_poses(game: Game, motion: Motion) -> List<Pose> {
   var poses = poses_on(game.branch, game.trail, game.walkers)
   (some(release), some(progress)) = (motion.release, motion.rerouting()) else return poses
-  as_released = Map.of(release.walkers, ant => (ant.id, ant))
   for i, ant in game.walkers {
-    was = as_released.get(ant.id) else panic("a walker has come from nowhere")
-    poses[i].at = catching_up(game, release.trail, was, ant, progress)
+    poses[i].at = catching_up(release.before, game, ant, progress)
   }
 
   poses
@@ -27,11 +25,14 @@ pub fn walker_poses(game: Game, motion: Motion) -> List<Pose> {
 
 // An ant runs across to where it was put on the new trail, and then along that to where it's got
 // to since. A straight line from the old trail to there could go over a gap.
-fn catching_up(game: Game, former: Trail, was: Ant, ant: Ant, progress: F64) -> Spot {
-  (branch, trail) = (game.branch, game.trail)
+fn catching_up(before: Game, game: Game, ant: Ant, progress: F64) -> Spot {
+  require before.branch == game.branch
+
+  (branch, former, trail) = (game.branch, before.trail, game.trail)
+  was = before.walkers.first_where(other => other.id == ant.id) else panic("it wasn't walking then")
   landed = was.rerouted(branch, former, trail)
   way = [drawn_at(branch, former, was)]
-    + way_off_bridge(branch, former, trail, was)
+    + way_off_bridge(before, trail, was)
     + [drawn_at(branch, trail, landed)]
 
   marched = (ant.position - landed.position).floor_mod(trail.round_trip())
@@ -42,14 +43,15 @@ fn catching_up(game: Game, former: Trail, was: Ant, ant: Ant, progress: F64) -> 
 }
 
 // If the ant is on a bridge that the new trail doesn't use, this has the nearer end of that.
-fn way_off_bridge(branch: Branch, former: Trail, trail: Trail, ant: Ant) -> List<Spot> {
-  walked = ant.distance_from_nest(former)
-  for stop in former.stops {
-    if stop.entry == stop.exit or trail.uses_bridge(stop.place) { continue }
-    passage = former.passage(branch, stop.place)
+fn way_off_bridge(before: Game, trail: Trail, ant: Ant) -> List<Spot> {
+  walked = ant.distance_from_nest(before.trail)
+  for place, ants in before.bridges {
+    if trail.uses_bridge(place) or not before.trail.uses_bridge(place) { continue }
+    passage = before.trail.passage(before.branch, place)
     (behind, ahead) = (walked - passage.arrives, passage.leaves - walked)
     if behind > 0 and ahead > 0 {
-      return [spot_of(if behind < ahead { stop.entry } else { stop.exit })]
+      span = before.branch.gaps[place].span(ants) else panic("the trail used it")
+      return [spot_of(if behind < ahead { span.left } else { span.right })]
     }
   }
 

@@ -48,6 +48,7 @@ pub fn Gap.tip(self) -> Point {
 pub fn Gap.width_at(self, creep: Creep) -> Int {
   claim never panics
   claim 0 <= result <= @mouth_width * pace
+  claim if creep == at_mouth { result == @mouth_width * pace }
 
   opening = (100 - @flare) * at_mouth + @flare * creep
   @mouth_width * pace * creep * opening / (100 * at_mouth * at_mouth)
@@ -85,6 +86,9 @@ pub fn Gap.span(self, ants: Size) -> Span? {
       and span.left.y == span.right.y
       and span.right.x - span.left.x <= ants * ant_reach
   }
+
+  // No gap is bridged for nothing.
+  claim if result is some(span) { ants > 0 and span.left.x < span.right.x }
 
   // The bridge has crept toward the mouth until it can't take another step.
   claim if result is some(span) {

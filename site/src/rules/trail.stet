@@ -87,6 +87,12 @@ pub fn Trail.passage(self, branch: Branch, place: Int) -> Passage {
   claim never panics
   claim 0 <= result.arrives <= result.leaves <= @length
 
+  // If the trail bends at the gap, the passage is that tip or that bridge.
+  claim if @stops.find_where(stop => stop.place >= place) is some(i) and @stops[i].place == place {
+    result.leaves == cost_of(Prices {}, @stops[..i + 1])
+      and result.leaves - result.arrives == distance(@stops[i].entry, @stops[i].exit)
+  }
+
   var walked = 0
   for next in 1..@stops.size {
     invariant walked == cost_of(Prices {}, @stops[..next]) and @stops[next - 1].place < place
