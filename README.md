@@ -15,6 +15,12 @@ It's written in Stet, whose pages are experimental. It has only been tried in Ch
     stet prove
     stet release        # writes the site to site/dist
 
+## Questions for the owner
+
+1. **Should the advice warn of a second peak?** After badly sized bridges, a later gap's forecast can fall and then climb higher. On Lightning Scar after 13, 11 and 44 ants, the sixth recruit "cost more than it saved", yet 20 would gather 85 mg more than 5. The advice judges only the latest ant, as the brief does. It could look ahead, but would then give more of the answer away.
+2. **Should stars be saved at the last release?** They're saved at dusk, about five seconds later, so a player who leaves or starts over before then gets none, though the tally was already settled.
+3. **Should Space press the button that has the focus?** While there's a gap to bridge, it always builds, even with Ctrl held. So tapping it on Mute or How to play gives up the gap, and those need Enter. The other way, Space wouldn't build just after a click on one of them.
+
 ## The rules
 
 From the brief:
@@ -38,21 +44,21 @@ Where the brief is silent:
 The ants:
 
 - Rule 1, in every state of a game. No move changes the branch or the size of its colony, and no ant is counted as two walkers.
-- Ants only join during a hold, and then exactly those whose stride brings them to the current gap do. They're the ones that stop walking. Where along the trail that gap lies is only tested.
+- Ants only join during a hold, and then exactly those whose stride brings them to the current gap do. They're the ones that stop walking. If the trail bends at that gap, they join at its tip. If it goes straight past, where they join is only tested.
 - A release keeps every walker, keeps the bridge at the size that it had, and moves on one gap. Neither marching nor a later release changes a finished bridge.
 
 The trail:
 
-- Every walker is somewhere on the trail. How it moves along it is only tested.
+- Every walker is somewhere on the trail. Each march takes it forward by the stride, give or take half of that. That the column evens out, and where a release puts each walker, are only tested.
 - No route from the nest to the food is shorter than the trail, among those that go in straight lines between the gaps' tips and the ends of finished bridges that span. Each line is rounded down to a hundredth of a pace. Deciding whether a line clears a gap is only tested, and so is that such a route stays on the wood.
-- Every bridge that the trail uses is finished, and is no longer than its ants can reach. The shape of a gap's walls is only tested.
+- Every bridge that the trail uses is finished, and is no longer than its ants can reach. No gap is spanned without ants, and its mouth has its full width. The rest of its walls' shape is only tested.
 
 The food:
 
 - The tally follows the formula above, counting just the ants that aren't in a bridge. It's nothing before the last release, never falls, and stops at dusk.
 - In that formula, fewer walkers or a longer trail never give more food, and no walkers give none.
 - The forecast and the best possible tally are exact: some choice of sizes for the remaining bridges gathers that much, and none gathers more. This rests on the same tested geometry as the trail.
-- The review gives the tally of the bridges that were built, the tally with none, and the best. Each chart has the true forecasts, its ring is on a size that can't be beaten, and the loss is the difference between that and the bridge that was built.
+- The review gives the tally of the bridges that were built, the tally with none, and the best. Each chart has the true forecasts, its ring is on a size that can't be beaten, and no other such size is nearer to the bridge that was built. The loss is the difference between those two.
 - A game scores 100% exactly when it has the best tally. The stars follow the marks above, and adding a result to the saved stars never lowers any. Reading and writing the browser's storage are only tested.
 
 None of these can panic: growing a branch from any seed, starting a game, marching, releasing, the tally, the forecast, the review and the stars. That isn't proved of the last recruit's payoff, the picture, the views or play.stet.
@@ -65,7 +71,7 @@ A forecast or a review is only asked for bridges that the branch has gaps and an
 
 - The geometry and the forecast, against separate slow models, on the fixed branches and on wild ones.
 - That the trail never grows, and that the gaps' losses add up to the shortfall, in generated games on every branch. Those run through to the review, and include holds that use up the colony.
-- That walkers are drawn going round a bridge that's too short or unfinished, and never over the open gap there. For 0.9 seconds after a release, the column does slide through the air over gaps whose bridges span.
+- That walkers are drawn going round a bridge that's too short or unfinished, and always have wood or a finished bridge under them, even as they run to a new trail.
 - That the page hands the rules the right game. After each event in a page test, claims in play.stet compare the picture's bridge ants, the forecasts and the review with it.
 - Everything else: the figures on the page, the controls, saving, the camera, and where bridges are drawn. No test listens to the sound.
 
