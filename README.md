@@ -15,12 +15,6 @@ It's written in Stet, whose pages are experimental. It has only been tried in Ch
     stet prove
     stet release        # writes the site to site/dist
 
-## Questions for the owner
-
-1. **Should the advice warn of a second peak?** After badly sized bridges, a later gap's forecast can fall and then climb higher. On Lightning Scar after 13, 11 and 44 ants, the sixth recruit "cost more than it saved", yet 20 would gather 85 mg more than 5. The advice judges only the latest ant, as the brief does. It could look ahead, but would then give more of the answer away.
-2. **Should stars be saved at the last release?** They're saved at dusk, about five seconds later, so a player who leaves or starts over before then gets none, though the tally was already settled.
-3. **Should Space press the button that has the focus?** While there's a gap to bridge, it always builds, even with Ctrl held. So tapping it on Mute or How to play gives up the gap, and those need Enter. The other way, Space wouldn't build just after a click on one of them.
-
 ## The rules
 
 From the brief:
@@ -35,7 +29,21 @@ Where the brief is silent:
 - The tally is worked out, and not counted from the animation. Each walker marches 4,000 paces in a day and brings 10 mg for each round trip, with part of a trip counted in proportion. So it depends only on the sizes of the bridges, and taking your time costs nothing.
 - The forecast is the final tally if you let go now and judge the later gaps perfectly.
 - Stars are for 50%, 85% and 97% of the food that the best bridges would add.
-- Any release moves on a gap, even with no recruits. A hold that's interrupted, as by leaving the window, doesn't: you can carry on with that bridge or finish it.
+
+The controls:
+
+- Letting go finishes a bridge only if it has ants. Only "Skip this gap" and S pass a gap that has none.
+- A press of mouse, finger or Space that lasts under a quarter of a second is a tap. No ant joins, and no bridge is finished. The column stands still until it's clear that a press isn't a tap.
+- A hold that Enter began has no least time, and Enter, a click or a touch on the button ends it. A tap of Space only interrupts it.
+- A hold that's interrupted, as by leaving the window, doesn't move on a gap: you can carry on with that bridge or finish it.
+- Space presses Start over, Mute, How to play, Skip this gap or Finish it here if you reached that button by Tab. After a click or touch on one, it builds, as it does from anywhere else.
+- With Ctrl, Alt or Meta down, Space starts nothing, but letting go of it still ends its hold.
+
+The advice:
+
+- After a tap or a hold that leaves the gap with no ants, it says to keep the button down or skip, until an ant joins.
+- By day, if a bridge spans and its latest ant lost no food, but skipping the gap would have gathered more, it says how far behind the bridge is.
+- It doesn't look ahead, or warn of a second peak. After badly sized bridges, the forecast can fall and then climb higher: on Lightning Scar after 13, 11 and 44 ants, the sixth recruit "cost more than it saved", yet 20 would gather 85 mg more than 5.
 
 ## What's proved, and what's only tested
 
