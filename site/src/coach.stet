@@ -17,6 +17,10 @@ fn advice() -> Text {
     return "You won {review.percent()}% of what bridges could add. Rings mark where to stop."
   }
 
+  if play.has_tried_gap and play.game.recruits == 0 {
+    return "Keep the button down to build, or skip this gap."
+  }
+
   if play.is_holding { return while_building(play.payoff) }
   if play.game.recruits > 0 {
     return "Hold again to carry on with this bridge, or finish it here."

@@ -25,13 +25,13 @@ view HoldButton() {
     autofocus
     aria-label="Hold to build"
     aria-pressed={play.is_holding}
-    on.pointerdown={if event.button == 0 { play.press(:pointer(event.id)) }}
+    on.pointerdown={if event.button == 0 { play.press(:pointer(event.id), event.time_stamp) }}
     on.pointermove={}
-    on.pointerup={play.let_go(:pointer(event.id))}
+    on.pointerup={play.let_go(:pointer(event.id), event.time_stamp)}
     on.pointercancel={play.cancel(:pointer(event.id))}
     on.contextmenu.prevent={}
     on.keydown.enter={if event.repeat { event.prevent_default() }}
-    on.click={if event.click_count == 0 { toggle() }}
+    on.click={if event.click_count == 0 { toggle(event.time_stamp) }}
   >
     <strong>
       if play.is_holding { "Let go to finish" } else { "Hold to build" }
@@ -42,8 +42,8 @@ view HoldButton() {
   </button>
 }
 
-fn toggle() {
-  if play.is_holding { play.let_go(:click) } else { play.press(:click) }
+fn toggle(time: F64) {
+  if play.is_holding { play.let_go(:click, time) } else { play.press(:click, time) }
 }
 
 pub fn press_space(event: KeyEvent) {
@@ -56,7 +56,7 @@ pub fn press_space(event: KeyEvent) {
   if play.phase != :building { return }
   event.prevent_default()
   Window.focus("hold")
-  play.press(:space_bar)
+  play.press(:space_bar, event.time_stamp)
 }
 
 pub fn release_space(event: KeyEvent) {
@@ -64,5 +64,5 @@ pub fn release_space(event: KeyEvent) {
 
   // Some browsers would otherwise click whichever button has the focus.
   event.prevent_default()
-  play.let_go(:space_bar)
+  play.let_go(:space_bar, event.time_stamp)
 }

@@ -1,5 +1,7 @@
-import test_tabs { BrowserTab, css, wait }
-import ./player { bridge_ants, hold_button, open_game }
+import test_tabs { BrowserTab, becomes_true, css, wait }
+import ./player {
+  advice, branch_tab, bridge_ants, census, hold_button, open_game, open_small_game, wait_for_dusk,
+}
 
 with test_tabs
 
@@ -20,6 +22,7 @@ test "only the hand that began a hold ends it" {
   tab = open_game()
   tab.key_down("space")
   tab.key_repeat("space")
+  wait(1s)
   tab.tap(hold_button)
   expect tab.is_visible("Let go to finish") and tab.is_disabled("Skip this gap")
   tab.key_up("space")
@@ -77,6 +80,7 @@ test "keeping Enter down doesn't click through the gaps" {
   expect tab.is_visible("Let go to finish")
 
   // The mouse can end that hold too.
+  wait(1s)
   tab.click(hold_button)
   expect tab.is_visible(css(".tally"))
 }
@@ -127,21 +131,130 @@ fn hold_with(tab: BrowserTab, device: Device) {
   }
 }
 
+fn let_go_with(tab: BrowserTab, device: Device) {
+  match device {
+    :keyboard => tab.key_up("space")
+    :finger => tab.finger_up()
+    :mouse => tab.pointer_up()
+  }
+}
+
+fn press_for(tab: BrowserTab, device: Device, time: Duration) {
+  hold_with(tab, device)
+  wait(time)
+  let_go_with(tab, device)
+}
+
 test "a hold lasts until it's let go, whatever the other devices do" {
   set_time_limit(120s)
   holder = Device.all[each(0..Device.all.size)]
   tab = open_game()
   hold_with(tab, holder)
+  wait(1s)
   for gesture in Gesture.all.filter(gesture => gesture.device != holder) {
     make(tab, gesture)
     expect tab.is_visible("Let go to finish")
   }
 
-  match holder {
-    :keyboard => tab.key_up("space")
-    :finger => tab.finger_up()
-    :mouse => tab.pointer_up()
+  let_go_with(tab, holder)
+  expect tab.is_visible(css(".tally"))
+}
+
+const keep_it_down = "Keep the button down to build, or skip this gap."
+
+test "twenty taps cost no ant and no gap" {
+  set_time_limit(120s)
+  device = Device.all[each(0..Device.all.size)]
+  tab = open_small_game()
+  for _ in 0..20 {
+    press_for(tab, device, 200ms)
+    wait(300ms)
   }
 
+  expect census(tab)[..2] == ["90 walking", "0 in bridges"]
+  expect tab.is_visible("Gap 1 of 1") and advice(tab) == keep_it_down
+  tab.press("s")
+  wait_for_dusk(tab)
+  expect tab.texts(css(".food")) == ["1,858 mg"]
+}
+
+test "a tap neither adds to an unfinished bridge nor finishes it" {
+  set_time_limit(120s)
+  tab = open_game()
+  tab.key_down("space")
+  wait(2s)
+  tab.hide()
+  tab.show()
+  tab.key_up("space")
+  built = bridge_ants(tab)
+  for device in Device.all {
+    for time in [0ms, 100ms, 249ms] { press_for(tab, device, time) }
+  }
+
+  expect built > 0 and bridge_ants(tab) == built
+  expect advice(tab) == "Hold again to carry on with this bridge, or finish it here."
+
+  // A quarter of a second is no longer a tap.
+  if each(true, false) { tab.click("Finish it here") } else { press_for(tab, :mouse, 250ms) }
   expect tab.is_visible(css(".tally"))
+}
+
+test "a hold that no ant joins keeps the gap, and the advice lasts while that gap has no ants" {
+  set_time_limit(120s)
+  tab = open_game()
+  tab.click(branch_tab("Switchback"))
+  press_for(tab, :keyboard, 260ms)
+  expect bridge_ants(tab) == 0 and tab.is_visible("Gap 1 of 2") and advice(tab) == keep_it_down
+
+  (key, said) = each(
+    ("s", "No ants joined, so that gap has no bridge."),
+    ("r", "Letting go finishes one bridge, and moves you on to the next gap."),
+    ("space", "Keep holding. The bridge has to reach across."),
+  )
+  tab.key_down(key)
+  wait(1s)
+  expect advice(tab) == said
+}
+
+test "with the whole colony in one bridge, only skipping passes the next gap" {
+  set_time_limit(240s)
+  tab = open_small_game()
+  tab.click(branch_tab("Switchback"))
+  tab.key_down("space")
+  expect becomes_true(120s, () => bridge_ants(tab) == 150)
+  tab.key_up("space")
+  press_for(tab, :keyboard, 2s)
+  expect tab.is_visible("Gap 2 of 2")
+  expect advice(tab) == "The whole colony is bridge. Nobody is left to carry food."
+  tab.press("s")
+  wait_for_dusk(tab)
+  expect tab.texts(css(".food")) == ["0 mg"]
+}
+
+test "Enter has no least time, but doesn't pass a gap that has no ants" {
+  tab = open_game()
+  for _ in 0..2 { tab.press("enter") }
+  expect tab.is_visible("Gap 1 of 1") and advice(tab) == keep_it_down
+
+  expect 5.any_below(_ => {
+    tab.press("enter")
+    wait(200ms)
+    tab.press("enter")
+    bridge_ants(tab) > 0
+  })
+
+  expect tab.is_visible(css(".tally"))
+}
+
+test "a click or a touch finishes what Enter began, and a tap of Space only stops it" {
+  set_time_limit(120s)
+  device = Device.all[each(0..Device.all.size)]
+  tab = open_game()
+  tab.press("enter")
+  wait(1s)
+  built = bridge_ants(tab)
+  press_for(tab, device, 200ms)
+  wait(1s)
+  expect built > 0 and bridge_ants(tab) == built
+  expect tab.is_visible(if device == :keyboard { "Finish it here" } else { css(".tally") })
 }

@@ -1,12 +1,10 @@
 // The figures here were worked out separately, in floating point, from the shapes in levels.stet.
 import test_tabs { BrowserTab, css, role, wait }
-import ./player { branch_tab, build, open_game, wait_for_bridge_ants }
+import ./player { advice, branch_tab, build, open_game, wait_for_bridge_ants }
 
 with test_tabs
 
 fn gauge(tab: BrowserTab) -> List<Text> { tab.texts(css(".gauge p")) }
-
-fn advice(tab: BrowserTab) -> Text { tab.texts(css(".coach")).join("") }
 
 test "the forecast dips until the bridge spans, climbs to a peak, and then falls" {
   set_time_limit(120s)

@@ -6,6 +6,7 @@ import ./rules/branch { Branch }
 import ./rules/forecast { best_food_with }
 import ./rules/game { Game }
 import ./rules/harvest { day_march }
+import ./rules/hold { Hand, Hold }
 import ./rules/levels { Level }
 import ./rules/payoff { latest_payoff }
 import ./rules/point { in_paces, pace }
@@ -20,10 +21,6 @@ const time_lapse_speed = 1_600.0
 // A hidden tab gets no frames, so a longer gap between two counts as this many seconds.
 const longest_frame = 0.1
 
-// What's holding the button. Not everyone can keep one down, so a click that comes from Enter or
-// from assistive software holds it until the next.
-pub type Hand = space_bar | pointer(Int) | click
-
 pub var level = Level.first_crack
 
 // This goes up each time that a game begins.
@@ -34,10 +31,13 @@ pub var motion = Motion {}
 // The forecast for each size that the latest bridge has had.
 pub var forecasts: List<Int> = [forecast(@game, 0)]
 pub var review: Review? = none
-var holder: Hand? = none
+var hold: Hold? = none
+
+// Whether a press has ended at the current gap.
+pub var has_tried_gap = false
 
 pub live phase = @game.phase()
-pub live is_holding = @holder is not none
+pub live is_holding = @hold is not none
 pub live payoff = latest_payoff(@game, @forecasts, @level.light)
 
 // The picture has each bridge's ants, and no others.
@@ -68,33 +68,43 @@ fn begin(take branch: Branch) {
   @motion = Motion {}
   @review = none
   @forecasts = [forecast(@game, 0)]
-  @holder = none
+  @hold = none
+  @has_tried_gap = false
 }
 
-// A real press takes over from a click, so that a hold is never left stuck on.
-pub fn press(hand: Hand) {
-  if @phase == :building and (@holder is none or @holder == Hand.click) { @holder = hand }
+fn is_held_by(hand: Hand) -> Bool { @hold?.hand == hand }
+
+// A real press takes over from a click, so that a hold is never left stuck on. `time` is the
+// event's own, since a busy page may hear of it late.
+pub fn press(hand: Hand, time: F64) {
+  if @phase != :building or (@is_holding and not is_held_by(:click)) { return }
+  @hold = Hold { hand, since: time, took_over: @is_holding }
 }
 
 // Only the hand that began a hold can end it, so that a second finger doesn't skip a gap.
-pub fn let_go(hand: Hand) {
-  if @holder != hand { return }
-  @holder = none
-  move_on()
+pub fn let_go(hand: Hand, time: F64) {
+  ended = @hold else return
+  if ended.hand != hand { return }
+  interrupt()
+  if ended.finishes(@game.recruits, time) { move_on() }
 }
 
 // Ends the hold without fixing the bridge, so that the player can carry on with it.
-pub fn interrupt() { @holder = none }
+pub fn interrupt() {
+  if @is_holding { @has_tried_gap = true }
+  @hold = none
+}
 
 // The browser has taken this hand off the button.
 pub fn cancel(hand: Hand) {
-  if @holder == hand { interrupt() }
+  if is_held_by(hand) { interrupt() }
 }
 
 pub fn move_on() {
   if @phase != :building or @is_holding { return }
   @motion.note_release(@game)
   @game.release()
+  @has_tried_gap = false
   sound.release(@game.trail.uses_bridge(@game.bridges.size - 1))
   if @phase == :building { @forecasts = [forecast(@game, 0)] }
 }
@@ -113,15 +123,20 @@ task march {
   var last_frame = await Window.next_frame()
   loop {
     now = await Window.next_frame()
-    advance(min((now - last_frame) / 1000.0, longest_frame))
+
+    // This goes by the frame's start, so that a release at the very end of a tap is heard in time.
+    may_be_tap = @hold is some(hold) and hold.is_tap_at(last_frame)
+    advance(min((now - last_frame) / 1000.0, longest_frame), may_be_tap)
     last_frame = now
   }
 }
 
-fn advance(seconds: F64) {
+fn advance(seconds: F64, is_column_waiting: Bool) {
+  @motion.now += seconds
+  if is_column_waiting { return }
+
   stride = (seconds * speed() * F64(pace)).round().to_int_clamped(0)
   joined = @game.march(stride, @is_holding)
-  @motion.now += seconds
   for pose in poses_on(@game.branch, @game.trail, joined) {
     @motion.enlist(@game.bridges.size, pose)
     @forecasts.push(forecast(@game, @forecasts.size))

@@ -11,7 +11,16 @@ pub fn open_game() -> BrowserTab {
   tab
 }
 
+// A small window is quicker to paint, which suits a long test.
+pub fn open_small_game() -> BrowserTab {
+  tab = open_game()
+  tab.resize(360, 660)
+  tab
+}
+
 pub fn census(tab: BrowserTab) -> List<Text> { tab.texts(css(".census p")) }
+
+pub fn advice(tab: BrowserTab) -> Text { tab.texts(css(".coach")).join("") }
 
 pub fn bridge_ants(tab: BrowserTab) -> Int {
   tab.texts(css(".census b"))[1].to_int() else panic("the census has no number")
@@ -23,8 +32,13 @@ pub fn wait_for_bridge_ants(tab: BrowserTab, ants: Int) {
   expect bridge_ants(tab) == ants
 }
 
-// Holds Space until this many more ants have joined.
+// Holds Space until this many more ants have joined, or skips the gap if that's none.
 pub fn build(tab: BrowserTab, ants: Int) {
+  if ants == 0 {
+    tab.press("s")
+    return
+  }
+
   before = bridge_ants(tab)
   tab.key_down("space")
   wait_for_bridge_ants(tab, before + ants)
@@ -34,6 +48,10 @@ pub fn build(tab: BrowserTab, ants: Int) {
 // Builds each bridge in turn, and waits for the day to end.
 pub fn play_through(tab: BrowserTab, bridges: [Int]) {
   for ants in bridges { build(tab, ants) }
+  wait_for_dusk(tab)
+}
+
+pub fn wait_for_dusk(tab: BrowserTab) {
   expect becomes_true(10s, () => tab.is_visible("Try again"))
 }
 

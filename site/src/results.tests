@@ -66,7 +66,7 @@ test "a bridge at a gap that didn't need one was best skipped" {
 test "holding Space through the day doesn't dismiss the results" {
   set_time_limit(120s)
   tab = open_game()
-  tab.press("space")
+  tab.press("s")
   tab.key_down("space")
   expect becomes_true(10s, () => tab.is_visible("Try again"))
   tab.key_repeat("space")
