@@ -4,11 +4,12 @@ import widgets/tooltips
 import ./census { Census }
 import ./coach { Coach }
 import ./commands
-import ./controls { Controls, press_space, release_space }
+import ./controls { Controls }
 import ./gauge { Gauge }
 import ./help { Help }
 import ./play
 import ./results { Results }
+import ./space_bar
 import ./stage { Stage }
 import ./tally { Tally }
 import ./top_bar { TopBar }
@@ -16,8 +17,11 @@ import ./top_bar { TopBar }
 view Page() {
   <main
     class="dark"
-    on.keydown={if event.key == " " { press_space(event) } else { commands.press_key(event) }}
-    on.keyup={if event.key == " " { release_space(event) }}
+    on.keydown={
+      space_bar.key_down(event)
+      commands.press_key(event)
+    }
+    on.keyup={space_bar.key_up(event)}
   >
     <TopBar/>
     <tabs.Panel id="branches" class="game">

@@ -1,5 +1,6 @@
 // The button that builds bridges.
 import ./play
+import ./space_bar { CommandButton }
 
 pub view Controls() {
   live gap_count = play.game.branch.gaps.size
@@ -10,9 +11,9 @@ pub view Controls() {
     <HoldButton/>
     <p>
       <span class="gap-count">"Gap {@gap_number} of {@gap_count}"</span>
-      <button class="link" disabled={play.is_holding} on.click={play.move_on()}>
+      <CommandButton command={:skip_gap} class="link" disabled={play.is_holding}>
         if @has_recruits and not play.is_holding { "Finish it here" } else { "Skip this gap" }
-      </button>
+      </CommandButton>
     </p>
   </section>
 }
@@ -44,25 +45,4 @@ view HoldButton() {
 
 fn toggle(time: F64) {
   if play.is_holding { play.let_go(:click, time) } else { play.press(:click, time) }
-}
-
-pub fn press_space(event: KeyEvent) {
-  // A repeat would otherwise press whichever button has taken the focus since the key went down.
-  if event.repeat {
-    event.prevent_default()
-    return
-  }
-
-  if play.phase != :building { return }
-  event.prevent_default()
-  Window.focus("hold")
-  play.press(:space_bar, event.time_stamp)
-}
-
-pub fn release_space(event: KeyEvent) {
-  if not play.is_holding { return }
-
-  // Some browsers would otherwise click whichever button has the focus.
-  event.prevent_default()
-  play.let_go(:space_bar, event.time_stamp)
 }

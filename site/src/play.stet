@@ -72,7 +72,7 @@ fn begin(take branch: Branch) {
   @has_tried_gap = false
 }
 
-fn is_held_by(hand: Hand) -> Bool { @hold?.hand == hand }
+pub fn is_held_by(hand: Hand) -> Bool { @hold?.hand == hand }
 
 // A real press takes over from a click, so that a hold is never left stuck on. `time` is the
 // event's own, since a busy page may hear of it late.

@@ -6,6 +6,7 @@ import ./play
 import ./progress
 import ./rules/levels { Level }
 import ./sound
+import ./space_bar { CommandButton }
 import ./stars { StarRow }
 
 pub view TopBar() {
@@ -43,13 +44,13 @@ pub view TopBar() {
 
 view Tool(command: Command, children: view(), ...button) {
   listed = commands.all.first_where(entry => entry.id == command) else return
-  <button
+  <CommandButton
+    command={command}
     class="ghost icon"
     aria-label={listed.label}
     data-tip={listed.label}
-    on.click={commands.run(command)}
     ...
   >
     children()
-  </button>
+  </CommandButton>
 }
