@@ -21,7 +21,7 @@ fn advice() -> Text {
     return "Keep the button down to build, or skip this gap."
   }
 
-  if play.is_holding { return while_building(play.payoff) }
+  if play.is_holding { return while_building(play.payoff, play.forecasts) }
   if play.game.recruits > 0 {
     return "Hold again to carry on with this bridge, or finish it here."
   }
@@ -39,8 +39,12 @@ table introduction(level: Level) -> Text {
   :wild           => "No colony has crossed this branch before."
 }
 
-fn while_building(latest: Payoff?) -> Text {
+fn while_building(latest: Payoff?, forecasts: [Int]) -> Text {
   payoff = latest else return "Keep holding. The bridge has to reach across."
+  if payoff.behind_skipping(forecasts) is some(milligrams) {
+    return "This bridge is still {milligrams.with_commas()} mg behind skipping the gap."
+  }
+
   match (payoff, payoff.mood()) {
     (:short_by(_), _) => "Keep holding. The bridge has to reach across."
     (_, :paying) => "Each new ant is still paying off."

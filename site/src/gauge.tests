@@ -64,3 +64,22 @@ test "the keyboard can find out what the forecast means" {
   expect tab.texts(role(:tooltip))
     == ["The final tally if you let go now, and judge any later gaps perfectly"]
 }
+
+test "a recruit that pays off isn't praised while its bridge is behind skipping the gap" {
+  set_time_limit(120s)
+  tab = open_game()
+  tab.click(branch_tab("False Economy"))
+  build(tab, 15)
+  expect gauge(tab) == ["Forecast 2,326 mg"]
+
+  // Without this pause, the ninth and tenth ants arrive in the same frame.
+  wait(1s)
+  tab.key_down("space")
+  wait_for_bridge_ants(tab, 15 + 9)
+  expect advice(tab) == "Keep holding. The bridge has to reach across."
+  wait_for_bridge_ants(tab, 15 + 10)
+  expect gauge(tab) == ["Forecast 2,198 mg", "+20 mg"]
+  expect advice(tab) == "This bridge is still 128 mg behind skipping the gap."
+  wait_for_bridge_ants(tab, 15 + 11)
+  expect advice(tab) == "That ant cost more than it saved."
+}

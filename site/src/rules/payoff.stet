@@ -18,6 +18,20 @@ pub fn latest_payoff(game: Game, forecasts: [Int], light: Light) -> Payoff? {
   }
 }
 
+// How much more food skipping the gap would have gathered, if a recruit's gain would hide that.
+pub fn Payoff.behind_skipping(self, forecasts: [Int]) -> Int? {
+  require not forecasts.is_empty()
+
+  // A losing bridge is never simply praised, and one that isn't losing is never said to be.
+  spec loss = forecasts[0] - forecasts[forecasts.size - 1]
+  claim (result is not none) == (loss > 0 and @mood() is :paying | :fading)
+  claim if result is some(milligrams) { milligrams == loss }
+
+  :food(gain) = self else return none
+  behind = forecasts[0] - forecasts[forecasts.size - 1]
+  if gain >= 0 and behind > 0 { behind } else { none }
+}
+
 // How long the trail would be if the current bridge were finished with this many ants.
 pub fn length_with(game: Game, ants: Size) -> Int {
   shortest_trail(game.branch, game.bridges + [ants]).length
