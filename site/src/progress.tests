@@ -1,5 +1,5 @@
-import test_tabs { BrowserTab, css }
-import ./player { open_game, play_through }
+import test_tabs { BrowserTab, css, wait }
+import ./player { build, open_game, play_through }
 
 with test_tabs
 
@@ -25,4 +25,13 @@ test "a save that makes no sense is ignored" {
   tab.store(:local, "progress", `{"stars":{"switchback":9}}`)
   tab.reload()
   expect stars_on_tab(tab, 2) == 0 and tab.is_visible("Gap 1 of 1")
+}
+
+test "a perfect game keeps its stars if the player starts over a second later" {
+  set_time_limit(120s)
+  tab = open_game()
+  build(tab, 19)
+  wait(1s)
+  tab.press("r")
+  expect stars_on_tab(tab, 1) == 3
 }
