@@ -1,5 +1,7 @@
-import test_tabs { BrowserTab, css, wait }
-import ./player { build, open_game, play_through }
+import test_tabs { BrowserTab, css, open_tab, wait }
+import ./player {
+  branch_tab, build, open_game, open_small_game, play_through, wait_for_bridge_ants, wait_for_dusk,
+}
 
 with test_tabs
 
@@ -32,6 +34,61 @@ test "a perfect game keeps its stars if the player starts over a second later" {
   tab = open_game()
   build(tab, 19)
   wait(1s)
+  tab.press("r")
+  expect stars_on_tab(tab, 1) == 3
+}
+
+type Ending = let_go | enter | finish_it_here | skip
+
+// Plays Switchback up to the moment that its last gap is settled, and returns the stars earned.
+fn settle(tab: BrowserTab, ending: Ending) -> Int {
+  tab.click(branch_tab("Switchback"))
+  build(tab, 15)
+  match ending {
+    :let_go => build(tab, 13)
+    :enter | :finish_it_here => {
+      tab.press("enter")
+      wait_for_bridge_ants(tab, 15 + 13)
+      tab.press(if ending == :enter { "enter" } else { "space" })
+      if ending == :finish_it_here { tab.click("Finish it here") }
+    }
+    :skip => tab.press("s")
+  }
+
+  if ending == :skip { 1 } else { 3 }
+}
+
+// No frame passes before the tab closes, so there's nothing that a player could do sooner.
+test "however the last gap is settled, the stars are saved at that moment, and not yet shown" {
+  set_time_limit(120s)
+  tab = open_small_game()
+  stars = settle(tab, Ending.all[each(0..Ending.all.size)])
+  expect tab.is_visible(css(".tally")) and tab.count(css(".earned")) == 0
+  tab.close()
+  reopened = open_tab("/")
+  expect stars_on_tab(reopened, 2) == stars and reopened.count(css(".earned")) == stars
+}
+
+test "new stars show at dusk or on leaving the game, and a worse game never hides the old ones" {
+  set_time_limit(120s)
+  tab = open_small_game()
+  build(tab, 19)
+  wait(1s)
+  expect stars_on_tab(tab, 1) == 0
+  match each("dusk", "start over", "another branch", "reload") {
+    "dusk" => wait_for_dusk(tab)
+    "start over" => tab.press("r")
+    "another branch" => tab.click(branch_tab("Switchback"))
+    else => tab.reload()
+  }
+
+  expect stars_on_tab(tab, 1) == 3 and stars_on_tab(tab, 2) == 0
+
+  tab.click(branch_tab("First Crack"))
+  tab.press("r")
+  build(tab, 14)
+  wait(1s)
+  expect stars_on_tab(tab, 1) == 3
   tab.press("r")
   expect stars_on_tab(tab, 1) == 3
 }
