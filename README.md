@@ -28,7 +28,7 @@ Where the brief is silent:
 - Each ant adds 7 paces to a bridge. One that's released too short keeps its ants, and one that has reached the mouth only gets thicker.
 - The tally is worked out, and not counted from the animation. Each walker marches 4,000 paces in a day and brings 10 mg for each round trip, with part of a trip counted in proportion. So it depends only on the sizes of the bridges, and taking your time costs nothing.
 - The forecast is the final tally if you let go now and judge the later gaps perfectly.
-- Stars are for 50%, 85% and 97% of the food that the best bridges would add.
+- Stars are for 50%, 85% and 97% of the food that the best bridges would add. They're saved when the last gap is finished or skipped, and the branch's tab shows them at dusk, or once you leave that game.
 
 The controls:
 

@@ -10,7 +10,7 @@ import ./rules/hold { Hand, Hold }
 import ./rules/levels { Level }
 import ./rules/payoff { latest_payoff }
 import ./rules/point { in_paces, pace }
-import ./rules/review { Review, review_of }
+import ./rules/review { Review, Stars, review_of, score_of }
 import ./sound
 
 // These are in paces a second. Time slows during a hold, so that each recruit can be judged.
@@ -35,6 +35,9 @@ var hold: Hold? = none
 
 // Whether a press has ended at the current gap.
 pub var has_tried_gap = false
+
+// The stars that the branch had before this game's were saved.
+var former_stars: Stars = 0
 
 pub live phase = @game.phase()
 pub live is_holding = @hold is not none
@@ -106,7 +109,17 @@ pub fn move_on() {
   @game.release()
   @has_tried_gap = false
   sound.release(@game.trail.uses_bridge(@game.bridges.size - 1))
-  if @phase == :building { @forecasts = [forecast(@game, 0)] }
+  if @phase == :building { @forecasts = [forecast(@game, 0)] } else { save_stars() }
+}
+
+fn save_stars() {
+  @former_stars = progress.stars_on(@level)
+  progress.record(@level, score_of(@game.branch, @game.bridges).stars())
+}
+
+// New stars are a surprise until dusk, or until the player leaves the game.
+pub fn stars_to_show(branch: Level) -> Stars {
+  if branch == @level and @phase == :foraging { @former_stars } else { progress.stars_on(branch) }
 }
 
 fn forecast(played: Game, ants: Size) -> Int { best_food_with(played.branch, played.bridges, ants) }
@@ -148,7 +161,6 @@ fn advance(seconds: F64, is_column_waiting: Bool) {
 
 fn finish() {
   outcome = review_of(@game.branch, @game.bridges)
-  progress.record(@level, outcome.stars())
   sound.fanfare(outcome.stars())
   @review = outcome
 }

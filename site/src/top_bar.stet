@@ -3,7 +3,6 @@ import icons { Icon }
 import widgets/tabs
 import ./commands { Command }
 import ./play
-import ./progress
 import ./rules/levels { Level }
 import ./sound
 import ./space_bar { CommandButton }
@@ -29,7 +28,7 @@ pub view TopBar() {
     >
       view label(level) {
         <span id="title-{level.name}">{level.title}</span>
-        <StarRow earned={progress.stars_on(level)}/>
+        <StarRow earned={play.stars_to_show(level)}/>
       }
     </tabs.Tabs>
     <div class="tools">

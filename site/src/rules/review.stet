@@ -36,11 +36,23 @@ pub fn review_of(branch: Branch, bridges: [Size]) -> Review {
 
   gaps = List.filled_by(bridges.size, place => review_gap(branch, bridges[..place], bridges[place]))
   prove every place, gap in gaps { gap.rings_the_nearest(branch, bridges[..place]) }
+  Review { ..score_of(branch, bridges), gaps }
+}
+
+// A review without its charts, which are slow to work out after a long hold.
+pub fn score_of(branch: Branch, bridges: [Size]) -> Review {
+  require bridges.size == branch.gaps.size and bridges.sum() <= branch.colony
+  claim never panics
+  claim terminates
+  claim result.food == tally_of(branch, bridges)
+  claim result.unbridged == tally_of(branch, bridges.map(_ => Size(0)))
+  claim is_best(branch, [], result.best)
+
   Review {
     food: best_food(branch, bridges),
     unbridged: best_food(branch, bridges.map(_ => Size(0))),
     best: best_food(branch, []),
-    gaps,
+    gaps: [],
   }
 }
 
