@@ -223,3 +223,52 @@ test "every walker always has wood or a finished bridge under it" (
     }
   }
 }
+
+// The furthest that any walker is drawn from where it was.
+fn longest_step(before: [Pose], after: [Pose]) -> F64 {
+  expect before.size == after.size
+  var longest = 0.0
+  for i, pose in after { longest = max(longest, (pose.at - before[i].at).length()) }
+  longest
+}
+
+fn release_in_place(edit game: Game, edit motion: Motion) {
+  before = walker_poses(game, motion)
+  motion.note_release(game)
+  game.release()
+  expect longest_step(before, walker_poses(game, motion)) < 0.1
+}
+
+fn has_footing(game: Game, at: Spot) -> Bool {
+  for place, gap in game.branch.gaps {
+    span = gap.span(game.bridges.get(place) else 0).map(span => spot_of(span.left).y)
+    if is_in_midair(at, gap, span) { return false }
+  }
+
+  true
+}
+
+// Each frame is a twentieth of a second. An ant that had to cross the whole branch in one slide
+// would cover 50 paces in its fastest.
+fn film(edit game: Game, edit motion: Motion, frames: Int) {
+  var before = walker_poses(game, motion)
+  for _ in 0..frames {
+    _ = game.march(3 * pace, false)
+    motion.now += 0.05
+    poses = walker_poses(game, motion)
+    expect longest_step(before, poses) < 55.0
+    expect poses.all(pose => has_footing(game, pose.at))
+    before = poses
+  }
+}
+
+test "skipping two gaps just after a release moves no walker" {
+  var game = Game(Level.false_economy.branch(0)), motion = Motion {}
+  recruit(edit game, 15)
+  for frames in [4, 4, 20] {
+    release_in_place(edit game, edit motion)
+    film(edit game, edit motion, frames)
+  }
+
+  expect game.bridges == [15, 0, 0]
+}
