@@ -272,3 +272,24 @@ test "skipping two gaps just after a release moves no walker" {
 
   expect game.bridges == [15, 0, 0]
 }
+
+// The size of a bridge, or none for a skip, and how many frames pass before the next.
+type Turn = (u8?, u8)
+
+test "no walker jumps, however quickly the gaps follow each other" (
+  level: Level,
+  seed: u32,
+  turns: [Turn; 5],
+) {
+  set_time_limit(120s)
+  var game = Game(level.branch(seed)), motion = Motion {}
+  for (size, frames) in turns[..game.branch.gaps.size] {
+    recruit(edit game, (size else 0) % 48)
+    release_in_place(edit game, edit motion)
+    film(edit game, edit motion, frames % 12)
+  }
+
+  // And they all get to the trail in the end.
+  film(edit game, edit motion, 19)
+  expect walker_poses(game, motion) == poses_on(game.branch, game.trail, game.walkers)
+}
