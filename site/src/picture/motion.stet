@@ -11,21 +11,21 @@ pub data Recruit { place: Int, joined_at: F64, from: Pose }
 pub data Release { at: F64, before: Game }
 
 // Times are in seconds since the game began.
-pub data Motion { now: F64 = 0.0, recruits: List<Recruit> = [], release: Release? = none }
+pub data Motion { now: F64 = 0.0, recruits: List<Recruit> = [], releases: List<Release> = [] }
 
 pub fn Motion.enlist(edit self, place: Int, from: Pose) {
   @recruits.push(Recruit { place, joined_at: @now, from })
 }
 
-pub fn Motion.note_release(edit self, before: Game) { @release = Release { at: @now, before } }
+pub fn Motion.note_release(edit self, before: Game) { @releases.push(Release { at: @now, before }) }
 
-// If the column is leaving its former trail, how far it has got, from 0 to 1.
-pub fn Motion.rerouting(self) -> F64? {
-  release = try @release
-  progress = (@now - release.at) / seconds_to_reroute
-  if progress >= 1.0 { return none }
-  eased(progress)
+// The releases that the column is still catching up with, oldest first.
+pub fn Motion.recent_releases(self) -> [Release] {
+  @releases[@releases.count(release => @now - release.at >= seconds_to_reroute)..]
 }
+
+// How far the column has got in leaving the trail that it had before this release, from 0 to 1.
+pub fn Release.progress(self, now: F64) -> F64 { eased((now - @at) / seconds_to_reroute) }
 
 // Goes from 0 to 1 as `progress` does, but starts and stops gently.
 pub fn eased(progress: F64) -> F64 {

@@ -4,7 +4,7 @@ import ../rules/column { Ant }
 import ../rules/game { Game }
 import ../rules/point { pace }
 import ../rules/trail { Trail }
-import ./motion { Motion }
+import ./motion { Motion, Release }
 import ./pose { Pose, quirk }
 import ./spot { Spot, along, length_of, spot, spot_of }
 
@@ -15,31 +15,56 @@ pub fn corners(trail: Trail) -> List<Spot> {
 // A release puts the column on its new trail at once, and the picture takes a moment to catch up.
 pub fn walker_poses(game: Game, motion: Motion) -> List<Pose> {
   var poses = poses_on(game.branch, game.trail, game.walkers)
-  (some(release), some(progress)) = (motion.release, motion.rerouting()) else return poses
+  releases = motion.recent_releases()
   for i, ant in game.walkers {
-    poses[i].at = catching_up(release.before, game, ant, progress)
+    if catching_up(shifts(releases, game, ant, motion.now), game.branch) is some(at) {
+      poses[i].at = at
+    }
   }
 
   poses
 }
 
-// An ant runs across to where it was put on the new trail, and then along that to where it's got
-// to since. A straight line from the old trail to there could go over a gap.
-fn catching_up(before: Game, game: Game, ant: Ant, progress: F64) -> Spot {
-  require before.branch == game.branch
+// What one release asks of an ant. It runs by `way` to where it `landed` on the new trail, and then
+// along that by the paces that it has `marched` since. A straight line could go over a gap.
+data Shift { way: List<Spot>, progress: F64, trail: read Trail, landed: Ant, marched: F64 }
 
+// One shift for each release, given the game that they led to and the ant's place in it.
+fn shifts(releases: [Release], game: Game, ant: Ant, now: F64) -> List<Shift> {
+  require releases.all(release => release.before.branch == game.branch)
+
+  release = releases.last() else return []
+  (before, earlier) = (release.before, releases[..releases.size - 1])
   (branch, former, trail) = (game.branch, before.trail, game.trail)
+  if former == trail { return shifts(earlier, game, ant, now) }
+
   was = before.walkers.first_where(other => other.id == ant.id) else panic("it wasn't walking then")
   landed = was.rerouted(branch, former, trail)
   way = [drawn_at(branch, former, was)]
     + way_off_bridge(before, trail, was)
     + [drawn_at(branch, trail, landed)]
 
-  marched = (ant.position - landed.position).floor_mod(trail.round_trip())
-  run = length_of(way) * progress + F64(marched) / F64(pace)
-  if run < length_of(way) { return along(way, run) }
-  beyond = ((run - length_of(way)) * F64(pace)).round().to_int_clamped(0)
-  drawn_at(branch, trail, landed.advanced(trail, beyond))
+  marched = F64((ant.position - landed.position).floor_mod(trail.round_trip())) / F64(pace)
+  shifts(earlier, before, was, now)
+    + [Shift { way, progress: release.progress(now), trail, landed, marched }]
+}
+
+// Where an ant is, if it hasn't caught up. Its shifts join into one path, and a new release only
+// adds to the end of that, so the ant carries on from where it was.
+fn catching_up(path: [Shift], branch: Branch) -> Spot? {
+  var run = path.sum(shift => length_of(shift.way) * shift.progress + shift.marched)
+  for shift in path {
+    if run < length_of(shift.way) { return along(shift.way, run) }
+    run -= length_of(shift.way)
+    if run < shift.marched {
+      beyond = (run * F64(pace)).round().to_int_clamped(0)
+      return drawn_at(branch, shift.trail, shift.landed.advanced(shift.trail, beyond))
+    }
+
+    run -= shift.marched
+  }
+
+  none
 }
 
 // If the ant is on a bridge that the new trail doesn't use, this has the nearer end of that.

@@ -76,7 +76,10 @@ fn watch(edit game: Game, edit motion: Motion, spans: [F64?]) {
         if in_gap(gap, pose.at).is_on_left() == in_gap(gap, before[i].at).is_on_left() { continue }
 
         // An ant that's running to a new trail can be far from where it crossed by the next look.
-        if motion.rerouting() is not none and is_a_crossing(before[i].at, gap, span) { continue }
+        if not motion.recent_releases().is_empty() and is_a_crossing(before[i].at, gap, span) {
+          continue
+        }
+
         expect is_a_crossing(pose.at, gap, span)
       }
     }
@@ -248,15 +251,16 @@ fn has_footing(game: Game, at: Spot) -> Bool {
   true
 }
 
-// Each frame is a twentieth of a second. An ant that had to cross the whole branch in one slide
-// would cover 50 paces in its fastest.
+// Each frame is a twentieth of a second. The longest slide, off the middle of a bridge and across
+// the whole branch, is under 900 paces, or 75 in its fastest frame. Slides that overlap add up.
 fn film(edit game: Game, edit motion: Motion, frames: Int) {
   var before = walker_poses(game, motion)
   for _ in 0..frames {
+    slides = motion.recent_releases().count(release => release.before.recruits > 0)
     _ = game.march(3 * pace, false)
     motion.now += 0.05
     poses = walker_poses(game, motion)
-    expect longest_step(before, poses) < 55.0
+    expect longest_step(before, poses) < 5.0 + 75.0 * F64(max(slides, 1))
     expect poses.all(pose => has_footing(game, pose.at))
     before = poses
   }
