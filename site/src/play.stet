@@ -1,6 +1,6 @@
 // The game that's being played, the player's hold on it, and the passing of time.
 import ./picture/motion { Motion }
-import ./picture/walkers { poses_on }
+import ./picture/walkers { send_to_bridge }
 import ./progress
 import ./rules/branch { Branch }
 import ./rules/forecast { best_food_with }
@@ -150,10 +150,8 @@ fn advance(seconds: F64, is_column_waiting: Bool) {
 
   stride = (seconds * speed() * F64(pace)).round().to_int_clamped(0)
   joined = @game.march(stride, @is_holding)
-  for pose in poses_on(@game.branch, @game.trail, joined) {
-    @motion.enlist(@game.bridges.size, pose)
-    @forecasts.push(forecast(@game, @forecasts.size))
-  }
+  send_to_bridge(@game, edit @motion, joined)
+  for _ in joined { @forecasts.push(forecast(@game, @forecasts.size)) }
 
   if not joined.is_empty() and @payoff is some(payoff) { sound.recruit(payoff, @game.recruits) }
   if @phase == :finished and @review is none { finish() }

@@ -31,7 +31,8 @@ fn Chains.pose_of(self, recruit: Recruit, rank: Int, now: F64) -> Pose {
   latched = @latched_pose(wall, rank, now)
   if progress(recruit, now) >= 1.0 { return latched }
 
-  way = [recruit.from.at, spot_of(@gap.wall_at(wall, first_foothold)), @anchor(wall), latched.at]
+  foothold = spot_of(@gap.wall_at(wall, first_foothold))
+  way = [recruit.from.at, recruit.turnoff, foothold, @anchor(wall), latched.at]
   run = length_of(way) * progress(recruit, now)
   heading = along(way, run + 8.0) - along(way, run - 8.0)
   Pose { look: :bridging, at: along(way, run), angle: heading.y.atan2(heading.x), gait: run / 20.0 }

@@ -3,7 +3,7 @@ import ../rules/samples { notched }
 fn settled_bridge(ants: Int) -> List<Spot> {
   var motion = Motion {}
   at_tip = Pose { look: :laden, at: spot(300.0, -200.0), angle: 0.0, gait: 0.0 }
-  for _ in 0..ants { motion.enlist(0, at_tip) }
+  for _ in 0..ants { motion.enlist(0, at_tip, at_tip.at) }
   motion.now = 5.0
   poses = bridge_poses(notched, motion)
   expect poses.size == ants and poses.all(pose => pose.look == :bridging)

@@ -1,11 +1,13 @@
 // When things happened. The rules change at once, and the picture takes a moment to catch up.
 import ../rules/game { Game }
 import ./pose { Pose }
+import ./spot { Spot }
 
 const seconds_to_reroute = 0.9
 
-// An ant that left the trail for the bridge at gap `place`.
-pub data Recruit { place: Int, joined_at: F64, from: Pose }
+// An ant that left the trail at `turnoff`, for the bridge at gap `place`. `from` is how it was
+// drawn then, which is somewhere else if it was still catching up with a release.
+pub data Recruit { place: Int, joined_at: F64, from: Pose, turnoff: Spot }
 
 // When a bridge was finished, and the game as it was until then.
 pub data Release { at: F64, before: Game }
@@ -13,8 +15,8 @@ pub data Release { at: F64, before: Game }
 // Times are in seconds since the game began.
 pub data Motion { now: F64 = 0.0, recruits: List<Recruit> = [], releases: List<Release> = [] }
 
-pub fn Motion.enlist(edit self, place: Int, from: Pose) {
-  @recruits.push(Recruit { place, joined_at: @now, from })
+pub fn Motion.enlist(edit self, place: Int, from: Pose, turnoff: Spot) {
+  @recruits.push(Recruit { place, joined_at: @now, from, turnoff })
 }
 
 pub fn Motion.note_release(edit self, before: Game) { @releases.push(Release { at: @now, before }) }

@@ -12,11 +12,22 @@ pub fn corners(trail: Trail) -> List<Spot> {
   trail.stops.flat_map(stop => [spot_of(stop.entry), spot_of(stop.exit)])
 }
 
-// A release puts the column on its new trail at once, and the picture takes a moment to catch up.
 pub fn walker_poses(game: Game, motion: Motion) -> List<Pose> {
-  var poses = poses_on(game.branch, game.trail, game.walkers)
+  as_drawn(game, motion, game.walkers)
+}
+
+// The ants that have just joined the bridge set off for it from where they're drawn.
+pub fn send_to_bridge(game: Game, edit motion: Motion, joined: [Ant]) {
+  for i, pose in as_drawn(game, motion, joined) {
+    motion.enlist(game.bridges.size, pose, drawn_at(game.branch, game.trail, joined[i]))
+  }
+}
+
+// A release puts the column on its new trail at once, and the picture takes a moment to catch up.
+fn as_drawn(game: Game, motion: Motion, ants: [Ant]) -> List<Pose> {
+  var poses = poses_on(game.branch, game.trail, ants)
   releases = motion.recent_releases()
-  for i, ant in game.walkers {
+  for i, ant in ants {
     if catching_up(shifts(releases, game, ant, motion.now), game.branch) is some(at) {
       poses[i].at = at
     }
@@ -87,7 +98,7 @@ fn drawn_at(branch: Branch, trail: Trail, ant: Ant) -> Spot {
   pose_on(branch, trail, corners(trail), ant).at
 }
 
-pub fn poses_on(branch: Branch, trail: Trail, ants: [Ant]) -> List<Pose> {
+fn poses_on(branch: Branch, trail: Trail, ants: [Ant]) -> List<Pose> {
   line = corners(trail)
   ants.map(ant => pose_on(branch, trail, line, ant))
 }

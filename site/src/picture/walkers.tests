@@ -1,6 +1,7 @@
 import ../rules/gap { Gap, at_mouth }
 import ../rules/levels { Level }
 import ../rules/samples { notched }
+import ./bridges { bridge_poses }
 import ./pose { Look }
 
 test "every walker is drawn beside the detour, and the laden ones face home" {
@@ -296,4 +297,31 @@ test "no walker jumps, however quickly the gaps follow each other" (
   // And they all get to the trail in the end.
   film(edit game, edit motion, 19)
   expect walker_poses(game, motion) == poses_on(game.branch, game.trail, game.walkers)
+}
+
+test "an ant that joins during a slide sets off from where it's drawn, by the wood" (
+  level: Level,
+  seed: u32,
+  sizes: [u8; 4],
+) {
+  set_time_limit(120s)
+  var game = Game(level.branch(seed)), motion = Motion {}
+  for size in sizes[..game.branch.gaps.size - 1] {
+    recruit(edit game, size % 48)
+    release_in_place(edit game, edit motion)
+    for _ in 0..4 {
+      motion.now += 0.15
+      (column, poses) = (copy game.walkers, walker_poses(game, motion))
+      joined = game.march(4 * pace, true)
+      motion.recruits.clear()
+      send_to_bridge(game, edit motion, joined)
+      for i, pose in bridge_poses(game.branch, motion) {
+        rank = column.find(joined[i]) else panic("it wasn't in the column")
+        expect (pose.at - poses[rank].at).length() < 0.1
+        for tenths in 0..=10 {
+          expect has_footing(game, pose.at.mix(motion.recruits[i].turnoff, F64(tenths) / 10.0))
+        }
+      }
+    }
+  }
 }
