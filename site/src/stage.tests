@@ -108,3 +108,22 @@ test "the column is painted on the detour until the bridge is finished" {
   wait(1s)
   expect sees_a_crumb(tab, 420.0, 67.0) and not sees_a_crumb(tab, 420.0, -72.0)
 }
+
+// Whether this row of the canvas goes through the red letters of a label near its middle.
+fn has_red_letters(tab: BrowserTab, y: F64) -> Bool {
+  middle = tab.bounding_box(css("canvas")).width / 2.0
+  40.any_below(i => {
+    color = tab.color_at(css("canvas"), middle + F64(i), y)
+    color.r > 200 and color.g < 160 and color.g > color.b > color.g - 30
+  })
+}
+
+test "the picture's edge doesn't cut off the label of a bridge at the mouth" {
+  set_time_limit(120s)
+  tab = open_game()
+  tab.key_down("space")
+  wait_for_bridge_ants(tab, 53)
+  height = tab.bounding_box(css("canvas")).height
+  expect 4.any_below(i => has_red_letters(tab, height - 7.0 * F64(i + 1)))
+  expect not has_red_letters(tab, height - 1.0)
+}
