@@ -1,5 +1,5 @@
-import test_tabs { BrowserTab, TestColor, css, wait }
-import ./player { branch_tab, build, open_game, wait_for_bridge_ants }
+import test_tabs { BrowserTab, TestColor, becomes_true, css, wait }
+import ./player { branch_tab, bridge_ants, build, open_game, open_small_game, wait_for_bridge_ants }
 
 with test_tabs
 
@@ -109,11 +109,10 @@ test "the column is painted on the detour until the bridge is finished" {
   expect sees_a_crumb(tab, 420.0, 67.0) and not sees_a_crumb(tab, 420.0, -72.0)
 }
 
-// Whether this row of the canvas goes through the red letters of a label near its middle.
-fn has_red_letters(tab: BrowserTab, y: F64) -> Bool {
-  middle = tab.bounding_box(css("canvas")).width / 2.0
+// Whether a label's red letters are among the 40 pixels to the right of this point of the canvas.
+fn has_red_letters(tab: BrowserTab, x: F64, y: F64) -> Bool {
   40.any_below(i => {
-    color = tab.color_at(css("canvas"), middle + F64(i), y)
+    color = tab.color_at(css("canvas"), x + F64(i), y)
     color.r > 200 and color.g < 160 and color.g > color.b > color.g - 30
   })
 }
@@ -124,6 +123,18 @@ test "the picture's edge doesn't cut off the label of a bridge at the mouth" {
   tab.key_down("space")
   wait_for_bridge_ants(tab, 53)
   height = tab.bounding_box(css("canvas")).height
-  expect 4.any_below(i => has_red_letters(tab, height - 7.0 * F64(i + 1)))
-  expect not has_red_letters(tab, height - 1.0)
+  expect 4.any_below(i => has_red_letters(tab, 640.0, height - 7.0 * F64(i + 1)))
+  expect not has_red_letters(tab, 640.0, height - 1.0)
+}
+
+test "the advice doesn't cover the label at a gap that opens upward" {
+  set_time_limit(120s)
+  tab = open_small_game()
+  tab.click(branch_tab("False Economy"))
+  tab.key_down("space")
+  expect becomes_true(30s, () => bridge_ants(tab) >= 45)
+  advice = tab.bounding_box(css(".coach"))
+  covered = advice.y + advice.height - tab.bounding_box(css("canvas")).y
+  expect not 6.any_below(i => has_red_letters(tab, 125.0, covered - 5.0 * F64(i)))
+  expect 4.any_below(i => has_red_letters(tab, 125.0, covered + 5.0 * F64(i + 1)))
 }

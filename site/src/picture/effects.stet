@@ -1,11 +1,11 @@
 // What shows when an ant joins a bridge.
 import browser
 import ../rules/game { Game }
-import ../rules/gap { first_foothold }
+import ../rules/gap { Gap, first_foothold }
 import ../rules/payoff { Mood, Payoff }
 import ./brush { Pen, fill, fill_oval }
 import ./motion { Motion }
-import ./spot { spot, spot_of }
+import ./spot { Spot, spot, spot_of }
 
 // Bridge ants carry nothing, so a recruit drops its crumb.
 pub fn draw_dropped_crumbs(pen: Pen, motion: Motion) {
@@ -24,26 +24,37 @@ table color_of(mood: Mood) -> Str {
   :costing => "#ff9481"
 }
 
+const badge_height = 44.0
+
+// `swell` is how much larger than usual the badge is drawn, just after an ant has joined.
+data Badge { center: Spot, width: F64, swell: F64 }
+
 // The badge goes just ahead of the bridge, where the player is already looking.
+fn place_badge(gap: Gap, ants: Size, width: F64, age: F64) -> Badge {
+  creep = gap.span(ants)?.creep else first_foothold
+  middle = spot_of(gap.wall_at(:left, creep)).mix(spot_of(gap.wall_at(:right, creep)), 0.5)
+  ahead = middle + spot(0.0, 8.0 + 58.0 * F64(gap.edge.outward))
+  swell = 1.0 + 0.15 * (-14.0 * age).exp()
+  Badge { center: ahead, width, swell }
+}
+
 pub fn draw_payoff(pen: Pen, payoff: Payoff, game: Game, motion: Motion) {
   gap = game.branch.gaps[game.bridges.size]
   latest = motion.recruits.last() else return
-  creep = gap.span(game.recruits)?.creep else first_foothold
-  middle = spot_of(gap.wall_at(:left, creep)).mix(spot_of(gap.wall_at(:right, creep)), 0.5)
-  swell = 1.0 + 0.15 * (-14.0 * (motion.now - latest.joined_at)).exp()
 
   pen.save()
-  pen.translate(middle.x, middle.y + 8.0 + 58.0 * F64(gap.edge.outward))
-  pen.scale(swell, swell)
-  draw_badge(pen, payoff.label(), color_of(payoff.mood()))
+  pen.font = "bold 26px system-ui, sans-serif"
+  width = pen.measure_text(payoff.label()).width + 32.0
+  badge = place_badge(gap, game.recruits, width, motion.now - latest.joined_at)
+  draw_badge(pen, badge, payoff.label(), color_of(payoff.mood()))
   pen.restore()
 }
 
-fn draw_badge(pen: Pen, label: Str, color: Str) {
-  pen.font = "bold 26px system-ui, sans-serif"
-  width = pen.measure_text(label).width + 32.0
+fn draw_badge(pen: Pen, badge: Badge, label: Str, color: Str) {
+  pen.translate(badge.center.x, badge.center.y)
+  pen.scale(badge.swell, badge.swell)
   pill = Path2D()
-  pill.round_rect(-width / 2.0, -22, width, 44, 22)
+  pill.round_rect(-badge.width / 2.0, -badge_height / 2.0, badge.width, badge_height, 22)
   fill(pen, pill, "rgb(8 20 18 / 0.88)")
   pen.fill_style = color
   pen.text_align = :center
