@@ -1,5 +1,6 @@
 // The canvas, and the loop that paints it.
 import browser
+import page
 import ./picture/brush { Pen }
 import ./picture/camera { Camera, framing }
 import ./picture/scene { Scene, Textures }
@@ -30,13 +31,19 @@ fn film_game(pen: Pen, textures: Textures) {
     camera.glide(wanted_framing(screen), play.motion.now - filmed_until)
     if prefers_stillness() { camera = wanted_framing(screen) }
     filmed_until = play.motion.now
-    scene.draw(pen, screen, camera, play.game, play.motion, play.payoff)
+    scene.draw(pen, screen, covered_by_advice(pen), camera, play.game, play.motion, play.payoff)
     _ = await Window.next_frame()
   }
 }
 
 fn wanted_framing(screen: Spot) -> Camera {
   framing(play.game, play.motion.now, play.is_holding and not prefers_stillness(), screen)
+}
+
+// How many pixels down the canvas the advice reaches.
+fn covered_by_advice(pen: Pen) -> F64 {
+  advice = page.rect(".coach") else return 0.0
+  advice.y + advice.height - pen.canvas.get_bounding_client_rect().y
 }
 
 fn prefers_stillness() -> Bool { Window.matches_media("(prefers-reduced-motion: reduce)") }

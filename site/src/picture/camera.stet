@@ -44,6 +44,17 @@ pub fn Camera.on_screen(self, at: Spot, screen: Spot) -> Spot {
   (at - @center) * @zoom + screen / 2.0
 }
 
+// A rectangle of the branch.
+pub data Area { top_left: Spot, bottom_right: Spot }
+
+// What the player can see, if something lies over this many pixels at the top of the screen.
+pub fn Camera.in_view(self, screen: Spot, covered: F64) -> Area {
+  Area {
+    top_left: @center + (spot(0.0, covered) - screen / 2.0) / @zoom,
+    bottom_right: @center + screen / 2.0 / @zoom,
+  }
+}
+
 pub fn Camera.glide(edit self, goal: Camera, seconds: F64) {
   part = 1.0 - (-2.6 * seconds).exp()
   @center = @center.mix(goal.center, part)

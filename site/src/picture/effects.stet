@@ -4,6 +4,7 @@ import ../rules/game { Game }
 import ../rules/gap { Gap, first_foothold }
 import ../rules/payoff { Mood, Payoff }
 import ./brush { Pen, fill, fill_oval }
+import ./camera { Area }
 import ./motion { Motion }
 import ./spot { Spot, spot, spot_of }
 
@@ -25,27 +26,32 @@ table color_of(mood: Mood) -> Str {
 }
 
 const badge_height = 44.0
+const badge_margin = 2.0
 
 // `swell` is how much larger than usual the badge is drawn, just after an ant has joined.
 data Badge { center: Spot, width: F64, swell: F64 }
 
-// The badge goes just ahead of the bridge, where the player is already looking.
-fn place_badge(gap: Gap, ants: Size, width: F64, age: F64) -> Badge {
+// The badge goes just ahead of the bridge, where the player is already looking, or as near to that
+// as it can while it's all in view.
+fn place_badge(gap: Gap, ants: Size, width: F64, age: F64, in_view: Area) -> Badge {
   creep = gap.span(ants)?.creep else first_foothold
   middle = spot_of(gap.wall_at(:left, creep)).mix(spot_of(gap.wall_at(:right, creep)), 0.5)
   ahead = middle + spot(0.0, 8.0 + 58.0 * F64(gap.edge.outward))
   swell = 1.0 + 0.15 * (-14.0 * age).exp()
-  Badge { center: ahead, width, swell }
+
+  reach = spot(width, badge_height) * (swell / 2.0) + spot(badge_margin, badge_margin)
+  center = ahead.max(in_view.top_left + reach).min(in_view.bottom_right - reach)
+  Badge { center, width, swell }
 }
 
-pub fn draw_payoff(pen: Pen, payoff: Payoff, game: Game, motion: Motion) {
+pub fn draw_payoff(pen: Pen, payoff: Payoff, game: Game, motion: Motion, in_view: Area) {
   gap = game.branch.gaps[game.bridges.size]
   latest = motion.recruits.last() else return
 
   pen.save()
   pen.font = "bold 26px system-ui, sans-serif"
   width = pen.measure_text(payoff.label()).width + 32.0
-  badge = place_badge(gap, game.recruits, width, motion.now - latest.joined_at)
+  badge = place_badge(gap, game.recruits, width, motion.now - latest.joined_at, in_view)
   draw_badge(pen, badge, payoff.label(), color_of(payoff.mood()))
   pen.restore()
 }

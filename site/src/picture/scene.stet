@@ -43,11 +43,13 @@ pub fn Scene.new(textures: Textures, branch: Branch, light: Light) -> Scene {
   Scene { textures, scenery: Scenery(branch, textures.bark, textures.sheet), light }
 }
 
-// The ants go on after the tint, so that they stand out at night.
+// The ants go on after the tint, so that they stand out at night. The advice lies over the top
+// `covered` pixels of the screen.
 pub fn Scene.draw(
   self,
   pen: Pen,
   screen: Spot,
+  covered: F64,
   camera: Camera,
   game: Game,
   motion: Motion,
@@ -57,17 +59,22 @@ pub fn Scene.draw(
   draw_forest(pen, @textures.forest, screen)
   through_camera(pen, screen, camera, () => @scenery.draw(pen))
   tint(pen, screen, @light, day_part)
-  through_camera(pen, screen, camera, () => @draw_colony(pen, game, motion, payoff))
+  through_camera(pen, screen, camera, () => {
+    @draw_colony(pen, game, motion)
+    if payoff is some(latest) {
+      draw_payoff(pen, latest, game, motion, camera.in_view(screen, covered))
+    }
+  })
+
   draw_sun(pen, screen, day_part)
   draw_motes(pen, screen, @light, motion.now)
 }
 
-fn Scene.draw_colony(self, pen: Pen, game: Game, motion: Motion, payoff: Payoff?) {
+fn Scene.draw_colony(self, pen: Pen, game: Game, motion: Motion) {
   draw_guides(pen, game, motion.now)
   draw_ants(pen, @textures.sprites, bridge_poses(game.branch, motion) + walker_poses(game, motion))
   draw_nest_shadow(pen, spot_of(game.branch.nest))
   draw_dropped_crumbs(pen, motion)
-  if payoff is some(latest) { draw_payoff(pen, latest, game, motion) }
 }
 
 // Runs `paint` with the pen measuring in paces, and not in screen pixels.
