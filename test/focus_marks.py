@@ -12,7 +12,11 @@ CROSSING = """[...document.querySelectorAll('*:not(header button, header [role=t
   return style.outlineStyle != 'none' && top <= bar.bottom
 }).map(element => element.cloneNode().outerHTML)"""
 
-KEY_CODES = {" ": 32}
+FOCUSABLE = "document.querySelectorAll('button, [tabindex]')"
+
+# Hiding the mark would also keep it out of the bar, but whatever Tab stops at needs one.
+IS_MARKED = """document.activeElement.tabIndex < 0 || [...document.querySelectorAll(':focus, :focus *')]
+  .some(element => getComputedStyle(element).outlineStyle != 'none')"""
 
 
 class Tab:
@@ -48,21 +52,32 @@ class Tab:
         self.call("Page.navigate", url=url)
         self.wait_for("#hold")
 
-    def key(self, event, key):
-        self.call("Input.dispatchKeyEvent", type=event, key=key, windowsVirtualKeyCode=KEY_CODES[key])
+    def space(self, event):
+        self.call("Input.dispatchKeyEvent", type=event, key=" ", windowsVirtualKeyCode=32)
 
     def check(self, when):
         crossing = self.evaluate(CROSSING)
         assert not crossing, f"{when}, a focus mark crosses the top bar: {crossing}"
 
+    def check_every_focus(self, when):
+        self.check(when)
+        for i in range(self.evaluate(f"{FOCUSABLE}.length")):
+            self.call("Runtime.evaluate", expression=f"{FOCUSABLE}[{i}].focus()")
+            self.check(when)
+            assert self.evaluate(IS_MARKED), f"{when}, control {i} has no focus mark"
+
 
 def play(tab, url):
-    tab.visit(url, 1280, 800)
-    tab.key("keyDown", " ")
-    tab.wait_for(".payoff")
-    tab.key("keyUp", " ")
-    tab.wait_for(".tally")
-    tab.check("After the last release")
+    for width, height in [(1280, 800), (360, 660), (740, 360)]:
+        tab.visit(url, width, height)
+        tab.check_every_focus(f"While building at {width} by {height}")
+        tab.space("keyDown")
+        tab.wait_for(".payoff")
+        tab.space("keyUp")
+        tab.wait_for(".tally")
+        tab.check(f"After the last release at {width} by {height}")
+        tab.wait_for(".results")
+        tab.check_every_focus(f"At the results at {width} by {height}")
 
 
 chromium = os.environ.get("CHROME_PATH") or shutil.which("chromium")
