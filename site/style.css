@@ -42,6 +42,10 @@ main {
   text-wrap: balance;
 }
 
+/* The panel's own outline would cross the top bar, so the advice shows its focus. */
+.game:focus-visible { outline: none; }
+.game:focus-visible .coach { outline: 2px solid var(--amber); }
+
 .deck {
   display: grid;
   grid-template-columns: minmax(0, 1fr) minmax(13rem, 19rem) minmax(0, 1fr);
