@@ -16,7 +16,9 @@ pub fn Hold.is_tap_at(self, time: F64) -> Bool { @hand != :click and time - @sin
 pub fn Hold.finishes(self, ants: Size, time: F64) -> Bool {
   // Letting go never throws a gap away, and the only tap that finishes one is a click after Enter.
   claim if result { ants > 0 }
-  claim if result and @is_tap_at(time) { @took_over and @hand is :pointer(_) }
+  claim if result and @hand != :click and time - @since < 250.0 {
+    @took_over and @hand is :pointer(_)
+  }
 
   // Nor is a real hold ever ignored.
   claim if ants > 0 and (@hand == :click or time - @since >= 250.0) { result }
