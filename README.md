@@ -3,7 +3,7 @@
 A one-button game in a web page. A column of ants detours round the gaps in a branch, and you turn some of them into bridges. A longer bridge makes a shorter trail, but its ants carry nothing.
 
 - **Hold** the button or Space, and each ant that reaches the glowing gap joins its bridge. If holding is awkward, Enter on the button starts and stops.
-- **Let go** when another recruit would stop paying off. That finishes the bridge and moves on to the next gap.
+- **Let go** when another recruit would stop paying off. That finishes the bridge and moves on to the next gap. A quick tap does nothing.
 - After the last gap the colony forages for a day. You get the tally, up to three stars, and a chart for each gap that shows where you should have stopped.
 
 There are six branches, two of them at night with no forecast, and a wild one that's new each time you choose it. S skips a gap, R starts over, M mutes and ? opens the help. The browser keeps your stars.
@@ -12,6 +12,7 @@ It's written in Stet, whose pages are experimental. It has only been tried in Ch
 
     stet run --watch    # serves the page
     stet test           # most of the page's tests need Chromium
+    stet test --scripts # also checks the focus marks, with Python
     stet prove
     stet release        # writes the site to site/dist
 
@@ -69,6 +70,11 @@ The food:
 - The review gives the tally of the bridges that were built, the tally with none, and the best. Each chart has the true forecasts, its ring is on a size that can't be beaten, and no other such size is nearer to the bridge that was built. The loss is the difference between those two.
 - A game scores 100% exactly when it has the best tally. The stars follow the marks above, and adding a result to the saved stars never lowers any. Reading and writing the browser's storage are only tested.
 
+The controls and the advice:
+
+- Letting go never finishes a bridge that has no ants, and nor does a tap, unless it's a click or a touch that ends Enter's hold. Any other hold finishes a bridge that has some. That the page times each press and obeys this rule is only tested, and so is that no ant joins during a tap.
+- A bridge is found to be behind skipping, and by how much, exactly when its latest ant would be praised and its forecast is below the gap's first. Putting that into words is only tested.
+
 None of these can panic: growing a branch from any seed, starting a game, marching, releasing, the tally, the forecast, the review and the stars. That isn't proved of the last recruit's payoff, the picture, the views or play.stet.
 
 ### Checked as it runs
@@ -80,6 +86,9 @@ A forecast or a review is only asked for bridges that the branch has gaps and an
 - The geometry and the forecast, against separate slow models, on the fixed branches and on wild ones.
 - That the trail never grows, and that the gaps' losses add up to the shortfall, in generated games on every branch. Those run through to the review, and include holds that use up the colony.
 - That walkers are drawn going round a bridge that's too short or unfinished, and always have wood or a finished bridge under them, even as they run to a new trail.
+- That no walker jumps when a gap is finished or skipped, however quickly they follow each other, and that a recruit sets off from where it was drawn.
+- That stars are saved however the last gap is settled, and kept however the game is left.
+- That the latest recruit's label is inside the picture and clear of the advice, and that no focus mark crosses the top bar.
 - That the page hands the rules the right game. After each event in a page test, claims in play.stet compare the picture's bridge ants, the forecasts and the review with it.
 - Everything else: the figures on the page, the controls, saving, the camera, and where bridges are drawn. No test listens to the sound.
 
@@ -89,4 +98,4 @@ A forecast or a review is only asked for bridges that the branch has gaps and an
 - site/src/picture draws it on the canvas. Start at scene.stet.
 - site/src/play.stet has the game in progress, and most of the files beside it are views.
 
-The page uses Stet's look, icons, tabs, dialog, tooltips and shortcuts. Space is handled by hand, because the shortcuts widget doesn't report a key's release. The results are a row of charts with nothing to sort or filter, so they don't use extra/data_table.
+The page uses Stet's look, icons, tabs, dialog, tooltips and shortcuts. Space is handled by hand, in space_bar.stet, because the shortcuts widget doesn't report a key's release. The results are a row of charts with nothing to sort or filter, so they don't use extra/data_table.
