@@ -16,6 +16,10 @@ It's written in Stet, whose pages are experimental. It has only been tried in Ch
     stet prove
     stet release        # writes the site to site/dist
 
+## An open question
+
+At dawn on day 1 of migration 7, the Migration ticket's first case asks for a forecast of 2,590 mg, which is the most that the day can gather. But on any other branch, a gap with no ants is forecast as if it were skipped, which here gives 2,515 mg. The page follows the case, and no further: a migration shows the day's best until its first ant joins or its first gap is skipped, and then the usual forecast. Was that meant? If not, remove `dawn_forecast` from gauge.stet.
+
 ## The rules
 
 From the brief:
@@ -30,6 +34,18 @@ Where the brief is silent:
 - The tally is worked out, and not counted from the animation. Each walker marches 4,000 paces in a day and brings 10 mg for each round trip, with part of a trip counted in proportion. So it depends only on the sizes of the bridges, and taking your time costs nothing.
 - The forecast is the final tally if you let go now and judge the later gaps perfectly.
 - Stars are for 50%, 85% and 97% of the food that the best bridges would add. They're saved when the last gap is finished or skipped, and the branch's tab shows them at dusk, or once you leave that game.
+- The dotted trail crosses a gap only where the bridge is drawn. So it follows a growing bridge, and doesn't appear until enough ants have latched on to span.
+
+The migration:
+
+- It has a number N, from 1 to 99,999. Day d crosses the wild branch of seed 10 × N + d with the migration's own colony, which starts at 240 ants. Days 3 and 5 are by night.
+- At dusk, a third of the day's bridge ants stay behind, rounded down over all its bridges together, whether or not they span. One ant hatches for each whole 100 mg of the day's food. Each dawn's colony is yesterday's, less those left behind, plus those hatched, and rule 1 holds of it all day.
+- The score is the five days' food. No migration beats its best possible, and some play reaches it. Stars are for the usual marks, out of what the best migration adds over one with no bridges.
+- A day's cost is the best score that was still possible at dawn, less the best still possible at dusk. The five costs add up to the shortfall.
+- A day counts, and is saved, when its last gap is finished or skipped. Until then, starting over, reloading or coming back replays it from dawn. After that, they lead to the next dawn or the final results. No day is lost or counted twice.
+- One migration is saved. The tab resumes it, or else draws a number and saves that. "Back to day 1" and "New migration" replace it at once. One that makes no sense is ignored, and costs no stars.
+- If another window has saved days of the same migration that this one lacks, those stand. This window takes them up when its own day ends or starts over.
+- While a migration is shown, and only then, the address ends "#migration=7", with its number. Such a link resumes the saved migration if it has that number. Otherwise it begins day 1, and nothing is saved until that day counts. A bad number opens First Crack and says so, and taking the number off the address opens First Crack too.
 
 The controls:
 
