@@ -68,17 +68,27 @@ test "the second bridge is drawn in the second gap" {
   expect 20.any_below(i => is_amber(color_on_branch(tab, 820.0, 545.0 + 2.0 * F64(i), 50.0)))
 }
 
-test "during a hold, a dotted line runs from the nest to the end of the bridge" {
+// Looks along the line from (0, 170) to (248, 42), where nothing but a dot is nearly white.
+fn has_dots_toward_17_ants(tab: BrowserTab) -> Bool {
+  20.any_below(i => {
+    x = 170.0 + F64(i)
+    color_on_branch(tab, 600.0, x, 170.0 - 128.0 * x / 248.0, paces_high: 790.0).b > 210
+  })
+}
+
+test "a dotted line runs from the nest to the end of the bridge, and never gets ahead of it" {
+  set_time_limit(120s)
   tab = open_game()
   tab.set_reduced_motion(true)
   tab.key_down("space")
   wait_for_bridge_ants(tab, 17)
+  expect not has_dots_toward_17_ants(tab)
 
-  // The line is from (0, 170) to (248, 42), and nothing else there is nearly white.
-  expect 20.any_below(i => {
-    x = 170.0 + F64(i)
-    color_on_branch(tab, 600.0, x, 170.0 - 128.0 * x / 248.0, paces_high: 790.0).b > 210
-  })
+  // This interrupts the hold, so that the last ants latch on and no more join.
+  tab.hide()
+  tab.show()
+  wait(700ms)
+  expect has_dots_toward_17_ants(tab)
 }
 
 // Whether a crumb passes a spot on the first branch, which shows that ants are walking there.

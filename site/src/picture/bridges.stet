@@ -3,7 +3,9 @@
 import math { pi }
 import ../rules/branch { Branch }
 import ../rules/gap { Gap, Wall, ant_reach, at_mouth, first_foothold }
-import ../rules/point { pace }
+import ../rules/point { Point, pace }
+import ../rules/route { Prices, Stop, cheapest }
+import ../rules/trail { Trail }
 import ./motion { Motion, Recruit, eased }
 import ./pose { Pose, quirk }
 import ./spot { Spot, along, length_of, spot, spot_of, toward }
@@ -17,11 +19,32 @@ pub fn bridge_poses(branch: Branch, motion: Motion) -> List<Pose> {
   var poses = List<Pose>()
   for place, gap in branch.gaps {
     members = motion.recruits.filter(recruit => recruit.place == place)
-    chains = Chains { gap, ants: members.sum(member => eased(progress(member, motion.now))) }
+    chains = chains_of(gap, members, motion.now)
     for rank, member in members { poses.push(chains.pose_of(member, rank, motion.now)) }
   }
 
   poses
+}
+
+// The shortest trail over the bridges as they're drawn, which is a moment behind the rules.
+pub fn trail_as_drawn(branch: Branch, motion: Motion) -> Trail {
+  var stops: List<Stop> = [branch.nest_stop()]
+  for place, gap in branch.gaps {
+    stops.push(branch.tip_stop(place))
+    members = motion.recruits.filter(recruit => recruit.place == place)
+    if members.count(member => progress(member, motion.now) >= 1.0) >= gap.ants_to_span() {
+      chains = chains_of(gap, members, motion.now)
+      stops.push(Stop { place, entry: chains.end_at(:left), exit: chains.end_at(:right) })
+    }
+  }
+
+  stops.push(branch.food_stop())
+  found = cheapest(branch.gaps, stops, Prices {})
+  Trail { stops: found.stops, length: found.cost }
+}
+
+fn chains_of(gap: Gap, members: [Recruit], now: F64) -> Chains {
+  Chains { gap, ants: members.sum(member => eased(progress(member, now))) }
 }
 
 fn progress(recruit: Recruit, now: F64) -> F64 { (now - recruit.joined_at) / seconds_to_latch_on }
@@ -58,11 +81,13 @@ fn Chains.latched_pose(self, wall: Wall, rank: Int, now: F64) -> Pose {
   }
 }
 
-fn Chains.anchor(self, wall: Wall) -> Spot {
+fn Chains.anchor(self, wall: Wall) -> Spot { spot_of(@end_at(wall)) }
+
+fn Chains.end_at(self, wall: Wall) -> Point {
   whole = @ants.floor().to_int_clamped(0)
   (before, after) = (creep_of(@gap, whole), creep_of(@gap, whole + 1))
   creep = before + (after - before) * (@ants - F64(whole))
-  spot_of(@gap.wall_at(wall, creep.to_int_clamped(0, at_mouth)))
+  @gap.wall_at(wall, creep.to_int_clamped(0, at_mouth))
 }
 
 fn creep_of(gap: Gap, ants: Int) -> F64 { F64(gap.span(ants)?.creep else first_foothold) }

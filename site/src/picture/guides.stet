@@ -2,12 +2,14 @@
 import browser
 import ../rules/game { Game }
 import ../rules/gap { Gap, at_mouth, first_foothold }
-import ../rules/trail { shortest_trail }
+import ../rules/trail { Trail, shortest_trail }
+import ./bridges { trail_as_drawn }
 import ./brush { Pen, fill_glow, path_through, stroke }
+import ./motion { Motion }
 import ./spot { spot, spot_of }
 import ./walkers { corners }
 
-pub fn draw_guides(pen: Pen, game: Game, now: F64) {
+pub fn draw_guides(pen: Pen, game: Game, motion: Motion) {
   stroke(pen, path_through(corners(game.trail)), 16.0, "rgb(255 240 200 / 0.16)")
   detour = shortest_trail(game.branch, [])
   if detour != game.trail {
@@ -15,12 +17,19 @@ pub fn draw_guides(pen: Pen, game: Game, now: F64) {
   }
 
   place = game.current_place() else return
-  promised = shortest_trail(game.branch, game.bridges + [game.recruits])
-  if promised != game.trail { dot(pen, path_through(corners(promised)), "#fffbe8") }
+  if promised_trail(game, motion) is some(promised) {
+    dot(pen, path_through(corners(promised)), "#fffbe8")
+  }
 
   gap = game.branch.gaps[place]
-  fill_glow(pen, spot_of(gap.tip()), 70.0 + 8.0 * (4.0 * now).sin(), "255 236 150", 0.85)
-  if game.recruits == 0 { draw_arrows(pen, gap, now) }
+  fill_glow(pen, spot_of(gap.tip()), 70.0 + 8.0 * (4.0 * motion.now).sin(), "255 236 150", 0.85)
+  if game.recruits == 0 { draw_arrows(pen, gap, motion.now) }
+}
+
+// The trail over the growing bridge, if that's a shortcut yet.
+fn promised_trail(game: Game, motion: Motion) -> Trail? {
+  trail = trail_as_drawn(game.branch, motion)
+  if trail.uses_bridge(game.bridges.size) { trail } else { none }
 }
 
 fn dot(pen: Pen, path: Path2D, color: Str) {

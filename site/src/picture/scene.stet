@@ -71,7 +71,7 @@ pub fn Scene.draw(
 }
 
 fn Scene.draw_colony(self, pen: Pen, game: Game, motion: Motion) {
-  draw_guides(pen, game, motion.now)
+  draw_guides(pen, game, motion)
   draw_ants(pen, @textures.sprites, bridge_poses(game.branch, motion) + walker_poses(game, motion))
   draw_nest_shadow(pen, spot_of(game.branch.nest))
   draw_dropped_crumbs(pen, motion)
