@@ -65,7 +65,7 @@ fn branch_of(colony: Colony, nest_y: Int = 0, food_y: Int = 0, gaps: List<Gap> =
 }
 
 // The gaps alternate between the edges, and are far enough apart that the wood stays in one piece.
-fn wild_branch(seed: Int) -> Branch {
+pub fn wild_branch(seed: Int) -> Branch {
   var rng = random.new(seed), gaps = List<Gap>(), x = 0
   var edge = if rng.chance(0.5) { Edge.top } else { Edge.bottom }
   nest_y = edge.outward * rng.between(0, 160)
