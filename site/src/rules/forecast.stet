@@ -1,8 +1,9 @@
 // Works out how much food is still within reach, which is what tells whether a recruit pays off.
 import ./branch { Branch, most_ants }
+import ./budget { shortest_by_recruits }
 import ./harvest { crumb_weight, day_march, days_food, food_gathered }
 import ./route { Prices, Stop, cheapest, cost_of, covers, is_in_order, is_route }
-import ./trail { keeps_to_open_stops, length_is_limited, longest_trail, shortest_trail }
+import ./trail { Length, keeps_to_open_stops, length_is_limited, longest_trail, shortest_trail }
 
 part proofs/forecast
 
@@ -90,6 +91,30 @@ pub fn best_food_with(branch: Branch, bridges: [Size], ants: Size) -> Int {
   claim is_best(branch, bridges + [ants], result)
 
   best_food(branch, copy bridges + [ants])
+}
+
+// A size for every bridge, the ants that they take in all, and how long the trail then is.
+pub data Shortcut { bridges: List<Size>, ants: Size, length: Length }
+
+// The plans that are worth considering, if an ant is worth more than the food that it carries
+// today.
+pub fn shortcuts(branch: Branch) -> List<Shortcut> {
+  var found = List<Shortcut>()
+  for ants, cell in shortest_by_recruits(branch.gaps, possible_stops(branch, [])) {
+    route = cell else continue
+    found.push(Shortcut { bridges: bridges_on(branch, route.stops), ants, length: route.cost })
+  }
+
+  found
+}
+
+fn bridges_on(branch: Branch, route: [Stop]) -> List<Size> {
+  var plan = branch.gaps.map(_ => Size(0))
+  for stop in route {
+    if 0 <= stop.place < plan.size { plan[stop.place] = stop.recruits }
+  }
+
+  plan
 }
 
 // The stops that are open now, and a bridge of each size at every gap that's still to come.

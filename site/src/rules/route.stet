@@ -42,7 +42,7 @@ pub fn can_walk(gaps: [Gap], from: Stop, to: Stop) -> Bool {
     and gaps[from.place + 1..to.place].all(gap => clears(gap, from.exit, to.entry))
 }
 
-fn step_cost(prices: Prices, from: Stop, to: Stop) -> Int {
+pub fn step_cost(prices: Prices, from: Stop, to: Stop) -> Int {
   claim never panics
   claim result == cost_between(prices, from, to) and 0 <= result <= dearest_step
 
@@ -67,7 +67,7 @@ pub spec fn cost_of(prices: Prices, route: [Stop]) -> Int {
   cost_of(prices, route[..last]) + cost_between(prices, route[last - 1], route[last])
 }
 
-spec fn cost_between(prices: Prices, from: Stop, to: Stop) -> Int {
+pub spec fn cost_between(prices: Prices, from: Stop, to: Stop) -> Int {
   prices.length * (distance(from.exit, to.entry) + distance(to.entry, to.exit))
     + prices.recruit * to.recruits
 }

@@ -33,14 +33,34 @@ pub fn played(number: Number, plans: [List<Size>]) -> Migration {
 }
 
 // Four ways to play migration 7, from the ticket's cases.
-pub const idle: List<List<Size>> =
-  [[0, 0, 0, 0], [0, 0, 0], [0, 0, 0, 0, 0], [0, 0, 0, 0], [0, 0, 0, 0, 0]]
+pub const idle: List<List<Size>> = [
+  [0, 0, 0, 0],
+  [0, 0, 0],
+  [0, 0, 0, 0, 0],
+  [0, 0, 0, 0],
+  [0, 0, 0, 0, 0],
+]
 
-pub const perfect: List<List<Size>> =
-  [[4, 7, 0, 0], [10, 12, 13], [4, 10, 7, 11, 0], [12, 6, 13, 7], [9, 9, 8, 6, 12]]
+pub const perfect: List<List<Size>> = [
+  [4, 7, 0, 0],
+  [10, 12, 13],
+  [4, 10, 7, 11, 0],
+  [12, 6, 13, 7],
+  [9, 9, 8, 6, 12],
+]
 
-pub const greedy: List<List<Size>> =
-  [[7, 8, 9, 9], [16, 12, 17], [6, 13, 10, 12, 6], [13, 6, 13, 7], [9, 9, 7, 7, 11]]
+pub const greedy: List<List<Size>> = [
+  [7, 8, 9, 9],
+  [16, 12, 17],
+  [6, 13, 10, 12, 6],
+  [13, 6, 13, 7],
+  [9, 9, 7, 7, 11],
+]
 
-pub const reckless: List<List<Size>> =
-  [[240, 0, 0, 0], [160, 0, 0], [107, 0, 0, 0, 0], [72, 0, 0, 0], [48, 0, 0, 0, 0]]
+pub const reckless: List<List<Size>> = [
+  [240, 0, 0, 0],
+  [160, 0, 0],
+  [107, 0, 0, 0, 0],
+  [72, 0, 0, 0],
+  [48, 0, 0, 0, 0],
+]
