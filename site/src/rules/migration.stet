@@ -91,8 +91,8 @@ pub fn Migration.next_branch(self) -> Branch {
 
 // Counts a day on which these bridges were built.
 pub fn Migration.add_day(edit self, take bridges: List<Size>) {
-  require not @is_over() and bridges.size == @next_branch().gaps.size
-  require bridges.sum() <= @colony()
+  proved require not @is_over() and bridges.size == @next_branch().gaps.size
+  proved require bridges.sum() <= @colony()
   claim never panics
 
   // The day is counted once, and no earlier one changes.
@@ -102,6 +102,15 @@ pub fn Migration.add_day(edit self, take bridges: List<Size>) {
   branch = @next_branch()
   food = food_gathered(branch.colony - bridges.sum(), shortest_trail(branch, bridges).length)
   @days.push(Day { colony: branch.colony, bridges, food })
+}
+
+// The migration as it was when this many days had counted.
+pub fn Migration.first_days(self, count: Int) -> Migration {
+  require 0 <= count <= @days.size
+  claim never panics
+  claim result.number == @number and result.days == @days[..count]
+
+  Migration { number: @number, days: @days[..count] }
 }
 
 // Whether this is the same migration as `earlier`, and has all of its days.

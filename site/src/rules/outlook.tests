@@ -1,7 +1,7 @@
 import ./branch { Branch }
 import ./counting { lengths_by_ants }
 import ./levels { Level }
-import ./samples { perfect, played }
+import ./samples { drawn, perfect, played }
 
 // A slow model, from the ticket's words. It goes forward through every colony that can be reached,
 // and tries every number of bridge ants, including those that waste some.
@@ -40,16 +40,7 @@ test "the best finish matches the model, in any migration and after any days" (
   done: u8,
 ) {
   set_time_limit(240s)
-  var so_far = Migration(number)
-  for day in 0..done % 6 {
-    var bridges = List<Size>()
-    for size in sizes[5 * day..][..so_far.next_branch().gaps.size] {
-      bridges.push(min(size % 64, so_far.colony() - bridges.sum()))
-    }
-
-    so_far.add_day(bridges)
-  }
-
+  so_far = drawn(number, sizes, done % 6)
   finish = Outlook(number).best_finish(so_far)
   expect finish.is_over() and finish.continues(so_far)
   expect finish.score() == by_going_forward(so_far)

@@ -32,6 +32,21 @@ pub fn played(number: Number, plans: [List<Size>]) -> Migration {
   migration
 }
 
+// Plays this many days, with bridges that are made from generated sizes.
+pub fn drawn(number: Number, sizes: [u8; 25], days: Int) -> Migration {
+  var migration = Migration(number)
+  for day in 0..days {
+    var bridges = List<Size>()
+    for size in sizes[5 * day..][..migration.next_branch().gaps.size] {
+      bridges.push(min(size % 64, migration.colony() - bridges.sum()))
+    }
+
+    migration.add_day(bridges)
+  }
+
+  migration
+}
+
 // Four ways to play migration 7, from the ticket's cases.
 pub const idle: List<List<Size>> = [
   [0, 0, 0, 0],
