@@ -66,11 +66,15 @@ fn branch_of(colony: Colony, nest_y: Int = 0, food_y: Int = 0, gaps: List<Gap> =
 
 // The gaps alternate between the edges, and are far enough apart that the wood stays in one piece.
 pub fn wild_branch(seed: Int) -> Branch {
+  claim never panics
+  claim result.food.x - result.nest.x >= 1_000 * pace
+
   var rng = random.new(seed), gaps = List<Gap>(), x = 0
   var edge = if rng.chance(0.5) { Edge.top } else { Edge.bottom }
   nest_y = edge.outward * rng.between(0, 160)
   for place in 0..rng.between(3, 5) {
-    invariant gaps.size == place and 0 <= x <= 330 * place and are_apart(gaps)
+    invariant gaps.size == place and 280 * place <= x <= 330 * place and are_apart(gaps)
+    invariant every i, gap in gaps { gap.x >= 280 * (i + 1) }
     invariant every gap in gaps { 0 < gap.x <= x and gap.sprawl() < 280 * pace }
 
     x += rng.between(280, 330)

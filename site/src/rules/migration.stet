@@ -1,34 +1,42 @@
 // One colony's march over five wild branches, in which each day's bridges cost ants for the next.
 import ./branch { Branch, Colony }
 import ./forecast { is_plan, tally_of }
-import ./harvest { food_gathered }
+import ./harvest { days_food, food_gathered }
 import ./levels { Light, wild_branch }
+import ./point { pace }
 import ./review { Food }
-import ./trail { shortest_trail }
+import ./trail { length_is_limited, shortest_trail }
 
 pub const days_of_march = 5
-const first_colony = 240
+
+// No wild branch is shorter than this, from the nest to the food.
+pub const shortest_march = 1_000 * pace
 
 pub type Number = Int where 1 <= it <= 99_999
 
 // A day that has counted. `colony` is the one that it had at dawn.
-pub data Day { colony: Colony, bridges: List<Size>, food: Food } where bridges.sum() <= colony
+pub data Day { colony: Colony, bridges: List<Size>, bridge_ants: Colony, food: Food }
 
 pub fn staying_behind(bridge_ants: Int) -> Int { bridge_ants / 3 }
 
 pub fn hatched_by(food: Int) -> Int { food / 100 }
 
-pub fn Day.left_behind(self) -> Int { staying_behind(@bridges.sum()) }
+pub fn Day.left_behind(self) -> Int { staying_behind(@bridge_ants) }
 
 pub fn Day.hatched(self) -> Int { hatched_by(@food) }
 
-pub fn Day.next_colony(self) -> Int { @colony - @left_behind() + @hatched() }
+pub fn Day.next_colony(self) -> Int {
+  claim result == @colony - @bridge_ants / 3 + @food / 100
+
+  @colony - @left_behind() + @hatched()
+}
 
 // Days are numbered from 1.
 pub fn branch_on(number: Number, day: Int, colony: Colony) -> Branch {
   require 1 <= day <= days_of_march
   claim never panics
-  claim result == Branch { ..wild_branch(10 * number + day), colony }
+  claim terminates
+  claim result.colony == colony and result.food.x - result.nest.x >= shortest_march
 
   Branch { ..wild_branch(10 * number + day), colony }
 }
@@ -48,20 +56,32 @@ pub table largest_colony(days_done: Int) -> Colony {
   else => 595
 }
 
+pub proof fn growth_is_limited(walkers: Int, length: Int) {
+  require walkers >= 0 and length >= shortest_march
+  claim 0 <= days_food(walkers, length) <= 20 * walkers
+}
+
+// No trail is shorter than a straight line.
+pub proof fn trail_is_long(branch: Branch, bridges: [Size]) {
+  claim shortest_trail(branch, bridges).length >= branch.food.x - branch.nest.x
+
+  length_is_limited(branch, branch.open_stops(bridges), shortest_trail(branch, bridges).stops)
+}
+
 pub type Migration { pub readonly number: Number, pub readonly days: List<Day> = [] }
   claim @days.size <= days_of_march
   // Each dawn's colony is yesterday's, less those left behind, plus those hatched.
   claim if @days.first() is some(first) { first.colony == 240 }
-  claim every i in 1..@days.size {
-    yesterday = @days[i - 1]
-    @days[i].colony == yesterday.colony - yesterday.bridges.sum() / 3 + yesterday.food / 100
-  }
+  claim every i in 1..@days.size { @days[i].colony == @days[i - 1].next_colony() }
   // Each day's food is the tally of its bridges, on that day's branch.
   claim every i, day in @days { day.is_played_on(branch_on(@number, i + 1, day.colony)) }
-  claim every i, day in @days { day.next_colony() <= largest_colony(i + 1) }
+  // However it's played, the colony never dies out, or outgrows the tables in outlook.stet.
+  claim every i, day in @days { 0 < day.next_colony() <= largest_colony(i + 1) }
 
 pub spec fn Day.is_played_on(self, branch: Branch) -> Bool {
-  is_plan(branch, [], @bridges) and @food == tally_of(branch, @bridges)
+  is_plan(branch, [], @bridges)
+    and @bridge_ants == @bridges.sum()
+    and @food == tally_of(branch, @bridges)
 }
 
 pub fn Migration.new(number: Number) -> Migration {
@@ -77,9 +97,9 @@ pub fn Migration.score(self) -> Int { @days.sum(day => Int(day.food)) }
 // The colony at the next dawn.
 pub fn Migration.colony(self) -> Colony {
   claim never panics
-  claim result <= largest_colony(@days.size)
+  claim 0 < result <= largest_colony(@days.size)
 
-  if @days.last() is some(day) { day.next_colony() } else { first_colony }
+  if @days.last() is some(day) { day.next_colony() } else { 240 }
 }
 
 pub fn Migration.next_branch(self) -> Branch {
@@ -91,8 +111,7 @@ pub fn Migration.next_branch(self) -> Branch {
 
 // Counts a day on which these bridges were built.
 pub fn Migration.add_day(edit self, take bridges: List<Size>) {
-  proved require not @is_over() and bridges.size == @next_branch().gaps.size
-  proved require bridges.sum() <= @colony()
+  proved require not @is_over() and is_plan(@next_branch(), [], bridges)
   claim never panics
 
   // The day is counted once, and no earlier one changes.
@@ -100,8 +119,11 @@ pub fn Migration.add_day(edit self, take bridges: List<Size>) {
   claim @days[..@days.size - 1] == old @days and @days[@days.size - 1].bridges == old bridges
 
   branch = @next_branch()
-  food = food_gathered(branch.colony - bridges.sum(), shortest_trail(branch, bridges).length)
-  @days.push(Day { colony: branch.colony, bridges, food })
+  (bridge_ants, length) = (bridges.sum(), shortest_trail(branch, bridges).length)
+  proof trail_is_long(branch, bridges)
+  proof growth_is_limited(branch.colony - bridge_ants, length)
+  food = food_gathered(branch.colony - bridge_ants, length)
+  @days.push(Day { colony: branch.colony, bridges, bridge_ants, food })
 }
 
 // The migration as it was when this many days had counted.
@@ -118,4 +140,11 @@ pub fn Migration.continues(self, earlier: Migration) -> Bool {
   @number == earlier.number
     and earlier.days.size <= @days.size
     and @days[..earlier.days.size] == earlier.days
+}
+
+// `finish` plays out the rest of `so_far`, and no other way of doing so scores more.
+pub spec fn is_best_finish(finish: Migration, so_far: Migration) -> Bool {
+  finish.is_over() and finish.continues(so_far) and every other: Migration {
+    if other.is_over() and other.continues(so_far) { other.score() <= finish.score() }
+  }
 }

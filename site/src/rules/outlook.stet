@@ -1,56 +1,113 @@
 // Works out how a migration is best finished, from any dawn and with any colony.
-import ./forecast { Shortcut, shortcuts }
-import ./harvest { food_gathered }
+import ./branch { Branch }
+import ./forecast { Shortcut, are_unbeaten, has_match, is_plan, shortcuts, trail_ignores_colony }
+import ./harvest { days_food, food_gathered }
 import ./migration {
-  Migration, Number, branch_on, days_of_march, hatched_by, largest_colony, staying_behind,
+  Day, Migration, Number, branch_on, days_of_march, growth_is_limited, hatched_by, is_best_finish,
+  largest_colony, shortest_march, staying_behind, trail_is_long,
 }
+import ./trail { shortest_trail }
 
-// One day's choices. `later[n]` is the most that the days after it can gather, starting with n
-// ants.
-data Prospect { choices: List<Shortcut>, later: List<Int> }
+part proofs/outlook
 
-pub type Outlook { pub readonly number: Number, prospects: List<Prospect> }
+// `choices[done]` has the bridges that are worth trying once that many days are done.
+// `most[left][n]` is the most that a colony of n ants can gather if that many days are left.
+pub type Outlook {
+  pub readonly number: Number,
+  choices: List<List<Shortcut>>,
+  most: List<List<Int>>,
+}
+  claim @choices.size == days_of_march and @most.size == days_of_march + 1
+  claim every done in 0..days_of_march { are_choices(@choices[done], @number, done) }
+  claim is_worked_back(@choices, @most)
 
 // Each day's choice depends on the days after it, so this works back from the last.
 pub fn Outlook.new(number: Number) -> Outlook {
-  var prospects = List<Prospect>()
-  for done in reverse 0..days_of_march {
-    colonies = largest_colony(done + 1) + 1
-    later = match prospects.first() {
-      some(next) => List.filled_by(colonies, colony => next.worth(next.best_choice(colony), colony))
-      none => List.filled(colonies, 0)
+  claim result.number == number
+
+  choices = List.filled_by(days_of_march, done => choices_after(number, done))
+  var most: List<List<Int>> = [List.filled(largest_colony(days_of_march) + 1, 0)]
+  for left in 0..days_of_march {
+    invariant most.size == left + 1 and is_worked_back(choices, most)
+
+    done = days_of_march - 1 - left
+    most.push(most_from(choices[done], done, most[left]))
+  }
+
+  Outlook { number, choices, most }
+}
+
+fn choices_after(number: Number, done: Int) -> List<Shortcut> {
+  proved require 0 <= done < days_of_march
+  claim are_choices(result, number, done)
+
+  branch = branch_on(number, done + 1, largest_colony(done))
+  found = shortcuts(branch)
+  proof shortcuts_are_usable(found, branch)
+  found
+}
+
+// The most that each colony can gather from this day on, given the same for the day after.
+fn most_from(choices: [Shortcut], done: Int, later: [Int]) -> List<Int> {
+  proved require 0 <= done < days_of_march and are_usable(choices) and is_table(later, done + 1)
+  claim is_table(result, done) and follows_from(result, choices, later)
+
+  most = List.filled_by(largest_colony(done) + 1, colony => best_choice(choices, colony, later).1)
+  proof more_ants_never_hurt(most, choices, later)
+  most
+}
+
+// Returns the index of the choice that gathers most over this day and the rest, and how much that
+// is.
+fn best_choice(choices: [Shortcut], colony: Int, later: [Int]) -> (Int, Int) {
+  proved require are_usable(choices) and has_room(later, colony)
+  claim 0 <= result.0 < choices.size and choices[result.0].ants <= colony
+  claim result.1 == worth(choices[result.0], colony, later)
+  claim is_most(result.1, choices, colony, later)
+
+  var best: (Int, Int)? = none
+  for i, choice in choices {
+    invariant if best is some((at, most)) {
+      0 <= at < i and choices[at].ants <= colony and most == worth(choices[at], colony, later)
     }
 
-    choices = shortcuts(branch_on(number, done + 1, largest_colony(done)))
-    prospects.insert(0, Prospect { choices, later })
-  }
+    invariant every tried in choices[..i] {
+      if tried.ants <= colony {
+        best is some((_, most)) and worth(tried, colony, later) <= most
+      }
+    }
 
-  Outlook { number, prospects }
-}
-
-// The food of this day and all the later ones, if those are played perfectly.
-fn Prospect.worth(self, choice: Shortcut, colony: Int) -> Int {
-  food = food_gathered(colony - choice.ants, choice.length)
-  food + @later[colony - staying_behind(choice.ants) + hatched_by(food)]
-}
-
-fn Prospect.best_choice(self, colony: Int) -> read Shortcut {
-  var best = 0, most = @worth(@choices[0], colony)
-  for i, choice in @choices {
     if choice.ants > colony { continue }
-    worth = @worth(choice, colony)
-    if worth > most { (best, most) = (i, worth) }
+    proof growth_is_limited(colony - choice.ants, choice.length)
+    food = food_gathered(colony - choice.ants, choice.length)
+    total = food + later[colony - staying_behind(choice.ants) + hatched_by(food)]
+    if best is some((_, most)) and total <= most { continue }
+    best = (i, total)
   }
 
-  @choices[best]
+  best else panic("building nothing is always a choice")
 }
 
 pub fn Outlook.best_finish(self, so_far: Migration) -> Migration {
   require so_far.number == @number
+  claim is_best_finish(result, so_far)
 
   var finish = so_far
   for done in so_far.days.size..days_of_march {
-    finish.add_day(@prospects[done].best_choice(finish.colony()).bridges)
+    invariant finish.days.size == done and finish.continues(so_far)
+    invariant @within_reach(finish) >= @within_reach(so_far)
+
+    later = @most[days_of_march - 1 - done]
+    (best, _) = best_choice(@choices[done], finish.colony(), later)
+    spec dawn = finish
+    finish.add_day(@choices[done][best].bridges)
+    proof choice_is_kept_to(self, dawn, finish, @choices[done][best])
+  }
+
+  prove every other: Migration {
+    if other.is_over() and other.continues(so_far) { other.score() <= finish.score() }
+  } by {
+    nothing_scores_more(self, so_far, other)
   }
 
   finish

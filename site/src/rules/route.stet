@@ -67,6 +67,8 @@ pub spec fn cost_of(prices: Prices, route: [Stop]) -> Int {
   cost_of(prices, route[..last]) + cost_between(prices, route[last - 1], route[last])
 }
 
+pub spec fn recruits_for(route: [Stop]) -> Int { route.sum(stop => Int(stop.recruits)) }
+
 pub spec fn cost_between(prices: Prices, from: Stop, to: Stop) -> Int {
   prices.length * (distance(from.exit, to.entry) + distance(to.entry, to.exit))
     + prices.recruit * to.recruits

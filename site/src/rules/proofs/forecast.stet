@@ -20,8 +20,6 @@ spec fn has_all_possible(branch: Branch, bridges: [Size], stops: [Stop]) -> Bool
   }
 }
 
-spec fn recruits_for(route: [Stop]) -> Int { route.sum(stop => Int(stop.recruits)) }
-
 // A route's cost is the price of its length and the price of its recruits.
 proof fn cost_splits(prices: Prices, route: [Stop]) {
   require route.size > 0 and route[0].recruits == 0
@@ -241,4 +239,51 @@ proof fn improving_uses_up_room(walkers: Int, length: Int, others: Int, other_le
   ratio = walkers * ratio_parts / length
   mul_monotonic(ratio * length, walkers * ratio_parts, other_length)
   prove (ratio + 1) * other_length * length <= others * ratio_parts * length
+}
+
+// A shortcut's bridges can be built on a branch with any colony that's large enough.
+pub proof fn trail_ignores_colony(branch: Branch, other: Branch, plan: [Size]) {
+  require other == Branch { ..branch, colony: other.colony }
+  claim shortest_trail(other, plan).length == shortest_trail(branch, plan).length
+
+  route_ignores_colony(branch, other, plan, shortest_trail(branch, plan).stops)
+  route_ignores_colony(other, branch, plan, shortest_trail(other, plan).stops)
+}
+
+proof fn route_ignores_colony(branch: Branch, other: Branch, plan: [Size], route: [Stop]) {
+  require other == Branch { ..branch, colony: other.colony }
+  require is_route(branch.gaps, branch.open_stops(plan), route)
+  claim is_route(other.gaps, other.open_stops(plan), route)
+
+  if route.size > 1 {
+    route_ignores_colony(branch, other, plan, route[..route.size - 1])
+  }
+}
+
+proof fn route_is_a_shortcut(branch: Branch, stops: [Stop], route: [Stop], plan: List<Size>) {
+  require stops.first() == branch.nest_stop() and plan == plan_for(branch, [], route)
+  require every stop in stops { is_possible(branch, [], stop) }
+  require is_route(branch.gaps, stops, route) and route.last() == branch.food_stop()
+  claim plan.sum() == recruits_for(route)
+  claim shortest_trail(branch, plan).length <= cost_of(Prices {}, route) <= longest_trail
+
+  length_is_limited(branch, stops, route)
+  plan_opens_route(branch, [], stops, route)
+  route_can_be_walked(branch, stops, plan, route)
+  prove route.map(once_built).last() == branch.food_stop()
+}
+
+// The search has weighed a route that's as short as this plan's trail, and takes no more ants.
+proof fn plan_is_searched(branch: Branch, stops: [Stop], plan: List<Size>) {
+  require has_all_possible(branch, [], stops) and stops.first() == branch.nest_stop()
+  require is_plan(branch, [], plan)
+
+  spec trail = shortest_trail(branch, plan)
+  spec route = trail.stops.map(stop => priced(branch, [], plan, stop))
+  claim is_route(branch.gaps, stops, route) and route.last() == branch.food_stop()
+  claim cost_of(Prices {}, route) <= trail.length and recruits_for(route) <= plan.sum()
+
+  trail_is_searched(branch, [], stops, Prices {}, plan, trail.stops)
+  trail_is_searched(branch, [], stops, Prices { length: 0, recruit: 1 }, plan, trail.stops)
+  cost_splits(Prices { length: 0, recruit: 1 }, route)
 }
