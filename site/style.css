@@ -26,7 +26,8 @@ main {
 }
 
 .game { display: grid; grid-template: 1fr auto / minmax(0, 1fr); margin: 0; padding: 0; }
-.stage { position: relative; min-height: 15rem; }
+.scene { display: grid; grid-template: 1fr auto / minmax(0, 1fr); min-height: 15rem; }
+.stage { position: relative; }
 .stage canvas { position: absolute; inset: 0; width: 100%; height: 100%; }
 
 .coach {
@@ -68,8 +69,8 @@ main {
 /* A phone on its side has the controls beside the picture. */
 @media (max-height: 34rem) and (min-width: 35rem) {
   .game { grid-template: 1fr / minmax(0, 1fr) 19rem; }
-  .stage { min-height: 0; }
-  .deck { grid-template-columns: minmax(0, 1fr); padding: 0.5rem 1rem; }
+  .scene { min-height: 0; }
+  .deck { grid-template-columns: minmax(0, 1fr); row-gap: 0.25rem; padding: 0.5rem 1rem; }
   .deck .controls { order: 1; }
   .deck .gauge .hill { display: none; }
   .game > section.results { align-content: start; height: 0; min-height: 100%; overflow-y: auto; }

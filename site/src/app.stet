@@ -1,12 +1,14 @@
 // The Living Shortcut, a game in which marching ants are turned into bridges.
 import widgets/tabs
 import widgets/tooltips
+import ./address
 import ./census { Census }
 import ./coach { Coach }
 import ./commands
 import ./controls { Controls }
 import ./gauge { Gauge }
 import ./help { Help }
+import ./itinerary { Itinerary }
 import ./play
 import ./results { Results }
 import ./space_bar
@@ -25,7 +27,10 @@ view Page() {
   >
     <TopBar/>
     <tabs.Panel id="branches" class="game">
-      <div class="stage"><Stage/><Coach/></div>
+      <div class="scene">
+        <div class="stage"><Stage/><Coach/></div>
+        <Itinerary/>
+      </div>
       if play.review is some(review) { <Results review={review}/> } else { <Deck/> }
     </tabs.Panel>
     if commands.is_help_open { <Help/> }

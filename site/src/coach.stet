@@ -1,7 +1,7 @@
 // A line of advice over the picture.
 import ./play
 import ./rules/game { Game }
-import ./rules/levels { Level }
+import ./rules/levels { Level, Light }
 import ./rules/payoff { Payoff }
 
 pub view Coach() {
@@ -21,25 +21,31 @@ fn advice() -> Text {
     return "Keep the button down to build, or skip this gap."
   }
 
-  if play.is_holding { return while_building(play.payoff, play.forecasts) }
+  if play.is_holding { return while_building(play.payoff, play.forecasts, is_migrating: play.migration is not none) }
   if play.game.recruits > 0 {
     return "Hold again to carry on with this bridge, or finish it here."
   }
 
-  about_last_bridge(play.game) else introduction(play.level)
+  about_last_bridge(play.game) else play.detour.map(explanation) else introduction(play.level, play.light)
 }
 
-table introduction(level: Level) -> Text {
-  :first_crack    => "Hold to turn marching ants into a bridge. It shortens the trail, but its ants carry no food."
-  :switchback     => "Letting go finishes one bridge, and moves you on to the next gap."
-  :false_economy  => "Not every gap is worth a bridge."
-  :lightning_scar => "A narrow gap is cheap to bridge, and quick to overshoot."
-  :moonrise       => "There's no forecast at night. Go by eye, and leave some work for the second bridge."
-  :long_night     => "Five gaps in the dark. Does every one of them need a bridge?"
-  :wild           => "No colony has crossed this branch before."
+table explanation(detour: play.Detour) -> Text {
+  :bad_link => "There's no migration with that number."
 }
 
-fn while_building(latest: Payoff?, forecasts: [Int]) -> Text {
+table introduction(level: Level, light: Light) -> Text {
+  :first_crack    | _ => "Hold to turn marching ants into a bridge. It shortens the trail, but its ants carry no food."
+  :switchback     | _ => "Letting go finishes one bridge, and moves you on to the next gap."
+  :false_economy  | _ => "Not every gap is worth a bridge."
+  :lightning_scar | _ => "A narrow gap is cheap to bridge, and quick to overshoot."
+  :moonrise       | _ => "There's no forecast at night. Go by eye, and leave some work for the second bridge."
+  :long_night     | _ => "Five gaps in the dark. Does every one of them need a bridge?"
+  :wild           | _ => "No colony has crossed this branch before."
+  :migration | :day => "A third of today's bridge ants will stay behind, and every 100 mg hatches an ant."
+  :migration | :night => "The colony marches by night, with no forecast. Go by eye."
+}
+
+fn while_building(latest: Payoff?, forecasts: [Int], is_migrating: Bool = false) -> Text {
   payoff = latest else return "Keep holding. The bridge has to reach across."
   if payoff.behind_skipping(forecasts) is some(milligrams) {
     return "This bridge is still {milligrams.with_commas()} mg behind skipping the gap."
@@ -47,6 +53,7 @@ fn while_building(latest: Payoff?, forecasts: [Int]) -> Text {
 
   match (payoff, payoff.mood()) {
     (:short_by(_), _) => "Keep holding. The bridge has to reach across."
+    (_, :paying) if is_migrating => "Each new ant still adds to today's food."
     (_, :paying) => "Each new ant is still paying off."
     (_, :fading) => "The gains are nearly gone."
     (_, :costing) => "That ant cost more than it saved."

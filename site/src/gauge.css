@@ -10,6 +10,10 @@ strong { color: var(--amber); }
 .fading { color: var(--amber); }
 .costing { color: var(--loss); }
 
+/* A migration's heading and hint are too long to share a line, so the hint lies over the empty chart. */
+.migrating { grid-template-rows: auto minmax(1.25rem, auto); }
+.migrating > small, .migrating > div { grid-area: 2 / 1 / 3 / -1; align-self: start; }
+
 @media (max-width: 64rem) {
   b { font-size: 1rem; }
 }

@@ -1,23 +1,41 @@
 // Shows whether recruits are still paying off.
 import ./hill { Hill }
 import ./play
+import ./rules/forecast { best_food }
 import ./rules/payoff { length_with }
 import ./rules/point { in_paces }
 
 pub view Gauge() {
-  <section class="gauge">
-    if play.level.light == :day { <Forecast/> } else { <InTheDark/> }
+  <section class="gauge" class.migrating={play.migration is not none}>
+    if play.light == :day { <Forecast/> } else { <InTheDark/> }
   </section>
 }
 
 view Forecast() {
-  latest = play.forecasts.last() else return
+  live is_migrating = play.migration is not none
+  live is_dawn = @is_migrating and play.game.bridges.is_empty() and play.game.recruits == 0
+  live branch = play.game.branch
 
-  <p tabindex="0" data-tip="The final tally if you let go now, and judge any later gaps perfectly">
-    "Forecast " <b>"{latest.with_commas()} mg"</b>
+  // Until a migration's day has an ant in a bridge or a gap behind it, all its food is within reach.
+  live dawn_forecast: Int? = if @is_dawn { best_food(@branch, []) } else { none }
+
+  latest = @dawn_forecast else play.forecasts.last() else return
+
+  <p
+    tabindex="0"
+    data-tip={if @is_dawn {
+      "Today's tally if you judge every gap perfectly"
+    } else {
+      "The final tally if you let go now, and judge any later gaps perfectly"
+    }}
+  >
+    if @is_migrating { "Today's forecast " } else { "Forecast " }
+    <b>"{latest.with_commas()} mg"</b>
   </p>
   <LastAnt/>
-  if play.phase == :building and play.payoff is none { <small>"Let go when it peaks"</small> }
+  if play.phase == :building and play.payoff is none {
+    <small>if @is_migrating { "Stopping early saves ants" } else { "Let go when it peaks" }</small>
+  }
   <div><Hill forecasts={play.forecasts} built={play.forecasts.size - 1} room={26}/></div>
 }
 

@@ -2,12 +2,12 @@
 import ./picture/motion { Motion }
 import ./picture/walkers { send_to_bridge }
 import ./progress
-import ./rules/branch { Branch }
 import ./rules/forecast { best_food_with }
 import ./rules/game { Game }
 import ./rules/harvest { day_march }
 import ./rules/hold { Hand, Hold }
 import ./rules/levels { Level }
+import ./rules/migration { Migration, Number, branch_on, last_number, light_on }
 import ./rules/payoff { latest_payoff }
 import ./rules/point { in_paces, pace }
 import ./rules/review { Review, Stars, review_of, score_of }
@@ -22,6 +22,13 @@ const time_lapse_speed = 1_600.0
 const longest_frame = 0.1
 
 pub var level = Level.first_crack
+
+// The migration that's being shown. It has today among its days once the last gap is settled.
+pub var migration: Migration? = none
+
+// Why this game is being shown, if it isn't the one that was asked for.
+pub type Detour = bad_link
+pub var detour: Detour? = none
 
 // This goes up each time that a game begins.
 pub var round = 0
@@ -41,7 +48,9 @@ var former_stars: Stars = 0
 
 pub live phase = @game.phase()
 pub live is_holding = @hold is not none
-pub live payoff = latest_payoff(@game, @forecasts, @level.light)
+pub live day: Int? = @migration.map(shown => shown.days.size + if @phase == :building { 1 } else { 0 })
+pub live light = @day.map(light_on) else @level.light
+pub live payoff = latest_payoff(@game, @forecasts, @light)
 
 // The picture has each bridge's ants, and no others.
 tested claim @motion.recruits.size == @game.bridge_ants()
@@ -52,25 +61,57 @@ tested claim every place, ants in @game.bridges + [@game.recruits] {
 
 // The forecast is for the bridge as it stands, and the review is of the food that came in.
 tested claim if @phase == :building { @forecasts.size == @game.recruits + 1 }
-tested claim (@review is not none) == (@phase == :finished)
+tested claim (@review is not none) == (@phase == :finished and @migration is none)
 
 tested claim if @review is some(review) {
   review.food == @game.food() and @forecasts.last() == review.food
 }
 
-pub fn start(chosen: Level) {
-  @level = chosen
-  begin(chosen.branch(Random.below(1_000_000)))
+// A migration's game is on that day's branch with that dawn's colony, and is what the day counts.
+tested claim (@migration is not none) == (@level == :migration)
+
+tested claim if @migration is some(shown) {
+  if @phase == :building {
+    @game.branch == shown.next_branch()
+  } else {
+    @game.branch == shown.last_branch() and shown.days.last()?.bridges == @game.bridges
+  }
 }
 
-pub fn start_over() { begin(@game.branch) }
+pub fn start(chosen: Level) {
+  if chosen == :migration { return migrate(Migration(1 + Random.below(last_number))) }
+  (@level, @migration) = (chosen, none)
+  begin(Game(chosen.branch(Random.below(1_000_000))))
+}
 
-fn begin(take branch: Branch) {
+pub fn start_over() {
+  if @migration is some(shown) { migrate(shown) } else { begin(Game(@game.branch)) }
+}
+
+pub fn follow_link(number: Number?) {
+  if number is some(named) { return migrate(Migration(named)) }
+  start(:first_crack)
+  @detour = :bad_link
+}
+
+// Shows a migration at its next dawn, or else at its last dusk.
+fn migrate(take chosen: Migration) {
+  if chosen.is_over() {
+    begin(Game.at_dusk(chosen.last_branch(), chosen.days[chosen.days.size - 1].bridges))
+  } else {
+    begin(Game(chosen.next_branch()))
+  }
+
+  (@level, @migration) = (:migration, chosen)
+}
+
+fn begin(take fresh: Game) {
   @round += 1
-  @game = Game(branch)
-  @motion = Motion {}
+  @game = fresh
+  @motion = if @phase == :building { Motion {} } else { Motion.settled(@game) }
   @review = none
-  @forecasts = [forecast(@game, 0)]
+  @detour = none
+  @forecasts = [if @phase == :building { forecast(@game, 0) } else { @game.food() }]
   @hold = none
   @has_tried_gap = false
 }
@@ -109,12 +150,18 @@ pub fn move_on() {
   @game.release()
   @has_tried_gap = false
   sound.release(@game.trail.uses_bridge(@game.bridges.size - 1))
-  if @phase == :building { @forecasts = [forecast(@game, 0)] } else { save_stars() }
+  if @phase == :building { @forecasts = [forecast(@game, 0)] } else { settle() }
 }
 
-fn save_stars() {
+// The outcome is known as soon as the last gap is finished or skipped.
+fn settle() {
   @former_stars = progress.stars_on(@level)
+  if @migration is some(dawn) { return count_day(dawn) }
   progress.record(@level, score_of(@game.branch, @game.bridges).stars())
+}
+
+fn count_day(dawn: Migration) {
+  @migration = dawn.with_day(@game.bridges) else panic("the game isn't the migration's next day")
 }
 
 // New stars are a surprise until dusk, or until the player leaves the game.
@@ -154,7 +201,7 @@ fn advance(seconds: F64, is_column_waiting: Bool) {
   for _ in joined { @forecasts.push(forecast(@game, @forecasts.size)) }
 
   if not joined.is_empty() and @payoff is some(payoff) { sound.recruit(payoff, @game.recruits) }
-  if @phase == :finished and @review is none { finish() }
+  if @phase == :finished and @review is none and @migration is none { finish() }
 }
 
 fn finish() {

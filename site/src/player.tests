@@ -56,3 +56,19 @@ pub fn wait_for_dusk(tab: BrowserTab) {
 }
 
 pub fn branch_tab(title: Str) -> Text { css("[role=tab]", showing: title) }
+
+// Opens a link, in a small window.
+pub fn open_link(address: Str) -> BrowserTab {
+  tab = open_blank_tab()
+  tab.set_frame_rate(10)
+  tab.resize(360, 660)
+  tab.visit(address)
+  tab
+}
+
+pub fn itinerary(tab: BrowserTab) -> List<Text> { tab.texts(css(".itinerary p")) }
+
+// Skips every gap that's left, which makes the day count.
+pub fn skip_day(tab: BrowserTab) {
+  while tab.is_visible(hold_button) { tab.press("s") }
+}

@@ -30,7 +30,7 @@ view GapCard(number: Int, gap: GapReview) {
 }
 
 view WhatNext(is_won: Bool) {
-  live next = Level.all.get(Int(play.level) + 1) else Level.wild
+  live next = Level.all[min(Int(play.level) + 1, Int(Level.wild))]
 
   <div class="next">
     <button class.primary={is_won} autofocus={is_won} on.click={play.start(@next)}>

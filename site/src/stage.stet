@@ -24,7 +24,7 @@ fn paint(canvas: HTMLCanvasElement) {
 // Paints one game, and returns when another has begun.
 fn film_game(pen: Pen, textures: Textures) {
   round = play.round
-  scene = Scene(textures, play.game.branch, play.level.light)
+  scene = Scene(textures, play.game.branch, play.light)
   var camera = wanted_framing(fit(pen)), filmed_until = play.motion.now
   while play.round == round {
     screen = fit(pen)

@@ -1,7 +1,7 @@
 // When things happened. The rules change at once, and the picture takes a moment to catch up.
 import ../rules/game { Game }
 import ./pose { Pose }
-import ./spot { Spot }
+import ./spot { Spot, spot_of }
 
 const seconds_to_reroute = 0.9
 
@@ -14,6 +14,18 @@ pub data Release { at: F64, before: Game }
 
 // Times are in seconds since the game began.
 pub data Motion { now: F64 = 0.0, recruits: List<Recruit> = [], releases: List<Release> = [] }
+
+// For a game that's shown long after its bridges were built.
+pub fn Motion.settled(game: Game) -> Motion {
+  var motion = Motion {}
+  for place, ants in game.bridges {
+    tip = spot_of(game.branch.gaps[place].tip())
+    for _ in 0..ants { motion.enlist(place, Pose { look: :walking, at: tip, angle: 0.0, gait: 0.0 }, tip) }
+  }
+
+  motion.now = 60.0
+  motion
+}
 
 pub fn Motion.enlist(edit self, place: Int, from: Pose, turnoff: Spot) {
   @recruits.push(Recruit { place, joined_at: @now, from, turnoff })

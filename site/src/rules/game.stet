@@ -39,6 +39,17 @@ pub fn Game.new(branch: Branch) -> Game {
   Game { branch, walkers: line_up(branch.colony, trail), trail }
 }
 
+// A game in which these bridges were built, and the day has passed.
+pub fn Game.at_dusk(branch: Branch, bridges: [Size]) -> Game {
+  require bridges.size == branch.gaps.size and bridges.sum() <= branch.colony
+  claim never panics
+  claim result.branch == branch and result.bridges == bridges and result.phase() == :finished
+
+  trail = shortest_trail(branch, bridges)
+  walkers = line_up(branch.colony - bridges.sum(), trail)
+  Game { branch, walkers, bridges, trail, foraged: day_march }
+}
+
 pub fn Game.phase(self) -> Phase {
   claim (result == :building) == (@bridges.size < @branch.gaps.size)
   claim (result == :finished) == (@foraged == day_march)

@@ -15,9 +15,10 @@ pub table Level  | title: Str       | light: Light {
   moonrise       | "Moonrise"       | :night
   long_night     | "The Long Night" | :night
   wild           | "Wild Branch"    | :day
+  migration      | "Migration"      | :day
 }
 
-// Only the wild branch depends on the seed.
+// Only wild branches depend on the seed. A migration brings its own colony and light to five of them.
 pub fn Level.branch(self, seed: Int) -> Branch {
   claim never panics
 
@@ -51,7 +52,7 @@ pub fn Level.branch(self, seed: Int) -> Branch {
       Gap { edge: :top, x: 1120, depth: 350, mouth_width: 420, flare: 0 },
       Gap { edge: :bottom, x: 1420, depth: 520, mouth_width: 300, flare: 35, lean: -20 },
     ])
-    :wild => wild_branch(seed)
+    :wild | :migration => wild_branch(seed)
   }
 }
 

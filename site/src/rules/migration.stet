@@ -12,7 +12,8 @@ pub const days_of_march = 5
 // No wild branch is shorter than this, from the nest to the food.
 pub const shortest_march = 1_000 * pace
 
-pub type Number = Int where 1 <= it <= 99_999
+pub const last_number = 99_999
+pub type Number = Int where 1 <= it <= last_number
 
 // A day that has counted. `colony` is the one that it had at dawn.
 pub data Day { colony: Colony, bridges: List<Size>, bridge_ants: Colony, food: Food }
@@ -124,6 +125,29 @@ pub fn Migration.add_day(edit self, take bridges: List<Size>) {
   proof growth_is_limited(branch.colony - bridge_ants, length)
   food = food_gathered(branch.colony - bridge_ants, length)
   @days.push(Day { colony: branch.colony, bridges, bridge_ants, food })
+}
+
+// The same, unless there's no day left, or the colony couldn't have built them.
+pub fn Migration.with_day(self, bridges: [Size]) -> Migration? {
+  claim never panics
+  claim (result is not none) == (not @is_over() and is_plan(@next_branch(), [], bridges))
+  claim if result is some(later) {
+    later.continues(self) and later.days.size == @days.size + 1 and later.days[@days.size].bridges == bridges
+  }
+
+  if @is_over() or bridges.size != @next_branch().gaps.size { return none }
+  if bridges.sum() > @colony() { return none }
+  var later = self
+  later.add_day(bridges)
+  later
+}
+
+// The branch of the latest day that has counted.
+pub fn Migration.last_branch(self) -> Branch {
+  require not @days.is_empty()
+  claim never panics
+
+  branch_on(@number, @days.size, @days[@days.size - 1].colony)
 }
 
 // The migration as it was when this many days had counted.

@@ -53,7 +53,7 @@ fn tempered(moves: [Move], is_sparing: Bool) -> List<Move> {
 
 test "any moves on a fixed branch lead to a review of that game" (moves: Moves, is_sparing: Bool) {
   set_time_limit(120s)
-  for level in Level.all.filter(level => level != :wild) {
+  for level in Level.all.filter(level => level is not :wild | :migration) {
     var game = Game(level.branch(0))
     _ = play_out(edit game, tempered(moves, is_sparing))
   }

@@ -1,0 +1,42 @@
+import test_tabs
+import ./player { advice, branch_tab, census, itinerary, open_link }
+
+with test_tabs
+
+test "the address names a migration while one is shown, and only then" {
+  tab = open_link("/?from=mail")
+  expect tab.address() == "/?from=mail"
+  tab.click(branch_tab("Migration"))
+  number = itinerary(tab)[1].strip_prefix("Migration ") else panic("it has no number")
+  expect tab.address() == "/?from=mail#migration={number}"
+  tab.click(branch_tab("Switchback"))
+  expect tab.address() == "/?from=mail" and tab.is_visible("Gap 1 of 2")
+}
+
+test "a link opens its migration, also in a page that's already open" {
+  tab = open_link("/#migration=99999")
+  expect itinerary(tab)[..2] == ["Day 1 of 5", "Migration 99999"]
+  tab.visit("/#migration=003")
+  expect itinerary(tab)[..2] == ["Day 1 of 5", "Migration 3"] and tab.address() == "/#migration=3"
+  tab.back()
+  expect itinerary(tab)[1] == "Migration 99999" and tab.address() == "/#migration=99999"
+}
+
+test "going back to an address with no migration leaves it" {
+  tab = open_link("/")
+  tab.visit("/#migration=3")
+  expect census(tab)[0] == "240 walking"
+  tab.back()
+  expect tab.is_visible("Gap 1 of 1") and tab.address() == "/"
+}
+
+test "a bad number opens First Crack, and says why" {
+  set_time_limit(120s)
+  link = "/#migration={each("0", "100000", "abc")}"
+  tab = open_link(each(link, "/#migration=7"))
+  if tab.address() != "/" { tab.visit(link) }
+  expect advice(tab) == "There's no migration with that number."
+  expect census(tab)[0] == "90 walking" and tab.address() == "/"
+  tab.click(branch_tab("Switchback"))
+  expect advice(tab) == "Letting go finishes one bridge, and moves you on to the next gap."
+}
