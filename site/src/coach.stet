@@ -31,6 +31,7 @@ fn advice() -> Text {
 
 table explanation(detour: play.Detour) -> Text {
   :bad_link => "There's no migration with that number."
+  :overtaken => "That day had already counted in another window, so the migration goes on from there."
 }
 
 table introduction(level: Level, light: Light) -> Text {

@@ -1,4 +1,5 @@
 // The game that's being played, the player's hold on it, and the passing of time.
+import ./logbook
 import ./picture/motion { Motion }
 import ./picture/walkers { send_to_bridge }
 import ./progress
@@ -7,7 +8,7 @@ import ./rules/game { Game }
 import ./rules/harvest { day_march }
 import ./rules/hold { Hand, Hold }
 import ./rules/levels { Level }
-import ./rules/migration { Migration, Number, branch_on, last_number, light_on }
+import ./rules/migration { Migration, Number, light_on }
 import ./rules/payoff { latest_payoff }
 import ./rules/point { in_paces, pace }
 import ./rules/review { Review, Stars, review_of, score_of }
@@ -27,7 +28,7 @@ pub var level = Level.first_crack
 pub var migration: Migration? = none
 
 // Why this game is being shown, if it isn't the one that was asked for.
-pub type Detour = bad_link
+pub type Detour = bad_link | overtaken
 pub var detour: Detour? = none
 
 // This goes up each time that a game begins.
@@ -79,17 +80,17 @@ tested claim if @migration is some(shown) {
 }
 
 pub fn start(chosen: Level) {
-  if chosen == :migration { return migrate(Migration(1 + Random.below(last_number))) }
+  if chosen == :migration { return migrate(logbook.saved() else logbook.begin_another()) }
   (@level, @migration) = (chosen, none)
   begin(Game(chosen.branch(Random.below(1_000_000))))
 }
 
 pub fn start_over() {
-  if @migration is some(shown) { migrate(shown) } else { begin(Game(@game.branch)) }
+  if @migration is some(shown) { migrate(logbook.latest(shown)) } else { begin(Game(@game.branch)) }
 }
 
 pub fn follow_link(number: Number?) {
-  if number is some(named) { return migrate(Migration(named)) }
+  if number is some(named) { return migrate(logbook.latest(Migration(named))) }
   start(:first_crack)
   @detour = :bad_link
 }
@@ -161,7 +162,15 @@ fn settle() {
 }
 
 fn count_day(dawn: Migration) {
-  @migration = dawn.with_day(@game.bridges) else panic("the game isn't the migration's next day")
+  dusk = dawn.with_day(@game.bridges) else panic("the game isn't the migration's next day")
+  kept = logbook.record(dusk)
+  if kept != dusk {
+    migrate(kept)
+    @detour = :overtaken
+    return
+  }
+
+  @migration = dusk
 }
 
 // New stars are a surprise until dusk, or until the player leaves the game.

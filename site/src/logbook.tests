@@ -1,0 +1,150 @@
+import test_tabs { BrowserTab, css, wait }
+import ./player { advice, branch_tab, bridge_ants, build, census, itinerary, open_link, skip_day }
+
+with test_tabs
+
+fn whereabouts(tab: BrowserTab) -> List<Text> {
+  itinerary(tab)[..3] + [census(tab)[0]] + tab.texts(css(".gap-count"))
+}
+
+const second_dawn: List<Text> = [
+  "Day 2 of 5",
+  "Migration 7",
+  "2,203 mg from earlier days",
+  "262 walking",
+  "Gap 1 of 3",
+]
+
+const third_dawn: List<Text> = [
+  "Day 3 of 5",
+  "Migration 7",
+  "5,072 mg from earlier days",
+  "290 walking",
+  "Gap 1 of 5",
+]
+
+type Return = start_over | reload | other_tab
+
+fn come_back(tab: BrowserTab, way: Return) {
+  match way {
+    :start_over => tab.press("r")
+    :reload => tab.reload()
+    :other_tab => {
+      tab.click(branch_tab("Switchback"))
+      tab.click(branch_tab("Migration"))
+    }
+  }
+}
+
+test "coming back leads on from a day that has counted, and replays one that hasn't" {
+  set_time_limit(120s)
+  way = Return.all[each(0..Return.all.size)]
+  tab = open_link("/#migration=7")
+  skip_day(tab)
+  wait(1s)
+  come_back(tab, way)
+  expect whereabouts(tab) == second_dawn
+  build(tab, 10)
+  come_back(tab, way)
+  expect whereabouts(tab) == second_dawn and bridge_ants(tab) == 0
+}
+
+// No frame passes before the tab closes, so there's nothing that a player could do sooner.
+test "a day is saved at the moment that its last gap is settled" {
+  set_time_limit(120s)
+  tab = open_link("/#migration=7")
+  skip_day(tab)
+  tab.close()
+  reopened = open_link("/")
+  reopened.click(branch_tab("Migration"))
+  expect whereabouts(reopened) == second_dawn
+}
+
+test "a number that the tab has drawn is kept, even before its first day counts" {
+  set_time_limit(120s)
+  tab = open_link("/")
+  tab.click(branch_tab("Migration"))
+  drawn = whereabouts(tab)
+  for way in Return.all {
+    come_back(tab, way)
+    expect whereabouts(tab) == drawn
+  }
+}
+
+test "a link to another migration replaces the saved one only when its first day counts" {
+  set_time_limit(120s)
+  tab = open_link("/#migration=7")
+  skip_day(tab)
+  tab.visit("/#migration=3")
+  tab.press("r")
+  expect whereabouts(tab)[..4]
+    == ["Day 1 of 5", "Migration 3", "0 mg from earlier days", "240 walking"]
+  come_back(tab, :other_tab)
+  expect whereabouts(tab) == second_dawn and tab.address() == "/#migration=7"
+
+  tab.visit("/#migration=3")
+  skip_day(tab)
+  come_back(tab, :other_tab)
+  expect whereabouts(tab)[..4]
+    == ["Day 2 of 5", "Migration 3", "2,027 mg from earlier days", "260 walking"]
+}
+
+test "a bad link leaves the saved migration as it was" {
+  set_time_limit(120s)
+  tab = open_link("/#migration=7")
+  skip_day(tab)
+  for bad in ["0", "100000", "abc"] {
+    tab.visit("/#migration={bad}")
+    expect advice(tab) == "There's no migration with that number."
+    tab.click(branch_tab("Migration"))
+    expect whereabouts(tab) == second_dawn
+  }
+}
+
+test "a saved migration that makes no sense is ignored, and costs no stars" {
+  set_time_limit(120s)
+  tab = open_link("/#migration=7")
+  tab.store(:local, "progress", `{"stars":{"switchback":3,"migration":2}}`)
+  for (saved, day) in [
+    (`{"number":7,"days":[[0,0,0,0]]}`, 2),
+    (`{"number":7,"days":[[241,0,0,0]]}`, 1),
+    (`{"number":7,"days":[[-1,0,0,0]]}`, 1),
+    (`{"number":7,"days":[[0,0,0]]}`, 1),
+    (`{"number":0,"days":[]}`, 1),
+    (`{"number":7,"da`, 1),
+  ] {
+    tab.store(:local, "migration", saved)
+    tab.reload()
+    expect itinerary(tab)[..2] == ["Day {day} of 5", "Migration 7"]
+      and tab.count(css(".earned")) == 5
+  }
+
+  come_back(tab, :other_tab)
+  expect itinerary(tab)[0] == "Day 1 of 5" and tab.count(css(".earned")) == 5
+}
+
+test "two windows on one migration neither lose a day nor count one twice" {
+  set_time_limit(120s)
+  (first, second) = (open_link("/#migration=7"), open_link("/#migration=7"))
+  skip_day(first)
+  first.press("r")
+  skip_day(first)
+  for _ in 0..4 { second.press("s") }
+  expect whereabouts(second) == third_dawn and advice(second).contains("another window")
+
+  skip_day(second)
+  first.press("r")
+  expect itinerary(first)[..3] == ["Day 4 of 5", "Migration 7", "7,146 mg from earlier days"]
+}
+
+test "if the browser can't save, the migration still goes on" {
+  set_time_limit(120s)
+  tab = open_link("/#migration=7")
+  tab.set_storage_full(true)
+  skip_day(tab)
+  tab.press("r")
+  expect whereabouts(tab) == second_dawn
+  skip_day(tab)
+  come_back(tab, :other_tab)
+  expect whereabouts(tab) == third_dawn
+}

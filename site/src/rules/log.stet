@@ -1,0 +1,62 @@
+// What's kept of a migration between visits. It's just the player's choices, and the rest is worked
+// out again from those, so a log can't claim food or ants that the rules wouldn't give.
+import json { Json }
+import ./migration { Migration, Number }
+
+// `days` has the sizes of each day's bridges.
+pub data MigrationLog { number: Number, days: List<List<Size>> }
+pub MigrationLog is Json
+
+pub fn log_of(migration: Migration) -> MigrationLog {
+  claim is_log_of(result, migration)
+
+  MigrationLog { number: migration.number, days: migration.days.map(day => day.bridges) }
+}
+
+pub spec fn is_log_of(log: MigrationLog, migration: Migration) -> Bool {
+  log.number == migration.number
+    and log.days.size == migration.days.size
+    and every i, day in migration.days { day.bridges == log.days[i] }
+}
+
+// Returns none if no migration could have gone that way.
+pub fn MigrationLog.replay(self) -> Migration? {
+  claim never panics
+  claim if result is some(migration) { is_log_of(self, migration) }
+
+  // Whichever migration was logged comes back exactly, with no day lost and none added.
+  claim every migration: Migration {
+    if is_log_of(self, migration) { result == migration }
+  }
+
+  var so_far = Migration(@number)
+  for done, bridges in @days {
+    invariant so_far.number == @number and so_far.days.size == done
+    invariant every i, day in so_far.days { day.bridges == @days[i] }
+    invariant every migration: Migration {
+      if is_log_of(self, migration) { migration.continues(so_far) }
+    }
+
+    so_far = try so_far.with_day(bridges)
+  }
+
+  so_far
+}
+
+// Which stands, of a window's own migration and the saved one, which another window may have
+// played.
+pub fn later_of(own: Migration, saved: Migration?) -> Migration {
+  claim result.number == own.number and (result == own or saved == result)
+
+  // No saved day of this migration is ever lost, or played again.
+  claim if saved is some(other) and other.number == own.number { result.continues(other) }
+
+  // The window's own days stand unless that would happen.
+  claim if saved is none { result == own }
+  claim if saved is some(other) and (other.number != own.number or own.continues(other)) {
+    result == own
+  }
+
+  other = saved else return own
+  if other.number == own.number and not own.continues(other) { other } else { own }
+}

@@ -1,0 +1,26 @@
+import ./samples { drawn, greedy, idle, played }
+
+test "any migration comes back from its saved text" (number: Number, sizes: [u8; 25], done: u8) {
+  migration = drawn(number, sizes, done % 6)
+  expect json.decode<MigrationLog>(json.encode(log_of(migration))).replay() == migration
+}
+
+test "a log that no migration could have left is refused" {
+  days: List<List<Size>> = each(
+    [[]],
+    [[0, 0, 0]],
+    [[0, 0, 0, 0, 0]],
+    [[120, 121, 0, 0]],
+    [[240, 0, 0, 0], [161, 0, 0]],
+    [[1 << 56, 1 << 56, 1 << 56, 1 << 56]],
+    idle + [[0, 0, 0]],
+  )
+  expect MigrationLog { number: 7, days }.replay() is none
+}
+
+test "the saved migration stands only if it has days of the same one that a window lacks" {
+  (own, ahead, other_way) = (played(7, idle[..2]), played(7, idle[..3]), played(7, greedy[..1]))
+  expect later_of(own, ahead) == ahead and later_of(own, other_way) == other_way
+  expect later_of(ahead, own) == ahead and later_of(own, Migration(7)) == own
+  expect later_of(Migration(3), own) == Migration(3) and later_of(own, none) == own
+}
