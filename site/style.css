@@ -73,5 +73,5 @@ main {
   .deck { grid-template-columns: minmax(0, 1fr); row-gap: 0.25rem; padding: 0.5rem 1rem; }
   .deck .controls { order: 1; }
   .deck .gauge .hill { display: none; }
-  .game > section.results { align-content: start; height: 0; min-height: 100%; overflow-y: auto; }
+  .game > section.results, .game > section.dusk { align-content: start; height: 0; min-height: 100%; overflow-y: auto; }
 }

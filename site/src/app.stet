@@ -6,6 +6,7 @@ import ./census { Census }
 import ./coach { Coach }
 import ./commands
 import ./controls { Controls }
+import ./dusk { Dusk }
 import ./gauge { Gauge }
 import ./help { Help }
 import ./itinerary { Itinerary }
@@ -31,7 +32,13 @@ view Page() {
         <div class="stage"><Stage/><Coach/></div>
         <Itinerary/>
       </div>
-      if play.review is some(review) { <Results review={review}/> } else { <Deck/> }
+      if play.review is some(review) {
+        <Results review={review}/>
+      } else if play.report is some(report) {
+        <Dusk report={report}/>
+      } else {
+        <Deck/>
+      }
     </tabs.Panel>
     if commands.is_help_open { <Help/> }
     <tooltips.Tooltips/>

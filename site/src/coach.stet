@@ -17,6 +17,10 @@ fn advice() -> Text {
     return "You won {review.percent()}% of what bridges could add. Rings mark where to stop."
   }
 
+  if play.report is not none {
+    return "A day's cost is how much it took off the best score that's still possible."
+  }
+
   if play.has_tried_gap and play.game.recruits == 0 {
     return "Keep the button down to build, or skip this gap."
   }

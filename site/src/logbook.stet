@@ -30,4 +30,9 @@ pub fn begin(number: Number) -> Migration {
   Migration(number)
 }
 
-pub fn begin_another() -> Migration { begin(1 + Random.below(last_number)) }
+pub fn draw_number(other_than: Number? = none) -> Number {
+  loop {
+    number = 1 + Random.below(last_number)
+    if number != other_than { return number }
+  }
+}

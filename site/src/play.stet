@@ -1,5 +1,6 @@
 // The game that's being played, the player's hold on it, and the passing of time.
 import ./logbook
+import ./lookahead
 import ./picture/motion { Motion }
 import ./picture/walkers { send_to_bridge }
 import ./progress
@@ -11,6 +12,7 @@ import ./rules/levels { Level }
 import ./rules/migration { Migration, Number, light_on }
 import ./rules/payoff { latest_payoff }
 import ./rules/point { in_paces, pace }
+import ./rules/report { Report }
 import ./rules/review { Review, Stars, review_of, score_of }
 import ./sound
 
@@ -38,7 +40,10 @@ pub var motion = Motion {}
 
 // The forecast for each size that the latest bridge has had.
 pub var forecasts: List<Int> = [forecast(@game, 0)]
+
+// At dusk a branch has a review, and a migration has a report.
 pub var review: Review? = none
+pub var report: Report? = none
 var hold: Hold? = none
 
 // Whether a press has ended at the current gap.
@@ -63,6 +68,7 @@ tested claim every place, ants in @game.bridges + [@game.recruits] {
 // The forecast is for the bridge as it stands, and the review is of the food that came in.
 tested claim if @phase == :building { @forecasts.size == @game.recruits + 1 }
 tested claim (@review is not none) == (@phase == :finished and @migration is none)
+tested claim (@report is not none) == (@phase == :finished and @migration is not none)
 
 tested claim if @review is some(review) {
   review.food == @game.food() and @forecasts.last() == review.food
@@ -79,8 +85,12 @@ tested claim if @migration is some(shown) {
   }
 }
 
+tested claim if @report is some(report) {
+  report.days.map(entry => entry.day) == @migration?.days and report.days.last()?.day.food == @game.food()
+}
+
 pub fn start(chosen: Level) {
-  if chosen == :migration { return migrate(logbook.saved() else logbook.begin_another()) }
+  if chosen == :migration { return migrate(logbook.saved() else logbook.begin(logbook.draw_number())) }
   (@level, @migration) = (chosen, none)
   begin(Game(chosen.branch(Random.below(1_000_000))))
 }
@@ -88,6 +98,9 @@ pub fn start(chosen: Level) {
 pub fn start_over() {
   if @migration is some(shown) { migrate(logbook.latest(shown)) } else { begin(Game(@game.branch)) }
 }
+
+// Replaces the saved migration with this one, at its first dawn.
+pub fn set_out(number: Number) { migrate(logbook.begin(number)) }
 
 pub fn follow_link(number: Number?) {
   if number is some(named) { return migrate(logbook.latest(Migration(named))) }
@@ -99,6 +112,7 @@ pub fn follow_link(number: Number?) {
 fn migrate(take chosen: Migration) {
   if chosen.is_over() {
     begin(Game.at_dusk(chosen.last_branch(), chosen.days[chosen.days.size - 1].bridges))
+    @report = lookahead.report(chosen)
   } else {
     begin(Game(chosen.next_branch()))
   }
@@ -110,7 +124,7 @@ fn begin(take fresh: Game) {
   @round += 1
   @game = fresh
   @motion = if @phase == :building { Motion {} } else { Motion.settled(@game) }
-  @review = none
+  (@review, @report) = (none, none)
   @detour = none
   @forecasts = [if @phase == :building { forecast(@game, 0) } else { @game.food() }]
   @hold = none
@@ -180,6 +194,12 @@ pub fn stars_to_show(branch: Level) -> Stars {
 
 fn forecast(played: Game, ants: Size) -> Int { best_food_with(played.branch, played.bridges, ants) }
 
+task look_ahead {
+  restart on @migration?.number
+
+  if @migration?.number is some(number) { await lookahead.prepare(number) }
+}
+
 // A key that's let go in another window is never reported.
 task notice_leaving {
   loop {
@@ -210,10 +230,15 @@ fn advance(seconds: F64, is_column_waiting: Bool) {
   for _ in joined { @forecasts.push(forecast(@game, @forecasts.size)) }
 
   if not joined.is_empty() and @payoff is some(payoff) { sound.recruit(payoff, @game.recruits) }
-  if @phase == :finished and @review is none and @migration is none { finish() }
+  if @phase == :finished and @review is none and @report is none { finish() }
 }
 
 fn finish() {
+  if @migration is some(shown) {
+    @report = lookahead.report(shown)
+    return sound.fanfare(@report?.verdict?.stars() else 0)
+  }
+
   outcome = review_of(@game.branch, @game.bridges)
   sound.fanfare(outcome.stars())
   @review = outcome

@@ -52,7 +52,7 @@ pub fn play_through(tab: BrowserTab, bridges: [Int]) {
 }
 
 pub fn wait_for_dusk(tab: BrowserTab) {
-  expect becomes_true(10s, () => tab.is_visible("Try again"))
+  expect becomes_true(10s, () => tab.is_visible("Try again") or tab.is_visible("Back to day 1"))
 }
 
 pub fn branch_tab(title: Str) -> Text { css("[role=tab]", showing: title) }
