@@ -27,6 +27,7 @@ main {
 
 .game { display: grid; grid-template: 1fr auto / minmax(0, 1fr); margin: 0; padding: 0; }
 .scene { display: grid; grid-template: 1fr auto / minmax(0, 1fr); min-height: 15rem; }
+.game:has(.final) .scene { min-height: 9rem; }
 .stage { position: relative; }
 .stage canvas { position: absolute; inset: 0; width: 100%; height: 100%; }
 
@@ -69,6 +70,7 @@ main {
 /* A phone on its side has the controls beside the picture. */
 @media (max-height: 34rem) and (min-width: 35rem) {
   .game { grid-template: 1fr / minmax(0, 1fr) 19rem; }
+  .game:has(.final) { grid-template-columns: minmax(0, 1fr) 22rem; }
   .scene { min-height: 0; }
   .deck { grid-template-columns: minmax(0, 1fr); row-gap: 0.25rem; padding: 0.5rem 1rem; }
   .deck .controls { order: 1; }

@@ -25,29 +25,34 @@ fn advice() -> Text {
     return "Keep the button down to build, or skip this gap."
   }
 
-  if play.is_holding { return while_building(play.payoff, play.forecasts, is_migrating: play.migration is not none) }
+  if play.is_holding {
+    return while_building(play.payoff, play.forecasts, is_migrating: play.migration is not none)
+  }
+
   if play.game.recruits > 0 {
     return "Hold again to carry on with this bridge, or finish it here."
   }
 
-  about_last_bridge(play.game) else play.detour.map(explanation) else introduction(play.level, play.light)
+  about_last_bridge(play.game)
+    else play.detour.map(explanation)
+    else introduction(play.level, play.light)
 }
 
 table explanation(detour: play.Detour) -> Text {
-  :bad_link => "There's no migration with that number."
+  :bad_link  => "There's no migration with that number."
   :overtaken => "That day had already counted in another window, so the migration goes on from there."
 }
 
 table introduction(level: Level, light: Light) -> Text {
-  :first_crack    | _ => "Hold to turn marching ants into a bridge. It shortens the trail, but its ants carry no food."
-  :switchback     | _ => "Letting go finishes one bridge, and moves you on to the next gap."
-  :false_economy  | _ => "Not every gap is worth a bridge."
-  :lightning_scar | _ => "A narrow gap is cheap to bridge, and quick to overshoot."
-  :moonrise       | _ => "There's no forecast at night. Go by eye, and leave some work for the second bridge."
-  :long_night     | _ => "Five gaps in the dark. Does every one of them need a bridge?"
-  :wild           | _ => "No colony has crossed this branch before."
-  :migration | :day => "A third of today's bridge ants will stay behind, and every 100 mg hatches an ant."
-  :migration | :night => "The colony marches by night, with no forecast. Go by eye."
+  :first_crack    | _      => "Hold to turn marching ants into a bridge. It shortens the trail, but its ants carry no food."
+  :switchback     | _      => "Letting go finishes one bridge, and moves you on to the next gap."
+  :false_economy  | _      => "Not every gap is worth a bridge."
+  :lightning_scar | _      => "A narrow gap is cheap to bridge, and quick to overshoot."
+  :moonrise       | _      => "There's no forecast at night. Go by eye, and leave some work for the second bridge."
+  :long_night     | _      => "Five gaps in the dark. Does every one of them need a bridge?"
+  :wild           | _      => "No colony has crossed this branch before."
+  :migration      | :day   => "A third of today's bridge ants will stay behind, and every 100 mg hatches an ant."
+  :migration      | :night => "The colony marches by night, with no forecast. Go by eye."
 }
 
 fn while_building(latest: Payoff?, forecasts: [Int], is_migrating: Bool = false) -> Text {

@@ -13,7 +13,7 @@ p { margin: 0; }
 b { color: var(--amber); white-space: nowrap; }
 
 .today { display: grid; flex: 0 1 42rem; gap: 0.6rem; min-width: 0; }
-.lesson { color: var(--faint); text-align: center; }
+.lesson { color: var(--faint); text-align: center; text-wrap: balance; }
 
 /* Where the figures don't fit in one row, the food and the cost have one to themselves. */
 dl { display: flex; flex-wrap: wrap; gap: 0.4rem; margin: 0; }
@@ -27,6 +27,16 @@ dd { margin: 0; font: 700 1.5rem/1.2 var(--font-heading); font-variant-numeric: 
 .next { display: grid; flex: 0 1 21rem; grid-template-columns: 1fr 1fr; gap: 0.6rem; }
 .next button { min-height: 2.75rem; }
 .next button:first-child.primary { grid-column: 1 / -1; }
+
+.final { outline: none; }
+.share { color: var(--faint); }
+.days { flex: 0 1 27rem; min-width: 0; font-size: 0.85rem; }
+.final .next { flex-basis: 11rem; grid-template-columns: 1fr; }
+
+@media (max-width: 62rem) {
+  .final { gap: 0.5rem 1rem; padding-block: 0.5rem; }
+  .final .next { flex-basis: 21rem; grid-template-columns: 1fr 1fr; }
+}
 
 @media (max-height: 34rem) and (min-width: 35rem) {
   .dusk { row-gap: 0.4rem; padding-block: 0.4rem; }

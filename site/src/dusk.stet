@@ -1,15 +1,33 @@
-// What a day of a migration gathered, and what it cost.
+// What a day of a migration gathered, and what it cost. The last dusk has all five days.
+import ./day_table { DayTable }
 import ./logbook
 import ./play
+import ./results { Score }
 import ./rules/report { DayReport, Report }
 
 pub view Dusk(report: Report) {
   today = report.days.last() else return
 
-  <section class="dusk" aria-label="Dusk">
-    <DaySummary number={report.days.size} entry={today}/>
-    <WhatNext is_over={report.verdict is not none}/>
-  </section>
+  if report.verdict is some(verdict) {
+    // Both buttons throw these results away, so neither is given the focus.
+    <section class="dusk final" aria-label="Results" tabindex="-1" autofocus>
+      <div class="verdict">
+        <Score review={verdict} period="march"/>
+        <p class="share">"You won " <b>"{verdict.percent()}%"</b> " of what bridges could add."</p>
+      </div>
+      <div class="days">
+        <DayTable days={report.days}/>
+        <p class="lesson">"The colony arrives with {today.day.next_colony().with_noun("ant")}."</p>
+        <Lesson number={report.days.size} entry={today}/>
+      </div>
+      <WhatNext is_over={true}/>
+    </section>
+  } else {
+    <section class="dusk" aria-label="Dusk">
+      <DaySummary number={report.days.size} entry={today}/>
+      <WhatNext is_over={false}/>
+    </section>
+  }
 }
 
 view DaySummary(number: Int, entry: DayReport) {
@@ -27,16 +45,20 @@ view DaySummary(number: Int, entry: DayReport) {
       <Figure label="Hatched" amount="{day.hatched()}"/>
       <Figure label="New colony" amount="{day.next_colony()}"/>
     </dl>
-    <p class="lesson">
-      if entry.cost == 0 {
-        "Day {number} was perfectly judged."
-      } else {
-        "Bridges of "
-        <b>{entry.costless.map(ants => "{ants}").join(", ")}</b>
-        " would have cost nothing."
-      }
-    </p>
+    <Lesson number={number} entry={entry}/>
   </div>
+}
+
+view Lesson(number: Int, entry: DayReport) {
+  <p class="lesson">
+    if entry.cost == 0 {
+      "Day {number} was perfectly judged."
+    } else {
+      "Bridges of "
+      <b>{entry.costless.map(ants => "{ants}").join(", ")}</b>
+      " would have cost nothing on day {number}."
+    }
+  </p>
 }
 
 view Figure(label: Str, amount: Str, ...div) {<div ...><dt>{label}</dt><dd>{amount}</dd></div>}

@@ -10,8 +10,14 @@ test "dusk reports the day in place of stars and charts, and Space goes on to th
   tab = open_link("/#migration=7")
   play_through(tab, [7, 8, 9, 9])
   expect tab.texts(css(".dusk dt")) == ["Food", "Cost", "Left behind", "Hatched", "New colony"]
-  expect figures(tab)
-    == ["2,590 mg", "232 mg", "11", "25", "254", "Bridges of 4, 7, 0, 0 would have cost nothing."]
+  expect figures(tab) == [
+    "2,590 mg",
+    "232 mg",
+    "11",
+    "25",
+    "254",
+    "Bridges of 4, 7, 0, 0 would have cost nothing on day 1.",
+  ]
   expect itinerary(tab) == ["Day 1 of 5", "Migration 7"]
     and tab.count(css(".game .stars, .hill")) == 0
   expect tab.is_focused("Next day")
@@ -26,7 +32,7 @@ test "bridges that don't span have a price too, and the best ones cost nothing" 
     (
       [2, 2, 0, 0],
       "2,166 mg | 301 mg | 1 | 21 | 260",
-      "Bridges of 4, 7, 0, 0 would have cost nothing.",
+      "Bridges of 4, 7, 0, 0 would have cost nothing on day 1.",
     ),
     ([4, 7, 0, 0], "2,407 mg | 0 mg | 3 | 24 | 261", "Day 1 was perfectly judged."),
   )

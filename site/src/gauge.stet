@@ -16,25 +16,30 @@ view Forecast() {
   live is_dawn = @is_migrating and play.game.bridges.is_empty() and play.game.recruits == 0
   live branch = play.game.branch
 
-  // Until a migration's day has an ant in a bridge or a gap behind it, all its food is within reach.
+  // Until a migration's day has an ant in a bridge or a gap behind it, all its food is within
+  // reach.
   live dawn_forecast: Int? = if @is_dawn { best_food(@branch, []) } else { none }
 
   latest = @dawn_forecast else play.forecasts.last() else return
 
   <p
     tabindex="0"
-    data-tip={if @is_dawn {
-      "Today's tally if you judge every gap perfectly"
-    } else {
-      "The final tally if you let go now, and judge any later gaps perfectly"
-    }}
+    data-tip={
+      if @is_dawn {
+        "Today's tally if you judge every gap perfectly"
+      } else {
+        "The final tally if you let go now, and judge any later gaps perfectly"
+      }
+    }
   >
     if @is_migrating { "Today's forecast " } else { "Forecast " }
     <b>"{latest.with_commas()} mg"</b>
   </p>
   <LastAnt/>
   if play.phase == :building and play.payoff is none {
-    <small>if @is_migrating { "Stopping early saves ants" } else { "Let go when it peaks" }</small>
+    <small>
+      if @is_migrating { "Stopping early saves ants" } else { "Let go when it peaks" }
+    </small>
   }
   <div><Hill forecasts={play.forecasts} built={play.forecasts.size - 1} room={26}/></div>
 }

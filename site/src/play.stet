@@ -54,7 +54,10 @@ var former_stars: Stars = 0
 
 pub live phase = @game.phase()
 pub live is_holding = @hold is not none
-pub live day: Int? = @migration.map(shown => shown.days.size + if @phase == :building { 1 } else { 0 })
+
+pub live day: Int? =
+  @migration.map(shown => shown.days.size + if @phase == :building { 1 } else { 0 })
+
 pub live light = @day.map(light_on) else @level.light
 pub live payoff = latest_payoff(@game, @forecasts, @light)
 
@@ -86,11 +89,15 @@ tested claim if @migration is some(shown) {
 }
 
 tested claim if @report is some(report) {
-  report.days.map(entry => entry.day) == @migration?.days and report.days.last()?.day.food == @game.food()
+  report.days.map(entry => entry.day) == @migration?.days
+    and report.days.last()?.day.food == @game.food()
 }
 
 pub fn start(chosen: Level) {
-  if chosen == :migration { return migrate(logbook.saved() else logbook.begin(logbook.draw_number())) }
+  if chosen == :migration {
+    return migrate(logbook.saved() else logbook.begin(logbook.draw_number()))
+  }
+
   (@level, @migration) = (chosen, none)
   begin(Game(chosen.branch(Random.below(1_000_000))))
 }
@@ -185,6 +192,9 @@ fn count_day(dawn: Migration) {
   }
 
   @migration = dusk
+  if dusk.is_over() and lookahead.report(dusk).verdict is some(verdict) {
+    progress.record(:migration, verdict.stars())
+  }
 }
 
 // New stars are a surprise until dusk, or until the player leaves the game.

@@ -1,4 +1,5 @@
 // What the page tests do and read, as a player would.
+import json
 import test_tabs { BrowserTab, becomes_true, css, open_blank_tab }
 
 pub const hold_button = "Hold to build"
@@ -71,4 +72,12 @@ pub fn itinerary(tab: BrowserTab) -> List<Text> { tab.texts(css(".itinerary p"))
 // Skips every gap that's left, which makes the day count.
 pub fn skip_day(tab: BrowserTab) {
   while tab.is_visible(hold_button) { tab.press("s") }
+}
+
+// Opens migration 7, with these days already saved.
+pub fn resume(days: [List<Size>]) -> BrowserTab {
+  tab = open_link("/")
+  tab.store(:local, "migration", "\{\"number\":7,\"days\":{json.encode(days)}}")
+  tab.visit("/#migration=7")
+  tab
 }

@@ -7,17 +7,22 @@ import ./stars { StarRow }
 
 pub view Results(review: Review) {
   <section class="results" aria-label="Results">
-    <div class="score">
-      <h2>{headline(review)} <StarRow earned={review.stars()}/></h2>
-      <p class="food">"{review.food.with_commas()} mg"</p>
-      <p class="compared">{comparison(review)}</p>
-      <p class="compared">"The best possible is {review.best.with_commas()} mg."</p>
-    </div>
+    <Score review={review}/>
     <ol>
       for place, gap in review.gaps key place { <GapCard number={place + 1} gap={gap}/> }
     </ol>
     <WhatNext is_won={review.stars() > 0}/>
   </section>
+}
+
+// `period` is what the food was gathered over.
+pub view Score(review: Review, period: Str = "day") {
+  <div class="score">
+    <h2>{headline(review, period)} <StarRow earned={review.stars()}/></h2>
+    <p class="food">"{review.food.with_commas()} mg"</p>
+    <p class="compared">{comparison(review)}</p>
+    <p class="compared">"The best possible is {review.best.with_commas()} mg."</p>
+  </div>
 }
 
 view GapCard(number: Int, gap: GapReview) {
@@ -42,9 +47,9 @@ view WhatNext(is_won: Bool) {
   </div>
 }
 
-fn headline(review: Review) -> Text {
+fn headline(review: Review, period: Str) -> Text {
   if review.percent() == 100 { return "Perfect!" }
-  ["A lean day", "A fair haul", "Well judged", "A feast"][review.stars()]
+  ["A lean {period}", "A fair haul", "Well judged", "A feast"][review.stars()]
 }
 
 fn comparison(review: Review) -> Text {

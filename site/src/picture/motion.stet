@@ -20,7 +20,9 @@ pub fn Motion.settled(game: Game) -> Motion {
   var motion = Motion {}
   for place, ants in game.bridges {
     tip = spot_of(game.branch.gaps[place].tip())
-    for _ in 0..ants { motion.enlist(place, Pose { look: :walking, at: tip, angle: 0.0, gait: 0.0 }, tip) }
+    for _ in 0..ants {
+      motion.enlist(place, Pose { look: :walking, at: tip, angle: 0.0, gait: 0.0 }, tip)
+    }
   }
 
   motion.now = 60.0

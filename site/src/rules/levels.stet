@@ -18,7 +18,8 @@ pub table Level  | title: Str       | light: Light {
   migration      | "Migration"      | :day
 }
 
-// Only wild branches depend on the seed. A migration brings its own colony and light to five of them.
+// Only wild branches depend on the seed. A migration brings its own colony and light to five of
+// them.
 pub fn Level.branch(self, seed: Int) -> Branch {
   claim never panics
 

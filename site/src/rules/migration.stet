@@ -132,12 +132,14 @@ pub fn Migration.with_day(self, bridges: [Size]) -> Migration? {
   claim never panics
   claim (result is not none) == (not @is_over() and is_plan(@next_branch(), [], bridges))
   claim if result is some(later) {
-    later.continues(self) and later.days.size == @days.size + 1 and later.days[@days.size].bridges == bridges
+    later.continues(self)
+      and later.days.size == @days.size + 1
+      and later.days[@days.size].bridges == bridges
   }
 
   if @is_over() or bridges.size != @next_branch().gaps.size { return none }
   if bridges.sum() > @colony() { return none }
-  var later = self
+  var later = copy self
   later.add_day(bridges)
   later
 }

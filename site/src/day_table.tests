@@ -1,0 +1,107 @@
+// The final results of migration 7, played in each of the ticket's ways.
+import test_tabs { BrowserTab, css, wait }
+import ./player {
+  branch_tab, build, itinerary, open_link, play_through, resume, skip_day, wait_for_dusk,
+}
+import ./rules/samples { greedy, idle, perfect, reckless }
+
+with test_tabs
+
+fn column(tab: BrowserTab, number: Int) -> Text {
+  tab.texts(css("tbody td:nth-child({number})")).join(" | ")
+}
+
+fn verdict(tab: BrowserTab) -> List<Text> { tab.texts(css(".verdict h2, .verdict p")) }
+
+// The stars on Migration's tab, which must be the only one that has any.
+fn stars(tab: BrowserTab) -> Int {
+  expect tab.count(css("[role=tab]:not(:last-child) .earned")) == 0
+  tab.count(css("[role=tab] .earned"))
+}
+
+test "skipping every gap of every day earns nothing, and each day has its cost" {
+  set_time_limit(180s)
+  tab = open_link("/#migration=7")
+  for _ in 0..4 {
+    skip_day(tab)
+    tab.press("r")
+  }
+
+  play_through(tab, [0, 0, 0, 0, 0])
+  expect tab.texts(css("th")) == ["Day", "Colony", "Food", "Left behind", "Hatched", "Cost"]
+  expect column(tab, 1) == "1 | 2 | 3 | 4 | 5" and column(tab, 2) == "240 | 262 | 290 | 310 | 337"
+  expect column(tab, 3) == "2,203 mg | 2,869 mg | 2,074 mg | 2,766 mg | 2,496 mg"
+  expect column(tab, 6) == "140 mg | 365 mg | 321 mg | 774 mg | 574 mg"
+  expect verdict(tab) == [
+    "A lean march",
+    "12,408 mg",
+    "The same as with no bridges.",
+    "The best possible is 14,582 mg.",
+    "You won 0% of what bridges could add.",
+  ]
+  expect stars(tab) == 0 and tab.count(css(".score .earned")) == 0
+  expect tab.is_visible("The colony arrives with 361 ants.") and not tab.is_visible("Next day")
+
+  // Neither Space, which went on from the other dusks, nor starting over throws the results away.
+  tab.press("space")
+  tab.press("r")
+  expect verdict(tab)[1] == "12,408 mg"
+  tab.click("Back to day 1")
+  expect itinerary(tab)[..3] == ["Day 1 of 5", "Migration 7", "0 mg from earlier days"]
+}
+
+test "a perfect migration's stars are saved at the last release, and shown at dusk or on return" {
+  set_time_limit(180s)
+  (last_day, reloads) = each(([9, 9, 8, 6, 12], true), ([9, 9, 7, 7, 11], false))
+  tab = resume(perfect[..4])
+
+  // Without this pause, the ninth and tenth ants arrive in the same frame.
+  wait(900ms)
+  for ants in last_day { build(tab, ants) }
+  wait(1s)
+  expect stars(tab) == 0 and tab.is_visible(css(".tally"))
+  if reloads { tab.reload() } else { wait_for_dusk(tab) }
+
+  expect stars(tab) == 3 and tab.count(css(".score .earned")) == 3
+  expect verdict(tab)[..2] == ["Perfect!", "14,582 mg"] and verdict(tab)[4].contains(" 100% ")
+  expect column(tab, 2) == "240 | 261 | 284 | 298 | 320"
+  expect column(tab, 3) == "2,407 mg | 3,405 mg | 2,454 mg | 3,424 mg | 2,892 mg"
+  expect column(tab, 4) == "3 | 11 | 10 | 12 | 14" and column(tab, 5) == "24 | 34 | 24 | 34 | 28"
+  expect column(tab, 6) == "0 mg | 0 mg | 0 mg | 0 mg | 0 mg"
+}
+
+test "gathering the most on each day earns one star, and all bridge earns none" {
+  set_time_limit(120s)
+  (days, costs, score, percent, earned) = each(
+    (greedy, "232 mg | 90 mg | 68 mg | 11 mg | 0 mg", "14,181 mg", 81, 1),
+    (reckless, "7,882 mg | 3,951 mg | 1,530 mg | 864 mg | 355 mg", "0 mg", 0, 0),
+  )
+  tab = resume(days)
+  expect column(tab, 6) == costs and verdict(tab)[1] == score
+  expect verdict(tab)[4] == "You won {percent}% of what bridges could add."
+  expect tab.count(css(".score .earned")) == earned
+}
+
+test "the tab's best stars stay on show through a day, and outlast a worse migration" {
+  set_time_limit(120s)
+  tab = resume(idle[..3])
+  tab.store(:local, "progress", `{"stars":{"migration":2}}`)
+  for _ in 0..2 {
+    skip_day(tab)
+    expect stars(tab) == 2
+    tab.press("r")
+  }
+
+  expect verdict(tab)[1] == "12,408 mg" and stars(tab) == 2
+}
+
+test "the results fit across a phone, either way up, and can be left and come back to" {
+  set_time_limit(120s)
+  (width, height) = each((320, 570), (360, 660), (740, 360))
+  tab = resume(reckless[..3] + idle[3..])
+  tab.resize(width, height)
+  tab.click(branch_tab("Wild Branch"))
+  tab.click(branch_tab("Migration"))
+  expect itinerary(tab) == ["Day 5 of 5", "Migration 7"]
+  for part in ["html", ".dusk", ".day-table"] { expect not tab.overflows_horizontally(css(part)) }
+}
