@@ -55,6 +55,11 @@ class Tab:
     def space(self, event):
         self.call("Input.dispatchKeyEvent", type=event, key=" ", windowsVirtualKeyCode=32)
 
+    def type(self, letters):
+        for letter in letters:
+            for event in ["keyDown", "keyUp"]:
+                self.call("Input.dispatchKeyEvent", type=event, key=letter)
+
     def check(self, when):
         crossing = self.evaluate(CROSSING)
         assert not crossing, f"{when}, a focus mark crosses the top bar: {crossing}"
@@ -78,6 +83,17 @@ def play(tab, url):
         tab.check(f"After the last release at {width} by {height}")
         tab.wait_for(".results")
         tab.check_every_focus(f"At the results at {width} by {height}")
+
+    # S skips each gap of a migration, and R goes on without waiting for dusk.
+    tab.evaluate("location.hash = 'migration=7'")
+    tab.wait_for(".itinerary")
+    tab.check_every_focus("At a migration's dawn")
+    tab.type("ssss")
+    tab.wait_for(".dusk")
+    tab.check_every_focus("At a migration's dusk")
+    tab.type("rsssrsssssrssssrsssssr")
+    tab.wait_for(".final")
+    tab.check_every_focus("At a migration's results")
 
 
 chromium = os.environ.get("CHROME_PATH") or shutil.which("chromium")

@@ -1,6 +1,8 @@
 // The figures here were worked out separately, in floating point, from the shapes in levels.stet.
 import test_tabs { BrowserTab, becomes_true, css }
-import ./player { branch_tab, bridge_ants, open_game, play_through }
+import ./player {
+  branch_tab, bridge_ants, open_game, open_small_game, play_through, skip_day, wait_for_dusk,
+}
 
 with test_tabs
 
@@ -23,6 +25,17 @@ test "stopping at each peak is perfect, and leads on to the next branch" {
   expect tab.count(css(".score .earned")) == 3
   tab.press("space")
   expect tab.is_visible("Gap 1 of 3") and bridge_ants(tab) == 0
+}
+
+test "a wild branch leads on to another, and not to the migration" {
+  set_time_limit(120s)
+  tab = open_small_game()
+  tab.click(branch_tab("Wild Branch"))
+  skip_day(tab)
+  wait_for_dusk(tab)
+  tab.click("Grow another")
+  expect tab.texts(css("[role=tab][aria-selected=true]")) == ["Wild Branch"]
+    and tab.address() == "/"
 }
 
 test "each gap is charged for its own mistake" {
