@@ -8,6 +8,8 @@ A one-button game in a web page. A column of ants detours round the gaps in a br
 
 There are six branches, two of them at night with no forecast, and a wild one that's new each time you choose it. S skips a gap, R starts over, M mutes and ? opens the help. The browser keeps your stars.
 
+The **Migration** tab is a longer game, in which one colony crosses five wild branches in five days. A third of each day's bridge ants stay behind, and its food hatches more, so the bridges that gather most today can cost you tomorrow. Each dusk says what the day cost, and the stars come after the fifth. The browser keeps your place, and the address is a link to the same migration.
+
 It's written in Stet, whose pages are experimental. It has only been tried in Chromium.
 
     stet run --watch    # serves the page
@@ -18,7 +20,7 @@ It's written in Stet, whose pages are experimental. It has only been tried in Ch
 
 ## An open question
 
-At dawn on day 1 of migration 7, the Migration ticket's first case asks for a forecast of 2,590 mg, which is the most that the day can gather. But on any other branch, a gap with no ants is forecast as if it were skipped, which here gives 2,515 mg. The page follows the case, and no further: a migration shows the day's best until its first ant joins or its first gap is skipped, and then the usual forecast. Was that meant? If not, remove `dawn_forecast` from gauge.stet.
+At dawn on day 1 of migration 7, the Migration ticket's first case asks for a forecast of 2,590 mg, which is the most that the day can gather. But on any other branch, a gap with no ants is forecast as if it were skipped, which here gives 2,515 mg. The page follows the case, and no further: a migration shows the day's best until its first ant joins or its first gap is skipped, and then the usual forecast. Was that meant? If not, remove `is_dawn` and `dawn_forecast` from gauge.stet.
 
 ## The rules
 
@@ -44,7 +46,8 @@ The migration:
 - A day's cost is the best score that was still possible at dawn, less the best still possible at dusk. The five costs add up to the shortfall.
 - A day counts, and is saved, when its last gap is finished or skipped. Until then, starting over, reloading or coming back replays it from dawn. After that, they lead to the next dawn or the final results. No day is lost or counted twice.
 - One migration is saved. The tab resumes it, or else draws a number and saves that. "Back to day 1" and "New migration" replace it at once. One that makes no sense is ignored, and costs no stars.
-- If another window has saved days of the same migration that this one lacks, those stand. This window takes them up when its own day ends or starts over.
+- If another window has saved days of the same migration that this one lacks, those stand. This window takes them up when it starts over, or in place of its own day when that ends.
+- The final results give neither of their buttons the focus, so that Space can't throw them away.
 - While a migration is shown, and only then, the address ends "#migration=7", with its number. Such a link resumes the saved migration if it has that number. Otherwise it begins day 1, and nothing is saved until that day counts. A bad number opens First Crack and says so, and taking the number off the address opens First Crack too.
 
 The controls:
@@ -86,32 +89,43 @@ The food:
 - The review gives the tally of the bridges that were built, the tally with none, and the best. Each chart has the true forecasts, its ring is on a size that can't be beaten, and no other such size is nearer to the bridge that was built. The loss is the difference between those two.
 - A game scores 100% exactly when it has the best tally. The stars follow the marks above, and adding a result to the saved stars never lowers any. Reading and writing the browser's storage are only tested.
 
+The migration:
+
+- The first dawn has 240 ants, and each later one has yesterday's colony, less a third of its bridge ants, plus one for each whole 100 mg. The colony never dies out. Each day's food is the tally of its bridges. Which branch a day has, and whether it's night, are only tested.
+- The best possible score is exact: some migration reaches it, and none beats it. So is the best that's still possible after any days. This rests on the same tested geometry as the trail.
+- A day's cost is the best at dawn less the best at dusk, and is never below zero. The five add up to the shortfall. The bridges that are shown as costing nothing begin a best finish from that dawn.
+- The final results have the migration's score, its best, and the score with no bridges. The percentage and the stars come from those as they do on a branch.
+- Counting a day adds just that one, and changes no earlier one. What's saved of a migration leads back to exactly that migration, and whatever is accepted from storage obeys the rules above. When a window's migration meets a saved one with the same number, the one that stands has all the saved days. That the page saves and resumes at the right moments is only tested.
+
 The controls and the advice:
 
 - Letting go never finishes a bridge that has no ants, and nor does a tap, unless it's a click or a touch that ends Enter's hold. Any other hold finishes a bridge that has some. That the page times each press and obeys this rule is only tested, and so is that no ant joins during a tap.
 - A bridge is found to be behind skipping, and by how much, exactly when its latest ant would be praised and its forecast is below the gap's first. Putting that into words is only tested.
 
-None of these can panic: growing a branch from any seed, starting a game, marching, releasing, the tally, the forecast, the review and the stars. That isn't proved of the last recruit's payoff, the picture, the views or play.stet.
+None of these can panic: growing a branch from any seed, starting a game, marching, releasing, the tally, the forecast, the review, the stars, counting a migration's day and replaying a saved one. That isn't proved of a migration's best score and costs, the last recruit's payoff, the picture, the views or play.stet.
 
 ### Checked as it runs
 
-A forecast or a review is only asked for bridges that the branch has gaps and ants for. Their proofs assume that.
+A forecast or a review is only asked for bridges that the branch has gaps and ants for. A migration's costs are only worked out from the tables for its own number. Their proofs assume that.
 
 ### Only tested
 
 - The geometry and the forecast, against separate slow models, on the fixed branches and on wild ones.
+- A migration's best score against a slow model too, from generated numbers and days.
+- That no day is lost or counted twice on starting over, reloading, changing tab, closing the page, following a link or playing in two windows. The address is only tested too.
+- That the dotted trail is never over a gap more than 20 paces from the middle of a bridge ant.
 - That the trail never grows, and that the gaps' losses add up to the shortfall, in generated games on every branch. Those run through to the review, and include holds that use up the colony.
 - That walkers are drawn going round a bridge that's too short or unfinished, and always have wood or a finished bridge under them, even as they run to a new trail.
 - That no walker jumps when a gap is finished or skipped, however quickly they follow each other, and that a recruit sets off from where it was drawn.
 - That stars are saved however the last gap is settled, and kept however the game is left.
 - That the latest recruit's label is inside the picture and clear of the advice, and that no focus mark crosses the top bar.
-- That the page hands the rules the right game. After each event in a page test, claims in play.stet compare the picture's bridge ants, the forecasts and the review with it.
+- That the page hands the rules the right game. After each event in a page test, claims in play.stet compare the picture's bridge ants, the forecasts, the review and the migration with it.
 - Everything else: the figures on the page, the controls, saving, the camera, and where bridges are drawn. No test listens to the sound.
 
 ## The code
 
-- site/src/rules has the game, with no state or views. Start at game.stet. The longer lemmas are in its proofs/.
+- site/src/rules has the game, with no state or views. Start at game.stet, and then migration.stet. A migration's best score comes from outlook.stet, which works back from day 5 for every size of colony. The longer lemmas are in its proofs/.
 - site/src/picture draws it on the canvas. Start at scene.stet.
-- site/src/play.stet has the game in progress, and most of the files beside it are views.
+- site/src/play.stet has the game in progress, and most of the files beside it are views. logbook.stet saves the migration, address.stet links to it, and lookahead.stet works out its outlook in a worker.
 
-The page uses Stet's look, icons, tabs, dialog, tooltips and shortcuts. Space is handled by hand, in space_bar.stet, because the shortcuts widget doesn't report a key's release. The results are a row of charts with nothing to sort or filter, so they don't use extra/data_table.
+The page uses Stet's look, icons, tabs, dialog, tooltips and shortcuts. Space is handled by hand, in space_bar.stet, because the shortcuts widget doesn't report a key's release. A migration's five days are in an extra/data_table. A branch's results are a row of charts, so they don't use it.

@@ -23,6 +23,17 @@ pub view Help() {
       "as soon as the last gap is finished or skipped."
     </p>
     <p>
+      <strong>"A migration"</strong>
+      " takes one colony over five branches in five days, and scores all their food. Each dusk, a "
+      "third of that day's bridge ants stay behind, and every 100 mg gathered hatches an ant. The "
+      "forecast counts today alone, so it often pays to stop before its peak. A day's cost is how "
+      "much it took off the best score that was still possible. The stars come after day 5."
+    </p>
+    <p>
+      "A day counts, and is saved, once its last gap is finished or skipped. Until then, Start over "
+      "replays it. One migration is kept, and you can share its number by copying the address."
+    </p>
+    <p>
       "If holding is awkward, press Enter on the button to start, and again to stop. If you Tab to "
       "another button, Space presses that one."
     </p>
