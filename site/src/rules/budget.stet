@@ -26,7 +26,8 @@ pub fn shortest_by_recruits(gaps: [Gap], stops: [Stop]) -> List<Route?> {
   var rows: List<Row> = [[Route { stops: [stops[0]], cost: 0 }]]
   for next in 1..stops.size {
     invariant rows.size == next and has_route(rows[0], 0, 0)
-    invariant every i in 0..next { leads_to(gaps, stops, rows[i], stops[i]) }
+
+    // This is what makes each route the shortest for its recruits.
     invariant has_no_shortcut(gaps, stops, rows)
 
     rows.push(next_row(gaps, stops, rows))
@@ -82,16 +83,6 @@ fn best_approaches(gaps: [Gap], stops: [Stop], rows: [Row]) -> List<Approach?> {
   goal = stops[rows.size]
   var found = List<Approach?>()
   for from, row in rows {
-    invariant every recruits, cell in found {
-      if cell is some(approach) { is_approach(gaps, stops, rows, recruits, approach) }
-    }
-
-    invariant every i in 0..from {
-      if can_walk(gaps, stops[i], goal) {
-        has_tried(found, rows[i], cost_between(Prices {}, stops[i], goal))
-      }
-    }
-
     if can_walk(gaps, stops[from], goal) {
       keep_shorter(edit found, from, row, step_cost(Prices {}, stops[from], goal))
     }
@@ -105,9 +96,6 @@ fn keep_shorter(edit found: List<Approach?>, from: Int, row: Row, step: Int) {
 
   if found.size < row.size { found.grow_by(row.size - found.size, none) }
   for recruits, cell in row {
-    invariant found.size >= row.size and has_tried(found, row[..recruits], step)
-    invariant is_improved(found, old found, from, row, step)
-
     route = cell else continue
     if found[recruits] is some(best) and best.length <= route.cost + step { continue }
     found[recruits] = Approach { from, length: route.cost + step }

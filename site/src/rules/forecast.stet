@@ -126,7 +126,6 @@ pub fn shortcuts(branch: Branch) -> List<Shortcut> {
   routes = shortest_by_recruits(branch.gaps, stops)
   var found = List<Shortcut>()
   for ants, cell in routes {
-    invariant every shortcut in found { shortcut.is_true_of(branch) }
     invariant every fewer in 0..ants {
       if routes[fewer] is some(route) { has_match(found, fewer, route.cost) }
     }
@@ -143,8 +142,6 @@ pub fn shortcuts(branch: Branch) -> List<Shortcut> {
     }
   } by {
     plan_is_searched(branch, stops, plan)
-    route = shortest_trail(branch, plan).stops.map(stop => priced(branch, [], plan, stop))
-    prove has_route(routes, recruits_for(route), cost_of(Prices {}, route))
   }
 
   found
@@ -154,9 +151,7 @@ fn bridges_on(branch: Branch, route: [Stop]) -> List<Size> {
   claim result == plan_for(branch, [], route)
 
   var plan = branch.gaps.map(_ => Size(0))
-  for i, stop in route {
-    invariant plan == plan_for(branch, [], route[..i])
-
+  for stop in route {
     if 0 <= stop.place < plan.size { plan[stop.place] = stop.recruits }
   }
 

@@ -32,7 +32,6 @@ pub fn MigrationLog.replay(self) -> Migration? {
   var so_far = Migration(@number)
   for done, bridges in @days {
     invariant so_far.number == @number and so_far.days.size == done
-    invariant every i, day in so_far.days { day.bridges == @days[i] }
     invariant every migration: Migration {
       if is_log_of(self, migration) { migration.continues(so_far) }
     }

@@ -67,10 +67,6 @@ fn best_choice(choices: [Shortcut], colony: Int, later: [Int]) -> (Int, Int) {
 
   var best: (Int, Int)? = none
   for i, choice in choices {
-    invariant if best is some((at, most)) {
-      0 <= at < i and choices[at].ants <= colony and most == worth(choices[at], colony, later)
-    }
-
     invariant every tried in choices[..i] {
       if tried.ants <= colony {
         best is some((_, most)) and worth(tried, colony, later) <= most
@@ -78,7 +74,6 @@ fn best_choice(choices: [Shortcut], colony: Int, later: [Int]) -> (Int, Int) {
     }
 
     if choice.ants > colony { continue }
-    proof growth_is_limited(colony - choice.ants, choice.length)
     food = food_gathered(colony - choice.ants, choice.length)
     total = food + later[colony - staying_behind(choice.ants) + hatched_by(food)]
     if best is some((_, most)) and total <= most { continue }

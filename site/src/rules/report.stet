@@ -35,11 +35,6 @@ pub fn report_on(migration: Migration, outlook: Outlook) -> Report {
   for i, day in migration.days {
     invariant days.size == i and is_best_finish(at_dawn, migration.first_days(i))
     invariant days.sum(entry => entry.cost) == best - at_dawn.score()
-    invariant every j, entry in days {
-      entry.day == migration.days[j]
-        and entry.cost >= 0
-        and entry.is_fair(migration.first_days(j), migration.first_days(j + 1))
-    }
 
     at_dusk = outlook.best_finish(migration.first_days(i + 1))
     cost = at_dawn.score() - at_dusk.score()

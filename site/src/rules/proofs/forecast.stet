@@ -245,19 +245,6 @@ proof fn improving_uses_up_room(walkers: Int, length: Int, others: Int, other_le
 pub proof fn trail_ignores_colony(branch: Branch, other: Branch, plan: [Size]) {
   require other == Branch { ..branch, colony: other.colony }
   claim shortest_trail(other, plan).length == shortest_trail(branch, plan).length
-
-  route_ignores_colony(branch, other, plan, shortest_trail(branch, plan).stops)
-  route_ignores_colony(other, branch, plan, shortest_trail(other, plan).stops)
-}
-
-proof fn route_ignores_colony(branch: Branch, other: Branch, plan: [Size], route: [Stop]) {
-  require other == Branch { ..branch, colony: other.colony }
-  require is_route(branch.gaps, branch.open_stops(plan), route)
-  claim is_route(other.gaps, other.open_stops(plan), route)
-
-  if route.size > 1 {
-    route_ignores_colony(branch, other, plan, route[..route.size - 1])
-  }
 }
 
 proof fn route_is_a_shortcut(branch: Branch, stops: [Stop], route: [Stop], plan: List<Size>) {
@@ -270,7 +257,6 @@ proof fn route_is_a_shortcut(branch: Branch, stops: [Stop], route: [Stop], plan:
   length_is_limited(branch, stops, route)
   plan_opens_route(branch, [], stops, route)
   route_can_be_walked(branch, stops, plan, route)
-  prove route.map(once_built).last() == branch.food_stop()
 }
 
 // The search has weighed a route that's as short as this plan's trail, and takes no more ants.

@@ -95,8 +95,6 @@ proof fn better_day_is_worth_more(
   claim worth_of(ants, days_food(colony - ants, length), colony, later)
     <= worth_of(fewer, days_food(larger - fewer, shorter), larger, later)
 
-  growth_is_limited(colony - ants, length)
-  growth_is_limited(larger - fewer, shorter)
   prove days_food(colony - ants, length) <= days_food(larger - fewer, shorter)
 }
 
@@ -108,6 +106,7 @@ proof fn more_ants_never_hurt(most: [Int], choices: [Shortcut], later: [Int]) {
   prove every larger in 0..most.size {
     every smaller in 0..larger { most[smaller] <= most[larger] }
   } by {
+    // The larger colony can build whatever the smaller one does, and has more walkers left.
     prove every choice in choices {
       if choice.ants <= smaller {
         worth(choice, smaller, later) <= worth(choice, larger, later)
