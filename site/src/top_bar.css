@@ -12,7 +12,7 @@ h1 { margin: 0; font-size: clamp(1.15rem, 5vw, 1.5rem); white-space: nowrap; }
 .branches :global(.stars) { font-size: 0.7rem; }
 .tools { display: flex; }
 
-@media (max-width: 70rem) {
+@media (max-width: 76rem) {
   header { grid-template-columns: minmax(0, 1fr) auto; padding-inline: 1rem; }
   .branches { grid-area: 2 / 1 / 3 / -1; }
 }

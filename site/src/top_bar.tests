@@ -1,4 +1,4 @@
-import test_tabs { wait }
+import test_tabs { css, wait }
 import ./player { branch_tab, bridge_ants, build, census, open_game }
 
 with test_tabs
@@ -35,4 +35,13 @@ test "the wild branch is the same after starting over, and new on the next visit
   tab.click(branch_tab("Switchback"))
   tab.click(branch_tab("Wild Branch"))
   expect census(tab) != first
+}
+
+test "every tab is in sight in a window that's wider than a phone" {
+  set_time_limit(120s)
+  tab = open_game()
+  for width in [900, 1_130, 1_220] {
+    tab.resize(width, 700)
+    expect not tab.overflows_horizontally(css("[role=tablist]"))
+  }
 }
