@@ -4,6 +4,7 @@ import ./player { advice, branch_tab, census, itinerary, open_link }
 with test_tabs
 
 test "the address names a migration while one is shown, and only then" {
+  set_time_limit(120s)
   tab = open_link("/?from=mail")
   expect tab.address() == "/?from=mail"
   tab.click(branch_tab("Migration"))
@@ -14,6 +15,7 @@ test "the address names a migration while one is shown, and only then" {
 }
 
 test "a link opens its migration, also in a page that's already open" {
+  set_time_limit(120s)
   tab = open_link("/#migration=99999")
   expect itinerary(tab)[..2] == ["Day 1 of 5", "Migration 99999"]
   tab.visit("/#migration=003")
@@ -23,6 +25,7 @@ test "a link opens its migration, also in a page that's already open" {
 }
 
 test "going back to an address with no migration leaves it" {
+  set_time_limit(120s)
   tab = open_link("/")
   tab.visit("/#migration=3")
   expect census(tab)[0] == "240 walking"

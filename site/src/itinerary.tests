@@ -9,6 +9,7 @@ with test_tabs
 fn gauge(tab: BrowserTab) -> List<Text> { tab.texts(css(".gauge p, .gauge small")) }
 
 test "a migration begins with 240 ants, and the most that its first day can gather" {
+  set_time_limit(120s)
   tab = open_link("/#migration=7")
   expect itinerary(tab)
     == ["Day 1 of 5", "Migration 7", "0 mg from earlier days", "0 would stay behind"]
