@@ -20,7 +20,7 @@ It's written in Stet, whose pages are experimental. It has only been tried in Ch
 
 ## An open question
 
-At dawn on day 1 of migration 7, the Migration ticket's first case asks for a forecast of 2,590 mg, which is the most that the day can gather. But on any other branch, a gap with no ants is forecast as if it were skipped, which here gives 2,515 mg. The page follows the case, and no further: a migration shows the day's best until its first ant joins or its first gap is skipped, and then the usual forecast. Was that meant? If not, remove `is_dawn` and `dawn_forecast` from gauge.stet.
+Should sending one back ever take a saved star away? Stars are saved as soon as the last gap is finished, and a branch never loses one. So if the smaller bridge earns fewer, the results show those fewer, as if you'd let go sooner, but the tab keeps the stars that the larger bridge had already won.
 
 ## The rules
 
@@ -34,9 +34,16 @@ Where the brief is silent:
 
 - Each ant adds 7 paces to a bridge. One that's released too short keeps its ants, and one that has reached the mouth only gets thicker.
 - The tally is worked out, and not counted from the animation. Each walker marches 4,000 paces in a day and brings 10 mg for each round trip, with part of a trip counted in proportion. So it depends only on the sizes of the bridges, and taking your time costs nothing.
-- The forecast is the final tally if you let go now and judge the later gaps perfectly.
+- The forecast is the final tally if you let go now and judge the later gaps perfectly. It counts an empty gap as skipped, even at a migration's dawn.
 - Stars are for 50%, 85% and 97% of the food that the best bridges would add. They're saved when the last gap is finished or skipped, and the branch's tab shows them at dusk, or once you leave that game.
 - The dotted trail crosses a gap only where the bridge is drawn. So it follows a growing bridge, and doesn't appear until enough ants have latched on to span.
+
+Sending one back:
+
+- It takes the latest ant out of the bridge that was finished last, and that ant rejoins the column at its gap. The figures, the forecast, the advice, the tally and the results are then as if you'd let go one ant sooner, so a bridge of one becomes a skipped gap. You stay at the gap that you'd reached.
+- It's offered from when a bridge is finished until an ant joins the next or a gap is skipped, and never during a hold. No bridge gives back more than one ant.
+- After the last gap's bridge it's offered until dusk, and starts the day's foraging afresh. The new stars are saved at once, and still aren't shown until dusk.
+- In a migration, that day has already counted, so it's corrected and saved again at once. If another window has saved a later day meanwhile, or a different one, its days stand, and this window takes them up.
 
 The migration:
 
@@ -56,7 +63,7 @@ The controls:
 - A press of mouse, finger or Space that lasts under a quarter of a second is a tap. No ant joins, and no bridge is finished. The column stands still until it's clear that a press isn't a tap.
 - A hold that Enter began has no least time, and Enter, a click or a touch on the button ends it. A tap of Space only interrupts it.
 - A hold that's interrupted, as by leaving the window, doesn't move on a gap: you can carry on with that bridge or finish it.
-- Space presses Start over, Mute, How to play, Skip this gap or Finish it here if you reached that button by Tab. After a click or touch on one, it builds, as it does from anywhere else.
+- Space presses Start over, Mute, How to play, Skip this gap, Finish it here or Send one back if you reached that button by Tab. After a click or touch on one, it builds, as it does from anywhere else.
 - With Ctrl, Alt or Meta down, Space starts nothing, but letting go of it still ends its hold.
 
 The advice:
