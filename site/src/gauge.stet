@@ -1,7 +1,6 @@
 // Shows whether recruits are still paying off.
 import ./hill { Hill }
 import ./play
-import ./rules/forecast { best_food }
 import ./rules/payoff { length_with }
 import ./rules/point { in_paces }
 
@@ -13,25 +12,10 @@ pub view Gauge() {
 
 view Forecast() {
   live is_migrating = play.migration is not none
-  live is_dawn = @is_migrating and play.game.bridges.is_empty() and play.game.recruits == 0
-  live branch = play.game.branch
 
-  // Until a migration's day has an ant in a bridge or a gap behind it, all its food is within
-  // reach.
-  live dawn_forecast: Int? = if @is_dawn { best_food(@branch, []) } else { none }
+  latest = play.forecasts.last() else return
 
-  latest = @dawn_forecast else play.forecasts.last() else return
-
-  <p
-    tabindex="0"
-    data-tip={
-      if @is_dawn {
-        "Today's tally if you judge every gap perfectly"
-      } else {
-        "The final tally if you let go now, and judge any later gaps perfectly"
-      }
-    }
-  >
+  <p tabindex="0" data-tip="The final tally if you let go now, and judge any later gaps perfectly">
     if @is_migrating { "Today's forecast " } else { "Forecast " }
     <b>"{latest.with_commas()} mg"</b>
   </p>

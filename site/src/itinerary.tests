@@ -8,14 +8,17 @@ with test_tabs
 
 fn gauge(tab: BrowserTab) -> List<Text> { tab.texts(css(".gauge p, .gauge small")) }
 
-test "a migration begins with 240 ants, and the most that its first day can gather" {
+test "a migration begins with 240 ants, and each dawn's forecast counts the empty gap as skipped" {
   set_time_limit(120s)
   tab = open_link("/#migration=7")
   expect itinerary(tab)
     == ["Day 1 of 5", "Migration 7", "0 mg from earlier days", "0 would stay behind"]
   expect census(tab) == ["240 walking", "0 in bridges", "2,179 paces of trail", "0 saved"]
-  expect gauge(tab) == ["Today's forecast 2,590 mg", "Stopping early saves ants"]
+  expect gauge(tab) == ["Today's forecast 2,515 mg", "Stopping early saves ants"]
   expect tab.is_visible("Gap 1 of 4")
+  skip_day(tab)
+  tab.press("r")
+  expect gauge(tab) == ["Today's forecast 3,314 mg", "Stopping early saves ants"]
 }
 
 test "each day has its own branch, colony and light, and the food of those before it" {
