@@ -11,10 +11,9 @@ pub data Ant { id: Int, position: Int }
 
 pub spec fn ids(ants: [Ant]) -> [Int] { ants.map(ant => ant.id) }
 
-// The ids go up along the column, so no two are the same.
-pub spec fn are_in_rank(ants: [Ant]) -> Bool {
+pub spec fn are_distinct(ants: [Ant]) -> Bool {
   every later in 0..ants.size {
-    every earlier in 0..later { ants[earlier].id < ants[later].id }
+    every earlier in 0..later { ants[earlier].id != ants[later].id }
   }
 }
 
@@ -32,7 +31,7 @@ pub spec fn Ant.has_gone(self, from: Ant, trail: Trail, least: Int, most: Int) -
 // Spreads a colony round the trail, a little unevenly so that its two lanes aren't in step.
 pub fn line_up(colony: Colony, trail: Trail) -> List<Ant> {
   claim never panics
-  claim result.size == colony and are_in_rank(result) and are_on(result, trail)
+  claim result.size == colony and are_distinct(result) and are_on(result, trail)
 
   List.filled_by(colony, id => {
     tenths = 10 * id + id * id % 7
@@ -66,6 +65,21 @@ pub fn spread_out(ants: [Ant], trail: Trail, stride: Size) -> List<Ant> {
     drift = pull.clamp(-(stride / 2), stride / 2)
     Ant { ..ants[rank], position: (ants[rank].position + drift).floor_mod(trip) }
   })
+}
+
+// An ant falls in just ahead of the one that's behind it, since `spread_out` keeps their order.
+pub fn fall_in(edit column: List<Ant>, ant: Ant, trail: Trail) {
+  proved require are_distinct(column) and are_on(column, trail) and ant.is_on(trail)
+  proved require every other in column { other.id != ant.id }
+  claim never panics
+  claim column.size == (old column).size + 1 and column.has(ant)
+  claim every other in old column { column.has(other) }
+  claim are_distinct(column) and are_on(column, trail)
+
+  leads = column.map(other => (ant.position - other.position).floor_mod(trail.round_trip()))
+  nearest = leads.min() else return column.push(ant)
+  behind = leads.find_last_where(lead => lead == nearest) else panic("it's one of them")
+  column.insert(behind + 1, ant)
 }
 
 // An ant on its way home is carrying a crumb.

@@ -1,6 +1,6 @@
 // One play of a branch. A bridge is built at each gap in turn, and then the colony forages.
 import ./branch { Branch }
-import ./column { Ant, are_in_rank, are_on, ids, line_up, spread_out }
+import ./column { Ant, are_distinct, are_on, fall_in, ids, line_up, spread_out }
 import ./forecast { tally_of }
 import ./harvest { crumb_weight, day_march, food_gathered }
 import ./trail { Trail, is_shortest, is_supported, runs_along, shortest_trail }
@@ -12,8 +12,12 @@ pub type Game {
   pub readonly walkers: List<Ant>,
   // The number of ants in each finished bridge. The current gap is the first that has no entry.
   pub readonly bridges: List<Size> = [],
+  // The number that each had when it was finished, before any was sent back.
+  pub readonly finished_with: List<Size> = [],
   // The number of ants in the bridge at the current gap.
   pub readonly recruits: Size = 0,
+  // The id of the ant that joined a bridge last, unless it has been sent back.
+  last_recruit: Int? = none,
   pub readonly trail: Trail,
   // How far each walker has gone since the last bridge was finished.
   pub readonly foraged: Size = 0,
@@ -21,7 +25,7 @@ pub type Game {
   // Walking ants and bridge ants always add up to the whole colony.
   claim @walkers.size + @bridges.sum() + @recruits == @branch.colony
   // No ant is counted as two walkers.
-  claim are_in_rank(@walkers)
+  claim are_distinct(@walkers)
   // Walkers take the shortest route that the finished bridges allow.
   claim is_shortest(@trail, @branch, @bridges)
   claim runs_along(@trail, @branch) and are_on(@walkers, @trail)
@@ -30,6 +34,19 @@ pub type Game {
   // The day begins with the last release, and ends at dusk.
   claim @bridges.size <= @branch.gaps.size and @foraged <= day_march
   claim if @bridges.size < @branch.gaps.size { @foraged == 0 } else { @recruits == 0 }
+  // No bridge gives back more than one ant.
+  claim @finished_with.size == @bridges.size
+  claim every place, ants in @bridges { ants <= @finished_with[place] <= ants + 1 }
+  // Whenever an ant might be sent back, it's known, and it isn't walking already.
+  claim if @recruits > 0 or (@foraged < day_march and can_spare_one(@bridges, @finished_with)) {
+    @last_recruit is not none
+  }
+  claim every walker in @walkers { @last_recruit != walker.id }
+
+// Whether the last gap that was settled has a bridge, and that still has all its ants.
+fn can_spare_one(bridges: [Size], finished_with: [Size]) -> Bool {
+  bridges.last() is some(ants) and ants > 0 and finished_with.last() == ants
+}
 
 pub fn Game.new(branch: Branch) -> Game {
   claim never panics
@@ -47,7 +64,7 @@ pub fn Game.at_dusk(branch: Branch, bridges: [Size]) -> Game {
 
   trail = shortest_trail(branch, bridges)
   walkers = line_up(branch.colony - bridges.sum(), trail)
-  Game { branch, walkers, bridges, trail, foraged: day_march }
+  Game { branch, walkers, bridges, finished_with: bridges, trail, foraged: day_march }
 }
 
 pub fn Game.phase(self) -> Phase {
@@ -110,6 +127,7 @@ pub fn Game.march(edit self, stride: Size, is_holding: Bool) -> List<Ant> {
 
   claim @recruits == old @recruits + result.size
   claim @branch == old @branch and @bridges == old @bridges and @trail == old @trail
+  claim @finished_with == old @finished_with
 
   // The day passes as the ants walk. Food is never lost, and none comes in after dusk.
   claim if old @phase() != :building { @foraged == min(old @foraged + stride, day_march) }
@@ -124,6 +142,7 @@ pub fn Game.march(edit self, stride: Size, is_holding: Bool) -> List<Ant> {
     joining = @walkers.filter(ant => ant.reaches(@trail, gap, stride))
     @walkers = @walkers.filter(ant => not ant.reaches(@trail, gap, stride))
     @recruits += joining.size
+    if joining.last() is some(latest) { @last_recruit = latest.id }
   }
 
   @walkers = @walkers.map(ant => ant.advanced(@trail, stride))
@@ -135,7 +154,9 @@ pub fn Game.march(edit self, stride: Size, is_holding: Bool) -> List<Ant> {
 pub fn Game.release(edit self) {
   claim never panics
   claim if old @phase() == :building {
-    @bridges == old @bridges + [old @recruits] and @recruits == 0
+    @bridges == old @bridges + [old @recruits]
+      and @recruits == 0
+      and @finished_with == old @finished_with + [old @recruits]
   } else {
     identical(self, old self)
   }
@@ -144,8 +165,43 @@ pub fn Game.release(edit self) {
 
   if @phase() != :building { return }
   @bridges.push(@recruits)
+  @finished_with.push(@recruits)
   @recruits = 0
   shorter = shortest_trail(@branch, @bridges)
   @walkers = @walkers.map(ant => ant.rerouted(@branch, @trail, shorter))
   @trail = shorter
+}
+
+pub fn Game.can_send_back(self) -> Bool {
+  claim never panics
+
+  @recruits == 0 and @phase() != :finished and can_spare_one(@bridges, @finished_with)
+}
+
+// Takes the latest ant out of the bridge that was finished last, and returns it as it sets off for
+// the food from the far side of that gap. Any foraging starts afresh.
+pub fn Game.send_back(edit self) -> Ant {
+  require @can_send_back()
+  claim never panics
+
+  // That bridge is one ant smaller, no other changes, and the current gap is the same.
+  spec place = (old @bridges).size - 1
+  claim @bridges.size == place + 1 and @bridges[..place] == (old @bridges)[..place]
+  claim @bridges[place] == (old @bridges)[place] - 1 and @finished_with == old @finished_with
+  claim @branch == old @branch and @recruits == 0 and @foraged == 0 and not @can_send_back()
+
+  // The ant walks again, beside all those that were walking.
+  claim @walkers.has(result) and not ids(old @walkers).has(result.id)
+  claim every walker in old @walkers { ids(@walkers).has(walker.id) }
+
+  id = @last_recruit.take() else panic("a bridge has a last recruit")
+  last = @bridges.size - 1
+  @bridges[last] -= 1
+  @foraged = 0
+  trail = shortest_trail(@branch, @bridges)
+  @walkers = @walkers.map(ant => ant.rerouted(@branch, @trail, trail))
+  returning = Ant { id, position: trail.passage(@branch, last).leaves }
+  fall_in(edit @walkers, returning, trail)
+  @trail = trail
+  returning
 }

@@ -78,6 +78,42 @@ test "a hold that uses up the colony, at any gap, ends with no food and no stars
   expect review.gaps[place + 1..].all(gap => gap.forecasts == [0] and gap.food_lost == 0)
 }
 
+// The paces of a hold, whether an ant is then sent back, and the march before that.
+type Turn = (u8, Bool, u16)
+
+test "sending one back gives the trail and the tally of a bridge that was one ant smaller" (
+  level: Level,
+  seed: u32,
+  turns: [Turn; 5],
+) {
+  set_time_limit(120s)
+  var game = Game(level.branch(seed)), sizes = List<Size>()
+  for (held, sends_back, stride) in turns[..game.branch.gaps.size] {
+    _ = game.march(Int(held) * pace, true)
+    game.release()
+    built = game.bridges[sizes.size]
+    _ = game.march(stride, false)
+    expect game.can_send_back() == (built > 0)
+    if sends_back and built > 0 { _ = game.send_back() }
+    sizes.push(if sends_back and built > 0 { built - 1 } else { built })
+    expect game.walkers.all(ant => 0 <= ant.id < game.branch.colony)
+  }
+
+  expect game.bridges == sizes
+  _ = game.march(day_march, false)
+  sooner = Game.at_dusk(game.branch, sizes)
+  expect game.trail == sooner.trail and game.food() == sooner.food()
+}
+
+test "a colony that was all bridge gets one walker back" {
+  var game = Game(Level.first_crack.branch(0))
+  for move in [Move.hold_for_everyone, Move.release] { _ = make(edit game, move) }
+  returning = game.send_back()
+  expect game.walkers == [returning] and game.bridges == [89]
+  _ = game.march(day_march, false)
+  expect game.food() == review_of(game.branch, [89]).food > 0
+}
+
 test "nobody walks backward to close the hole that a long hold leaves" {
   var game = Game(Level.long_night.branch(0))
   while game.recruits < 120 { _ = game.march(pace, true) }
