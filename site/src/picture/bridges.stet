@@ -8,18 +8,18 @@ import ../rules/route { Prices, Stop, cheapest }
 import ../rules/trail { Trail }
 import ./motion { Motion, Recruit, eased }
 import ./pose { Pose, quirk }
-import ./spot { Spot, along, length_of, spot, spot_of, toward }
+import ./spot { Spot, along, length_of, rest_of, spot, spot_of, toward }
 
 const seconds_to_latch_on = 0.6
 
-// `ants` counts those that have latched on, and a part of each one that's doing so.
+// `ants` counts those that have latched on, and a part of each one that's doing so or leaving.
 data Chains { gap: Gap, ants: F64 }
 
 pub fn bridge_poses(branch: Branch, motion: Motion) -> List<Pose> {
   var poses = List<Pose>()
   for place, gap in branch.gaps {
     members = motion.recruits.filter(recruit => recruit.place == place)
-    chains = chains_of(gap, members, motion.now)
+    chains = chains_of(gap, place, motion)
     for rank, member in members { poses.push(chains.pose_of(member, rank, motion.now)) }
   }
 
@@ -33,7 +33,7 @@ pub fn trail_as_drawn(branch: Branch, motion: Motion) -> Trail {
     stops.push(branch.tip_stop(place))
     members = motion.recruits.filter(recruit => recruit.place == place)
     if members.count(member => progress(member, motion.now) >= 1.0) >= gap.ants_to_span() {
-      chains = chains_of(gap, members, motion.now)
+      chains = chains_of(gap, place, motion)
       stops.push(Stop { place, entry: chains.end_at(:left), exit: chains.end_at(:right) })
     }
   }
@@ -43,22 +43,54 @@ pub fn trail_as_drawn(branch: Branch, motion: Motion) -> Trail {
   Trail { stops: found.stops, length: found.cost }
 }
 
-fn chains_of(gap: Gap, members: [Recruit], now: F64) -> Chains {
-  Chains { gap, ants: members.sum(member => eased(progress(member, now))) }
+// The way that the latest recruit takes out of its bridge, from where it's drawn until it's on this
+// trail's bridge or else at the tip. If it hasn't latched on yet, it goes on to the bridge first.
+pub fn way_out(branch: Branch, motion: Motion, trail: Trail) -> List<Spot> {
+  recruit = motion.recruits.last() else panic("nobody is in a bridge")
+  rank = motion.recruits.count(member => member.place == recruit.place) - 1
+  chains = chains_of(branch.gaps[recruit.place], recruit.place, motion)
+  (wall, way_in) = (wall_of(rank), chains.way_in(recruit, rank, motion.now))
+  to_wall =
+    rest_of(way_in, length_of(way_in) * progress(recruit, motion.now)) + [chains.anchor(wall)]
+
+  stop = trail.stops.first_where(other => other.place == recruit.place)
+  if stop is some(bridge) and bridge.entry != bridge.exit {
+    return to_wall + [spot_of(if wall == :left { bridge.entry } else { bridge.exit })]
+  }
+
+  to_wall + [chains.foothold(wall), spot_of(chains.gap.tip())]
+}
+
+fn chains_of(gap: Gap, place: Int, motion: Motion) -> Chains {
+  members = motion.recruits.filter(recruit => recruit.place == place)
+  var ants = members.sum(member => eased(progress(member, motion.now)))
+  for leaver in motion.leavers().filter(leaver => leaver.recruit.place == place) {
+    gone = eased((motion.now - leaver.left_at) / seconds_to_latch_on)
+    ants += eased(progress(leaver.recruit, leaver.left_at)) * (1.0 - gone)
+  }
+
+  Chains { gap, ants }
+}
+
+fn wall_of(rank: Int) -> Wall {
+  if rank % 2 == 0 { :left } else { :right }
 }
 
 fn progress(recruit: Recruit, now: F64) -> F64 { (now - recruit.joined_at) / seconds_to_latch_on }
 
 fn Chains.pose_of(self, recruit: Recruit, rank: Int, now: F64) -> Pose {
-  wall = if rank % 2 == 0 { Wall.left } else { Wall.right }
-  latched = @latched_pose(wall, rank, now)
-  if progress(recruit, now) >= 1.0 { return latched }
+  if progress(recruit, now) >= 1.0 { return @latched_pose(wall_of(rank), rank, now) }
 
-  foothold = spot_of(@gap.wall_at(wall, first_foothold))
-  way = [recruit.from.at, recruit.turnoff, foothold, @anchor(wall), latched.at]
+  way = @way_in(recruit, rank, now)
   run = length_of(way) * progress(recruit, now)
   heading = along(way, run + 8.0) - along(way, run - 8.0)
   Pose { look: :bridging, at: along(way, run), angle: heading.y.atan2(heading.x), gait: run / 20.0 }
+}
+
+fn Chains.way_in(self, recruit: Recruit, rank: Int, now: F64) -> List<Spot> {
+  wall = wall_of(rank)
+  latched = @latched_pose(wall, rank, now)
+  [recruit.from.at, recruit.turnoff, @foothold(wall), @anchor(wall), latched.at]
 }
 
 fn Chains.latched_pose(self, wall: Wall, rank: Int, now: F64) -> Pose {
@@ -80,6 +112,8 @@ fn Chains.latched_pose(self, wall: Wall, rank: Int, now: F64) -> Pose {
     gait: quirk(rank) + 0.4 * now,
   }
 }
+
+fn Chains.foothold(self, wall: Wall) -> Spot { spot_of(@gap.wall_at(wall, first_foothold)) }
 
 fn Chains.anchor(self, wall: Wall) -> Spot { spot_of(@end_at(wall)) }
 

@@ -10,7 +10,7 @@ import ./spot { Spot, spot, spot_of }
 
 // Bridge ants carry nothing, so a recruit drops its crumb.
 pub fn draw_dropped_crumbs(pen: Pen, motion: Motion) {
-  for recruit in motion.recruits {
+  for recruit in motion.recruits + motion.leavers().map(leaver => leaver.recruit) {
     age = motion.now - recruit.joined_at
     if recruit.from.look != :laden or age > 2.0 { continue }
     fallen = spot(30.0 * (40.0 * recruit.joined_at).sin() * age, (420.0 * age - 130.0) * age)

@@ -1,4 +1,5 @@
 // When things happened. The rules change at once, and the picture takes a moment to catch up.
+import ../rules/column { Ant }
 import ../rules/game { Game }
 import ./pose { Pose }
 import ./spot { Spot, spot_of }
@@ -9,8 +10,12 @@ const seconds_to_reroute = 0.9
 // drawn then, which is somewhere else if it was still catching up with a release.
 pub data Recruit { place: Int, joined_at: F64, from: Pose, turnoff: Spot }
 
-// When a bridge was finished, and the game as it was until then.
-pub data Release { at: F64, before: Game }
+// A recruit that was sent back. It goes by `way` from where it was drawn to its place in the
+// column, which is `ant`.
+pub data Leaver { recruit: Recruit, left_at: F64, way: List<Spot>, ant: Ant }
+
+// When a bridge was finished, or let one ant go, and the game as it was until then.
+pub data Release { at: F64, before: Game, leaver: Leaver? = none }
 
 // Times are in seconds since the game began.
 pub data Motion { now: F64 = 0.0, recruits: List<Recruit> = [], releases: List<Release> = [] }
@@ -34,6 +39,8 @@ pub fn Motion.enlist(edit self, place: Int, from: Pose, turnoff: Spot) {
 }
 
 pub fn Motion.note_release(edit self, before: Game) { @releases.push(Release { at: @now, before }) }
+
+pub fn Motion.leavers(self) -> List<Leaver> { @releases.filter_map(release => release.leaver) }
 
 // The releases that the column is still catching up with, oldest first.
 pub fn Motion.recent_releases(self) -> [Release] {

@@ -23,6 +23,12 @@ pub fn along(line: [Spot], paces: F64) -> Spot {
   line[line.size - 1]
 }
 
+// What's left of a line after this many paces.
+pub fn rest_of(line: [Spot], paces: F64) -> List<Spot> {
+  passed = line.size.partition_point(corner => length_of(line[..corner + 1]) <= paces)
+  [along(line, paces)] + line[passed..]
+}
+
 pub fn length_of(line: [Spot]) -> F64 {
   var length = 0.0
   for next in 1..line.size { length += (line[next] - line[next - 1]).length() }

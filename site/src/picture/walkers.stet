@@ -4,7 +4,8 @@ import ../rules/column { Ant }
 import ../rules/game { Game }
 import ../rules/point { pace }
 import ../rules/trail { Trail }
-import ./motion { Motion, Release }
+import ./bridges { way_out }
+import ./motion { Leaver, Motion, Release }
 import ./pose { Pose, quirk }
 import ./spot { Spot, along, length_of, spot, spot_of }
 
@@ -21,6 +22,14 @@ pub fn send_to_bridge(game: Game, edit motion: Motion, joined: [Ant]) {
   for i, pose in as_drawn(game, motion, joined) {
     motion.enlist(game.bridges.size, pose, drawn_at(game.branch, game.trail, joined[i]))
   }
+}
+
+// The ant that has just been sent back sets off for the column from where it's drawn.
+pub fn send_to_column(before: Game, game: Game, edit motion: Motion, ant: Ant) {
+  way = way_out(game.branch, motion, game.trail) + [drawn_at(game.branch, game.trail, ant)]
+  recruit = motion.recruits.pop() else panic("nobody is in a bridge")
+  leaver = Leaver { recruit, left_at: motion.now, way, ant }
+  motion.releases.push(Release { at: motion.now, before, leaver })
 }
 
 // A release puts the column on its new trail at once, and the picture takes a moment to catch up.
@@ -47,6 +56,10 @@ fn shifts(releases: [Release], game: Game, ant: Ant, now: F64) -> List<Shift> {
   release = releases.last() else return []
   (before, earlier) = (release.before, releases[..releases.size - 1])
   (branch, former, trail) = (game.branch, before.trail, game.trail)
+  if release.leaver is some(leaver) and leaver.ant.id == ant.id {
+    return [shift_of(release, leaver.way, trail, leaver.ant, ant, now)]
+  }
+
   if former == trail { return shifts(earlier, game, ant, now) }
 
   was = before.walkers.first_where(other => other.id == ant.id) else panic("it wasn't walking then")
@@ -55,9 +68,12 @@ fn shifts(releases: [Release], game: Game, ant: Ant, now: F64) -> List<Shift> {
     + way_off_bridge(before, trail, was)
     + [drawn_at(branch, trail, landed)]
 
+  shifts(earlier, before, was, now) + [shift_of(release, way, trail, landed, ant, now)]
+}
+
+fn shift_of(release: Release, way: [Spot], trail: Trail, landed: Ant, ant: Ant, now: F64) -> Shift {
   marched = F64((ant.position - landed.position).floor_mod(trail.round_trip())) / F64(pace)
-  shifts(earlier, before, was, now)
-    + [Shift { way, progress: release.progress(now), trail, landed, marched }]
+  Shift { way, progress: release.progress(now), trail, landed, marched }
 }
 
 // Where an ant is, if it hasn't caught up. Its shifts join into one path, and a new release only

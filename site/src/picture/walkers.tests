@@ -1,4 +1,4 @@
-import ../rules/gap { Gap, at_mouth }
+import ../rules/gap { Gap, at_mouth, first_foothold }
 import ../rules/levels { Level }
 import ../rules/samples { notched }
 import ./bridges { bridge_poses }
@@ -324,4 +324,104 @@ test "an ant that joins during a slide sets off from where it's drawn, by the wo
       }
     }
   }
+}
+
+// Holds until the bridge has at least this many ants, and has each set off for it.
+fn enlist(edit game: Game, edit motion: Motion, ants: Int) {
+  while game.recruits < ants {
+    joined = game.march(pace, true)
+    send_to_bridge(game, edit motion, joined)
+  }
+}
+
+// Returns the ant that was sent back. Neither it nor any other is drawn in a new place.
+fn send_back_in_place(edit game: Game, edit motion: Motion) -> Ant {
+  before = copy game
+  (column, bridges) = (walker_poses(game, motion), bridge_poses(game.branch, motion))
+  ant = game.send_back()
+  send_to_column(before, game, edit motion, ant)
+
+  var walking = walker_poses(game, motion)
+  leaving = walking.remove(game.walkers.find(ant) else panic("it isn't walking"))
+  expect longest_step(column, walking) < 0.1
+  expect longest_step(bridges, bridge_poses(game.branch, motion) + [leaving]) < 0.1
+  ant
+}
+
+// Whether a spot is on the wood, or on a bridge. The last bridge may be anywhere between where it
+// was finished and where it is now.
+fn has_footing_in_retreat(game: Game, at: Spot) -> Bool {
+  place = game.bridges.size - 1
+  gap = game.branch.gaps[place]
+  if not is_in_midair(at, gap, none) { return has_footing(game, at) }
+  (from, to) = (line_of(gap, game.finished_with[place]), line_of(gap, game.bridges[place]))
+  min(from, to) - leg_reach <= at.y <= max(from, to) + leg_reach
+}
+
+// The y of a bridge, which hangs from the first foothold if it's too short.
+fn line_of(gap: Gap, ants: Size) -> F64 {
+  spot_of(gap.wall_at(:left, gap.span(ants)?.creep else first_foothold)).y
+}
+
+test "when one is sent back, however soon, no ant jumps and the column keeps its footing" (
+  level: Level,
+  seed: u32,
+  turns: [(u8, u8); 2],
+) {
+  set_time_limit(120s)
+  var game = Game(level.branch(seed)), motion = Motion {}
+  for (size, frames) in turns[..min(game.branch.gaps.size, 2)] {
+    enlist(edit game, edit motion, 1 + size % 48)
+    release_in_place(edit game, edit motion)
+    film(edit game, edit motion, frames % 20)
+    ant = send_back_in_place(edit game, edit motion)
+    var before = walker_poses(game, motion)
+    for _ in 0..19 {
+      _ = game.march(3 * pace, false)
+      motion.now += 0.05
+      poses = walker_poses(game, motion)
+      expect longest_step(before, poses) < 5.0 + 75.0 * 2.0
+      for i, pose in poses {
+        expect game.walkers[i].id == ant.id or has_footing_in_retreat(game, pose.at)
+      }
+
+      before = poses
+    }
+
+    expect before.map(pose => pose.at)
+      == poses_on(game.branch, game.trail, game.walkers).map(pose => pose.at)
+    expect before.all(pose => has_footing(game, pose.at))
+  }
+}
+
+test "the ant that's sent back walks out of its bridge, and the bridge closes up behind it" {
+  ants = each(1, 4, 5, 6, 19, 20, 60)
+  var game = Game(Level.first_crack.branch(0)), motion = Motion {}
+  while game.recruits < ants {
+    joined = game.march(pace / 20, true)
+    send_to_bridge(game, edit motion, joined)
+  }
+
+  release_in_place(edit game, edit motion)
+  film(edit game, edit motion, 20)
+  ant = send_back_in_place(edit game, edit motion)
+  rank = game.walkers.find(ant) else panic("it isn't walking")
+  var before = bridge_poses(game.branch, motion) + [walker_poses(game, motion)[rank]]
+  for _ in 0..60 {
+    _ = game.march(pace, false)
+    motion.now += 1.0 / 60.0
+    poses = bridge_poses(game.branch, motion) + [walker_poses(game, motion)[rank]]
+    expect poses.size == ants and longest_step(before, poses) < 15.0
+
+    // It hung at the very end of the bridge, so it can climb up by the wall.
+    at = poses[ants - 1].at
+    over = in_gap(game.branch.gaps[0], at)
+    expect has_footing_in_retreat(game, at) or min(over.from_left, over.from_right) < leg_reach
+    before = poses
+  }
+
+  // It ends as a bridge that had been built with one ant fewer.
+  sooner = Motion { ..Motion.settled(game), now: motion.now }
+  expect bridge_poses(game.branch, motion) == bridge_poses(game.branch, sooner)
+  expect has_footing(game, before[ants - 1].at) and before[ants - 1].at.x > 300.0
 }
