@@ -37,7 +37,9 @@ fn film_game(pen: Pen, textures: Textures) {
 }
 
 fn wanted_framing(screen: Spot) -> Camera {
-  framing(play.game, play.motion.now, play.is_holding and not prefers_stillness(), screen)
+  leaving = play.motion.spotlight().map(((leaver, _)) => leaver.recruit.place)
+  is_holding = play.is_holding and not prefers_stillness()
+  framing(play.game, play.motion.now, is_holding, screen, leaving: leaving)
 }
 
 // How many pixels down the canvas the advice reaches.

@@ -12,8 +12,18 @@ pub data Camera { center: Spot, zoom: F64 }
 // A game opens on the whole branch for this many seconds.
 const opening_shot = 1.6
 
+// Looking back, the camera shows at least this many paces before the last bridge's gap.
+const look_back_margin = 180.0
+
 // Where the camera would like to be. It leans in during a hold, until the bridge nears the mouth.
-pub fn framing(game: Game, seconds: F64, is_holding: Bool, screen: Spot) -> Camera {
+// Otherwise it looks back far enough to show an ant that's leaving the bridge at gap `leaving`.
+pub fn framing(
+  game: Game,
+  seconds: F64,
+  is_holding: Bool,
+  screen: Spot,
+  leaving: Int? = none,
+) -> Camera {
   whole = overview(game.branch, screen)
   place = game.current_place() else return whole
   if seconds < opening_shot and not is_holding { return whole }
@@ -26,7 +36,12 @@ pub fn framing(game: Game, seconds: F64, is_holding: Bool, screen: Spot) -> Came
 
   // There's no point in panning past the nest or the food.
   leeway = max(whole.center.x + end_margin - screen.x / zoom / 2.0, 0.0)
-  x = F64(gap.x).clamp(whole.center.x - leeway, whole.center.x + leeway)
+  var focus = F64(gap.x)
+  if leaving is some(behind) and not is_holding {
+    focus = min(focus, F64(game.branch.gaps[behind].x) - look_back_margin + screen.x / zoom / 2.0)
+  }
+
+  x = focus.clamp(whole.center.x - leeway, whole.center.x + leeway)
   y = if is_close { spot_of(gap.wall_at(:left, at_mouth * 2 / 5)).y } else { 0.0 }
   Camera { center: spot(x, y + whole.center.y), zoom }
 }

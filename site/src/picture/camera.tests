@@ -31,3 +31,16 @@ test "a bridge stays in view all the way to the mouth" {
     expect shows(framing(game, 9.0, true, screen), spot_of(span.left), screen)
   }
 }
+
+test "a bridge that an ant is leaving is in view, with the current gap" (level: Level, seed: u32) {
+  screen = each(spot(1280.0, 560.0), spot(390.0, 400.0), spot(360.0, 560.0), spot(436.0, 236.0))
+  var game = Game(level.branch(seed))
+  for place, gap in copy game.branch.gaps {
+    game.release()
+    camera = framing(game, 9.0, false, screen, leaving: place)
+    expect shows(camera, spot_of(gap.wall_at(:left, at_mouth * 3 / 4)), screen)
+    if game.current_place() is some(next) {
+      expect shows(camera, spot_of(game.branch.gaps[next].tip()), screen)
+    }
+  }
+}

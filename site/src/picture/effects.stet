@@ -1,12 +1,14 @@
-// What shows when an ant joins a bridge.
+// What shows when an ant joins a bridge, or leaves one.
 import browser
 import ../rules/game { Game }
 import ../rules/gap { Gap, first_foothold }
 import ../rules/payoff { Mood, Payoff }
-import ./brush { Pen, fill, fill_oval }
+import ./brush { Pen, fill, fill_glow, fill_oval }
 import ./camera { Area }
-import ./motion { Motion }
+import ./motion { Motion, eased }
+import ./pose { Pose }
 import ./spot { Spot, spot, spot_of }
+import ./sprites { draw_ants }
 
 // Bridge ants carry nothing, so a recruit drops its crumb.
 pub fn draw_dropped_crumbs(pen: Pen, motion: Motion) {
@@ -16,6 +18,25 @@ pub fn draw_dropped_crumbs(pen: Pen, motion: Motion) {
     fallen = spot(30.0 * (40.0 * recruit.joined_at).sin() * age, (420.0 * age - 130.0) * age)
     fill_oval(pen, recruit.from.at + fallen, 3.6, 3.2, "#ff5c83")
   }
+}
+
+// An ant that was sent back glows, and keeps its amber for a moment, so that the eye can follow it.
+// `poses` has one for each walker.
+pub fn draw_leaver(
+  pen: Pen,
+  sprites: HTMLCanvasElement,
+  game: Game,
+  motion: Motion,
+  poses: [Pose],
+) {
+  (leaver, left) = motion.spotlight() else return
+  rank = game.walkers.find_where(ant => ant.id == leaver.ant.id) else return
+
+  pen.save()
+  pen.global_alpha = eased(3.0 * left)
+  fill_glow(pen, poses[rank].at, 48.0, "255 255 255", 0.95)
+  draw_ants(pen, sprites, [Pose { ..poses[rank], look: :bridging }])
+  pen.restore()
 }
 
 table color_of(mood: Mood) -> Str {

@@ -6,6 +6,9 @@ import ./spot { Spot, spot_of }
 
 const seconds_to_reroute = 0.9
 
+// For this long, the picture points out an ant that was sent back.
+const seconds_in_spotlight = 2.0
+
 // An ant that left the trail at `turnoff`, for the bridge at gap `place`. `from` is how it was
 // drawn then, which is somewhere else if it was still catching up with a release.
 pub data Recruit { place: Int, joined_at: F64, from: Pose, turnoff: Spot }
@@ -41,6 +44,14 @@ pub fn Motion.enlist(edit self, place: Int, from: Pose, turnoff: Spot) {
 pub fn Motion.note_release(edit self, before: Game) { @releases.push(Release { at: @now, before }) }
 
 pub fn Motion.leavers(self) -> List<Leaver> { @releases.filter_map(release => release.leaver) }
+
+// The ant that was sent back just now, and how much of its time in the spotlight is left, from 1 to
+// 0.
+pub fn Motion.spotlight(self) -> (Leaver, F64)? {
+  leaver = try @leavers().last()
+  left = 1.0 - (@now - leaver.left_at) / seconds_in_spotlight
+  if left > 0.0 { (leaver, left) } else { none }
+}
 
 // The releases that the column is still catching up with, oldest first.
 pub fn Motion.recent_releases(self) -> [Release] {

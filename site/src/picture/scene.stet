@@ -9,7 +9,7 @@ import ./bark { bark_pattern }
 import ./bridges { bridge_poses }
 import ./brush { Pen }
 import ./camera { Camera }
-import ./effects { draw_dropped_crumbs, draw_payoff }
+import ./effects { draw_dropped_crumbs, draw_leaver, draw_payoff }
 import ./forest { draw_forest, paint_forest }
 import ./guides { draw_guides }
 import ./landmarks { draw_nest_shadow }
@@ -72,7 +72,9 @@ pub fn Scene.draw(
 
 fn Scene.draw_colony(self, pen: Pen, game: Game, motion: Motion) {
   draw_guides(pen, game, motion)
-  draw_ants(pen, @textures.sprites, bridge_poses(game.branch, motion) + walker_poses(game, motion))
+  walkers = walker_poses(game, motion)
+  draw_ants(pen, @textures.sprites, bridge_poses(game.branch, motion) + walkers)
+  draw_leaver(pen, @textures.sprites, game, motion, walkers)
   draw_nest_shadow(pen, spot_of(game.branch.nest))
   draw_dropped_crumbs(pen, motion)
 }
