@@ -1,6 +1,6 @@
 // The one migration that the browser keeps. It has its own slot, so that a bad one costs no stars.
 import storage
-import ./rules/log { MigrationLog, later_of, log_of }
+import ./rules/log { MigrationLog, after_correction, later_of, log_of }
 import ./rules/migration { Migration, Number, last_number }
 
 const nothing: MigrationLog? = none
@@ -19,6 +19,15 @@ pub fn latest(own: Migration) -> Migration { later_of(own, saved()) }
 pub fn record(own: Migration) -> Migration {
   @slot.change(it => {
     kept = later_of(own, it?.replay())
+    it = log_of(kept)
+    kept
+  })
+}
+
+// Saves a correction to that day, unless another window has gone on from it. Returns what's saved.
+pub fn correct(counted: Migration, corrected: Migration) -> Migration {
+  @slot.change(it => {
+    kept = after_correction(counted, corrected, it?.replay())
     it = log_of(kept)
     kept
   })

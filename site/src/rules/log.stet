@@ -59,3 +59,16 @@ pub fn later_of(own: Migration, saved: Migration?) -> Migration {
   other = saved else return own
   if other.number == own.number and not own.continues(other) { other } else { own }
 }
+
+// The same, once a window has corrected the last day of `counted`, which it had saved.
+pub fn after_correction(counted: Migration, corrected: Migration, saved: Migration?) -> Migration {
+  claim result.number == corrected.number and (result == corrected or saved == result)
+
+  // The correction stands, unless that would lose a day that another window has saved.
+  claim if saved == counted { result == corrected } else { result == later_of(corrected, saved) }
+  claim if saved is some(other) and other.number == corrected.number and other != counted {
+    result.continues(other)
+  }
+
+  if saved == counted { corrected } else { later_of(corrected, saved) }
+}

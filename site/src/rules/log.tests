@@ -1,4 +1,4 @@
-import ./samples { drawn, greedy, idle, played }
+import ./samples { drawn, greedy, idle, perfect, played }
 
 test "any migration comes back from its saved text" (number: Number, sizes: [u8; 25], done: u8) {
   migration = drawn(number, sizes, done % 6)
@@ -23,4 +23,18 @@ test "the saved migration stands only if it has days of the same one that a wind
   expect later_of(own, ahead) == ahead and later_of(own, other_way) == other_way
   expect later_of(ahead, own) == ahead and later_of(own, Migration(7)) == own
   expect later_of(Migration(3), own) == Migration(3) and later_of(own, none) == own
+}
+
+test "a corrected day replaces the saved one, unless another window has gone on or differs" {
+  counted = played(7, [perfect[0], [10, 12, 14]])
+  corrected = counted.with_last_day(perfect[1]) else panic("it's a plan")
+  expect corrected == played(7, perfect[..2])
+  for saved in [counted, corrected, played(7, perfect[..1]), Migration(3)] {
+    expect after_correction(counted, corrected, saved) == corrected
+  }
+
+  expect after_correction(counted, corrected, none) == corrected
+  for saved in [played(7, [perfect[0], [10, 12, 14], idle[2]]), played(7, [perfect[0], idle[1]])] {
+    expect after_correction(counted, corrected, saved) == saved
+  }
 }

@@ -144,6 +144,24 @@ pub fn Migration.with_day(self, bridges: [Size]) -> Migration? {
   later
 }
 
+// The migration with these bridges on its latest day, unless the colony couldn't have built them.
+pub fn Migration.with_last_day(self, bridges: [Size]) -> Migration? {
+  require not @days.is_empty()
+  claim never panics
+  claim (result is not none) == is_plan(@last_branch(), [], bridges)
+
+  // No day is lost or added, and no earlier one changes.
+  spec last = @days.size - 1
+  claim if result is some(corrected) {
+    corrected.number == @number
+      and corrected.days.size == @days.size
+      and corrected.days[..last] == @days[..last]
+      and corrected.days[last].bridges == bridges
+  }
+
+  @first_days(@days.size - 1).with_day(bridges)
+}
+
 // The branch of the latest day that has counted.
 pub fn Migration.last_branch(self) -> Branch {
   require not @days.is_empty()
