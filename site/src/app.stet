@@ -12,6 +12,7 @@ import ./help { Help }
 import ./itinerary { Itinerary }
 import ./play
 import ./results { Results }
+import ./send_back { SendBack }
 import ./space_bar
 import ./stage { Stage }
 import ./tally { Tally }
@@ -29,7 +30,7 @@ view Page() {
     <TopBar/>
     <tabs.Panel id="branches" class="game">
       <div class="scene">
-        <div class="stage"><Stage/><Coach/></div>
+        <div class="stage"><Stage/><Coach/><SendBack/></div>
         <Itinerary/>
       </div>
       if play.review is some(review) {

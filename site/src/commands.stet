@@ -3,10 +3,11 @@ import widgets/shortcuts
 import ./play
 import ./sound
 
-pub type Command = skip_gap | start_over | toggle_sound | show_help
+pub type Command = skip_gap | send_back | start_over | toggle_sound | show_help
 
 pub const all: List<shortcuts.Command<Command>> = [
   shortcuts.Command { id: Command.skip_gap, label: "Skip this gap", keys: "s" },
+  shortcuts.Command { id: Command.send_back, label: "Send one back", keys: "b" },
   shortcuts.Command { id: Command.start_over, label: "Start over", keys: "r" },
   shortcuts.Command { id: Command.toggle_sound, label: "Mute", keys: "m" },
   shortcuts.Command { id: Command.show_help, label: "How to play", keys: "?" },
@@ -18,6 +19,7 @@ var listener = shortcuts.Listener()
 pub fn run(command: Command) {
   match command {
     :skip_gap => play.move_on()
+    :send_back => play.send_back()
     :start_over => play.start_over()
     :toggle_sound => sound.toggle()
     :show_help => {

@@ -2,7 +2,7 @@
 import ./logbook
 import ./lookahead
 import ./picture/motion { Motion }
-import ./picture/walkers { send_to_bridge }
+import ./picture/walkers { send_to_bridge, send_to_column }
 import ./progress
 import ./rules/forecast { best_food_with }
 import ./rules/game { Game }
@@ -54,6 +54,7 @@ var former_stars: Stars = 0
 
 pub live phase = @game.phase()
 pub live is_holding = @hold is not none
+pub live can_send_back = @game.can_send_back() and not @is_holding
 
 pub live day: Int? =
   @migration.map(shown => shown.days.size + if @phase == :building { 1 } else { 0 })
@@ -175,16 +176,35 @@ pub fn move_on() {
   if @phase == :building { @forecasts = [forecast(@game, 0)] } else { settle() }
 }
 
+pub fn send_back() {
+  if not @can_send_back { return }
+  before = copy @game
+  ant = @game.send_back()
+  send_to_column(before, @game, edit @motion, ant)
+  sound.release(@game.trail.uses_bridge(@game.bridges.size - 1))
+  if @phase == :building { @forecasts = [forecast(@game, 0)] } else { settle_again() }
+}
+
 // The outcome is known as soon as the last gap is finished or skipped.
 fn settle() {
   @former_stars = progress.stars_on(@level)
-  if @migration is some(dawn) { return count_day(dawn) }
-  progress.record(@level, score_of(@game.branch, @game.bridges).stars())
+  dawn = @migration else return record_stars()
+  dusk = dawn.with_day(@game.bridges) else panic("the game isn't the migration's next day")
+  count_day(dusk, logbook.record(dusk))
 }
 
-fn count_day(dawn: Migration) {
-  dusk = dawn.with_day(@game.bridges) else panic("the game isn't the migration's next day")
-  kept = logbook.record(dusk)
+// The last gap's bridge has given an ant back, so the outcome that was saved is out of date.
+fn settle_again() {
+  _ = @forecasts.pop()
+  counted = @migration else return record_stars()
+  dusk = counted.with_last_day(@game.bridges) else panic("the game isn't the migration's last day")
+  count_day(dusk, logbook.correct(counted, dusk))
+}
+
+fn record_stars() { progress.record(@level, score_of(@game.branch, @game.bridges).stars()) }
+
+// `kept` is what the logbook has, now that it has been told of `dusk`.
+fn count_day(dusk: Migration, kept: Migration) {
   if kept != dusk {
     migrate(kept)
     @detour = :overtaken
