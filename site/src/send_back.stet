@@ -6,15 +6,19 @@ import ./space_bar { CommandButton }
 
 pub view SendBack() {
   if play.can_send_back {
-    <div class="send-back">
-      // Pressing it takes it away, so it hands the focus on.
-      <CommandButton
-        command={:send_back}
-        on.click={if play.phase == :building { Window.focus("hold") }}
-      >
-        <Icon name={icons.undo_2}/>
-        "Send one back"
-      </CommandButton>
-    </div>
+    <CommandButton
+      command={:send_back}
+      class="send-back"
+      on.click={if event.click_count == 0 { hand_on_focus() }}
+    >
+      <Icon name={icons.undo_2}/>
+      "Send one back"
+    </CommandButton>
   }
+}
+
+// Pressing the button takes it away, so Enter would otherwise have nothing to press. A touch
+// mustn't do this, since it would scroll a short phone's page.
+fn hand_on_focus() {
+  if play.phase == :building { Window.focus("hold") }
 }

@@ -1,7 +1,7 @@
 import test_tabs { BrowserTab, css, role, wait }
 import ./player {
   advice, branch_tab, bridge_ants, build, census, hold_button, itinerary, open_link,
-  open_small_game, skip_day, wait_for_bridge_ants, wait_for_dusk,
+  open_small_game, skip_day, wait_for_dusk,
 }
 
 with test_tabs
@@ -141,4 +141,29 @@ test "in a migration, it saves the day's cost" {
   skip_day(tab)
   wait_for_dusk(tab)
   expect tab.texts(css(".dusk dd")).join(" | ") == report
+}
+
+test "on a phone it's within reach, and the hold button stays put as it comes and goes" {
+  set_time_limit(120s)
+  (width, height) = each((320, 570), (360, 660), (740, 360))
+  tab = open_link(each("/#migration=7", "/"))
+  tab.resize(width, height)
+  if itinerary(tab).is_empty() { tab.click(branch_tab("Moonrise")) }
+
+  // Space scrolls the hold button into view, if the page is taller than the phone.
+  tab.press("space")
+  wait(300ms)
+  at_first = tab.bounding_box(hold_button)
+  build(tab, 2)
+
+  // The hold button takes a moment to spring back.
+  wait(300ms)
+  expect tab.bounding_box(hold_button) == at_first
+  (box, picture) = (tab.bounding_box(button), tab.bounding_box(css("canvas")))
+  expect box.height >= 40.0 and box.x > 0.0 and box.x + box.width < picture.width
+  expect picture.y < box.y and box.y + box.height < picture.y + picture.height
+
+  tab.tap(role(:button, button))
+  expect bridge_ants(tab) == 1 and not tab.is_visible(button)
+  expect tab.bounding_box(hold_button) == at_first
 }

@@ -1,5 +1,5 @@
 import test_tabs { BrowserTab, css, role, wait }
-import ./player { branch_tab, bridge_ants, open_small_game }
+import ./player { branch_tab, bridge_ants, build, open_small_game }
 
 with test_tabs
 
@@ -114,4 +114,33 @@ test "letting go of Space ends its hold, and presses nothing, after Tab has move
   tab.key_repeat("space")
   tab.key_up("space")
   expect not is_muted(tab) and tab.is_visible(css(".tally"))
+}
+
+test "Space presses Send one back if Tab reached it, at the next gap and while foraging" {
+  set_time_limit(120s)
+  tab = open_small_game()
+  tab.click(branch_tab("Switchback"))
+  build(tab, 2)
+  tab_to(tab, "Send one back", key: "shift+tab")
+  tab.press("space")
+  expect bridge_ants(tab) == 1 and tab.is_focused("Hold to build")
+
+  build(tab, 2)
+  press_by_tab(tab, "Send one back")
+  expect bridge_ants(tab) == 2 and tab.is_visible(css(".tally"))
+}
+
+test "Space builds after a click on Send one back, even one that slid off it" {
+  set_time_limit(120s)
+  tab = open_small_game()
+  tab.click(branch_tab("Switchback"))
+  build(tab, 2)
+  tab.hover("Send one back")
+  tab.pointer_down()
+  slides_off = each(true, false)
+  if slides_off { tab.point_at("Send one back", 20.0, -60.0) }
+  tab.pointer_up()
+  expect tab.is_visible("Send one back") == slides_off
+  build(tab, 2)
+  expect bridge_ants(tab) == if slides_off { 4 } else { 3 }
 }

@@ -148,3 +148,22 @@ test "the advice doesn't cover the label at a gap that opens upward" {
   expect not 6.any_below(i => has_red_letters(tab, 125.0, covered - 5.0 * F64(i)))
   expect 4.any_below(i => has_red_letters(tab, 125.0, covered + 5.0 * F64(i + 1)))
 }
+
+// Looks along the way from the bridge's right end to the fig, where only the glow is nearly white.
+fn has_glow_past_the_bridge(tab: BrowserTab) -> Bool {
+  10.any_below(i => color_on_branch(tab, 600.0, 400.0 + 5.0 * F64(i), 60.0 + 2.0 * F64(i)).b > 170)
+}
+
+test "an ant that's sent back glows as it walks away from the bridge" {
+  set_time_limit(120s)
+  tab = open_game()
+  tab.set_reduced_motion(true)
+  build(tab, 20)
+  wait(1s)
+  expect not has_glow_past_the_bridge(tab)
+  tab.press("b")
+  wait(600ms)
+  expect has_glow_past_the_bridge(tab)
+  wait(2s)
+  expect not has_glow_past_the_bridge(tab)
+}
