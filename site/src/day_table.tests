@@ -105,3 +105,20 @@ test "the results fit across a phone, either way up, and can be left and come ba
   expect itinerary(tab) == ["Day 5 of 5", "Migration 7"]
   for part in ["html", ".dusk", ".day-table"] { expect not tab.overflows_horizontally(css(part)) }
 }
+
+test "sending one back from the very last bridge gives the final results of the smaller one" {
+  set_time_limit(180s)
+  tab = resume(perfect[..4])
+
+  // Without this pause, the ninth and tenth ants arrive in the same frame.
+  wait(900ms)
+  for ants in [9, 9, 8, 6, 13] { build(tab, ants) }
+  tab.press("b")
+  expect stars(tab) == 0
+  wait_for_dusk(tab)
+  expect verdict(tab)[..2] == ["Perfect!", "14,582 mg"] and stars(tab) == 3
+
+  tab.reload()
+  tab.press("b")
+  expect verdict(tab)[..2] == ["Perfect!", "14,582 mg"] and not tab.is_visible("Send one back")
+}

@@ -1,5 +1,7 @@
 import test_tabs { BrowserTab, css, wait }
-import ./player { advice, branch_tab, bridge_ants, build, census, itinerary, open_link, skip_day }
+import ./player {
+  advice, branch_tab, bridge_ants, build, census, itinerary, open_link, skip_day, wait_for_dusk,
+}
 
 with test_tabs
 
@@ -147,4 +149,66 @@ test "if the browser can't save, the migration still goes on" {
   skip_day(tab)
   come_back(tab, :other_tab)
   expect whereabouts(tab) == third_dawn
+}
+
+// Ends day 1 with a bridge of three ants at its last gap, which can then give one back.
+fn open_at_foraging() -> BrowserTab {
+  tab = open_link("/#migration=7")
+
+  // Without this pause, the third and fourth ants arrive in the same frame.
+  wait(300ms)
+  for ants in [0, 0, 0, 3] { build(tab, ants) }
+  expect tab.stored(:local, "migration") == `{"number":7,"days":[[0,0,0,3]]}`
+  tab
+}
+
+// 238 walkers gather 2,184 mg on the detour. None stays behind, and 21 hatch.
+const corrected_dawn: List<Text> = [
+  "Day 2 of 5",
+  "Migration 7",
+  "2,184 mg from earlier days",
+  "261 walking",
+  "Gap 1 of 3",
+]
+
+test "sending one back after the last gap corrects the saved day at once, and counts it once" {
+  set_time_limit(120s)
+  tab = open_at_foraging()
+  tab.press("b")
+  expect tab.stored(:local, "migration") == `{"number":7,"days":[[0,0,0,2]]}`
+  expect itinerary(tab)
+    == ["Day 1 of 5", "Migration 7", "0 mg from earlier days", "0 would stay behind"]
+  come_back(tab, Return.all[each(0..Return.all.size)])
+  tab.press("b")
+  expect whereabouts(tab) == corrected_dawn
+}
+
+test "dusk reports the corrected day, even if the browser couldn't save it" {
+  set_time_limit(120s)
+  tab = open_at_foraging()
+  tab.set_storage_full(each(false, true))
+  tab.press("b")
+  wait_for_dusk(tab)
+  expect tab.texts(css(".dusk dd"))[0] == "2,184 mg"
+  tab.click("Next day")
+  expect whereabouts(tab) == corrected_dawn
+}
+
+test "sending one back never undoes a later day that another window has saved" {
+  set_time_limit(120s)
+  first = open_at_foraging()
+  second = open_link("/#migration=7")
+  skip_day(second)
+  first.press("b")
+  expect first.stored(:local, "migration") == `{"number":7,"days":[[0,0,0,3],[0,0,0]]}`
+  expect itinerary(first)[0] == "Day 3 of 5" and advice(first).contains("another window")
+}
+
+test "a window that went on from a day before it was corrected takes up the correction" {
+  set_time_limit(120s)
+  first = open_at_foraging()
+  second = open_link("/#migration=7")
+  first.press("b")
+  for _ in 0..3 { second.press("s") }
+  expect whereabouts(second) == corrected_dawn and advice(second).contains("another window")
 }

@@ -92,3 +92,16 @@ test "new stars show at dusk or on leaving the game, and a worse game never hide
   tab.press("r")
   expect stars_on_tab(tab, 1) == 3
 }
+
+// On First Crack, 17 to 21 ants earn three stars, and 16 or 22 earn two.
+test "sending one back saves any new star at once, shows none early, and takes none away" {
+  set_time_limit(120s)
+  (ants, earned) = each((22, 3), (17, 2))
+  tab = open_small_game()
+  build(tab, ants)
+  tab.press("b")
+  expect stars_on_tab(tab, 1) == 0
+  expect tab.stored(:local, "progress") == `{"stars":{"first_crack":3}}`
+  wait_for_dusk(tab)
+  expect tab.count(css(".score .earned")) == earned and stars_on_tab(tab, 1) == 3
+}
