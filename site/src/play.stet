@@ -201,7 +201,9 @@ fn settle_again() {
   count_day(dusk, logbook.correct(counted, dusk))
 }
 
-fn record_stars() { progress.record(@level, score_of(@game.branch, @game.bridges).stars()) }
+fn record_stars() {
+  progress.record(@level, score_of(@game.branch, @game.bridges).stars())
+}
 
 // `kept` is what the logbook has, now that it has been told of `dusk`.
 fn count_day(dusk: Migration, kept: Migration) {

@@ -175,6 +175,14 @@ pub fn Game.release(edit self) {
 pub fn Game.can_send_back(self) -> Bool {
   claim never panics
 
+  // It's offered until an ant joins the next bridge, a gap is skipped, it's used, or dusk comes.
+  spec place = @bridges.size - 1
+  claim result
+    == (place >= 0
+      and 0 < @finished_with[place] == @bridges[place]
+      and @recruits == 0
+      and @foraged < day_march)
+
   @recruits == 0 and @phase() != :finished and can_spare_one(@bridges, @finished_with)
 }
 
@@ -204,4 +212,30 @@ pub fn Game.send_back(edit self) -> Ant {
   fall_in(edit @walkers, returning, trail)
   @trail = trail
   returning
+}
+
+// Sending one back, after any wait, leaves a game as if the player had let go one ant sooner. It
+// has the same bridges, as many walkers and as long a trail, and gathers the same food all day.
+pub proof fn same_as_letting_go_sooner(late: Game, sooner: Game, wait: Size, stride: Size) {
+  require late.phase() == :building and late.recruits == sooner.recruits + 1
+  require late.branch == sooner.branch and late.bridges == sooner.bridges and wait < day_march
+
+  spec corrected = let_go_and_send_back(late, wait, stride)
+  spec exact = let_go(sooner, stride)
+  claim corrected.bridges == exact.bridges and corrected.walkers.size == exact.walkers.size
+  claim corrected.trail.length == exact.trail.length and corrected.food() == exact.food()
+}
+
+fn let_go(take game: Game, stride: Size) -> Game {
+  game.release()
+  _ = game.march(stride, false)
+  game
+}
+
+fn let_go_and_send_back(take game: Game, wait: Size, stride: Size) -> Game {
+  game.release()
+  _ = game.march(wait, false)
+  if game.can_send_back() { _ = game.send_back() }
+  _ = game.march(stride, false)
+  game
 }
