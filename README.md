@@ -4,6 +4,7 @@ A one-button game in a web page. A column of ants detours round the gaps in a br
 
 - **Hold** the button or Space, and each ant that reaches the glowing gap joins its bridge. If holding is awkward, Enter on the button starts and stops.
 - **Let go** when another recruit would stop paying off. That finishes the bridge and moves on to the next gap. A quick tap does nothing.
+- **Send one back**, or B, takes one ant out of the bridge that you've just finished, if you got one too many.
 - After the last gap the colony forages for a day. You get the tally, up to three stars, and a chart for each gap that shows where you should have stopped.
 
 There are six branches, two of them at night with no forecast, and a wild one that's new each time you choose it. S skips a gap, R starts over, M mutes and ? opens the help. The browser keeps your stars.
@@ -43,7 +44,9 @@ Sending one back:
 - It takes the latest ant out of the bridge that was finished last, and that ant rejoins the column at its gap. The figures, the forecast, the advice, the tally and the results are then as if you'd let go one ant sooner, so a bridge of one becomes a skipped gap. You stay at the gap that you'd reached.
 - It's offered from when a bridge is finished until an ant joins the next or a gap is skipped, and never during a hold. No bridge gives back more than one ant.
 - After the last gap's bridge it's offered until dusk, and starts the day's foraging afresh. The new stars are saved at once, and still aren't shown until dusk.
-- In a migration, that day has already counted, so it's corrected and saved again at once. If another window has saved a later day meanwhile, or a different one, its days stand, and this window takes them up.
+- In a migration, that day has already counted, so it's corrected and saved again at once. If another window has meanwhile saved a later day of that migration, or played this one differently, its days stand, and this window takes them up. A window that had gone on to the next day, but not finished it, takes up the correction as it would any saved day.
+- The button lies over the foot of the picture, so nothing moves as it comes and goes. Pressing it with Space or Enter gives the hold button the focus, if there's a gap left.
+- The ant glows for two seconds as it leaves. Unless a hold begins, the camera keeps its bridge in view for that long.
 
 The migration:
 
@@ -81,6 +84,8 @@ The ants:
 - Rule 1, in every state of a game. No move changes the branch or the size of its colony, and no ant is counted as two walkers.
 - Ants only join during a hold, and then exactly those whose stride brings them to the current gap do. They're the ones that stop walking. If the trail bends at that gap, they join at its tip. If it goes straight past, where they join is only tested.
 - A release keeps every walker, keeps the bridge at the size that it had, and moves on one gap. Neither marching nor a later release changes a finished bridge.
+- Sending one back, after any wait, gives the same bridges, number of walkers, length of trail and tally as letting go one ant sooner. The ant that it adds wasn't walking, and every other walker stays.
+- No bridge gives back more than one ant, in any state of a game. One can be sent back exactly when the last gap that was settled has a bridge that has given none, no ant has joined the next, and it isn't dusk. That the page offers it just then, and never during a hold, is only tested. So is where the ant rejoins the column.
 
 The trail:
 
@@ -90,7 +95,7 @@ The trail:
 
 The food:
 
-- The tally follows the formula above, counting just the ants that aren't in a bridge. It's nothing before the last release, never falls, and stops at dusk.
+- The tally follows the formula above, counting just the ants that aren't in a bridge. It's nothing before the last release, never falls as the ants march, and stops at dusk. Sending one back starts it again from nothing.
 - In that formula, fewer walkers or a longer trail never give more food, and no walkers give none.
 - The forecast and the best possible tally are exact: some choice of sizes for the remaining bridges gathers that much, and none gathers more. This rests on the same tested geometry as the trail.
 - The review gives the tally of the bridges that were built, the tally with none, and the best. Each chart has the true forecasts, its ring is on a size that can't be beaten, and no other such size is nearer to the bridge that was built. The loss is the difference between those two.
@@ -103,17 +108,18 @@ The migration:
 - A day's cost is the best at dawn less the best at dusk, and is never below zero. The five add up to the shortfall. The bridges that are shown as costing nothing begin a best finish from that dawn.
 - The final results have the migration's score, its best, and the score with no bridges. The percentage and the stars come from those as they do on a branch.
 - Counting a day adds just that one, and changes no earlier one. What's saved of a migration leads back to exactly that migration, and whatever is accepted from storage obeys the rules above. When a window's migration meets a saved one with the same number, the one that stands has all the saved days. That the page saves and resumes at the right moments is only tested.
+- Correcting the latest day gives it the new bridges, and adds, loses and changes no other. The correction replaces the saved migration if that's still as this window counted it, and otherwise no saved day of that migration is lost.
 
 The controls and the advice:
 
 - Letting go never finishes a bridge that has no ants, and nor does a tap, unless it's a click or a touch that ends Enter's hold. Any other hold finishes a bridge that has some. That the page times each press and obeys this rule is only tested, and so is that no ant joins during a tap.
 - A bridge is found to be behind skipping, and by how much, exactly when its latest ant would be praised and its forecast is below the gap's first. Putting that into words is only tested.
 
-None of these can panic: growing a branch from any seed, starting a game, marching, releasing, the tally, the forecast, the review, the stars, counting a migration's day and replaying a saved one. That isn't proved of a migration's best score and costs, the last recruit's payoff, the picture, the views or play.stet.
+None of these can panic: growing a branch from any seed, starting a game, marching, releasing, sending one back when it's offered, the tally, the forecast, the review, the stars, counting or correcting a migration's day and replaying a saved one. That isn't proved of a migration's best score and costs, the last recruit's payoff, the picture, the views or play.stet.
 
 ### Checked as it runs
 
-A forecast or a review is only asked for bridges that the branch has gaps and ants for. A migration's costs are only worked out from the tables for its own number. Their proofs assume that.
+A forecast or a review is only asked for bridges that the branch has gaps and ants for. A migration's costs are only worked out from the tables for its own number. An ant is only sent back from a game that allows it, and a day is only corrected in a migration that has one. Their proofs assume that.
 
 ### Only tested
 
@@ -121,9 +127,11 @@ A forecast or a review is only asked for bridges that the branch has gaps and an
 - A migration's best score against a slow model too, from generated numbers and days.
 - That no day is lost or counted twice on starting over, reloading, changing tab, closing the page, following a link or playing in two windows. The address is only tested too.
 - That the dotted trail is never over a gap more than 20 paces from the middle of a bridge ant.
-- That the trail never grows, and that the gaps' losses add up to the shortfall, in generated games on every branch. Those run through to the review, and include holds that use up the colony.
+- That marching and releasing never make the trail longer, and that the gaps' losses add up to the shortfall, in generated games on every branch. Those run through to the review, and include holds that use up the colony.
 - That walkers are drawn going round a bridge that's too short or unfinished, and always have wood or a finished bridge under them, even as they run to a new trail.
 - That no walker jumps when a gap is finished or skipped, however quickly they follow each other, and that a recruit sets off from where it was drawn.
+- That no ant jumps when one is sent back, however soon after the release. For the next 0.9 s, a walker may be anywhere between where the bridge was and where it's going.
+- That the forecast, the advice, the results and what's saved follow when one is sent back, and that the hold button stays put on a phone.
 - That stars are saved however the last gap is settled, and kept however the game is left.
 - That the latest recruit's label is inside the picture and clear of the advice, and that no focus mark crosses the top bar.
 - That the page hands the rules the right game. After each event in a page test, claims in play.stet compare the picture's bridge ants, the forecasts, the review and the migration with it.

@@ -80,7 +80,7 @@ def play(tab, url):
         tab.wait_for(".payoff")
         tab.space("keyUp")
         tab.wait_for(".tally")
-        tab.check(f"After the last release at {width} by {height}")
+        tab.check_every_focus(f"After the last release at {width} by {height}")
         tab.wait_for(".results")
         tab.check_every_focus(f"At the results at {width} by {height}")
 

@@ -18,6 +18,12 @@ pub view Help() {
       "forage for a day."
     </p>
     <p>
+      <strong>"Send one back"</strong>
+      " if a bridge got one ant too many. It's then as if you'd let go one ant sooner. You can do it "
+      "once for each bridge, until an ant joins the next or you skip a gap. After the last gap you "
+      "have until dusk, and the foraging starts again."
+    </p>
+    <p>
       <strong>"Stars"</strong>
       " are for winning 50%, 85% and 97% of the food that perfect bridges would add. They're yours "
       "as soon as the last gap is finished or skipped."
@@ -31,7 +37,8 @@ pub view Help() {
     </p>
     <p>
       "A day counts, and is saved, once its last gap is finished or skipped. Until then, Start over "
-      "replays it. One migration is kept, and you can share its number by copying the address."
+      "replays it. Sending one back before dusk corrects the saved day. One migration is kept, and "
+      "you can share its number by copying the address."
     </p>
     <p>
       "If holding is awkward, press Enter on the button to start, and again to stop. If you Tab to "
