@@ -79,53 +79,66 @@ The advice:
 
 ### Proved
 
+The proofs are about the game's rules. Three gaps apply to all of them:
+
+- **The page is only tested.** That covers what it shows, how it times a press, which game it hands to the rules, and when and how it reads and writes the browser's storage.
+- **The shape of the wood is mostly only tested.** That covers whether a straight line clears a gap, and that the trail stays on the wood. "Shortest" and "best" below depend on it.
+- **"Best" means the best choice of bridge sizes.** It isn't proved that you can stop a hold at each size, since ants can arrive together.
+
 The ants:
 
-- Rule 1, in every state of a game. No move changes the branch or the size of its colony, and no ant is counted as two walkers.
-- Ants only join during a hold, and then exactly those whose stride brings them to the current gap do. They're the ones that stop walking. If the trail bends at that gap, they join at its tip. If it goes straight past, where they join is only tested.
-- A release keeps every walker, keeps the bridge at the size that it had, and moves on one gap. Neither marching nor a later release changes a finished bridge.
-- Sending one back, after any wait, gives the same bridges, number of walkers, length of trail and tally as letting go one ant sooner. The ant that it adds wasn't walking, and every other walker stays.
-- No bridge gives back more than one ant, in any state of a game. One can be sent back exactly when the last gap that was settled has a bridge that has given none, no ant has joined the next, and it isn't dusk. That the page offers it just then, and never during a hold, is only tested. So is where the ant rejoins the column.
+- Walking ants and bridge ants always add up to the colony (rule 1). No move changes the branch or the size of its colony, and no ant is counted as two walkers.
+- Ants only join a bridge during a hold. Then every ant that reaches the current gap joins and stops walking, and no other does. If the trail bends at that gap, they join at its tip. If it goes straight past, where they join is only tested.
+- Finishing a bridge keeps every walker, keeps the bridge at the size that it had, and moves on one gap. Neither marching nor finishing a later bridge changes it.
+- Sending one back gives the same bridges, number of walkers, length of trail and tally as letting go one ant sooner, however late in the offer it's done. The ant that comes back wasn't already walking, and every other walker stays. Where it rejoins the column is only tested.
+- No bridge gives back more than one ant.
+- One can be sent back exactly when the last gap that you left has a bridge that has given none, no ant has joined the next, and it isn't dusk. That it's never offered during a hold is only tested.
 
 The trail:
 
-- Every walker is somewhere on the trail. Each march takes it forward by the stride, give or take half of that. That the column evens out, and where a release puts each walker, are only tested.
-- No route from the nest to the food is shorter than the trail, among those that go in straight lines between the gaps' tips and the ends of finished bridges that span. Each line is rounded down to a hundredth of a pace. Deciding whether a line clears a gap is only tested, and so is that such a route stays on the wood.
-- Every bridge that the trail uses is finished, and is no longer than its ants can reach. No gap is spanned without ants, and its mouth has its full width. The rest of its walls' shape is only tested.
+- No route from the nest to the food is shorter than the trail (rule 2). A route here goes in straight lines between the gaps' tips and the ends of finished bridges that span. Each line is rounded down to a hundredth of a pace.
+- Every bridge that the trail uses is finished, and is no longer than its ants can reach (rule 3). No gap is spanned without ants, and each gap's mouth has its full width.
+- Every walker is somewhere on the trail, and marches forward at between half and one and a half times the column's speed. That the column evens out, and where each walker goes when the trail changes, are only tested.
 
 The food:
 
-- The tally follows the formula above, counting just the ants that aren't in a bridge. It's nothing before the last release, never falls as the ants march, and stops at dusk. Sending one back starts it again from nothing.
-- In that formula, fewer walkers or a longer trail never give more food, and no walkers give none.
-- The forecast and the best possible tally are exact: some choice of sizes for the remaining bridges gathers that much, and none gathers more. This rests on the same tested geometry as the trail.
-- The review gives the tally of the bridges that were built, the tally with none, and the best. Each chart has the true forecasts, its ring is on a size that can't be beaten, and no other such size is nearer to the bridge that was built. The loss is the difference between those two.
-- A game scores 100% exactly when it has the best tally. The stars follow the marks above, and adding a result to the saved stars never lowers any. Reading and writing the browser's storage are only tested.
+- The tally follows the formula above, counting just the ants that aren't in a bridge. It's nothing until the last gap is finished or skipped, never falls as the ants march, and stops at dusk. Sending one back starts it again from nothing.
+- Fewer walkers or a longer trail never give more food, and no walkers give none.
+- The forecast and the best possible tally are exact: some choice of sizes for the remaining bridges gathers that much, and none gathers more.
+- A branch's results have the right tally for your bridges, for no bridges, and for the best ones.
+- Each gap's chart has the true forecasts. Its ring marks the best size, given your earlier bridges, and in a tie the one nearest to yours. The gap's loss is the food between the ring and your bridge.
+- A game scores 100% exactly when it has the best tally. The stars follow the marks above, and a new result never lowers any branch's stars.
 
 The migration:
 
-- The first dawn has 240 ants, and each later one has yesterday's colony, less a third of its bridge ants, plus one for each whole 100 mg. The colony never dies out. Each day's food is the tally of its bridges. Which branch a day has, and whether it's night, are only tested.
-- The best possible score is exact: some migration reaches it, and none beats it. So is the best that's still possible after any days. This rests on the same tested geometry as the trail.
-- A day's cost is the best at dawn less the best at dusk, and is never below zero. The five add up to the shortfall. The bridges that are shown as costing nothing begin a best finish from that dawn.
-- The final results have the migration's score, its best, and the score with no bridges. The percentage and the stars come from those as they do on a branch.
-- Counting a day adds just that one, and changes no earlier one. What's saved of a migration leads back to exactly that migration, and whatever is accepted from storage obeys the rules above. When a window's migration meets a saved one with the same number, the one that stands has all the saved days. That the page saves and resumes at the right moments is only tested.
-- Correcting the latest day gives it the new bridges, and adds, loses and changes no other. The correction replaces the saved migration if that's still as this window counted it, and otherwise no saved day of that migration is lost.
+- The first dawn has 240 ants. Each later one has yesterday's colony, less a third of its bridge ants, plus one for each whole 100 mg. The colony never dies out.
+- Each day's food is the tally of its bridges. Which branch a day has, and whether it's night, are only tested.
+- The best possible score is exact: some choice of bridges reaches it, and none beats it. So is the best that's still possible at each dawn and dusk.
+- A day's cost is the best at dawn less the best at dusk, and is never below zero. The five costs add up to how far the score is below the best. The bridges that are shown as costing nothing would have cost nothing.
+- The final results have the right score, best score and score with no bridges. The percentage and the stars come from those as they do on a branch.
+- Counting a day adds just that day. Correcting the latest one gives it the new bridges. Neither changes an earlier day.
+- The number and bridge sizes that are saved lead back to exactly the same migration. A saved migration that breaks the rules above is never accepted.
+- When a day counts or is corrected, every other saved day **of that same migration** is kept. If those conflict with this window's days, it's this window's that are dropped. A saved migration with another number isn't protected: it's replaced, however many days it has.
+- A correction always stands if the saved migration is still as this window left it.
 
 The controls and the advice:
 
-- Letting go never finishes a bridge that has no ants, and nor does a tap, unless it's a click or a touch that ends Enter's hold. Any other hold finishes a bridge that has some. That the page times each press and obeys this rule is only tested, and so is that no ant joins during a tap.
-- A bridge is found to be behind skipping, and by how much, exactly when its latest ant would be praised and its forecast is below the gap's first. Putting that into words is only tested.
+- Letting go never finishes a bridge that has no ants.
+- A tap never finishes a bridge, unless it's a click or a touch that ends Enter's hold. That no ant joins during a tap is only tested.
+- Letting go of Enter's hold, or of any that's longer than a tap, finishes a bridge that has ants.
+- The advice finds a bridge to be behind skipping, and by how much, exactly when the bridge would otherwise be praised though skipping would gather more. Working out what the latest ant gained, and so whether it would be praised, is only tested.
 
-None of these can panic: growing a branch from any seed, starting a game, marching, releasing, sending one back when it's offered, the tally, the forecast, the review, the stars, counting or correcting a migration's day and replaying a saved one. That isn't proved of a migration's best score and costs, the last recruit's payoff, the picture, the views or play.stet.
+None of these can panic: growing a branch from any seed, starting a game, marching, finishing a bridge, sending one back when it's offered, the tally, the forecast, a branch's results, the stars, counting or correcting a migration's day, and working out a saved migration from its bridges. That isn't proved of a migration's best score and costs, the latest ant's gain, the picture or the rest of the page.
 
 ### Checked as it runs
 
-A forecast or a review is only asked for bridges that the branch has gaps and ants for. A migration's costs are only worked out from the tables for its own number. An ant is only sent back from a game that allows it, and a day is only corrected in a migration that has one. Their proofs assume that.
+A forecast or a branch's results are only asked for bridges that the branch has gaps and ants for. A migration's costs are only worked out from the tables for its own number. An ant is only sent back from a game that allows it, and a day is only corrected in a migration that has one. Their proofs assume that.
 
 ### Only tested
 
 - The geometry and the forecast, against separate slow models, on the fixed branches and on wild ones.
 - A migration's best score against a slow model too, from generated numbers and days.
-- That no day is lost or counted twice on starting over, reloading, changing tab, closing the page, following a link or playing in two windows. The address is only tested too.
+- That no day is lost or counted twice on starting over, reloading, changing tab, closing the page, following a link or playing the same migration in two windows. The address is only tested too.
 - That the dotted trail is never over a gap more than 20 paces from the middle of a bridge ant.
 - That marching and releasing never make the trail longer, and that the gaps' losses add up to the shortfall, in generated games on every branch. Those run through to the review, and include holds that use up the colony.
 - That walkers are drawn going round a bridge that's too short or unfinished, and always have wood or a finished bridge under them, even as they run to a new trail.
