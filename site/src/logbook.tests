@@ -212,3 +212,23 @@ test "a window that went on from a day before it was corrected takes up the corr
   for _ in 0..3 { second.press("s") }
   expect whereabouts(second) == corrected_dawn and advice(second).contains("another window")
 }
+
+test "a day that ends in another migration leaves the saved one's days alone" {
+  set_time_limit(120s)
+  first = open_link("/#migration=7")
+  skip_day(first)
+  first.press("r")
+  four_days = `{"number":3,"days":[[0,0,0,0],[0,0,0],[0,0,0],[0,0,0,0]]}`
+  first.store(:local, "migration", four_days, is_heard: each(true, false))
+  skip_day(first)
+  expect first.stored(:local, "migration") == four_days
+}
+
+test "nor does sending one back after the last gap replace another migration" {
+  set_time_limit(120s)
+  tab = open_at_foraging()
+  one_day = `{"number":8,"days":[[0,0,0,0]]}`
+  tab.store(:local, "migration", one_day)
+  tab.press("b")
+  expect tab.stored(:local, "migration") == one_day
+}
