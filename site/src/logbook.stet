@@ -1,6 +1,6 @@
 // The one migration that the browser keeps. It has its own slot, so that a bad one costs no stars.
 import storage
-import ./rules/log { MigrationLog, after_correction, later_of, log_of }
+import ./rules/log { MigrationLog, after_correction, later_of, log_of, overwrite }
 import ./rules/migration { Migration, Number, last_number }
 
 const nothing: MigrationLog? = none
@@ -19,7 +19,7 @@ pub fn latest(own: Migration) -> Migration { later_of(own, saved()) }
 pub fn record(own: Migration) -> Migration {
   @slot.change(it => {
     kept = later_of(own, it?.replay())
-    it = log_of(kept)
+    overwrite(edit it, kept)
     kept
   })
 }
@@ -28,7 +28,7 @@ pub fn record(own: Migration) -> Migration {
 pub fn correct(counted: Migration, corrected: Migration) -> Migration {
   @slot.change(it => {
     kept = after_correction(counted, corrected, it?.replay())
-    it = log_of(kept)
+    overwrite(edit it, kept)
     kept
   })
 }

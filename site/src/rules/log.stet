@@ -19,6 +19,21 @@ pub spec fn is_log_of(log: MigrationLog, migration: Migration) -> Bool {
     and every i, day in migration.days { day.bridges == log.days[i] }
 }
 
+// Puts `next` in place of whatever was logged.
+pub fn overwrite(edit log: MigrationLog?, next: Migration) {
+  proved require spares(log?.replay(), next)
+  claim log is some(written) and is_log_of(written, next)
+
+  log = log_of(next)
+}
+
+// A migration that has one to four days saved is still there afterward, with no fewer.
+pub spec fn spares(saved: Migration?, next: Migration) -> Bool {
+  if saved is some(earlier) and 1 <= earlier.days.size <= 4 {
+    next.number == earlier.number and next.days.size >= earlier.days.size
+  }
+}
+
 // Returns none if no migration could have gone that way.
 pub fn MigrationLog.replay(self) -> Migration? {
   claim never panics
