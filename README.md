@@ -60,6 +60,13 @@ The migration:
 - The final results give neither of their buttons the focus, so that Space can't throw them away.
 - While a migration is shown, and only then, the address ends "#migration=7", with its number. Such a link resumes the saved migration if it has that number. Otherwise it begins day 1, and nothing is saved until that day counts. A bad number opens First Crack and says so, and taking the number off the address opens First Crack too.
 
+Replacing a migration:
+
+- The saved migration is under way while it has one to four days. It's then never replaced unless you've just agreed to that. One that's finished, or has no days, is replaced with no question.
+- The page asks when a day of another number counts or is corrected. It names the saved migration and how many days would go. "Replace" saves this window's migration, with the day just played, and play goes on. "Keep" drops this window's days, and shows the saved migration as it is by then. A fifth day's stars are saved before you answer.
+- "Keep" has the focus. Escape keeps too, and leaving the page or following a link changes nothing that's saved. While it asks, the column stands still, and S, B, R and a touch outside the question do nothing.
+- If what's saved has changed when you choose "Replace", and is under way, it asks again. But if it now has the number of the day that's waiting, the two windows settle their days as above.
+
 The controls:
 
 - Letting go finishes a bridge only if it has ants. Only "Skip this gap" and S pass a gap that has none.
@@ -118,7 +125,8 @@ The migration:
 - The final results have the right score, best score and score with no bridges. The percentage and the stars come from those as they do on a branch.
 - Counting a day adds just that day. Correcting the latest one gives it the new bridges. Neither changes an earlier day.
 - The number and bridge sizes that are saved lead back to exactly the same migration. A saved migration that breaks the rules above is never accepted.
-- When a day counts or is corrected, every other saved day **of that same migration** is kept. If those conflict with this window's days, it's this window's that are dropped. A saved migration with another number isn't protected: it's replaced, however many days it has.
+- When a day counts or is corrected, every other saved day **of that same migration** is kept. If those conflict with this window's days, it's this window's that are dropped.
+- A day or a correction never replaces a saved migration that's under way, unless it comes with your agreement to exactly those days. It's held back only when it would, and then nothing that's saved changes. That the page shows the question, and passes on your answer, is only tested.
 - A correction always stands if the saved migration is still as this window left it.
 
 The controls and the advice:

@@ -11,6 +11,7 @@ import ./gauge { Gauge }
 import ./help { Help }
 import ./itinerary { Itinerary }
 import ./play
+import ./question { KeepOrReplace }
 import ./results { Results }
 import ./send_back { SendBack }
 import ./space_bar
@@ -42,6 +43,9 @@ view Page() {
       }
     </tabs.Panel>
     if commands.is_help_open { <Help/> }
+    if play.question is some(question) {
+      <KeepOrReplace key={question.saved} question={question}/>
+    }
     <tooltips.Tooltips/>
   </main>
 }

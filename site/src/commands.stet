@@ -32,5 +32,6 @@ pub fn run(command: Command) {
 pub fn close_help() { @is_help_open = false }
 
 pub fn press_key(event: KeyEvent) {
+  if play.question is not none { return }
   if not event.repeat and @listener.press(event, all) is some(command) { run(command) }
 }

@@ -1,6 +1,6 @@
 // The one migration that the browser keeps. It has its own slot, so that a bad one costs no stars.
 import storage
-import ./rules/log { MigrationLog, after_correction, later_of, log_of, overwrite }
+import ./rules/log { Entry, MigrationLog, Outcome, enter, later_of, log_of }
 import ./rules/migration { Migration, Number, last_number }
 
 const nothing: MigrationLog? = none
@@ -15,22 +15,9 @@ pub fn saved() -> Migration? {
 // Brings a migration up to date with any of its days that are saved.
 pub fn latest(own: Migration) -> Migration { later_of(own, saved()) }
 
-// Saves a day that has just counted, unless another window got there first. Returns what's saved.
-pub fn record(own: Migration) -> Migration {
-  @slot.change(it => {
-    kept = later_of(own, it?.replay())
-    overwrite(edit it, kept)
-    kept
-  })
-}
-
-// Saves a correction to that day, unless another window has gone on from it. Returns what's saved.
-pub fn correct(counted: Migration, corrected: Migration) -> Migration {
-  @slot.change(it => {
-    kept = after_correction(counted, corrected, it?.replay())
-    overwrite(edit it, kept)
-    kept
-  })
+// This goes by what's saved at this moment, which another window may have changed.
+pub fn record(entry: Entry, agreed: Migration?) -> Outcome {
+  @slot.change(it => enter(edit it, entry, agreed))
 }
 
 // Replaces the saved migration with this one's first dawn.

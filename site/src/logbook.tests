@@ -1,6 +1,7 @@
 import test_tabs { BrowserTab, css, wait }
 import ./player {
-  advice, branch_tab, bridge_ants, build, census, itinerary, open_link, skip_day, wait_for_dusk,
+  advice, branch_tab, bridge_ants, build, census, itinerary, open_at_foraging, open_link, skip_day,
+  wait_for_dusk,
 }
 
 with test_tabs
@@ -73,7 +74,7 @@ test "a number that the tab has drawn is kept, even before its first day counts"
   }
 }
 
-test "a link to another migration replaces the saved one only when its first day counts" {
+test "a link to another migration replaces the saved one only when its first day counts, if I agree" {
   set_time_limit(120s)
   tab = open_link("/#migration=7")
   skip_day(tab)
@@ -86,6 +87,7 @@ test "a link to another migration replaces the saved one only when its first day
 
   tab.visit("/#migration=3")
   skip_day(tab)
+  tab.click("Replace")
   come_back(tab, :other_tab)
   expect whereabouts(tab)[..4]
     == ["Day 2 of 5", "Migration 3", "2,027 mg from earlier days", "260 walking"]
@@ -149,17 +151,6 @@ test "if the browser can't save, the migration still goes on" {
   skip_day(tab)
   come_back(tab, :other_tab)
   expect whereabouts(tab) == third_dawn
-}
-
-// Ends day 1 with a bridge of three ants at its last gap, which can then give one back.
-fn open_at_foraging() -> BrowserTab {
-  tab = open_link("/#migration=7")
-
-  // Without this pause, the third and fourth ants arrive in the same frame.
-  wait(300ms)
-  for ants in [0, 0, 0, 3] { build(tab, ants) }
-  expect tab.stored(:local, "migration") == `{"number":7,"days":[[0,0,0,3]]}`
-  tab
 }
 
 // 238 walkers gather 2,184 mg on the detour. None stays behind, and 21 hatch.

@@ -9,6 +9,7 @@ import ./rules/game { Game }
 import ./rules/harvest { day_march }
 import ./rules/hold { Hand, Hold }
 import ./rules/levels { Level }
+import ./rules/log { Correction, Entry }
 import ./rules/migration { Migration, Number, light_on }
 import ./rules/payoff { latest_payoff }
 import ./rules/point { in_paces, pace }
@@ -32,6 +33,10 @@ pub var migration: Migration? = none
 // Why this game is being shown, if it isn't the one that was asked for.
 pub type Detour = bad_link | overtaken
 pub var detour: Detour? = none
+
+// Whether `entry` may replace a saved migration that's under way. The game waits for the answer.
+pub data Question { saved: Migration, entry: Entry }
+pub var question: Question? = none
 
 // This goes up each time that a game begins.
 pub var round = 0
@@ -133,7 +138,7 @@ fn begin(take fresh: Game) {
   @game = fresh
   @motion = if @phase == :building { Motion {} } else { Motion.settled(@game) }
   (@review, @report) = (none, none)
-  @detour = none
+  (@detour, @question) = (none, none)
   @forecasts = [if @phase == :building { forecast(@game, 0) } else { @game.food() }]
   @hold = none
   @has_tried_gap = false
@@ -190,7 +195,7 @@ fn settle() {
   @former_stars = progress.stars_on(@level)
   dawn = @migration else return record_stars()
   dusk = dawn.with_day(@game.bridges) else panic("the game isn't the migration's next day")
-  count_day(dusk, logbook.record(dusk))
+  count_day(:day(dusk))
 }
 
 // The last gap's bridge has given an ant back, so the outcome that was saved is out of date.
@@ -198,25 +203,39 @@ fn settle_again() {
   _ = @forecasts.pop()
   counted = @migration else return record_stars()
   dusk = counted.with_last_day(@game.bridges) else panic("the game isn't the migration's last day")
-  count_day(dusk, logbook.correct(counted, dusk))
+  count_day(:correction(Correction { counted, corrected: dusk }))
 }
 
 fn record_stars() {
   progress.record(@level, score_of(@game.branch, @game.bridges).stars())
 }
 
-// `kept` is what the logbook has, now that it has been told of `dusk`.
-fn count_day(dusk: Migration, kept: Migration) {
-  if kept != dusk {
-    migrate(kept)
-    @detour = :overtaken
-    return
+fn count_day(entry: Entry, agreed: Migration? = none) {
+  dusk = entry.migration()
+  match logbook.record(entry, agreed) {
+    :withheld(saved) => @question = Question { saved, entry }
+    :saved(kept) => if kept != dusk {
+      migrate(kept)
+      @detour = :overtaken
+      return
+    }
   }
 
+  // The stars don't wait for an answer, since they're kept either way.
   @migration = dusk
   if dusk.is_over() and lookahead.report(dusk).verdict is some(verdict) {
     progress.record(:migration, verdict.stars())
   }
+}
+
+pub fn replace_saved() {
+  asked = @question.take() else return
+  count_day(asked.entry, agreed: asked.saved)
+}
+
+pub fn keep_saved() {
+  asked = @question.take() else return
+  migrate(logbook.saved() else asked.saved)
 }
 
 // New stars are a surprise until dusk, or until the player leaves the game.
@@ -247,7 +266,7 @@ task march {
 
     // This goes by the frame's start, so that a release at the very end of a tap is heard in time.
     may_be_tap = @hold is some(hold) and hold.is_tap_at(last_frame)
-    advance(min((now - last_frame) / 1000.0, longest_frame), may_be_tap)
+    advance(min((now - last_frame) / 1000.0, longest_frame), may_be_tap or @question is not none)
     last_frame = now
   }
 }

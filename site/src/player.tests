@@ -1,6 +1,6 @@
 // What the page tests do and read, as a player would.
 import json
-import test_tabs { BrowserTab, becomes_true, css, open_blank_tab }
+import test_tabs { BrowserTab, becomes_true, css, open_blank_tab, wait }
 
 pub const hold_button = "Hold to build"
 
@@ -79,5 +79,16 @@ pub fn resume(days: [List<Size>]) -> BrowserTab {
   tab = open_link("/")
   tab.store(:local, "migration", "\{\"number\":7,\"days\":{json.encode(days)}}")
   tab.visit("/#migration=7")
+  tab
+}
+
+// Ends day 1 of migration 7 with a bridge of three ants at its last gap, which can give one back.
+pub fn open_at_foraging() -> BrowserTab {
+  tab = open_link("/#migration=7")
+
+  // Without this pause, the third and fourth ants arrive in the same frame.
+  wait(300ms)
+  for ants in [0, 0, 0, 3] { build(tab, ants) }
+  expect tab.stored(:local, "migration") == `{"number":7,"days":[[0,0,0,3]]}`
   tab
 }

@@ -19,21 +19,6 @@ pub spec fn is_log_of(log: MigrationLog, migration: Migration) -> Bool {
     and every i, day in migration.days { day.bridges == log.days[i] }
 }
 
-// Puts `next` in place of whatever was logged.
-pub fn overwrite(edit log: MigrationLog?, next: Migration) {
-  proved require spares(log?.replay(), next)
-  claim log is some(written) and is_log_of(written, next)
-
-  log = log_of(next)
-}
-
-// A migration that has one to four days saved is still there afterward, with no fewer.
-pub spec fn spares(saved: Migration?, next: Migration) -> Bool {
-  if saved is some(earlier) and 1 <= earlier.days.size <= 4 {
-    next.number == earlier.number and next.days.size >= earlier.days.size
-  }
-}
-
 // Returns none if no migration could have gone that way.
 pub fn MigrationLog.replay(self) -> Migration? {
   claim never panics
@@ -76,7 +61,7 @@ pub fn later_of(own: Migration, saved: Migration?) -> Migration {
 }
 
 // The same, once a window has corrected the last day of `counted`, which it had saved.
-pub fn after_correction(counted: Migration, corrected: Migration, saved: Migration?) -> Migration {
+fn after_correction(counted: Migration, corrected: Migration, saved: Migration?) -> Migration {
   claim result.number == corrected.number and (result == corrected or saved == result)
 
   // The correction stands, unless that would lose a day that another window has saved.
@@ -86,4 +71,67 @@ pub fn after_correction(counted: Migration, corrected: Migration, saved: Migrati
   }
 
   if saved == counted { corrected } else { later_of(corrected, saved) }
+}
+
+// What a window wants saved.
+pub type Entry = day(Migration) | correction(Correction)
+
+pub data Correction { counted: Migration, corrected: Migration }
+  where corrected.number == counted.number and corrected.days.size == counted.days.size
+
+// An entry is withheld if it would replace a migration that the player has to be asked about.
+pub type Outcome = saved(Migration) | withheld(under_way: Migration)
+
+// The window's own migration, with the entry made.
+pub fn Entry.migration(self) -> Migration {
+  match self {
+    :day(dusk) => dusk
+    :correction(correction) => correction.corrected
+  }
+}
+
+// Which migration stands once the entry is saved.
+fn Entry.settled_with(self, saved: Migration?) -> Migration {
+  match self {
+    :day(dusk) => later_of(dusk, saved)
+    :correction(correction) => after_correction(correction.counted, correction.corrected, saved)
+  }
+}
+
+// `agreed` is the saved migration that the player has just agreed to replace, as it was then.
+pub fn enter(edit log: MigrationLog?, entry: Entry, agreed: Migration?) -> Outcome {
+  spec before = (old log)?.replay()
+
+  // Nothing changes until the player answers, and they're asked about just what would be lost.
+  claim if result is :withheld(asked) {
+    log == old log and before == asked and not spares(before, entry.settled_with(before), agreed)
+  }
+
+  claim if result is :saved(kept) {
+    kept == entry.settled_with(before) and log is some(written) and is_log_of(written, kept)
+  }
+
+  saved = log?.replay()
+  if saved is some(other) and other.is_under_way() and saved != agreed {
+    if entry.migration().number != other.number { return :withheld(other) }
+  }
+
+  kept = entry.settled_with(saved)
+  overwrite(edit log, kept, agreed)
+  :saved(kept)
+}
+
+fn overwrite(edit log: MigrationLog?, next: Migration, agreed: Migration?) {
+  proved require spares(log?.replay(), next, agreed)
+  claim log is some(written) and is_log_of(written, next)
+
+  log = log_of(next)
+}
+
+// A migration that has one to four days saved is still there afterward, with no fewer, unless the
+// player agreed to lose exactly those days.
+spec fn spares(saved: Migration?, next: Migration, agreed: Migration?) -> Bool {
+  if saved is some(earlier) and 1 <= earlier.days.size <= 4 and agreed != earlier {
+    next.number == earlier.number and next.days.size >= earlier.days.size
+  }
 }

@@ -38,3 +38,18 @@ test "a corrected day replaces the saved one, unless another window has gone on 
     expect after_correction(counted, corrected, saved) == saved
   }
 }
+
+test "another number's day waits for a yes to exactly what's saved, if that's under way" {
+  (days, own) = (each(0..=5), played(3, [[0, 0, 0, 0]]))
+  saved = played(7, idle[..days])
+  entry = each(Entry.day(own), Entry.correction(Correction { counted: own, corrected: own }))
+  for agreed in [none, some(own), some(played(7, greedy[..max(days, 1)])), some(saved)] {
+    var log = some(log_of(saved))
+    outcome = enter(edit log, entry, agreed)
+    if days is 0 | 5 or agreed == saved {
+      expect outcome == :saved(own) and log?.replay() == own
+    } else {
+      expect outcome == :withheld(saved) and log?.replay() == saved
+    }
+  }
+}

@@ -93,6 +93,8 @@ pub fn Migration.new(number: Number) -> Migration {
 
 pub fn Migration.is_over(self) -> Bool { @days.size == days_of_march }
 
+pub fn Migration.is_under_way(self) -> Bool { not @days.is_empty() and not @is_over() }
+
 pub fn Migration.score(self) -> Int { @days.sum(day => Int(day.food)) }
 
 // The colony at the next dawn.

@@ -1,0 +1,212 @@
+import test_tabs { BrowserTab, css, role, wait }
+import ./player {
+  advice, build, census, hold_button, itinerary, open_at_foraging, open_link, resume, skip_day,
+  wait_for_dusk,
+}
+import ./rules/samples { perfect }
+
+with test_tabs
+
+const one_day_of_8 = `{"number":8,"days":[[0,0,0,0]]}`
+
+fn is_asking(tab: BrowserTab) -> Bool { tab.is_visible(css("dialog")) }
+
+fn asks_about(tab: BrowserTab, number: Int, days: Str) -> Bool {
+  tab.texts(css("dialog h2")) == ["Replace migration {number}?"]
+    and tab.texts(css("dialog p"))[0].starts_with("Its {days} would go")
+    and tab.is_focused("Keep")
+}
+
+fn dawn(tab: BrowserTab) -> Text { (itinerary(tab)[..3] + [census(tab)[0]]).join(" | ") }
+
+fn saved(tab: BrowserTab) -> Text { tab.stored(:local, "migration") else "nothing" }
+
+// Skips this many days, and stays in the last of them.
+fn skip_days(tab: BrowserTab, days: Int) {
+  for day in 0..days {
+    if day > 0 { tab.press("r") }
+    skip_day(tab)
+    expect not is_asking(tab)
+  }
+}
+
+test "each of two windows asks before it replaces the other's migration" {
+  set_time_limit(180s)
+  first = open_link("/#migration=7")
+  skip_day(first)
+  first.press("r")
+  second = open_link("/#migration=3")
+  skip_day(second)
+  expect asks_about(second, 7, "1 day")
+  second.click("Replace")
+  second.press("r")
+  skip_days(second, 3)
+  skip_day(first)
+  expect asks_about(first, 3, "4 days")
+
+  fifth_dawn = "Day 5 of 5 | Migration 3 | 10,954 mg from earlier days | 347 walking"
+  match each("keep", "replace", "close") {
+    "keep" => {
+      first.click("Keep")
+      expect dawn(first) == fifth_dawn and first.address() == "/#migration=3"
+      expect first.is_focused(hold_button)
+    }
+    "replace" => {
+      first.click("Replace")
+      wait_for_dusk(first)
+      expect first.texts(css(".dusk dd"))[0] == "2,869 mg" and first.is_focused("Next day")
+      first.reload()
+      expect dawn(first) == "Day 3 of 5 | Migration 7 | 5,072 mg from earlier days | 290 walking"
+    }
+    else => {
+      first.close()
+      second.reload()
+      expect dawn(second) == fifth_dawn
+    }
+  }
+}
+
+test "sending one back asks too, and Escape keeps" {
+  set_time_limit(120s)
+  other = open_link("/#migration=8")
+  tab = open_at_foraging()
+  skip_day(other)
+  other.click("Replace")
+  other.close()
+  tab.press("b")
+  expect asks_about(tab, 8, "1 day")
+  if each(true, false) {
+    tab.press("escape")
+    expect dawn(tab) == "Day 2 of 5 | Migration 8 | 1,963 mg from earlier days | 259 walking"
+  } else {
+    tab.click("Replace")
+    tab.press("r")
+    expect dawn(tab) == "Day 2 of 5 | Migration 7 | 2,184 mg from earlier days | 261 walking"
+  }
+}
+
+// Ends day 1 of migration 7 with a bridge, by Enter, while migration 8 is under way.
+fn open_at_question() -> BrowserTab {
+  tab = open_link("/#migration=7")
+  tab.store(:local, "migration", one_day_of_8)
+  for _ in 0..3 { tab.press("s") }
+  tab.press("enter")
+  wait(2s)
+  tab.key_down("enter")
+  tab.key_repeat("enter")
+  tab.key_up("enter")
+  expect asks_about(tab, 8, "1 day")
+  tab
+}
+
+test "the game waits for the answer, whatever else is pressed, and then goes on" {
+  set_time_limit(120s)
+  tab = open_at_question()
+  before = tab.screen()
+  for _ in 0..2 {
+    for key in ["s", "b", "r"] { tab.press(key) }
+    tab.point_at(css("dialog"), 180.0, 500.0)
+    tab.pointer_down()
+    tab.pointer_up()
+  }
+
+  wait(10s)
+  expect tab.screen() == before and saved(tab) == one_day_of_8
+  tab.click("Replace")
+  expect tab.is_visible("Send one back")
+  tab.press("b")
+  wait_for_dusk(tab)
+  expect saved(tab).starts_with(`{"number":7,`) and not is_asking(tab)
+}
+
+test "leaving the page, or following a link in it, keeps what's saved" {
+  set_time_limit(120s)
+  tab = open_at_question()
+  match each("reload", "link", "no link") {
+    "reload" => tab.reload()
+    "link" => tab.visit("/#migration=3")
+    else => tab.visit("/#")
+  }
+
+  expect saved(tab) == one_day_of_8 and not is_asking(tab) and tab.is_visible(hold_button)
+}
+
+test "either answer goes by what's saved when it's given" {
+  set_time_limit(120s)
+  tab = open_link("/#migration=7")
+  two_days = `{"number":8,"days":[[0,0,0,0],[0,0,0,0]]}`
+  (meanwhile, answer) = each(
+    (two_days, "Replace"),
+    (two_days, "Keep"),
+    (`{"number":8,"days":[]}`, "Replace"),
+    (`{"number":7,"days":[[0,0,0,0],[0,0,0]]}`, "Replace"),
+  )
+  tab.store(:local, "migration", one_day_of_8)
+  skip_day(tab)
+  tab.store(:local, "migration", meanwhile, is_heard: false)
+
+  if answer == "Keep" {
+    tab.click("Keep")
+    expect itinerary(tab)[..2] == ["Day 3 of 5", "Migration 8"] and saved(tab) == meanwhile
+  } else if meanwhile == two_days {
+    tab.double_click("Replace")
+    expect tab.has_text(css("dialog"), "Its 2 days") and saved(tab) == meanwhile
+  } else if meanwhile.starts_with(`{"number":7`) {
+    tab.click("Replace")
+    expect advice(tab).contains("another window") and saved(tab) == meanwhile and not is_asking(tab)
+  } else {
+    tab.click("Replace")
+    expect saved(tab) == `{"number":7,"days":[[0,0,0,0]]}` and not is_asking(tab)
+  }
+}
+
+test "a fifth day's stars are saved before the answer, and kept either way" {
+  set_time_limit(180s)
+  tab = resume(perfect[..4])
+  tab.store(:local, "migration", one_day_of_8)
+
+  // Without this pause, the ninth and tenth ants arrive in the same frame.
+  wait(900ms)
+  for ants in perfect[4] { build(tab, ants) }
+  expect asks_about(tab, 8, "1 day") and tab.count(css(".earned")) == 0
+  expect tab.stored(:local, "progress") == `{"stars":{"migration":3}}`
+  if each(true, false) {
+    tab.click("Keep")
+  } else {
+    tab.click("Replace")
+    wait_for_dusk(tab)
+    expect tab.texts(css(".verdict .food")) == ["14,582 mg"]
+  }
+
+  expect tab.count(css("[role=tab] .earned")) == 3
+}
+
+const screens: List<(Int, Int)> = [
+  (320, 570),
+  (360, 660),
+  (390, 844),
+  (568, 320),
+  (740, 360),
+  (844, 390),
+  (820, 1180),
+  (1280, 800),
+]
+
+test "neither answer appears where a button that can bring up the question was" {
+  set_time_limit(180s)
+  tab = open_link("/#migration=7")
+  tab.store(:local, "migration", one_day_of_8)
+  for (width, height) in screens {
+    tab.resize(width, height)
+    tab.visit("/#migration=7")
+    for ants in [0, 0, 1] { build(tab, ants) }
+    pressed = [hold_button, "Skip this gap", "Send one back"].map(label => tab.bounding_box(label))
+    skip_day(tab)
+    for answer in tab.bounding_boxes(css("dialog button")) {
+      expect not pressed.any(box => box.overlaps(answer))
+      expect answer.x + answer.width <= F64(width) and answer.y + answer.height <= F64(height)
+    }
+
+    tab.click("Keep")
+  }
+}
