@@ -210,3 +210,14 @@ test "neither answer appears where a button that can bring up the question was" 
     tab.click("Keep")
   }
 }
+
+test "a stray touch at dusk throws no day away" {
+  set_time_limit(120s)
+  tab = open_link("/#migration=7")
+  tab.resize(390, 844)
+  skip_days(tab, 4)
+  wait_for_dusk(tab)
+  four_days = saved(tab)
+  tab.tap(each("New migration", "Back to day 1"))
+  expect saved(tab) == four_days
+}
