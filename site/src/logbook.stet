@@ -1,6 +1,6 @@
 // The one migration that the browser keeps. It has its own slot, so that a bad one costs no stars.
 import storage
-import ./rules/log { Entry, MigrationLog, Outcome, enter, later_of, log_of }
+import ./rules/log { Entry, MigrationLog, Outcome, enter, later_of, overwrite }
 import ./rules/migration { Migration, Number, last_number }
 
 const nothing: MigrationLog? = none
@@ -22,7 +22,7 @@ pub fn record(entry: Entry, agreed: Migration?) -> Outcome {
 
 // Replaces the saved migration with this one's first dawn.
 pub fn begin(number: Number) -> Migration {
-  @slot.set(log_of(Migration(number)))
+  @slot.change(it => overwrite(edit it, Migration(number), none))
   Migration(number)
 }
 

@@ -3,17 +3,18 @@
 import json { Json }
 import ./migration { Migration, Number }
 
-// `days` has the sizes of each day's bridges.
-pub data MigrationLog { number: Number, days: List<List<Size>> }
+// `days` has the sizes of each day's bridges. Only this module can make a log, so that whatever is
+// saved has gone through `overwrite`.
+pub type MigrationLog { number: Number, days: List<List<Size>> }
 pub MigrationLog is Json
 
-pub fn log_of(migration: Migration) -> MigrationLog {
+fn log_of(migration: Migration) -> MigrationLog {
   claim is_log_of(result, migration)
 
   MigrationLog { number: migration.number, days: migration.days.map(day => day.bridges) }
 }
 
-pub spec fn is_log_of(log: MigrationLog, migration: Migration) -> Bool {
+spec fn is_log_of(log: MigrationLog, migration: Migration) -> Bool {
   log.number == migration.number
     and log.days.size == migration.days.size
     and every i, day in migration.days { day.bridges == log.days[i] }
@@ -121,7 +122,7 @@ pub fn enter(edit log: MigrationLog?, entry: Entry, agreed: Migration?) -> Outco
   :saved(kept)
 }
 
-fn overwrite(edit log: MigrationLog?, next: Migration, agreed: Migration?) {
+pub fn overwrite(edit log: MigrationLog?, next: Migration, agreed: Migration?) {
   proved require spares(log?.replay(), next, agreed)
   claim log is some(written) and is_log_of(written, next)
 
