@@ -55,15 +55,16 @@ The migration:
 - The score is the five days' food. No migration beats its best possible, and some play reaches it. Stars are for the usual marks, out of what the best migration adds over one with no bridges.
 - A day's cost is the best score that was still possible at dawn, less the best still possible at dusk. The five costs add up to the shortfall.
 - A day counts, and is saved, when its last gap is finished or skipped. Until then, starting over, reloading or coming back replays it from dawn. After that, they lead to the next dawn or the final results. No day is lost or counted twice.
-- One migration is saved. The tab resumes it, or else draws a number and saves that. "Back to day 1" and "New migration" replace it at once. One that makes no sense is ignored, and costs no stars.
+- One migration is saved. The tab resumes it, or else draws a number and saves that. "Back to day 1" and "New migration" replace it. One that makes no sense is ignored, and costs no stars.
 - If another window has saved days of the same migration that this one lacks, those stand. This window takes them up when it starts over, or in place of its own day when that ends.
 - The final results give neither of their buttons the focus, so that Space can't throw them away.
 - While a migration is shown, and only then, the address ends "#migration=7", with its number. Such a link resumes the saved migration if it has that number. Otherwise it begins day 1, and nothing is saved until that day counts. A bad number opens First Crack and says so, and taking the number off the address opens First Crack too.
 
 Replacing a migration:
 
-- The saved migration is under way while it has one to four days. It's then never replaced unless you've just agreed to that. One that's finished, or has no days, is replaced with no question.
+- The saved migration is under way while it has one to four days. It's then never replaced, by another or by its own day 1, unless you've just agreed to that. One that's finished, or has no days, is replaced with no question.
 - The page asks when a day of another number counts or is corrected. It names the saved migration and how many days would go. "Replace" saves this window's migration, with the day just played, and play goes on. "Keep" drops this window's days, and shows the saved migration as it is by then. A fifth day's stars are saved before you answer.
+- "Back to day 1" and "New migration" ask the same question. There, "Keep" leaves you where you were.
 - "Keep" has the focus. Escape keeps too, and leaving the page or following a link changes nothing that's saved. While it asks, the column stands still, and S, B, R and a touch outside the question do nothing.
 - If what's saved has changed when you choose "Replace", and is under way, it asks again. But if it now has the number of the day that's waiting, the two windows settle their days as above.
 
@@ -126,7 +127,7 @@ The migration:
 - Counting a day adds just that day. Correcting the latest one gives it the new bridges. Neither changes an earlier day.
 - The number and bridge sizes that are saved lead back to exactly the same migration. A saved migration that breaks the rules above is never accepted.
 - When a day counts or is corrected, every other saved day **of that same migration** is kept. If those conflict with this window's days, it's this window's that are dropped.
-- A day or a correction never replaces a saved migration that's under way, unless it comes with your agreement to exactly those days. It's held back only when it would, and then nothing that's saved changes. That the page shows the question, and passes on your answer, is only tested.
+- Nothing replaces a saved migration that's under way, or takes a day from it, without your agreement to lose exactly those days. A day, a correction or a fresh start is held back only when it would, and then nothing that's saved changes. That the page shows the question, and passes on your answer, is only tested.
 - A correction always stands if the saved migration is still as this window left it.
 
 The controls and the advice:

@@ -41,7 +41,7 @@ test "bridges that don't span have a price too, and the best ones cost nothing" 
   expect figures(tab).join(" | ") == "{expected} | {lesson}"
 }
 
-test "going back to day 1, or on to a new migration, replaces the saved one at once" {
+test "going back to day 1, or on to a new migration, replaces the saved one once I agree" {
   set_time_limit(120s)
   choice = each("Back to day 1", "New migration")
   tab = open_link("/#migration=7")
@@ -50,6 +50,7 @@ test "going back to day 1, or on to a new migration, replaces the saved one at o
   play_through(tab, [0, 0, 0])
   expect figures(tab)[..5] == ["2,869 mg", "365 mg", "0", "28", "290"]
   tab.click(choice)
+  tab.click("Replace")
   dawn = itinerary(tab)
   expect dawn[0] == "Day 1 of 5"
     and dawn[2] == "0 mg from earlier days"

@@ -1,6 +1,6 @@
 // The one migration that the browser keeps. It has its own slot, so that a bad one costs no stars.
 import storage
-import ./rules/log { Entry, MigrationLog, Outcome, enter, later_of, overwrite }
+import ./rules/log { Entry, MigrationLog, Outcome, enter, later_of }
 import ./rules/migration { Migration, Number, last_number }
 
 const nothing: MigrationLog? = none
@@ -18,12 +18,6 @@ pub fn latest(own: Migration) -> Migration { later_of(own, saved()) }
 // This goes by what's saved at this moment, which another window may have changed.
 pub fn record(entry: Entry, agreed: Migration?) -> Outcome {
   @slot.change(it => enter(edit it, entry, agreed))
-}
-
-// Replaces the saved migration with this one's first dawn.
-pub fn begin(number: Number) -> Migration {
-  @slot.change(it => overwrite(edit it, Migration(number), none))
-  Migration(number)
 }
 
 pub fn draw_number(other_than: Number? = none) -> Number {

@@ -101,7 +101,8 @@ tested claim if @report is some(report) {
 
 pub fn start(chosen: Level) {
   if chosen == :migration {
-    return migrate(logbook.saved() else logbook.begin(logbook.draw_number()))
+    saved = logbook.saved() else return set_out(logbook.draw_number())
+    return migrate(saved)
   }
 
   (@level, @migration) = (chosen, none)
@@ -113,7 +114,13 @@ pub fn start_over() {
 }
 
 // Replaces the saved migration with this one, at its first dawn.
-pub fn set_out(number: Number) { migrate(logbook.begin(number)) }
+pub fn set_out(number: Number, agreed: Migration? = none) {
+  entry = Entry.first_dawn(number)
+  match logbook.record(entry, agreed) {
+    :withheld(saved) => @question = Question { saved, entry }
+    :saved(kept) => migrate(kept)
+  }
+}
 
 pub fn follow_link(number: Number?) {
   if number is some(named) { return migrate(logbook.latest(Migration(named))) }
@@ -230,12 +237,15 @@ fn count_day(entry: Entry, agreed: Migration? = none) {
 
 pub fn replace_saved() {
   asked = @question.take() else return
-  count_day(asked.entry, agreed: asked.saved)
+  match asked.entry {
+    :first_dawn(number) => set_out(number, agreed: asked.saved)
+    :day(_) | :correction(_) => count_day(asked.entry, agreed: asked.saved)
+  }
 }
 
 pub fn keep_saved() {
   asked = @question.take() else return
-  migrate(logbook.saved() else asked.saved)
+  if asked.entry is not :first_dawn(_) { migrate(logbook.saved() else asked.saved) }
 }
 
 // New stars are a surprise until dusk, or until the player leaves the game.

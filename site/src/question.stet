@@ -15,8 +15,8 @@ pub view KeepOrReplace(question: Question) {
   >
     <h2 id="question-title">"Replace migration {saved.number}?"</h2>
     <p id="question-detail">
-      "Its {saved.days.size.with_noun("day")} would go, since only one migration is saved. "
-      "Keeping it drops this window's days instead."
+      "Its {saved.days.size.with_noun("day")} would go, since only one migration is saved."
+      if question.entry is not :first_dawn(_) { " Keeping it drops this window's days instead." }
     </p>
     <footer>
       <button class="primary" autofocus on.click={play.keep_saved()}>"Keep"</button>

@@ -1,9 +1,9 @@
-import test_tabs { BrowserTab, css, role, wait }
+import test_tabs { BoundingBox, BrowserTab, css, wait }
 import ./player {
   advice, build, census, hold_button, itinerary, open_at_foraging, open_link, resume, skip_day,
   wait_for_dusk,
 }
-import ./rules/samples { perfect }
+import ./rules/samples { idle, perfect }
 
 with test_tabs
 
@@ -192,32 +192,97 @@ const screens: List<(Int, Int)> = [
   (1280, 800),
 ]
 
-test "neither answer appears where a button that can bring up the question was" {
-  set_time_limit(180s)
-  tab = open_link("/#migration=7")
-  tab.store(:local, "migration", one_day_of_8)
-  for (width, height) in screens {
-    tab.resize(width, height)
-    tab.visit("/#migration=7")
-    for ants in [0, 0, 1] { build(tab, ants) }
-    pressed = [hold_button, "Skip this gap", "Send one back"].map(label => tab.bounding_box(label))
-    skip_day(tab)
-    for answer in tab.bounding_boxes(css("dialog button")) {
-      expect not pressed.any(box => box.overlaps(answer))
-      expect answer.x + answer.width <= F64(width) and answer.y + answer.height <= F64(height)
-    }
-
-    tab.click("Keep")
+// Looks at the question, and then keeps.
+fn expect_answers_clear_of(tab: BrowserTab, pressed: [BoundingBox], width: Int, height: Int) {
+  for answer in tab.bounding_boxes(css("dialog button")) {
+    expect not pressed.any(box => box.overlaps(answer)) and answer.y + answer.height <= F64(height)
+    expect answer.x + answer.width <= F64(width)
   }
+
+  tab.click("Keep")
 }
 
-test "a stray touch at dusk throws no day away" {
+test "neither answer appears where a button that can bring up the question was" {
+  set_time_limit(180s)
+  (width, height) = screens[each(0..screens.size)]
+  tab = open_link("/#migration=7")
+  tab.resize(width, height)
+  tab.store(:local, "migration", one_day_of_8)
+  for ants in [0, 0, 1] { build(tab, ants) }
+  pressed = [hold_button, "Skip this gap", "Send one back"].map(label => tab.bounding_box(label))
+  skip_day(tab)
+  expect_answers_clear_of(tab, pressed, width, height)
+
+  skip_day(tab)
+  wait_for_dusk(tab)
+  tab.click("New migration")
+  expect_answers_clear_of(tab, tab.bounding_boxes(css(".dusk button")), width, height)
+}
+
+test "a stray touch at dusk throws no day away, and nor does another in the same spot" {
   set_time_limit(120s)
   tab = open_link("/#migration=7")
   tab.resize(390, 844)
   skip_days(tab, 4)
   wait_for_dusk(tab)
   four_days = saved(tab)
-  tab.tap(each("New migration", "Back to day 1"))
-  expect saved(tab) == four_days
+  label = each("New migration", "Back to day 1")
+  button = tab.bounding_box(label)
+  tab.tap(label)
+  expect saved(tab) == four_days and asks_about(tab, 7, "4 days")
+
+  wait(1s)
+  question = tab.bounding_box(css("dialog"))
+  tab.finger_down(css("dialog"), button.x + 20.0 - question.x, button.y + 20.0 - question.y)
+  tab.finger_up()
+  tab.press("r")
+  expect saved(tab) == four_days and is_asking(tab)
+
+  if label == "New migration" {
+    tab.tap("Keep")
+    expect saved(tab) == four_days and tab.texts(css(".dusk dd"))[0] == "2,766 mg"
+    tab.tap("Next day")
+    expect dawn(tab) == "Day 5 of 5 | Migration 7 | 9,912 mg from earlier days | 337 walking"
+  } else {
+    tab.tap("Replace")
+    expect dawn(tab) == "Day 1 of 5 | Migration 7 | 0 mg from earlier days | 240 walking"
+  }
+}
+
+test "a migration that's finished, or has no days, is replaced with no question" {
+  set_time_limit(120s)
+  tab = resume(idle)
+  expect tab.texts(css(".verdict .food")) == ["12,408 mg"]
+  tab.click("New migration")
+  expect saved(tab).ends_with(`"days":[]}`) and not is_asking(tab)
+  tab.visit("/#migration=3")
+  skip_days(tab, 1)
+  expect saved(tab) == `{"number":3,"days":[[0,0,0,0]]}`
+}
+
+test "the final results ask about whichever migration is saved by then, and stay if it's kept" {
+  set_time_limit(120s)
+  tab = resume(idle)
+  tab.store(:local, "migration", one_day_of_8)
+  for label in ["Back to day 1", "New migration"] {
+    tab.click(label)
+    expect asks_about(tab, 8, "1 day")
+    tab.press("escape")
+    expect saved(tab) == one_day_of_8 and tab.texts(css(".verdict .food")) == ["12,408 mg"]
+  }
+}
+
+test "a yes doesn't cover a day that another window has saved since the question" {
+  set_time_limit(120s)
+  first = open_link("/#migration=7")
+  skip_day(first)
+  wait_for_dusk(first)
+  first.click("New migration")
+  expect asks_about(first, 7, "1 day")
+  skip_day(open_link("/#migration=7"))
+  first.click("Replace")
+  expect asks_about(first, 7, "2 days")
+    and saved(first) == `{"number":7,"days":[[0,0,0,0],[0,0,0]]}`
+  first.click("Replace")
+  expect itinerary(first)[0] == "Day 1 of 5" and saved(first).ends_with(`"days":[]}`)
 }

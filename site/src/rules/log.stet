@@ -75,7 +75,7 @@ fn after_correction(counted: Migration, corrected: Migration, saved: Migration?)
 }
 
 // What a window wants saved.
-pub type Entry = day(Migration) | correction(Correction)
+pub type Entry = first_dawn(Number) | day(Migration) | correction(Correction)
 
 pub data Correction { counted: Migration, corrected: Migration }
   where corrected.number == counted.number and corrected.days.size == counted.days.size
@@ -86,6 +86,7 @@ pub type Outcome = saved(Migration) | withheld(under_way: Migration)
 // The window's own migration, with the entry made.
 pub fn Entry.migration(self) -> Migration {
   match self {
+    :first_dawn(number) => Migration(number)
     :day(dusk) => dusk
     :correction(correction) => correction.corrected
   }
@@ -94,6 +95,7 @@ pub fn Entry.migration(self) -> Migration {
 // Which migration stands once the entry is saved.
 fn Entry.settled_with(self, saved: Migration?) -> Migration {
   match self {
+    :first_dawn(number) => Migration(number)
     :day(dusk) => later_of(dusk, saved)
     :correction(correction) => after_correction(correction.counted, correction.corrected, saved)
   }
@@ -114,7 +116,9 @@ pub fn enter(edit log: MigrationLog?, entry: Entry, agreed: Migration?) -> Outco
 
   saved = log?.replay()
   if saved is some(other) and other.is_under_way() and saved != agreed {
-    if entry.migration().number != other.number { return :withheld(other) }
+    if entry is :first_dawn(_) or entry.migration().number != other.number {
+      return :withheld(other)
+    }
   }
 
   kept = entry.settled_with(saved)
@@ -122,7 +126,7 @@ pub fn enter(edit log: MigrationLog?, entry: Entry, agreed: Migration?) -> Outco
   :saved(kept)
 }
 
-pub fn overwrite(edit log: MigrationLog?, next: Migration, agreed: Migration?) {
+fn overwrite(edit log: MigrationLog?, next: Migration, agreed: Migration?) {
   proved require spares(log?.replay(), next, agreed)
   claim log is some(written) and is_log_of(written, next)
 

@@ -39,11 +39,16 @@ test "a corrected day replaces the saved one, unless another window has gone on 
   }
 }
 
-test "another number's day waits for a yes to exactly what's saved, if that's under way" {
-  (days, own) = (each(0..=5), played(3, [[0, 0, 0, 0]]))
+test "replacing a migration that's under way takes a yes to exactly what's saved" {
+  (days, other) = (each(0..=5), played(3, [[0, 0, 0, 0]]))
   saved = played(7, idle[..days])
-  entry = each(Entry.day(own), Entry.correction(Correction { counted: own, corrected: own }))
-  for agreed in [none, some(own), some(played(7, greedy[..max(days, 1)])), some(saved)] {
+  (entry, own) = each(
+    (Entry.day(other), other),
+    (Entry.correction(Correction { counted: other, corrected: other }), other),
+    (Entry.first_dawn(3), Migration(3)),
+    (Entry.first_dawn(7), Migration(7)),
+  )
+  for agreed in [none, some(other), some(played(7, greedy[..max(days, 1)])), some(saved)] {
     var log = some(log_of(saved))
     outcome = enter(edit log, entry, agreed)
     if days is 0 | 5 or agreed == saved {
