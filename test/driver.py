@@ -26,9 +26,12 @@ class Tab:
         reply = self.call("Runtime.evaluate", expression=expression, returnByValue=True)
         return reply["result"]["value"]
 
+    def wait_until(self, condition):
+        while not self.evaluate(condition):
+            time.sleep(0.05)
+
     def wait_for(self, selector):
-        while not self.evaluate(f"document.querySelector('{selector}') != null"):
-            time.sleep(0.1)
+        self.wait_until(f"document.querySelector('{selector}') != null")
 
     def visit(self, width, height):
         size = {"width": width, "height": height, "deviceScaleFactor": 1, "mobile": False}

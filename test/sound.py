@@ -1,0 +1,74 @@
+#!/usr/bin/env python3
+"""Listens to what the built site sends to the speakers, which a page test can't."""
+import time
+from driver import open_tab
+
+# Counts the page's notes, and puts a meter between them and the speakers.
+MICROPHONE = """
+let audio, speakers, meter, notes = 0, peak = 0
+const start = OscillatorNode.prototype.start
+OscillatorNode.prototype.start = function (when) { notes++; start.call(this, when) }
+
+window.AudioContext = class extends AudioContext {
+  constructor() {
+    super()
+    audio = this
+    speakers = new GainNode(this)
+    speakers.connect(super.destination)
+    listenAfresh()
+  }
+  get destination() { return speakers }
+}
+
+function listenAfresh() {
+  notes = peak = 0
+  if (audio) speakers.connect(meter = new AnalyserNode(audio, { fftSize: 32768 }))
+  return true
+}
+
+setInterval(() => {
+  const samples = new Float32Array(32768)
+  meter?.getFloatTimeDomainData(samples)
+  peak = samples.reduce((most, sample) => Math.max(most, Math.abs(sample)), peak)
+}, 100)"""
+
+BRIDGE_ANTS = "Number(document.querySelectorAll('.census b')[1].textContent)"
+
+# One note peaks at 0.09.
+TWO_NOTES = 0.18
+
+
+def touch(tab, selector):
+    box = tab.evaluate(f"document.querySelector('{selector}').getBoundingClientRect().toJSON()")
+    middle = {"x": box["x"] + box["width"] / 2, "y": box["y"] + box["height"] / 2}
+    tab.call("Input.dispatchTouchEvent", type="touchStart", touchPoints=[middle])
+
+
+def lift(tab):
+    tab.call("Input.dispatchTouchEvent", type="touchEnd", touchPoints=[])
+
+
+def first_hold_on_a_phone(tab):
+    tab.visit(390, 844)
+    touch(tab, "#hold")
+    tab.wait_until(f"{BRIDGE_ANTS} >= 19")
+    assert tab.evaluate("audio?.state != 'running'"), "Chromium allowed sound before the first tap"
+    lift(tab)
+    time.sleep(1.5)
+    notes, peak = tab.evaluate("[notes, peak]")
+    assert notes <= 2 and peak <= TWO_NOTES, f"The first hold ended in {notes} notes, at {peak:.2f}"
+
+    tab.type("r")
+    tab.evaluate("listenAfresh()")
+    touch(tab, "#hold")
+    tab.wait_until(f"{BRIDGE_ANTS} >= 4")
+    notes, peak = tab.evaluate("[notes, peak]")
+    assert notes >= 2 and peak > 0.05, f"The next hold had {notes} notes, at {peak:.2f}"
+    lift(tab)
+
+
+with open_tab() as tab:
+    tab.call("Page.enable")
+    tab.call("Page.addScriptToEvaluateOnNewDocument", source=MICROPHONE)
+    tab.call("Emulation.setTouchEmulationEnabled", enabled=True)
+    first_hold_on_a_phone(tab)
