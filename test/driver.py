@@ -23,7 +23,9 @@ class Tab:
                 return reply["result"]
 
     def evaluate(self, expression):
-        reply = self.call("Runtime.evaluate", expression=expression, returnByValue=True)
+        reply = self.call(
+            "Runtime.evaluate", expression=expression, returnByValue=True, awaitPromise=True
+        )
         return reply["result"]["value"]
 
     def wait_until(self, condition):

@@ -3,9 +3,10 @@
 import time
 from driver import open_tab
 
-# Counts the page's notes, and puts a meter between them and the speakers.
+# Counts the page's notes, and puts a meter between them and the speakers. A stall stops the sound's
+# clock, as a phone call does, and the page can't start it again until that's over.
 MICROPHONE = """
-let audio, speakers, meter, notes = 0, peak = 0
+let audio, speakers, meter, stalled, endStall, notes = 0, peak = 0
 const start = OscillatorNode.prototype.start
 OscillatorNode.prototype.start = function (when) { notes++; start.call(this, when) }
 
@@ -18,6 +19,13 @@ window.AudioContext = class extends AudioContext {
     listenAfresh()
   }
   get destination() { return speakers }
+  async resume() { await stalled; return super.resume() }
+}
+
+async function stall() {
+  stalled = new Promise(resolve => endStall = resolve)
+  await audio.suspend()
+  return true
 }
 
 function listenAfresh() {
@@ -67,8 +75,46 @@ def first_hold_on_a_phone(tab):
     lift(tab)
 
 
+def recruits(tab):
+    tab.space("keyDown")
+    tab.wait_until(f"{BRIDGE_ANTS} >= 2")
+    tab.evaluate("dispatchEvent(new Event('blur'))")
+    tab.space("keyUp")
+
+
+def release(tab):
+    tab.type("s")
+
+
+def fanfare(tab):
+    release(tab)
+    tab.wait_for(".results")
+
+
+def no_note_is_saved_up(tab):
+    """Whichever sound a stall comes before or cuts into, nothing is heard when the stall ends."""
+    for sound in [recruits, release, fanfare]:
+        for when in ["before", "during"]:
+            tab.type("r")
+            if when == "before":
+                tab.evaluate("stall()")
+            sound(tab)
+            if when == "during":
+                tab.evaluate("stall()")
+            time.sleep(0.7)
+            tab.evaluate("listenAfresh(), endStall(), audio.resume().then(() => true)")
+            time.sleep(0.7)
+            peak = tab.evaluate("peak")
+            assert peak == 0, f"A stall {when} the {sound.__name__} ended in sound, at {peak:.2f}"
+
+            tab.type("r")
+            release(tab)
+            tab.wait_until("peak > 0.05")
+
+
 with open_tab() as tab:
     tab.call("Page.enable")
     tab.call("Page.addScriptToEvaluateOnNewDocument", source=MICROPHONE)
     tab.call("Emulation.setTouchEmulationEnabled", enabled=True)
     first_hold_on_a_phone(tab)
+    no_note_is_saved_up(tab)
