@@ -83,6 +83,10 @@ The advice:
 - By day, if a bridge spans and its latest ant lost no food, but skipping the gap would have gathered more, it says how far behind the bridge is.
 - It doesn't look ahead, or warn of a second peak. After badly sized bridges, the forecast can fall and then climb higher: on Lightning Scar after 13, 11 and 44 ants, the sixth recruit "cost more than it saved", yet 20 would gather 85 mg more than 5.
 
+The sound and the picture:
+
+- No note is saved up to be played late. A sound that the browser won't begin within a tenth of a second is dropped, and so is the rest of one that it interrupts. So on a touch screen, the very first hold may be silent until you let go.
+
 ## What's proved, and what's only tested
 
 ### Proved
@@ -157,7 +161,8 @@ A forecast or a branch's results are only asked for bridges that the branch has 
 - That stars are saved however the last gap is settled, and kept however the game is left.
 - That the latest recruit's label is inside the picture and clear of the advice, and that no focus mark crosses the top bar.
 - That the page hands the rules the right game. After each event in a page test, claims in play.stet compare the picture's bridge ants, the forecasts, the review and the migration with it.
-- Everything else: the figures on the page, the controls, saving, the camera, and where bridges are drawn. No test listens to the sound.
+- That no note is played late, on a phone's first hold or when the browser suspends the sound. No test checks which notes are played.
+- Everything else: the figures on the page, the controls, saving, the camera, and where bridges are drawn.
 
 ## The code
 
