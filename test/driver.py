@@ -2,6 +2,8 @@
 import contextlib, functools, http.server, json, os, pathlib, shutil, signal, subprocess, sys
 import tempfile, threading, time
 
+SOFTWARE_GPU = ["--use-angle=swiftshader", "--ignore-gpu-blocklist", "--enable-gpu-rasterization"]
+
 
 class Tab:
     def __init__(self, browser, url):
@@ -11,11 +13,16 @@ class Tab:
         self.call("Emulation.setFocusEmulationEnabled", enabled=True)
 
     def call(self, method, **params):
-        request = {"id": 1, "method": method, "params": params, **self.session}
+        return self.send({"id": 1, "method": method, "params": params, **self.session})
+
+    def call_browser(self, method):
+        return self.send({"id": 1, "method": method})
+
+    def send(self, request):
         self.browser.stdin.write(json.dumps(request).encode() + b"\0")
         self.browser.stdin.flush()
         while True:
-            message = b""
+            message = bytearray()
             while (byte := self.browser.stdout.read(1)) != b"\0":
                 message += byte or sys.exit("Chromium has gone")
             reply = json.loads(message)
@@ -27,6 +34,20 @@ class Tab:
             "Runtime.evaluate", expression=expression, returnByValue=True, awaitPromise=True
         )
         return reply["result"]["value"]
+
+    def measure(self, selector, function):
+        """Calls a JavaScript function on the ImageData of a screenshot of an element."""
+        box = f"document.querySelector('{selector}').getBoundingClientRect()"
+        png = self.call("Page.captureScreenshot")["data"]
+        return self.evaluate(f"""(async () => {{
+          const bytes = Uint8Array.from(atob('{png}'), letter => letter.charCodeAt())
+          const picture = await createImageBitmap(new Blob([bytes])), box = {box}
+          const sheet = new OffscreenCanvas(picture.width, picture.height)
+          const pen = sheet.getContext('2d', {{ willReadFrequently: true }})
+          pen.drawImage(picture, 0, 0)
+          const sides = [box.x, box.y, box.width, box.height].map(side => side * devicePixelRatio)
+          return pen.getImageData(...sides.map(Math.round))
+        }})().then({function})""")
 
     def wait_until(self, condition):
         while not self.evaluate(condition):
@@ -56,7 +77,8 @@ class Site(http.server.SimpleHTTPRequestHandler):
 
 
 @contextlib.contextmanager
-def open_tab():
+def open_tab(gpu=False):
+    """With `gpu`, canvases are drawn in the GPU process, though in software."""
     chromium = os.environ.get("CHROME_PATH") or shutil.which("chromium")
     if not chromium:
         pathlib.Path(os.environ["SKIP_FILE"]).write_text("It needs Chromium.")
@@ -69,7 +91,8 @@ def open_tab():
     threading.Thread(target=server.serve_forever, daemon=True).start()
 
     with tempfile.TemporaryDirectory(ignore_cleanup_errors=True) as profile:
-        flags = ["--headless", "--disable-gpu", "--disable-background-networking"]
+        flags = ["--headless", "--disable-background-networking"]
+        flags += SOFTWARE_GPU if gpu else ["--disable-gpu"]
         flags += ["--remote-debugging-pipe", f"--user-data-dir={profile}"]
         if os.environ.get("STET_NO_BROWSER_SANDBOX") == "1":
             flags.append("--no-sandbox")

@@ -1,0 +1,66 @@
+#!/usr/bin/env python3
+"""Resets Chromium's graphics under the built site, and checks that the picture comes back."""
+import time
+from driver import open_tab
+
+# While `isFrozen`, no time passes between frames, so each one should be the same picture.
+WATCHER = """
+let restorations = 0, isFrozen = false, frameTime, picture
+addEventListener('contextrestored', () => restorations++, { capture: true })
+
+const nextFrame = requestAnimationFrame
+window.requestAnimationFrame = draw => nextFrame(now => draw(isFrozen ? frameTime : frameTime = now))"""
+
+# The picture is read from screenshots, since reading a canvas can move it off the GPU.
+REMEMBER = "({ data }) => (picture = data, true)"
+CHANGED_PIXELS = """({ data }) => {
+  let count = 0
+  for (let at = 0; at < data.length; at += 4) {
+    count += [at, at + 1, at + 2].some(part => Math.abs(data[part] - picture[part]) > 16)
+  }
+  return count
+}"""
+
+FIGURES = "document.querySelector('.deck').innerText"
+
+
+def freeze_after_first_bridge(tab, level):
+    tab.evaluate(f"isFrozen = false, document.querySelector('#title-{level}').click(), true")
+    tab.space("keyDown")
+    tab.wait_until("document.querySelectorAll('.census b')[1].textContent >= 8")
+    tab.space("keyUp")
+    time.sleep(1)
+    tab.evaluate("isFrozen = true")
+    time.sleep(1)
+    tab.measure("canvas", REMEMBER)
+
+
+# A slow machine may take a few frames over it.
+def expect_same_picture(tab, when):
+    for _ in range(6):
+        time.sleep(0.5)
+        changed = tab.measure("canvas", CHANGED_PIXELS)
+        if changed == 0:
+            return
+    assert False, f"{when}, {changed} pixels of the picture are different"
+
+
+def restart_gpu_process(tab):
+    restorations = tab.evaluate("restorations")
+    tab.call_browser("Browser.crashGpuProcess")
+    tab.wait_until(f"restorations > {restorations}")
+
+
+with open_tab(gpu=True) as tab:
+    tab.call("Page.enable")
+    tab.call("Page.addScriptToEvaluateOnNewDocument", source=WATCHER)
+    stillness = {"name": "prefers-reduced-motion", "value": "reduce"}
+    tab.call("Emulation.setEmulatedMedia", features=[stillness])
+    tab.visit(480, 760)
+    for level in ["switchback", "moonrise"]:
+        freeze_after_first_bridge(tab, level)
+        figures = tab.evaluate(FIGURES)
+        expect_same_picture(tab, f"Before a reset on {level}")
+        restart_gpu_process(tab)
+        expect_same_picture(tab, f"After a reset on {level}")
+        assert tab.evaluate(FIGURES) == figures and "Gap 2 of 2" in figures
