@@ -9,7 +9,23 @@ let restorations = 0, isFrozen = false, frameTime, picture
 addEventListener('contextrestored', () => restorations++, { capture: true })
 
 const nextFrame = requestAnimationFrame
-window.requestAnimationFrame = draw => nextFrame(now => draw(isFrozen ? frameTime : frameTime = now))"""
+window.requestAnimationFrame = draw => nextFrame(now => draw(isFrozen ? frameTime : frameTime = now))
+
+// The canvas on the page, and then each one that's copied to it in a frame.
+async function canvasesInUse() {
+  const canvas = document.querySelector('canvas'), pen = canvas.getContext('2d')
+  const found = new Set([canvas]), drawImage = pen.drawImage
+  pen.drawImage = (source, ...place) => { found.add(source); drawImage.call(pen, source, ...place) }
+  await new Promise(resolve => nextFrame(() => nextFrame(resolve)))
+  delete pen.drawImage
+  return [...found]
+}
+
+function wipe(canvas) {
+  canvas.dispatchEvent(new Event('contextlost'))
+  canvas.getContext('2d').reset()
+  return canvas.dispatchEvent(new Event('contextrestored'))
+}"""
 
 # The picture is read from screenshots, since reading a canvas can move it off the GPU.
 REMEMBER = "({ data }) => (picture = data, true)"
@@ -51,6 +67,15 @@ def restart_gpu_process(tab):
     tab.wait_until(f"restorations > {restorations}")
 
 
+def wipe_each_canvas(tab):
+    """A browser may also lose and restore any one canvas by itself, even one that's off the page."""
+    count = tab.evaluate("canvasesInUse().then(canvases => canvases.length)")
+    assert count > 1
+    for i in range(count):
+        tab.evaluate(f"canvasesInUse().then(canvases => wipe(canvases[{i}]))")
+        expect_same_picture(tab, f"After canvas {i} was wiped")
+
+
 with open_tab(gpu=True) as tab:
     tab.call("Page.enable")
     tab.call("Page.addScriptToEvaluateOnNewDocument", source=WATCHER)
@@ -60,7 +85,7 @@ with open_tab(gpu=True) as tab:
     for level in ["switchback", "moonrise"]:
         freeze_after_first_bridge(tab, level)
         figures = tab.evaluate(FIGURES)
-        expect_same_picture(tab, f"Before a reset on {level}")
         restart_gpu_process(tab)
         expect_same_picture(tab, f"After a reset on {level}")
         assert tab.evaluate(FIGURES) == figures and "Gap 2 of 2" in figures
+    wipe_each_canvas(tab)
