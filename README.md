@@ -86,6 +86,7 @@ The advice:
 The sound and the picture:
 
 - No note is saved up to be played late. A sound that the browser won't begin within a tenth of a second is dropped, and so is the rest of one that it interrupts. So on a touch screen, the very first hold may be silent until you let go.
+- If the browser resets its graphics, the whole picture comes back by itself, and the game is as it was.
 
 ## What's proved, and what's only tested
 
@@ -162,6 +163,7 @@ A forecast or a branch's results are only asked for bridges that the branch has 
 - That the latest recruit's label is inside the picture and clear of the advice, and that no focus mark crosses the top bar.
 - That the page hands the rules the right game. After each event in a page test, claims in play.stet compare the picture's bridge ants, the forecasts, the review and the migration with it.
 - That no note is played late, on a phone's first hold or when the browser suspends the sound. No test checks which notes are played.
+- That the same picture comes back after Chromium's GPU process is restarted, by day and by night, or after any one of its canvases is wiped.
 - Everything else: the figures on the page, the controls, saving, the camera, and where bridges are drawn.
 
 ## The code

@@ -8,17 +8,29 @@ import ./picture/spot { Spot, spot }
 import ./play
 
 pub view Stage() {
+  var canvas: HTMLCanvasElement? = none
+  var restorations = 0
+
+  // When the browser resets its graphics, each canvas comes back blank in its own time. So whenever
+  // one does, everything is painted afresh.
+  task paint {
+    run while @canvas is not none
+    restart on @restorations
+
+    pen = @canvas?.get_context("2d") else return
+    textures = Textures()
+    for sheet in [pen.canvas] + textures.sheets() {
+      sheet.on_contextrestored(_ => @restorations += 1)
+    }
+
+    loop { await film_game(pen, textures) }
+  }
+
   <canvas
     role="img"
     aria-label="A column of ants, marching round the gaps in a branch from their nest to a fig"
-    on.mount={await paint(element)}
+    on.mount={@canvas = element}
   ></canvas>
-}
-
-fn paint(canvas: HTMLCanvasElement) {
-  pen = canvas.get_context("2d") else return
-  textures = Textures()
-  loop { await film_game(pen, textures) }
 }
 
 // Paints one game, and returns when another has begun.

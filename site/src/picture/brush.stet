@@ -11,7 +11,10 @@ pub fn new_sheet(width: Int, height: Int) -> Pen {
   canvas = document.create_element("canvas")
   canvas.width = width
   canvas.height = height
-  canvas.get_context("2d") else panic("this browser has no 2D canvas")
+
+  // This keeps the painting off the GPU, which can take seconds over it when it has just been
+  // reset.
+  canvas.get_context("2d", will_read_frequently: true) else panic("this browser has no 2D canvas")
 }
 
 pub fn pick(edit rng: Rng, low: F64, high: F64) -> F64 { low + (high - low) * rng.float() }

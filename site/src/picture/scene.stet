@@ -37,6 +37,9 @@ pub fn Textures.new() -> Textures {
   }
 }
 
+// The canvases that each frame is copied from.
+pub fn Textures.sheets(self) -> List<HTMLCanvasElement> { [@forest, @sprites, @sheet.canvas] }
+
 pub type Scene { textures: Textures, scenery: Scenery, light: Light }
 
 pub fn Scene.new(textures: Textures, branch: Branch, light: Light) -> Scene {
