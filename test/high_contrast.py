@@ -1,36 +1,80 @@
 #!/usr/bin/env python3
 """Looks at the stars and the charts with forced colors on, which a page test can't turn on."""
-import time
+import json
 from driver import open_tab
 
-# WCAG's ratio, of which a shape needs 3. `ink` lists the pixels that stand out so from the corner's.
+# A shape needs a contrast of 3 with its ground, which is the color at the corner of its box.
 EYES = """
-function luminance(color) {
-  const [red, green, blue] = [...color].map(part => ((part / 255 + 0.055) / 1.055) ** 2.4)
+function luminance({ data, width }, x, y) {
+  const at = 4 * (width * Math.floor(y) + Math.floor(x))
+  const [red, green, blue] = [...data.subarray(at, at + 3)].map(part => ((part / 255 + 0.055) / 1.055) ** 2.4)
   return 0.2126 * red + 0.7152 * green + 0.0722 * blue + 0.05
 }
 
-function standsOut({ data, width }, x, y) {
-  const at = 4 * (width * Math.floor(y) + Math.floor(x))
-  const [mark, ground] = [at, 0].map(from => luminance(data.subarray(from, from + 3)))
+function standsOut(pixels, box, x, y) {
+  const mark = luminance(pixels, x, y), ground = luminance(pixels, box.x, box.y)
   return Math.max(mark / ground, ground / mark) >= 3
+}
+
+// Whether a shape in an svg stands out all along its edge, give or take a pixel.
+function isPlain(pixels, shape) {
+  const box = shape.ownerSVGElement.getBoundingClientRect(), near = [-1, 0, 1]
+  return [...Array(20).keys()].every(step => {
+    const along = shape.getPointAtLength(shape.getTotalLength() * step / 20)
+    const { x, y } = along.matrixTransform(shape.getScreenCTM())
+    return near.some(across => near.some(down => standsOut(pixels, box, x + across, y + down)))
+  })
+}
+
+function lookOf(pixels, star) {
+  const box = star.getBoundingClientRect()
+  if (!isPlain(pixels, star.firstElementChild)) return 'faint'
+  return standsOut(pixels, box, box.x + box.width / 2, box.y + box.height / 2) ? 'solid' : 'hollow'
 }"""
 
-# Whether each of a row's three stars is solid in the middle.
-SOLID = """pixels => [1, 3, 5].map(sixths => standsOut(pixels, pixels.width * sixths / 6, pixels.height / 2))"""
+# What each row of stars tells a screen reader, and how it looks.
+ROWS = """pixels => [...document.querySelectorAll('.stars')]
+  .map(row => [parseInt(row.ariaLabel), [...row.querySelectorAll('svg')].map(star => lookOf(pixels, star))])"""
+
+FAINT_MARKS = """pixels => [...document.querySelectorAll('.hill circle, .hill polyline')]
+  .filter(mark => !isPlain(pixels, mark)).map(mark => `${mark.tagName} ${mark.classList}`)"""
 
 
-def skipping_shows_no_stars(tab):
-    tab.type("s")
-    tab.wait_for(".results")
-    for row in [".results .stars", "#title-switchback + .stars"]:
-        solid = tab.measure(row, SOLID)
-        assert solid == [False] * 3, f"{row} should have no solid stars, and has {solid}"
+def check(tab, when, stars):
+    """`stars` has what the eight tabs have earned, and then any results."""
+    for scheme in ["light", "dark"]:
+        media = {"forced-colors": "active", "prefers-color-scheme": scheme}
+        features = [{"name": name, "value": value} for name, value in media.items()]
+        tab.call("Emulation.setEmulatedMedia", features=features)
+        tab.wait_until("document.getAnimations().length == 0")
+        rows = tab.measure("html", ROWS)
+        assert [earned for earned, _ in rows] == stars, f"{when}, the stars are {rows}"
+        for earned, looks in rows:
+            right = ["solid"] * earned + ["hollow"] * (3 - earned)
+            assert looks == right, f"{when}, in {scheme}, {earned} of 3 stars look {looks}"
+
+        faint = tab.measure("html", FAINT_MARKS)
+        assert not faint, f"{when}, in {scheme}, these marks of a chart are faint: {faint}"
 
 
 with open_tab() as tab:
     tab.call("Page.enable")
     tab.call("Page.addScriptToEvaluateOnNewDocument", source=EYES)
-    tab.call("Emulation.setEmulatedMedia", features=[{"name": "forced-colors", "value": "active"}])
-    tab.visit(1280, 800)
-    skipping_shows_no_stars(tab)
+    tab.visit(1280, 620)
+    tab.type("s")
+    tab.wait_for(".results")
+    check(tab, "After a lean day", [0] * 9)
+
+    tab.type("r")
+    tab.space("keyDown")
+    tab.wait_until("document.querySelectorAll('.census b')[1].textContent >= 10")
+    tab.space("keyUp")
+    tab.wait_for(".results")
+    check(tab, "After a fair haul", [1] + [0] * 7 + [1])
+
+    earned = {"first_crack": 1, "switchback": 2, "false_economy": 3, "lightning_scar": 0}
+    tab.evaluate(f"localStorage.progress = '{json.dumps({'stars': earned})}'")
+    tab.visit(1280, 620)
+    for level in earned:
+        tab.evaluate(f"document.querySelector('#title-{level}').click(), true")
+        check(tab, f"With {level} chosen", [1, 2, 3] + [0] * 5)
