@@ -87,6 +87,7 @@ The sound and the picture:
 
 - No note is saved up to be played late. A sound that the browser won't begin within a tenth of a second is dropped, and so is the rest of one that it interrupts. So on a touch screen, the very first hold may be silent until you let go.
 - If the browser resets its graphics, the whole picture comes back by itself, and the game is as it was.
+- With forced colors, as in a high contrast theme, an earned star is solid and an unearned one is hollow. A chart's line, dot and ring have the color of the text.
 
 ## What's proved, and what's only tested
 
@@ -164,6 +165,7 @@ A forecast or a branch's results are only asked for bridges that the branch has 
 - That the page hands the rules the right game. After each event in a page test, claims in play.stet compare the picture's bridge ants, the forecasts, the review and the migration with it.
 - That no note is played late, on a phone's first hold or when the browser suspends the sound. No test checks which notes are played.
 - That the same picture comes back after Chromium's GPU process is restarted, by day and by night, or after any one of its canvases is wiped.
+- That with forced colors, light or dark, stars show by their shape, and a chart's marks stand out.
 - Everything else: the figures on the page, the controls, saving, the camera, and where bridges are drawn.
 
 ## The code

@@ -39,6 +39,12 @@ ROWS = """pixels => [...document.querySelectorAll('.stars')]
 FAINT_MARKS = """pixels => [...document.querySelectorAll('.hill circle, .hill polyline')]
   .filter(mark => !isPlain(pixels, mark)).map(mark => `${mark.tagName} ${mark.classList}`)"""
 
+# The page does this itself, so that no more ants join on a slow machine.
+INTERRUPT_AT_TEN_ANTS = """(async () => {
+  while (document.querySelectorAll('.census b')[1].textContent < 10) await new Promise(requestAnimationFrame)
+  return dispatchEvent(new Event('blur'))
+})()"""
+
 
 def check(tab, when, stars):
     """`stars` has what the eight tabs have earned, and then any results."""
@@ -67,8 +73,9 @@ with open_tab() as tab:
 
     tab.type("r")
     tab.space("keyDown")
-    tab.wait_until("document.querySelectorAll('.census b')[1].textContent >= 10")
+    tab.evaluate(INTERRUPT_AT_TEN_ANTS)
     tab.space("keyUp")
+    tab.type("s")
     tab.wait_for(".results")
     check(tab, "After a fair haul", [1] + [0] * 7 + [1])
 
