@@ -9,19 +9,15 @@ A one-button game in a web page. A column of ants detours round the gaps in a br
 
 There are six branches, two of them at night with no forecast, and a wild one that's new each time you choose it. S skips a gap, R starts over, M mutes and ? opens the help. The browser keeps your stars.
 
-The **Migration** tab is a longer game, in which one colony crosses five wild branches in five days. A third of each day's bridge ants stay behind, and its food hatches more, so the bridges that gather most today can cost you tomorrow. Each dusk says what the day cost, and the stars come after the fifth. The browser keeps your place, and the address is a link to the same migration.
+The **Migration** tab is a longer game, in which one colony crosses five wild branches in five days. A third of each day's bridge ants stay behind, and its food hatches more, so the bridges that gather most today can cost you tomorrow. Each dusk says what the day cost, and the stars come after the fifth. The browser keeps your place in one migration, and asks before replacing one that's under way. The address is a link to the same migration.
 
 It's written in Stet, whose pages are experimental. It has only been tried in Chromium.
 
     stet run --watch    # serves the page
     stet test           # most of the page's tests need Chromium
-    stet test --scripts # also checks the focus marks, with Python
+    stet test --scripts # also checks the focus marks, sound, graphics and contrast, with Python
     stet prove
     stet release        # writes the site to site/dist
-
-## An open question
-
-Should sending one back ever take a saved star away? Stars are saved as soon as the last gap is finished, and a branch never loses one. So if the smaller bridge earns fewer, the results show those fewer, as if you'd let go sooner, but the tab keeps the stars that the larger bridge had already won.
 
 ## The rules
 
@@ -44,6 +40,7 @@ Sending one back:
 - It takes the latest ant out of the bridge that was finished last, and that ant rejoins the column at its gap. The figures, the forecast, the advice, the tally and the results are then as if you'd let go one ant sooner, so a bridge of one becomes a skipped gap. You stay at the gap that you'd reached.
 - It's offered from when a bridge is finished until an ant joins the next or a gap is skipped, and never during a hold. No bridge gives back more than one ant.
 - After the last gap's bridge it's offered until dusk, and starts the day's foraging afresh. The new stars are saved at once, and still aren't shown until dusk.
+- It never takes a saved star away. If the smaller bridge earns fewer, the results show those fewer, and the tab keeps the stars that the larger one had won.
 - In a migration, that day has already counted, so it's corrected and saved again at once. If another window has meanwhile saved a later day of that migration, or played this one differently, its days stand, and this window takes them up. A window that had gone on to the next day, but not finished it, takes up the correction as it would any saved day.
 - The button lies over the foot of the picture, so nothing moves as it comes and goes. Pressing it with Space or Enter gives the hold button the focus, if there's a gap left.
 - The ant glows for two seconds as it leaves. Unless a hold begins, the camera keeps its bridge in view for that long.
@@ -88,6 +85,18 @@ The sound and the picture:
 - No note is saved up to be played late. A sound that the browser won't begin within a tenth of a second is dropped, and so is the rest of one that it interrupts. So on a touch screen, the very first hold may be silent until you let go.
 - If the browser resets its graphics, the whole picture comes back by itself, and the game is as it was.
 - With forced colors, as in a high contrast theme, an earned star is solid and an unearned one is hollow. A chart's line, dot and ring have the color of the text.
+
+## Known limits
+
+REVIEWS.md has the steps for each.
+
+- After the last gap, Space presses a button that was only clicked, such as Start over or Mute.
+- A double click on "Finish it here" also skips the next gap, which ends the offer to send one back.
+- If another window has corrected or replayed an earlier day, you only find out when your own day ends and is dropped, and the advice wrongly says that it "had already counted".
+- If another window has already finished the migration, ending day 5 shows that window's results with no explanation.
+- In a short window, such as 800 by 560, the page opens with the hold button out of sight.
+- A linked migration is forgotten if you visit another tab before its first day counts.
+- The shortcuts go by the letter that's typed, so S and B do nothing on a Russian keyboard.
 
 ## What's proved, and what's only tested
 
@@ -154,13 +163,14 @@ A forecast or a branch's results are only asked for bridges that the branch has 
 - The geometry and the forecast, against separate slow models, on the fixed branches and on wild ones.
 - A migration's best score against a slow model too, from generated numbers and days.
 - That no day is lost or counted twice on starting over, reloading, changing tab, closing the page, following a link or playing the same migration in two windows. The address is only tested too.
+- That neither "Keep" nor "Replace" appears where the hold button, Skip, Send one back or a day's dusk buttons were, on eight sizes of screen.
 - That the dotted trail is never over a gap more than 20 paces from the middle of a bridge ant.
 - That marching and releasing never make the trail longer, and that the gaps' losses add up to the shortfall, in generated games on every branch. Those run through to the review, and include holds that use up the colony.
 - That walkers are drawn going round a bridge that's too short or unfinished, and always have wood or a finished bridge under them, even as they run to a new trail.
 - That no walker jumps when a gap is finished or skipped, however quickly they follow each other, and that a recruit sets off from where it was drawn.
 - That no ant jumps when one is sent back, however soon after the release. For the next 0.9 s, a walker may be anywhere between where the bridge was and where it's going.
 - That the forecast, the advice, the results and what's saved follow when one is sent back, and that the hold button stays put on a phone.
-- That stars are saved however the last gap is settled, and kept however the game is left.
+- That stars are saved however the last gap is settled, and kept however the game is left, or when one is sent back.
 - That the latest recruit's label is inside the picture and clear of the advice, and that no focus mark crosses the top bar.
 - That the page hands the rules the right game. After each event in a page test, claims in play.stet compare the picture's bridge ants, the forecasts, the review and the migration with it.
 - That no note is played late, on a phone's first hold or when the browser suspends the sound. No test checks which notes are played.
@@ -172,6 +182,7 @@ A forecast or a branch's results are only asked for bridges that the branch has 
 
 - site/src/rules has the game, with no state or views. Start at game.stet, and then migration.stet. A migration's best score comes from outlook.stet, which works back from day 5 for every size of colony. The longer lemmas are in its proofs/.
 - site/src/picture draws it on the canvas. Start at scene.stet.
-- site/src/play.stet has the game in progress, and most of the files beside it are views. logbook.stet saves the migration, address.stet links to it, and lookahead.stet works out its outlook in a worker.
+- site/src/play.stet has the game in progress, and most of the files beside it are views. logbook.stet saves the migration, by the rules in rules/log.stet. question.stet asks before it's replaced, address.stet links to it, and lookahead.stet works out its outlook in a worker.
+- test/ has the scripts that look at and listen to the built site, through driver.py.
 
 The page uses Stet's look, icons, tabs, dialog, tooltips and shortcuts. Space is handled by hand, in space_bar.stet, because the shortcuts widget doesn't report a key's release. A migration's five days are in an extra/data_table. A branch's results are a row of charts, so they don't use it.

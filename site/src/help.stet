@@ -21,7 +21,7 @@ pub view Help() {
       <strong>"Send one back"</strong>
       " if a bridge got one ant too many. It's then as if you'd let go one ant sooner. You can do it "
       "once for each bridge, until an ant joins the next or you skip a gap. After the last gap you "
-      "have until dusk, and the foraging starts again."
+      "have until dusk, and the foraging starts again. It never takes a saved star away."
     </p>
     <p>
       <strong>"Stars"</strong>
@@ -37,8 +37,13 @@ pub view Help() {
     </p>
     <p>
       "A day counts, and is saved, once its last gap is finished or skipped. Until then, Start over "
-      "replays it. Sending one back before dusk corrects the saved day. One migration is kept, and "
-      "you can share its number by copying the address."
+      "replays it. Sending one back before dusk corrects the saved day. You can share a "
+      "migration's number by copying the address."
+    </p>
+    <p>
+      "One migration is kept. While it has one to four days saved, you're asked before another "
+      "number, Back to day 1 or New migration replaces it. Keep or Escape leaves it as it is, and "
+      "Replace loses its days."
     </p>
     <p>
       "If holding is awkward, press Enter on the button to start, and again to stop. If you Tab to "
