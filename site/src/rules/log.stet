@@ -114,6 +114,14 @@ pub fn enter(edit log: MigrationLog?, entry: Entry, agreed: Migration?) -> Outco
     kept == entry.settled_with(before) and log is some(written) and is_log_of(written, kept)
   }
 
+  // Short of a fresh start, the only saved day of the same migration that can change is the one
+  // that this window counted and is now correcting.
+  claim if result is :saved(kept) and before is some(earlier) and entry is not :first_dawn(_) {
+    kept.number != earlier.number
+      or kept.continues(earlier)
+      or (entry is :correction(correction) and correction.counted == earlier)
+  }
+
   saved = log?.replay()
   if saved is some(other) and other.is_under_way() and saved != agreed {
     if entry is :first_dawn(_) or entry.migration().number != other.number {
