@@ -112,9 +112,29 @@ def no_note_is_saved_up(tab):
             tab.wait_until("peak > 0.05")
 
 
+def muting_silences_a_whole_game(tab):
+    tab.visit(390, 844)
+    tab.type("m")
+    tab.space("keyDown")
+    tab.wait_until(f"{BRIDGE_ANTS} >= 10")
+    tab.space("keyUp")
+    tab.wait_for(".send-back")
+    tab.type("b")
+    tab.wait_for(".results")
+    time.sleep(0.7)
+    notes, peak = tab.evaluate("[notes, peak]")
+    assert notes == 0 and peak == 0, f"A muted game had {notes} notes, at {peak:.2f}"
+
+    tab.type("mrs")
+    tab.wait_until("peak > 0.05")
+    notes = tab.evaluate("notes")
+    assert notes == 2, f"With the sound back on, a skip had {notes} notes"
+
+
 with open_tab() as tab:
     tab.call("Page.enable")
     tab.call("Page.addScriptToEvaluateOnNewDocument", source=MICROPHONE)
     tab.call("Emulation.setTouchEmulationEnabled", enabled=True)
     first_hold_on_a_phone(tab)
     no_note_is_saved_up(tab)
+    muting_silences_a_whole_game(tab)

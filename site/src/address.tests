@@ -1,5 +1,5 @@
 import test_tabs
-import ./player { advice, branch_tab, census, itinerary, open_link }
+import ./player { advice, branch_tab, census, chosen_tab, itinerary, open_link }
 
 with test_tabs
 
@@ -42,4 +42,16 @@ test "a bad number opens First Crack, and says why" {
   expect census(tab)[0] == "90 walking" and tab.address() == "/"
   tab.click(branch_tab("Switchback"))
   expect advice(tab) == "Letting go finishes one bridge, and moves you on to the next gap."
+}
+
+test "an address that ends in something else shows First Crack, and is left as it is" {
+  set_time_limit(120s)
+  tab = open_link("/#hello")
+  at_first = tab.screen()
+  expect chosen_tab(tab) == "First Crack" and tab.address() == "/#hello"
+  expect advice(tab).starts_with("Hold to turn marching ants into a bridge.")
+  tab.visit("/#migration=7")
+  expect itinerary(tab)[1] == "Migration 7"
+  tab.visit("/#hello")
+  expect tab.screen() == at_first and tab.address() == "/#hello"
 }

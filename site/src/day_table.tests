@@ -1,7 +1,7 @@
 // The final results of migration 7, played in each of the ticket's ways.
 import test_tabs { BrowserTab, css, wait }
 import ./player {
-  branch_tab, build, itinerary, open_link, play_through, resume, skip_day, wait_for_dusk,
+  branch_tab, build, census, itinerary, open_link, play_through, resume, skip_day, wait_for_dusk,
 }
 import ./rules/samples { greedy, idle, perfect, reckless }
 
@@ -121,4 +121,20 @@ test "sending one back from the very last bridge gives the final results of the 
   tab.reload()
   tab.press("b")
   expect verdict(tab)[..2] == ["Perfect!", "14,582 mg"] and not tab.is_visible("Send one back")
+}
+
+test "eight ants at every gap of migration 3 earn two stars" {
+  set_time_limit(180s)
+  tab = resume([4, 3, 3, 4].map(gaps => List.filled(gaps, Size(8))), number: 3)
+  expect itinerary(tab)[..3] == ["Day 5 of 5", "Migration 3", "13,230 mg from earlier days"]
+  expect census(tab)[0] == "335 walking"
+
+  // Without this pause, the eighth and ninth ants arrive in the same frame.
+  wait(600ms)
+  play_through(tab, [8, 8, 8, 8])
+  expect verdict(tab)[..2] == ["Well judged", "17,005 mg"] and tab.count(css(".score .earned")) == 2
+  expect verdict(tab)[3..]
+    == ["The best possible is 17,327 mg.", "You won 89% of what bridges could add."]
+  expect column(tab, 6) == "102 mg | 48 mg | 88 mg | 39 mg | 45 mg"
+  expect tab.is_visible("The colony arrives with 362 ants.")
 }

@@ -1,6 +1,8 @@
 // The figures here were worked out separately, in floating point, from the shapes in levels.stet.
 import test_tabs { BrowserTab, css, role, wait }
-import ./player { advice, branch_tab, build, open_game, wait_for_bridge_ants }
+import ./player {
+  advice, branch_tab, build, census, open_game, open_small_game, wait_for_bridge_ants,
+}
 
 with test_tabs
 
@@ -82,4 +84,25 @@ test "a recruit that pays off isn't praised while its bridge is behind skipping 
   expect advice(tab) == "This bridge is still 128 mg behind skipping the gap."
   wait_for_bridge_ants(tab, 15 + 11)
   expect advice(tab) == "That ant cost more than it saved."
+}
+
+test "a bridge that spans, but is out of the way, costs its ants and saves nothing" {
+  set_time_limit(120s)
+  tab = open_small_game()
+  tab.click(branch_tab("False Economy"))
+  build(tab, 25)
+  expect census(tab)[2] == "1,441 paces of trail"
+  build(tab, 14)
+  expect advice(tab) == "That bridge is out of the way, so the column ignores it."
+  expect census(tab)[..3] == ["131 walking", "39 in bridges", "1,441 paces of trail"]
+}
+
+test "at night, a bridge that has crept too far is said to make the trail longer" {
+  set_time_limit(120s)
+  tab = open_small_game()
+  tab.click(branch_tab("Moonrise"))
+  tab.key_down("space")
+  wait_for_bridge_ants(tab, 38)
+  expect gauge(tab) == ["No forecast", "4 paces longer"]
+  expect tab.texts(css(".offer")) == ["Let go now for 102 walkers on a trail of 1,042 paces."]
 }

@@ -223,3 +223,17 @@ test "nor does sending one back after the last gap replace another migration" {
   tab.press("b")
   expect tab.stored(:local, "migration") == one_day
 }
+
+test "a branch and a migration that are each left before dusk don't affect each other" {
+  set_time_limit(120s)
+  tab = open_link("/#migration=7")
+  skip_day(tab)
+  tab.click(branch_tab("First Crack"))
+  build(tab, 20)
+  tab.press("b")
+  tab.click(branch_tab("Migration"))
+  expect not tab.is_visible(css("dialog")) and not tab.is_visible("Send one back")
+  tab.press("b")
+  expect whereabouts(tab) == second_dawn
+  expect tab.count(css("[role=tab]:first-child .earned")) == 3 and tab.count(css(".earned")) == 3
+}

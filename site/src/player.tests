@@ -58,6 +58,10 @@ pub fn wait_for_dusk(tab: BrowserTab) {
 
 pub fn branch_tab(title: Str) -> Text { css("[role=tab]", showing: title) }
 
+pub fn chosen_tab(tab: BrowserTab) -> Text {
+  tab.texts(css("[role=tab][aria-selected=true]")).join("")
+}
+
 // Opens a link, in a small window.
 pub fn open_link(address: Str) -> BrowserTab {
   tab = open_blank_tab()
@@ -74,11 +78,11 @@ pub fn skip_day(tab: BrowserTab) {
   while tab.is_visible(hold_button) { tab.press("s") }
 }
 
-// Opens migration 7, with these days already saved.
-pub fn resume(days: [List<Size>]) -> BrowserTab {
+// Opens a migration, with these days already saved.
+pub fn resume(days: [List<Size>], number: Int = 7) -> BrowserTab {
   tab = open_link("/")
-  tab.store(:local, "migration", "\{\"number\":7,\"days\":{json.encode(days)}}")
-  tab.visit("/#migration=7")
+  tab.store(:local, "migration", "\{\"number\":{number},\"days\":{json.encode(days)}}")
+  tab.visit("/#migration={number}")
   tab
 }
 

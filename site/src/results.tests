@@ -1,7 +1,8 @@
 // The figures here were worked out separately, in floating point, from the shapes in levels.stet.
 import test_tabs { BrowserTab, becomes_true, css }
 import ./player {
-  branch_tab, bridge_ants, open_game, open_small_game, play_through, skip_day, wait_for_dusk,
+  advice, branch_tab, bridge_ants, census, chosen_tab, open_game, open_small_game, play_through,
+  skip_day, wait_for_dusk,
 }
 
 with test_tabs
@@ -34,8 +35,7 @@ test "a wild branch leads on to another, and not to the migration" {
   skip_day(tab)
   wait_for_dusk(tab)
   tab.click("Grow another")
-  expect tab.texts(css("[role=tab][aria-selected=true]")) == ["Wild Branch"]
-    and tab.address() == "/"
+  expect chosen_tab(tab) == "Wild Branch" and tab.address() == "/"
 }
 
 test "each gap is charged for its own mistake" {
@@ -105,4 +105,31 @@ test "only a key that goes down after the results appear can dismiss them" {
   tab.key_repeat(key)
   tab.key_up(key)
   expect tab.is_visible("Gap 1 of 1") and not tab.is_visible("Let go to finish")
+}
+
+test "the night branches have results too, and lead on to the wild one" {
+  set_time_limit(120s)
+  tab = open_small_game()
+  tab.click(branch_tab("Moonrise"))
+  play_through(tab, [13, 14])
+  expect score(tab)[..3] == ["Perfect!", "2,443 mg", "500 mg more than with no bridges."]
+  tab.click("Next branch")
+  expect chosen_tab(tab) == "The Long Night" and census(tab)[0] == "300 walking"
+
+  play_through(tab, [0, 0, 0, 0, 0])
+  expect score(tab)[1] == "2,213 mg" and score(tab)[3] == "The best possible is 2,870 mg."
+  expect tab.texts(css(".results li p:last-child"))
+    == ["−258 mg", "−128 mg", "−175 mg", "Just right", "−96 mg"]
+  expect tab.is_focused("Try again")
+  tab.click("Next branch")
+  expect chosen_tab(tab) == "Wild Branch"
+}
+
+test "one ant too few earns three stars, but isn't perfect" {
+  set_time_limit(120s)
+  tab = open_small_game()
+  play_through(tab, [18])
+  expect score(tab)[..2] == ["A feast", "2,234 mg"] and tab.count(css(".score .earned")) == 3
+  expect advice(tab).starts_with("You won 99% ")
+  expect cards(tab) == ["Gap 1: 18 ants", "1 too few", "−2 mg"]
 }
