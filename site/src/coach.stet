@@ -14,7 +14,7 @@ fn advice() -> Text {
   }
 
   if play.review is some(review) {
-    return "You won {review.percent()}% of what bridges could add. Rings mark where to stop."
+    return "You won {review.score.percent()}% of what bridges could add. Rings mark where to stop."
   }
 
   if play.report is not none {

@@ -2,7 +2,7 @@
 import ./day_table { DayTable }
 import ./logbook
 import ./play
-import ./results { Score }
+import ./results { ScoreCard }
 import ./rules/report { DayReport, Report }
 
 pub view Dusk(report: Report) {
@@ -12,7 +12,7 @@ pub view Dusk(report: Report) {
     // Both buttons throw these results away, so neither is given the focus.
     <section class="dusk final" aria-label="Results" tabindex="-1" autofocus>
       <div class="verdict">
-        <Score review={verdict} period="march"/>
+        <ScoreCard score={verdict} period="march"/>
         <p class="share">"You won " <b>"{verdict.percent()}%"</b> " of what bridges could add."</p>
       </div>
       <div class="days">

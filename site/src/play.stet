@@ -80,7 +80,7 @@ tested claim (@review is not none) == (@phase == :finished and @migration is non
 tested claim (@report is not none) == (@phase == :finished and @migration is not none)
 
 tested claim if @review is some(review) {
-  review.food == @game.food() and @forecasts.last() == review.food
+  review.score.food == @game.food() and @forecasts.last() == review.score.food
 }
 
 // A migration's game is on that day's branch with that dawn's colony, and is what the day counts.
@@ -301,7 +301,7 @@ fn finish() {
   }
 
   outcome = review_of(@game.branch, @game.bridges)
-  sound.fanfare(outcome.stars())
+  sound.fanfare(outcome.score.stars())
   @review = outcome
 }
 

@@ -2,26 +2,26 @@
 import ./hill { Hill }
 import ./play
 import ./rules/levels { Level }
-import ./rules/review { GapReview, Review }
+import ./rules/review { GapReview, Review, Score }
 import ./stars { StarRow }
 
 pub view Results(review: Review) {
   <section class="results" aria-label="Results">
-    <Score review={review}/>
+    <ScoreCard score={review.score}/>
     <ol>
       for place, gap in review.gaps key place { <GapCard number={place + 1} gap={gap}/> }
     </ol>
-    <WhatNext is_won={review.stars() > 0}/>
+    <WhatNext is_won={review.score.stars() > 0}/>
   </section>
 }
 
 // `period` is what the food was gathered over.
-pub view Score(review: Review, period: Str = "day") {
+pub view ScoreCard(score: Score, period: Str = "day") {
   <div class="score">
-    <h2>{headline(review, period)} <StarRow earned={review.stars()}/></h2>
-    <p class="food">"{review.food.with_commas()} mg"</p>
-    <p class="compared">{comparison(review)}</p>
-    <p class="compared">"The best possible is {review.best.with_commas()} mg."</p>
+    <h2>{headline(score, period)} <StarRow earned={score.stars()}/></h2>
+    <p class="food">"{score.food.with_commas()} mg"</p>
+    <p class="compared">{comparison(score)}</p>
+    <p class="compared">"The best possible is {score.best.with_commas()} mg."</p>
   </div>
 }
 
@@ -47,13 +47,13 @@ view WhatNext(is_won: Bool) {
   </div>
 }
 
-fn headline(review: Review, period: Str) -> Text {
-  if review.percent() == 100 { return "Perfect!" }
-  ["A lean {period}", "A fair haul", "Well judged", "A feast"][review.stars()]
+fn headline(score: Score, period: Str) -> Text {
+  if score.percent() == 100 { return "Perfect!" }
+  ["A lean {period}", "A fair haul", "Well judged", "A feast"][score.stars()]
 }
 
-fn comparison(review: Review) -> Text {
-  gain = review.food - review.unbridged
+fn comparison(score: Score) -> Text {
+  gain = score.food - score.unbridged
   if gain == 0 { return "The same as with no bridges." }
   "{gain.abs().with_commas()} mg {if gain > 0 { "more" } else { "less" }} than with no bridges."
 }

@@ -39,10 +39,10 @@ fn play_out(edit game: Game, moves: [Move]) -> Review {
   expect (game.walkers + joined).map(ant => ant.id).sorted() == everyone
 
   review = review_of(game.branch, game.bridges)
-  expect review.food == game.food() and review.food <= review.best
+  expect review.score.food == game.food() and review.score.food <= review.score.best
   expect review.gaps.map(gap => gap.built) == game.bridges.map(ants => Int(ants))
   expect review.gaps.all(gap => gap.food_lost >= 0)
-  expect review.gaps.sum(gap => gap.food_lost) == review.best - review.food
+  expect review.gaps.sum(gap => gap.food_lost) == review.score.best - review.score.food
   review
 }
 
@@ -71,7 +71,7 @@ test "a hold that uses up the colony, at any gap, ends with no food and no stars
   place = each(0..game.branch.gaps.size)
   for _ in 0..place { moves += [:hold(50_000), :release, :walk(3_000)] }
   review = play_out(edit game, moves + [:hold_for_everyone, :hold(900), :release, :hold(900)])
-  expect game.walkers.is_empty() and review.food == 0 and review.stars() == 0
+  expect game.walkers.is_empty() and review.score.food == 0 and review.score.stars() == 0
 
   // With nobody left to recruit, the later gaps aren't blamed.
   expect review.gaps[place].food_lost > 0
@@ -111,7 +111,7 @@ test "a colony that was all bridge gets one walker back" {
   returning = game.send_back()
   expect game.walkers == [returning] and game.bridges == [89]
   _ = game.march(day_march, false)
-  expect game.food() == review_of(game.branch, [89]).food > 0
+  expect game.food() == review_of(game.branch, [89]).score.food > 0
 }
 
 test "nobody walks backward to close the hole that a long hold leaves" {

@@ -1,13 +1,13 @@
 // Looks back at the days of a migration, to say what each one cost.
 import ./migration { Day, Migration, Number, days_of_march, is_best_finish }
 import ./outlook { Outlook }
-import ./review { Review }
+import ./review { Score }
 
 // `costless` has bridges that would have cost nothing on that day.
 pub data DayReport { day: Day, cost: Int, costless: List<Size> }
 
-// Once the migration is over, `verdict` has its score and its stars.
-pub data Report { days: List<DayReport>, verdict: Review? }
+// There's a verdict once the migration is over.
+pub data Report { days: List<DayReport>, verdict: Score? }
 
 pub fn report_on(migration: Migration, outlook: Outlook) -> Report {
   require outlook.number == migration.number
@@ -44,7 +44,7 @@ pub fn report_on(migration: Migration, outlook: Outlook) -> Report {
 
   if not migration.is_over() { return Report { days, verdict: none } }
   unbridged = without_bridges(migration.number).score()
-  Report { days, verdict: Review { food: migration.score(), unbridged, best, gaps: [] } }
+  Report { days, verdict: Score { food: migration.score(), unbridged, best } }
 }
 
 // The cost is the best score that was possible at dawn, less the best at dusk. The bridges that are
@@ -60,7 +60,7 @@ pub spec fn DayReport.is_fair(self, dawn: Migration, dusk: Migration) -> Bool {
 }
 
 // It has the migration's score, the best that any play gets, and the score with no bridges.
-pub spec fn is_verdict_on(migration: Migration, verdict: Review) -> Bool {
+pub spec fn is_verdict_on(migration: Migration, verdict: Score) -> Bool {
   verdict.food == migration.score()
     and (any best: Migration {
       is_best_finish(best, Migration(migration.number)) and best.score() == verdict.best

@@ -12,7 +12,11 @@ pub data GapReview { forecasts: List<Int>, built: Int, ideal: Int, food_lost: In
 
 pub type Food = Int where 0 <= it <= most_food
 
-pub data Review { food: Food, unbridged: Food, best: Food, gaps: List<GapReview> }
+// The food that a game or a migration gathered, beside that with no bridges and with the best ones.
+pub data Score { food: Food, unbridged: Food, best: Food }
+
+// A branch's score, with a chart for each of its gaps.
+pub data Review { score: Score, gaps: List<GapReview> }
 
 pub type Stars = Int where 0 <= it <= 3
 
@@ -20,12 +24,12 @@ pub fn review_of(branch: Branch, bridges: [Size]) -> Review {
   require bridges.size == branch.gaps.size and bridges.sum() <= branch.colony
   claim never panics
   claim terminates
-  claim result.food == tally_of(branch, bridges)
-  claim result.unbridged == tally_of(branch, bridges.map(_ => Size(0)))
-  claim is_best(branch, [], result.best)
+  claim result.score.food == tally_of(branch, bridges)
+  claim result.score.unbridged == tally_of(branch, bridges.map(_ => Size(0)))
+  claim is_best(branch, [], result.score.best)
 
   // Nobody is told that the best possible is less than they got, or than doing nothing would get.
-  claim result.food <= result.best and result.unbridged <= result.best
+  claim result.score.food <= result.score.best and result.score.unbridged <= result.score.best
 
   claim result.gaps.size == bridges.size
   claim every place, gap in result.gaps {
@@ -36,11 +40,11 @@ pub fn review_of(branch: Branch, bridges: [Size]) -> Review {
 
   gaps = List.filled_by(bridges.size, place => review_gap(branch, bridges[..place], bridges[place]))
   prove every place, gap in gaps { gap.rings_the_nearest(branch, bridges[..place]) }
-  Review { ..score_of(branch, bridges), gaps }
+  Review { score: score_of(branch, bridges), gaps }
 }
 
-// A review without its charts, which are slow to work out after a long hold.
-pub fn score_of(branch: Branch, bridges: [Size]) -> Review {
+// This is much quicker than a review, whose charts are slow to work out after a long hold.
+pub fn score_of(branch: Branch, bridges: [Size]) -> Score {
   require bridges.size == branch.gaps.size and bridges.sum() <= branch.colony
   claim never panics
   claim terminates
@@ -48,11 +52,10 @@ pub fn score_of(branch: Branch, bridges: [Size]) -> Review {
   claim result.unbridged == tally_of(branch, bridges.map(_ => Size(0)))
   claim is_best(branch, [], result.best)
 
-  Review {
+  Score {
     food: best_food(branch, bridges),
     unbridged: best_food(branch, bridges.map(_ => Size(0))),
     best: best_food(branch, []),
-    gaps: [],
   }
 }
 
@@ -113,7 +116,7 @@ fn review_gap(branch: Branch, earlier: [Size], built: Size) -> GapReview {
 }
 
 // How much of the food that bridges could have added was won, rounded down.
-pub fn Review.percent(self) -> Int {
+pub fn Score.percent(self) -> Int {
   // Only a tally that can't be beaten is called perfect.
   claim (result >= 100) == (@food >= @best)
 
@@ -128,7 +131,7 @@ pub fn Review.percent(self) -> Int {
   100 * (@food - @unbridged) / (@best - @unbridged)
 }
 
-pub fn Review.stars(self) -> Stars {
+pub fn Score.stars(self) -> Stars {
   claim never panics
   claim result == [50, 85, 97].count(mark => @percent() >= mark)
 

@@ -8,7 +8,7 @@ test "the food lost at each gap adds up to the shortfall" (level: Level, sizes: 
   }
 
   review = review_of(branch, bridges)
-  expect review.gaps.sum(gap => gap.food_lost) == review.best - review.food
+  expect review.gaps.sum(gap => gap.food_lost) == review.score.best - review.score.food
   expect review.gaps.all(gap => gap.forecasts.max() == gap.forecasts[gap.ideal])
   expect review.gaps.all(gap => (gap.food_lost == 0) == (gap.built == gap.ideal))
 }
@@ -16,7 +16,7 @@ test "the food lost at each gap adds up to the shortfall" (level: Level, sizes: 
 test "stars go by the share of the possible gain" {
   (food, stars) =
     each((900, 0), (1499, 0), (1500, 1), (1849, 1), (1850, 2), (1969, 2), (1970, 3), (2000, 3))
-  expect Review { food, unbridged: 1000, best: 2000, gaps: [] }.stars() == stars
+  expect Score { food, unbridged: 1000, best: 2000 }.stars() == stars
 }
 
 test "if skipping a gap ties with a long bridge, the review rings whichever is nearer" {
