@@ -23,7 +23,7 @@ fn follow(fragment: Str) {
     number = number_in(digits)
     if number is none or number != @shown { play.follow_link(number) }
   } else if @shown is not none {
-    play.start(:first_crack)
+    play.start(:level(:first_crack))
   }
 }
 

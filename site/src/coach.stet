@@ -1,7 +1,8 @@
 // A line of advice over the picture.
+import ./course { Course }
 import ./play
 import ./rules/game { Game }
-import ./rules/levels { Level, Light }
+import ./rules/levels { Light }
 import ./rules/payoff { Payoff }
 
 pub view Coach() {
@@ -35,7 +36,7 @@ fn advice() -> Text {
 
   about_last_bridge(play.game)
     else play.detour.map(explanation)
-    else introduction(play.level, play.light)
+    else introduction(play.course, play.light)
 }
 
 table explanation(detour: play.Detour) -> Text {
@@ -43,16 +44,16 @@ table explanation(detour: play.Detour) -> Text {
   :overtaken => "That day had already counted in another window, so the migration goes on from there."
 }
 
-table introduction(level: Level, light: Light) -> Text {
-  :first_crack    | _      => "Hold to turn marching ants into a bridge. It shortens the trail, but its ants carry no food."
-  :switchback     | _      => "Letting go finishes one bridge, and moves you on to the next gap."
-  :false_economy  | _      => "Not every gap is worth a bridge."
-  :lightning_scar | _      => "A narrow gap is cheap to bridge, and quick to overshoot."
-  :moonrise       | _      => "There's no forecast at night. Go by eye, and leave some work for the second bridge."
-  :long_night     | _      => "Five gaps in the dark. Does every one of them need a bridge?"
-  :wild           | _      => "No colony has crossed this branch before."
-  :migration      | :day   => "A third of today's bridge ants will stay behind, and every 100 mg hatches an ant."
-  :migration      | :night => "The colony marches by night, with no forecast. Go by eye."
+table introduction(course: Course, light: Light) -> Text {
+  :level(:first_crack)    | _      => "Hold to turn marching ants into a bridge. It shortens the trail, but its ants carry no food."
+  :level(:switchback)     | _      => "Letting go finishes one bridge, and moves you on to the next gap."
+  :level(:false_economy)  | _      => "Not every gap is worth a bridge."
+  :level(:lightning_scar) | _      => "A narrow gap is cheap to bridge, and quick to overshoot."
+  :level(:moonrise)       | _      => "There's no forecast at night. Go by eye, and leave some work for the second bridge."
+  :level(:long_night)     | _      => "Five gaps in the dark. Does every one of them need a bridge?"
+  :level(:wild)           | _      => "No colony has crossed this branch before."
+  :migration              | :day   => "A third of today's bridge ants will stay behind, and every 100 mg hatches an ant."
+  :migration              | :night => "The colony marches by night, with no forecast. Go by eye."
 }
 
 fn while_building(latest: Payoff?, forecasts: [Int], is_migrating: Bool = false) -> Text {

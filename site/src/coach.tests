@@ -1,4 +1,5 @@
 import ./rules/forecast { best_food_with }
+import ./rules/levels { Level }
 import ./rules/payoff { latest_payoff }
 import ./rules/point { pace }
 

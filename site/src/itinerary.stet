@@ -5,7 +5,8 @@ import ./rules/migration { days_of_march, staying_behind }
 pub view Itinerary() {
   live staying = staying_behind(play.game.bridge_ants())
 
-  (some(migration), some(day)) = (play.migration, play.day) else return
+  migration = play.migration else return
+  day = play.today(migration)
 
   <section class="itinerary" aria-label="The migration so far">
     <p><strong>"Day {day} of {days_of_march}"</strong></p>

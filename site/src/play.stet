@@ -1,4 +1,5 @@
 // The game that's being played, the player's hold on it, and the passing of time.
+import ./course { Course }
 import ./logbook
 import ./lookahead
 import ./picture/motion { Motion }
@@ -25,10 +26,9 @@ const time_lapse_speed = 1_600.0
 // A hidden tab gets no frames, so a longer gap between two counts as this many seconds.
 const longest_frame = 0.1
 
-pub var level = Level.first_crack
-
-// The migration that's being shown. It has today among its days once the last gap is settled.
-pub var migration: Migration? = none
+// What the game is part of. A migration has today among its days once the last gap is settled.
+pub type Setting = level(Level) | migration(Migration)
+pub var setting = Setting.level(:first_crack)
 
 // Why this game is being shown, if it isn't the one that was asked for.
 pub type Detour = bad_link | overtaken
@@ -57,14 +57,21 @@ pub var has_tried_gap = false
 // The stars that the branch had before this game's were saved.
 var former_stars: Stars = 0
 
+pub live course: Course = match @setting {
+  :level(level) => :level(level)
+  :migration(_) => :migration
+}
+
+pub live migration: Migration? = if @setting is :migration(shown) { shown } else { none }
 pub live phase = @game.phase()
 pub live is_holding = @hold is not none
 pub live can_send_back = @game.can_send_back() and not @is_holding
 
-pub live day: Int? =
-  @migration.map(shown => shown.days.size + if @phase == :building { 1 } else { 0 })
+pub live light = match @setting {
+  :level(level) => level.light
+  :migration(shown) => light_on(today(shown))
+}
 
-pub live light = @day.map(light_on) else @level.light
 pub live payoff = latest_payoff(@game, @forecasts, @light)
 
 // The picture has each bridge's ants, and no others.
@@ -84,8 +91,6 @@ tested claim if @review is some(review) {
 }
 
 // A migration's game is on that day's branch with that dawn's colony, and is what the day counts.
-tested claim (@migration is not none) == (@level == :migration)
-
 tested claim if @migration is some(shown) {
   if @phase == :building {
     @game.branch == shown.next_branch()
@@ -99,14 +104,19 @@ tested claim if @report is some(report) {
     and report.days.last()?.day.food == @game.food()
 }
 
-pub fn start(chosen: Level) {
-  if chosen == :migration {
+// Which day of the migration is being shown, from 1.
+pub fn today(shown: Migration) -> Int {
+  shown.days.size + if @phase == :building { 1 } else { 0 }
+}
+
+pub fn start(chosen: Course) {
+  :level(level) = chosen else {
     saved = logbook.saved() else return set_out(logbook.draw_number())
     return migrate(saved)
   }
 
-  (@level, @migration) = (chosen, none)
-  begin(Game(chosen.branch(Random.below(1_000_000))))
+  @setting = :level(level)
+  begin(Game(level.branch(Random.below(1_000_000))))
 }
 
 pub fn start_over() {
@@ -124,7 +134,7 @@ pub fn set_out(number: Number, agreed: Migration? = none) {
 
 pub fn follow_link(number: Number?) {
   if number is some(named) { return migrate(logbook.latest(Migration(named))) }
-  start(:first_crack)
+  start(:level(:first_crack))
   @detour = :bad_link
 }
 
@@ -137,7 +147,7 @@ fn migrate(take chosen: Migration) {
     begin(Game(chosen.next_branch()))
   }
 
-  (@level, @migration) = (:migration, chosen)
+  @setting = :migration(chosen)
 }
 
 fn begin(take fresh: Game) {
@@ -199,7 +209,7 @@ pub fn send_back() {
 
 // The outcome is known as soon as the last gap is finished or skipped.
 fn settle() {
-  @former_stars = progress.stars_on(@level)
+  @former_stars = progress.stars_on(@course)
   dawn = @migration else return record_stars()
   dusk = dawn.with_day(@game.bridges) else panic("the game isn't the migration's next day")
   count_day(:day(dusk))
@@ -214,7 +224,7 @@ fn settle_again() {
 }
 
 fn record_stars() {
-  progress.record(@level, score_of(@game.branch, @game.bridges).stars())
+  progress.record(@course, score_of(@game.branch, @game.bridges).stars())
 }
 
 fn count_day(entry: Entry, agreed: Migration? = none) {
@@ -229,7 +239,7 @@ fn count_day(entry: Entry, agreed: Migration? = none) {
   }
 
   // The stars don't wait for an answer, since they're kept either way.
-  @migration = dusk
+  @setting = :migration(dusk)
   if dusk.is_over() and lookahead.report(dusk).verdict is some(verdict) {
     progress.record(:migration, verdict.stars())
   }
@@ -249,8 +259,8 @@ pub fn keep_saved() {
 }
 
 // New stars are a surprise until dusk, or until the player leaves the game.
-pub fn stars_to_show(branch: Level) -> Stars {
-  if branch == @level and @phase == :foraging { @former_stars } else { progress.stars_on(branch) }
+pub fn stars_to_show(listed: Course) -> Stars {
+  if listed == @course and @phase == :foraging { @former_stars } else { progress.stars_on(listed) }
 }
 
 fn forecast(played: Game, ants: Size) -> Int { best_food_with(played.branch, played.bridges, ants) }

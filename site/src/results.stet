@@ -1,7 +1,7 @@
 // The final tally, and a look back at each gap.
 import ./hill { Hill }
 import ./play
-import ./rules/levels { Level }
+import ./rules/levels { level_after }
 import ./rules/review { GapReview, Review, Score }
 import ./stars { StarRow }
 
@@ -35,11 +35,15 @@ view GapCard(number: Int, gap: GapReview) {
 }
 
 view WhatNext(is_won: Bool) {
-  live next = Level.all[min(Int(play.level) + 1, Int(Level.wild))]
+  :level(level) = play.setting else return
 
   <div class="next">
-    <button class.primary={is_won} autofocus={is_won} on.click={play.start(@next)}>
-      if play.level == :wild { "Grow another" } else { "Next branch" }
+    <button
+      class.primary={is_won}
+      autofocus={is_won}
+      on.click={play.start(:level(level_after(level)))}
+    >
+      if level == :wild { "Grow another" } else { "Next branch" }
     </button>
     <button class.primary={not is_won} autofocus={not is_won} on.click={play.start_over()}>
       "Try again"

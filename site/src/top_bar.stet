@@ -2,8 +2,8 @@
 import icons { Icon }
 import widgets/tabs
 import ./commands { Command }
+import ./course { courses }
 import ./play
-import ./rules/levels { Level }
 import ./sound
 import ./space_bar { CommandButton }
 import ./stars { StarRow }
@@ -11,9 +11,9 @@ import ./stars { StarRow }
 pub view TopBar() {
   // On a phone the tabs scroll sideways, and the next branch's may be out of sight.
   task reveal_tab {
-    restart on play.level
+    restart on play.course
 
-    Window.scroll_into_view("title-{play.level.name}")
+    Window.scroll_into_view("title-{play.course.name()}")
   }
 
   <header>
@@ -22,13 +22,13 @@ pub view TopBar() {
       id="branches"
       class="branches"
       aria-label="Branches"
-      items={Level.all}
-      selected={play.level}
-      on.select={if value != play.level { play.start(value) }}
+      items={courses}
+      selected={play.course}
+      on.select={if value != play.course { play.start(value) }}
     >
-      view label(level) {
-        <span id="title-{level.name}">{level.title}</span>
-        <StarRow earned={play.stars_to_show(level)}/>
+      view label(course) {
+        <span id="title-{course.name()}">{course.title()}</span>
+        <StarRow earned={play.stars_to_show(course)}/>
       }
     </tabs.Tabs>
     <div class="tools">

@@ -15,11 +15,19 @@ pub table Level  | title: Str       | light: Light {
   moonrise       | "Moonrise"       | :night
   long_night     | "The Long Night" | :night
   wild           | "Wild Branch"    | :day
-  migration      | "Migration"      | :day
 }
 
-// Only wild branches depend on the seed. A migration brings its own colony and light to five of
-// them.
+// Where a level's results lead. A wild branch leads to another.
+pub table level_after(level: Level) -> Level {
+  :first_crack         => :switchback
+  :switchback          => :false_economy
+  :false_economy       => :lightning_scar
+  :lightning_scar      => :moonrise
+  :moonrise            => :long_night
+  :long_night or :wild => :wild
+}
+
+// Only wild branches depend on the seed.
 pub fn Level.branch(self, seed: Int) -> Branch {
   claim never panics
 
@@ -53,7 +61,7 @@ pub fn Level.branch(self, seed: Int) -> Branch {
       Gap { edge: :top, x: 1120, depth: 350, mouth_width: 420, flare: 0 },
       Gap { edge: :bottom, x: 1420, depth: 520, mouth_width: 300, flare: 35, lean: -20 },
     ])
-    :wild | :migration => wild_branch(seed)
+    :wild => wild_branch(seed)
   }
 }
 

@@ -24,7 +24,7 @@ test "bridges are worth building on every branch" (level: Level, seed: u32) {
 }
 
 test "holding until a recruit first lowers the forecast never misses a better bridge" {
-  branch = Level.all[each(0..6)].branch(0)
+  branch = Level.all[each(0..Level.all.size)].branch(0)
   plan = best_plan(branch)
   for place, gap in branch.gaps {
     spanning = forecasts(branch, plan[..place])[gap.ants_to_span()..]
@@ -32,6 +32,10 @@ test "holding until a recruit first lowers the forecast never misses a better br
     while spanning[ants + 1] >= spanning[ants] { ants += 1 }
     expect spanning.max() == spanning[ants]
   }
+}
+
+test "each level leads to the next tab's, until the wild one leads to itself" {
+  expect Level.all.map(level_after) == Level.all[1..] + [Level.wild]
 }
 
 test "the shallow gaps aren't worth a bridge" {

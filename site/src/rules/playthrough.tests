@@ -51,15 +51,15 @@ fn tempered(moves: [Move], is_sparing: Bool) -> List<Move> {
   moves.filter(move => not (is_sparing and move == :hold_for_everyone))
 }
 
-test "any moves on a fixed branch lead to a review of that game" (moves: Moves, is_sparing: Bool) {
+test "any moves on each level lead to a review of that game" (moves: Moves, is_sparing: Bool) {
   set_time_limit(120s)
-  for level in Level.all.filter(level => level is not :wild | :migration) {
+  for level in Level.all {
     var game = Game(level.branch(0))
     _ = play_out(edit game, tempered(moves, is_sparing))
   }
 }
 
-test "so do any moves on a wild branch" (seed: u32, moves: Moves, is_sparing: Bool) {
+test "so do any moves on any wild branch" (seed: u32, moves: Moves, is_sparing: Bool) {
   set_time_limit(120s)
   var game = Game(Level.wild.branch(seed))
   _ = play_out(edit game, tempered(moves, is_sparing))
