@@ -34,12 +34,10 @@ view Page() {
         <div class="stage"><Stage/><Coach/><SendBack/></div>
         <Itinerary/>
       </div>
-      if play.review is some(review) {
-        <Results review={review}/>
-      } else if play.report is some(report) {
-        <Dusk report={report}/>
-      } else {
-        <Deck/>
+      match play.summary {
+        none => <Deck/>
+        some(:review(review)) => <Results review={review}/>
+        some(:report(report)) => <Dusk report={report}/>
       }
     </tabs.Panel>
     if commands.is_help_open { <Help/> }

@@ -14,11 +14,11 @@ fn advice() -> Text {
     return "The whole colony is bridge. Nobody is left to carry food."
   }
 
-  if play.review is some(review) {
+  if play.summary is some(:review(review)) {
     return "You won {review.score.percent()}% of what bridges could add. Rings mark where to stop."
   }
 
-  if play.report is not none {
+  if play.summary is some(:report(_)) {
     return "A day's cost is how much it took off the best score that's still possible."
   }
 

@@ -46,9 +46,10 @@ pub var motion = Motion {}
 // The forecast for each size that the latest bridge has had.
 pub var forecasts: List<Int> = [forecast(@game, 0)]
 
-// At dusk a branch has a review, and a migration has a report.
-pub var review: Review? = none
-pub var report: Report? = none
+// What's shown from dusk on. A level has a review, and a migration has a report.
+pub type Summary = review(Review) | report(Report)
+pub var summary: Summary? = none
+
 var hold: Hold? = none
 
 // Whether a press has ended at the current gap.
@@ -83,11 +84,10 @@ tested claim every place, ants in @game.bridges + [@game.recruits] {
 
 // The forecast is for the bridge as it stands, and the review is of the food that came in.
 tested claim if @phase == :building { @forecasts.size == @game.recruits + 1 }
-tested claim (@review is not none) == (@phase == :finished and @migration is none)
-tested claim (@report is not none) == (@phase == :finished and @migration is not none)
+tested claim (@summary is not none) == (@phase == :finished)
 
-tested claim if @review is some(review) {
-  review.score.food == @game.food() and @forecasts.last() == review.score.food
+tested claim if @summary is some(:review(review)) {
+  @setting is :level(_) and review.score.food == @game.food() and @forecasts.last() == review.score.food
 }
 
 // A migration's game is on that day's branch with that dawn's colony, and is what the day counts.
@@ -99,7 +99,7 @@ tested claim if @migration is some(shown) {
   }
 }
 
-tested claim if @report is some(report) {
+tested claim if @summary is some(:report(report)) {
   report.days.map(entry => entry.day) == @migration?.days
     and report.days.last()?.day.food == @game.food()
 }
@@ -142,7 +142,7 @@ pub fn follow_link(number: Number?) {
 fn migrate(take chosen: Migration) {
   if chosen.is_over() {
     begin(Game.at_dusk(chosen.last_branch(), chosen.days[chosen.days.size - 1].bridges))
-    @report = lookahead.report(chosen)
+    @summary = :report(lookahead.report(chosen))
   } else {
     begin(Game(chosen.next_branch()))
   }
@@ -154,7 +154,7 @@ fn begin(take fresh: Game) {
   @round += 1
   @game = fresh
   @motion = if @phase == :building { Motion {} } else { Motion.settled(@game) }
-  (@review, @report) = (none, none)
+  @summary = none
   (@detour, @question) = (none, none)
   @forecasts = [if @phase == :building { forecast(@game, 0) } else { @game.food() }]
   @hold = none
@@ -301,18 +301,19 @@ fn advance(seconds: F64, is_column_waiting: Bool) {
   for _ in joined { @forecasts.push(forecast(@game, @forecasts.size)) }
 
   if not joined.is_empty() and @payoff is some(payoff) { sound.recruit(payoff, @game.recruits) }
-  if @phase == :finished and @review is none and @report is none { finish() }
+  if @phase == :finished and @summary is none { sum_up() }
 }
 
-fn finish() {
+fn sum_up() {
   if @migration is some(shown) {
-    @report = lookahead.report(shown)
-    return sound.fanfare(@report?.verdict?.stars() else 0)
+    report = lookahead.report(shown)
+    sound.fanfare(report.verdict?.stars() else 0)
+    @summary = :report(report)
+  } else {
+    review = review_of(@game.branch, @game.bridges)
+    sound.fanfare(review.score.stars())
+    @summary = :review(review)
   }
-
-  outcome = review_of(@game.branch, @game.bridges)
-  sound.fanfare(outcome.score.stars())
-  @review = outcome
 }
 
 // The day of foraging passes in a few seconds, speeding up from dawn and slowing toward dusk.
