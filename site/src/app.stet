@@ -7,6 +7,7 @@ import ./coach { Coach }
 import ./commands
 import ./controls { Controls }
 import ./dusk { Dusk }
+import ./frames
 import ./gauge { Gauge }
 import ./help { Help }
 import ./itinerary { Itinerary }

@@ -1,5 +1,6 @@
 // A line of advice over the picture.
 import ./course { Course }
+import ./holding
 import ./play
 import ./rules/game { Game }
 import ./rules/levels { Light }
@@ -22,11 +23,11 @@ fn advice() -> Text {
     return "A day's cost is how much it took off the best score that's still possible."
   }
 
-  if play.has_tried_gap and play.game.recruits == 0 {
+  if holding.has_tried_gap and play.game.recruits == 0 {
     return "Keep the button down to build, or skip this gap."
   }
 
-  if play.is_holding {
+  if holding.is_on {
     return while_building(play.payoff, play.forecasts, is_migrating: play.migration is not none)
   }
 

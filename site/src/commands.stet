@@ -1,5 +1,6 @@
 // What the top bar's buttons and their shortcuts do.
 import widgets/shortcuts
+import ./holding
 import ./play
 import ./sound
 
@@ -23,7 +24,7 @@ pub fn run(command: Command) {
     :start_over => play.start_over()
     :toggle_sound => sound.toggle()
     :show_help => {
-      play.interrupt()
+      holding.interrupt()
       @is_help_open = true
     }
   }

@@ -1,4 +1,5 @@
 // The button that builds bridges.
+import ./holding
 import ./play
 import ./space_bar { CommandButton }
 
@@ -11,8 +12,8 @@ pub view Controls() {
     <HoldButton/>
     <p>
       <span class="gap-count">"Gap {@gap_number} of {@gap_count}"</span>
-      <CommandButton command={:skip_gap} class="link" disabled={play.is_holding}>
-        if @has_recruits and not play.is_holding { "Finish it here" } else { "Skip this gap" }
+      <CommandButton command={:skip_gap} class="link" disabled={holding.is_on}>
+        if @has_recruits and not holding.is_on { "Finish it here" } else { "Skip this gap" }
       </CommandButton>
     </p>
   </section>
@@ -25,24 +26,24 @@ view HoldButton() {
     class="plain"
     autofocus
     aria-label="Hold to build"
-    aria-pressed={play.is_holding}
+    aria-pressed={holding.is_on}
     on.pointerdown={if event.button == 0 { play.press(:pointer(event.id), event.time_stamp) }}
     on.pointermove={}
     on.pointerup={play.let_go(:pointer(event.id), event.time_stamp)}
-    on.pointercancel={play.cancel(:pointer(event.id))}
+    on.pointercancel={holding.cancel(:pointer(event.id))}
     on.contextmenu.prevent={}
     on.keydown.enter={if event.repeat { event.prevent_default() }}
     on.click={if event.click_count == 0 { toggle(event.time_stamp) }}
   >
     <strong>
-      if play.is_holding { "Let go to finish" } else { "Hold to build" }
+      if holding.is_on { "Let go to finish" } else { "Hold to build" }
     </strong>
     <small>
-      if play.is_holding { "{play.game.recruits.with_noun("ant")} so far" } else { "or hold Space" }
+      if holding.is_on { "{play.game.recruits.with_noun("ant")} so far" } else { "or hold Space" }
     </small>
   </button>
 }
 
 fn toggle(time: F64) {
-  if play.is_holding { play.let_go(:click, time) } else { play.press(:click, time) }
+  if holding.is_on { play.let_go(:click, time) } else { play.press(:click, time) }
 }

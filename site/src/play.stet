@@ -1,5 +1,6 @@
-// The game that's being played, the player's hold on it, and the passing of time.
+// The game that's being played.
 import ./course { Course }
+import ./holding
 import ./logbook
 import ./lookahead
 import ./picture/motion { Motion }
@@ -7,24 +8,14 @@ import ./picture/walkers { send_to_bridge, send_to_column }
 import ./progress
 import ./rules/forecast { best_food_with }
 import ./rules/game { Game }
-import ./rules/harvest { day_march }
-import ./rules/hold { Hand, Hold }
+import ./rules/hold { Hand }
 import ./rules/levels { Level }
 import ./rules/log { Correction, Entry }
 import ./rules/migration { Migration, Number, light_on }
 import ./rules/payoff { latest_payoff }
-import ./rules/point { in_paces, pace }
 import ./rules/report { Report }
 import ./rules/review { Review, Stars, review_of, score_of }
 import ./sound
-
-// These are in paces a second. Time slows during a hold, so that each recruit can be judged.
-const marching_speed = 64.0
-const holding_speed = 28.0
-const time_lapse_speed = 1_600.0
-
-// A hidden tab gets no frames, so a longer gap between two counts as this many seconds.
-const longest_frame = 0.1
 
 // What the game is part of. A migration has today among its days once the last gap is settled.
 pub type Setting = level(Level) | migration(Migration)
@@ -50,11 +41,6 @@ pub var forecasts: List<Int> = [forecast(@game, 0)]
 pub type Summary = review(Review) | report(Report)
 pub var summary: Summary? = none
 
-var hold: Hold? = none
-
-// Whether a press has ended at the current gap.
-pub var has_tried_gap = false
-
 // The stars that the branch had before this game's were saved.
 var former_stars: Stars = 0
 
@@ -65,8 +51,7 @@ pub live course: Course = match @setting {
 
 pub live migration: Migration? = if @setting is :migration(shown) { shown } else { none }
 pub live phase = @game.phase()
-pub live is_holding = @hold is not none
-pub live can_send_back = @game.can_send_back() and not @is_holding
+pub live can_send_back = @game.can_send_back() and not holding.is_on
 
 pub live light = match @setting {
   :level(level) => level.light
@@ -157,43 +142,24 @@ fn begin(take fresh: Game) {
   @summary = none
   (@detour, @question) = (none, none)
   @forecasts = [if @phase == :building { forecast(@game, 0) } else { @game.food() }]
-  @hold = none
-  @has_tried_gap = false
+  holding.reset_for_new_gap()
 }
 
-pub fn is_held_by(hand: Hand) -> Bool { @hold?.hand == hand }
-
-// A real press takes over from a click, so that a hold is never left stuck on. `time` is the
-// event's own, since a busy page may hear of it late.
+// `time` is the event's own, since a busy page may hear of it late.
 pub fn press(hand: Hand, time: F64) {
-  if @phase != :building or (@is_holding and not is_held_by(:click)) { return }
-  @hold = Hold { hand, since: time, took_over: @is_holding }
+  if @phase == :building { holding.begin(hand, time) }
 }
 
-// Only the hand that began a hold can end it, so that a second finger doesn't skip a gap.
 pub fn let_go(hand: Hand, time: F64) {
-  ended = @hold else return
-  if ended.hand != hand { return }
-  interrupt()
+  ended = holding.end(hand) else return
   if ended.finishes(@game.recruits, time) { move_on() }
 }
 
-// Ends the hold without fixing the bridge, so that the player can carry on with it.
-pub fn interrupt() {
-  if @is_holding { @has_tried_gap = true }
-  @hold = none
-}
-
-// The browser has taken this hand off the button.
-pub fn cancel(hand: Hand) {
-  if is_held_by(hand) { interrupt() }
-}
-
 pub fn move_on() {
-  if @phase != :building or @is_holding { return }
+  if @phase != :building or holding.is_on { return }
   @motion.note_release(@game)
   @game.release()
-  @has_tried_gap = false
+  holding.reset_for_new_gap()
   sound.release(@game.trail.uses_bridge(@game.bridges.size - 1))
   if @phase == :building { @forecasts = [forecast(@game, 0)] } else { settle() }
 }
@@ -271,32 +237,11 @@ task look_ahead {
   if @migration?.number is some(number) { await lookahead.prepare(number) }
 }
 
-// A key that's let go in another window is never reported.
-task notice_leaving {
-  loop {
-    await Window.wait_for(["blur"])
-    interrupt()
-  }
-}
+// The picture goes on moving even while the column waits.
+pub fn animate(seconds: F64) { @motion.now += seconds }
 
-task march {
-  var last_frame = await Window.next_frame()
-  loop {
-    now = await Window.next_frame()
-
-    // This goes by the frame's start, so that a release at the very end of a tap is heard in time.
-    may_be_tap = @hold is some(hold) and hold.is_tap_at(last_frame)
-    advance(min((now - last_frame) / 1000.0, longest_frame), may_be_tap or @question is not none)
-    last_frame = now
-  }
-}
-
-fn advance(seconds: F64, is_column_waiting: Bool) {
-  @motion.now += seconds
-  if is_column_waiting { return }
-
-  stride = (seconds * speed() * F64(pace)).round().to_int_clamped(0)
-  joined = @game.march(stride, @is_holding)
+pub fn march(stride: Size) {
+  joined = @game.march(stride, holding.is_on)
   send_to_bridge(@game, edit @motion, joined)
   for _ in joined { @forecasts.push(forecast(@game, @forecasts.size)) }
 
@@ -314,11 +259,4 @@ fn sum_up() {
     sound.fanfare(review.score.stars())
     @summary = :review(review)
   }
-}
-
-// The day of foraging passes in a few seconds, speeding up from dawn and slowing toward dusk.
-fn speed() -> F64 {
-  if @is_holding { return holding_speed }
-  from_twilight = in_paces(min(@game.foraged, day_march - @game.foraged))
-  min(marching_speed + 1.6 * F64(from_twilight), time_lapse_speed)
 }

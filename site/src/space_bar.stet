@@ -1,5 +1,6 @@
 // Space builds, unless the player has reached one of the commands' buttons by Tab.
 import ./commands { Command }
+import ./holding
 import ./play
 
 // The button that was last clicked or touched, if Tab hasn't been pressed since. The browser's
@@ -40,7 +41,7 @@ pub fn key_down(event: KeyEvent) {
 }
 
 pub fn key_up(event: KeyEvent) {
-  if event.key != " " or not play.is_held_by(:space_bar) { return }
+  if event.key != " " or not holding.is_by(:space_bar) { return }
 
   // Some browsers would otherwise click whichever button has the focus.
   event.prevent_default()

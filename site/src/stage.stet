@@ -1,6 +1,7 @@
 // The canvas, and the loop that paints it.
 import browser
 import page
+import ./holding
 import ./picture/brush { Pen }
 import ./picture/camera { Camera, framing }
 import ./picture/scene { Scene, Textures }
@@ -50,7 +51,7 @@ fn film_game(pen: Pen, textures: Textures) {
 
 fn wanted_framing(screen: Spot) -> Camera {
   leaving = play.motion.spotlight().map(((leaver, _)) => leaver.recruit.place)
-  is_holding = play.is_holding and not prefers_stillness()
+  is_holding = holding.is_on and not prefers_stillness()
   framing(play.game, play.motion.now, is_holding, screen, leaving: leaving)
 }
 
