@@ -1,7 +1,8 @@
 // Keeps the end of the address in step with the migration that's shown, so that it can be shared.
 import router
+import ./migrating
 import ./play
-import ./rules/migration { Number }
+import ./rules/migration { Migration, Number }
 
 const prefix = "migration="
 
@@ -21,9 +22,16 @@ task keep_in_step {
 fn follow(fragment: Str) {
   if fragment.strip_prefix(prefix) is some(digits) {
     number = number_in(digits)
-    if number is none or number != @shown { play.follow_link(number) }
+    if number is none or number != @shown { open_link_to(number) }
   } else if @shown is not none {
-    play.start(:level(:first_crack))
+    play.open_level(:first_crack)
+  }
+}
+
+fn open_link_to(number: Number?) {
+  match number {
+    some(named) => migrating.resume(Migration(named))
+    none => play.open_level(:first_crack, detour: :bad_link)
   }
 }
 

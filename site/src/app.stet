@@ -11,6 +11,7 @@ import ./frames
 import ./gauge { Gauge }
 import ./help { Help }
 import ./itinerary { Itinerary }
+import ./logbook
 import ./play
 import ./question { KeepOrReplace }
 import ./results { Results }
@@ -42,7 +43,7 @@ view Page() {
       }
     </tabs.Panel>
     if commands.is_help_open { <Help/> }
-    if play.question is some(question) {
+    if logbook.question is some(question) {
       <KeepOrReplace key={question.saved} question={question}/>
     }
     <tooltips.Tooltips/>

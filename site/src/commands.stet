@@ -1,7 +1,8 @@
 // What the top bar's buttons and their shortcuts do.
 import widgets/shortcuts
 import ./holding
-import ./play
+import ./logbook
+import ./moves
 import ./sound
 
 pub type Command = skip_gap | send_back | start_over | toggle_sound | show_help
@@ -19,9 +20,9 @@ var listener = shortcuts.Listener()
 
 pub fn run(command: Command) {
   match command {
-    :skip_gap => play.move_on()
-    :send_back => play.send_back()
-    :start_over => play.start_over()
+    :skip_gap => moves.move_on()
+    :send_back => moves.send_back()
+    :start_over => moves.start_over()
     :toggle_sound => sound.toggle()
     :show_help => {
       holding.interrupt()
@@ -33,6 +34,6 @@ pub fn run(command: Command) {
 pub fn close_help() { @is_help_open = false }
 
 pub fn press_key(event: KeyEvent) {
-  if play.question is not none { return }
+  if logbook.question is not none { return }
   if not event.repeat and @listener.press(event, all) is some(command) { run(command) }
 }

@@ -1,5 +1,6 @@
 // The button that builds bridges.
 import ./holding
+import ./moves
 import ./play
 import ./space_bar { CommandButton }
 
@@ -27,9 +28,9 @@ view HoldButton() {
     autofocus
     aria-label="Hold to build"
     aria-pressed={holding.is_on}
-    on.pointerdown={if event.button == 0 { play.press(:pointer(event.id), event.time_stamp) }}
+    on.pointerdown={if event.button == 0 { moves.press(:pointer(event.id), event.time_stamp) }}
     on.pointermove={}
-    on.pointerup={play.let_go(:pointer(event.id), event.time_stamp)}
+    on.pointerup={moves.let_go(:pointer(event.id), event.time_stamp)}
     on.pointercancel={holding.cancel(:pointer(event.id))}
     on.contextmenu.prevent={}
     on.keydown.enter={if event.repeat { event.prevent_default() }}
@@ -45,5 +46,5 @@ view HoldButton() {
 }
 
 fn toggle(time: F64) {
-  if holding.is_on { play.let_go(:click, time) } else { play.press(:click, time) }
+  if holding.is_on { moves.let_go(:click, time) } else { moves.press(:click, time) }
 }

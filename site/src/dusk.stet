@@ -1,6 +1,7 @@
 // What a day of a migration gathered, and what it cost. The last dusk has all five days.
 import ./day_table { DayTable }
 import ./logbook
+import ./migrating
 import ./play
 import ./results { ScoreCard }
 import ./rules/report { DayReport, Report }
@@ -64,16 +65,16 @@ view Lesson(number: Int, entry: DayReport) {
 view Figure(label: Str, amount: Str, ...div) {<div ...><dt>{label}</dt><dd>{amount}</dd></div>}
 
 view WhatNext(is_over: Bool) {
-  number = play.migration?.number else return
+  shown = play.migration else return
 
   <div class="next">
     if not is_over {
-      <button class="primary" autofocus on.click={play.start_over()}>"Next day"</button>
+      <button class="primary" autofocus on.click={migrating.resume(shown)}>"Next day"</button>
     }
-    <button on.click={play.set_out(number)}>"Back to day 1"</button>
+    <button on.click={migrating.start_afresh(shown.number)}>"Back to day 1"</button>
     <button
       class.primary={is_over}
-      on.click={play.set_out(logbook.draw_number(other_than: number))}
+      on.click={migrating.start_afresh(logbook.draw_number(other_than: shown.number))}
     >
       "New migration"
     </button>

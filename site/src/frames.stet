@@ -1,5 +1,6 @@
 // The game's clock, which marches the column by a stride in each frame.
 import ./holding
+import ./logbook
 import ./play
 import ./rules/harvest { day_march }
 import ./rules/point { in_paces, pace }
@@ -25,7 +26,7 @@ task keep_time {
 
 // This goes by the frame's start, so that a release at the very end of a tap is heard in time.
 fn is_column_waiting(frame_start: F64) -> Bool {
-  holding.is_tap_at(frame_start) or play.question is not none
+  holding.is_tap_at(frame_start) or logbook.question is not none
 }
 
 fn stride_in(seconds: F64) -> Size { (seconds * speed() * F64(pace)).round().to_int_clamped(0) }

@@ -1,20 +1,18 @@
-// The game that's being played.
+// The game that's on show, with its picture, its forecasts and its sounds. Nothing here saves it,
+// so the player's moves go through moves.stet.
 import ./course { Course }
 import ./holding
 import ./logbook
 import ./lookahead
 import ./picture/motion { Motion }
 import ./picture/walkers { send_to_bridge, send_to_column }
-import ./progress
 import ./rules/forecast { best_food_with }
 import ./rules/game { Game }
-import ./rules/hold { Hand }
 import ./rules/levels { Level }
-import ./rules/log { Correction, Entry }
-import ./rules/migration { Migration, Number, light_on }
+import ./rules/migration { Migration, light_on }
 import ./rules/payoff { latest_payoff }
 import ./rules/report { Report }
-import ./rules/review { Review, Stars, review_of, score_of }
+import ./rules/review { Review, review_of }
 import ./sound
 
 // What the game is part of. A migration has today among its days once the last gap is settled.
@@ -24,10 +22,6 @@ pub var setting = Setting.level(:first_crack)
 // Why this game is being shown, if it isn't the one that was asked for.
 pub type Detour = bad_link | overtaken
 pub var detour: Detour? = none
-
-// Whether `entry` may replace a saved migration that's under way. The game waits for the answer.
-pub data Question { saved: Migration, entry: Entry }
-pub var question: Question? = none
 
 // This goes up each time that a game begins.
 pub var round = 0
@@ -41,9 +35,6 @@ pub var forecasts: List<Int> = [forecast(@game, 0)]
 pub type Summary = review(Review) | report(Report)
 pub var summary: Summary? = none
 
-// The stars that the branch had before this game's were saved.
-var former_stars: Stars = 0
-
 pub live course: Course = match @setting {
   :level(level) => :level(level)
   :migration(_) => :migration
@@ -51,7 +42,6 @@ pub live course: Course = match @setting {
 
 pub live migration: Migration? = if @setting is :migration(shown) { shown } else { none }
 pub live phase = @game.phase()
-pub live can_send_back = @game.can_send_back() and not holding.is_on
 
 pub live light = match @setting {
   :level(level) => level.light
@@ -72,7 +62,9 @@ tested claim if @phase == :building { @forecasts.size == @game.recruits + 1 }
 tested claim (@summary is not none) == (@phase == :finished)
 
 tested claim if @summary is some(:review(review)) {
-  @setting is :level(_) and review.score.food == @game.food() and @forecasts.last() == review.score.food
+  @setting is :level(_)
+    and review.score.food == @game.food()
+    and @forecasts.last() == review.score.food
 }
 
 // A migration's game is on that day's branch with that dawn's colony, and is what the day counts.
@@ -94,148 +86,56 @@ pub fn today(shown: Migration) -> Int {
   shown.days.size + if @phase == :building { 1 } else { 0 }
 }
 
-pub fn start(chosen: Course) {
-  :level(level) = chosen else {
-    saved = logbook.saved() else return set_out(logbook.draw_number())
-    return migrate(saved)
-  }
-
-  @setting = :level(level)
-  begin(Game(level.branch(Random.below(1_000_000))))
+// A wild branch is a new one each time.
+pub fn open_level(level: Level, detour: Detour? = none) {
+  replace_game(:level(level), Game(level.branch(Random.below(1_000_000))), detour)
 }
 
-pub fn start_over() {
-  if @migration is some(shown) { migrate(logbook.latest(shown)) } else { begin(Game(@game.branch)) }
-}
-
-// Replaces the saved migration with this one, at its first dawn.
-pub fn set_out(number: Number, agreed: Migration? = none) {
-  entry = Entry.first_dawn(number)
-  match logbook.record(entry, agreed) {
-    :withheld(saved) => @question = Question { saved, entry }
-    :saved(kept) => migrate(kept)
-  }
-}
-
-pub fn follow_link(number: Number?) {
-  if number is some(named) { return migrate(logbook.latest(Migration(named))) }
-  start(:level(:first_crack))
-  @detour = :bad_link
-}
+pub fn replay_branch() { replace_game(@setting, Game(@game.branch), none) }
 
 // Shows a migration at its next dawn, or else at its last dusk.
-fn migrate(take chosen: Migration) {
+pub fn open_migration(chosen: Migration, detour: Detour? = none) {
   if chosen.is_over() {
-    begin(Game.at_dusk(chosen.last_branch(), chosen.days[chosen.days.size - 1].bridges))
+    last_bridges = chosen.days[chosen.days.size - 1].bridges
+    replace_game(:migration(chosen), Game.at_dusk(chosen.last_branch(), last_bridges), detour)
     @summary = :report(lookahead.report(chosen))
   } else {
-    begin(Game(chosen.next_branch()))
+    replace_game(:migration(chosen), Game(chosen.next_branch()), detour)
   }
-
-  @setting = :migration(chosen)
 }
 
-fn begin(take fresh: Game) {
+// Nothing of the last game is left, not even a hold or a question.
+fn replace_game(take part_of: Setting, take fresh: Game, why: Detour?) {
   @round += 1
-  @game = fresh
+  (@setting, @game, @detour, @summary) = (part_of, fresh, why, none)
   @motion = if @phase == :building { Motion {} } else { Motion.settled(@game) }
-  @summary = none
-  (@detour, @question) = (none, none)
   @forecasts = [if @phase == :building { forecast(@game, 0) } else { @game.food() }]
   holding.reset_for_new_gap()
+  _ = logbook.close_question()
 }
 
-// `time` is the event's own, since a busy page may hear of it late.
-pub fn press(hand: Hand, time: F64) {
-  if @phase == :building { holding.begin(hand, time) }
-}
+// The game goes on, now as the last day of `counted`.
+pub fn update_migration(counted: Migration) { @setting = :migration(counted) }
 
-pub fn let_go(hand: Hand, time: F64) {
-  ended = holding.end(hand) else return
-  if ended.finishes(@game.recruits, time) { move_on() }
-}
-
-pub fn move_on() {
-  if @phase != :building or holding.is_on { return }
+pub fn release() {
   @motion.note_release(@game)
   @game.release()
   holding.reset_for_new_gap()
   sound.release(@game.trail.uses_bridge(@game.bridges.size - 1))
-  if @phase == :building { @forecasts = [forecast(@game, 0)] } else { settle() }
+  if @phase == :building { @forecasts = [forecast(@game, 0)] }
 }
 
 pub fn send_back() {
-  if not @can_send_back { return }
   before = copy @game
   ant = @game.send_back()
   send_to_column(before, @game, edit @motion, ant)
   sound.release(@game.trail.uses_bridge(@game.bridges.size - 1))
-  if @phase == :building { @forecasts = [forecast(@game, 0)] } else { settle_again() }
-}
 
-// The outcome is known as soon as the last gap is finished or skipped.
-fn settle() {
-  @former_stars = progress.stars_on(@course)
-  dawn = @migration else return record_stars()
-  dusk = dawn.with_day(@game.bridges) else panic("the game isn't the migration's next day")
-  count_day(:day(dusk))
-}
-
-// The last gap's bridge has given an ant back, so the outcome that was saved is out of date.
-fn settle_again() {
-  _ = @forecasts.pop()
-  counted = @migration else return record_stars()
-  dusk = counted.with_last_day(@game.bridges) else panic("the game isn't the migration's last day")
-  count_day(:correction(Correction { counted, corrected: dusk }))
-}
-
-fn record_stars() {
-  progress.record(@course, score_of(@game.branch, @game.bridges).stars())
-}
-
-fn count_day(entry: Entry, agreed: Migration? = none) {
-  dusk = entry.migration()
-  match logbook.record(entry, agreed) {
-    :withheld(saved) => @question = Question { saved, entry }
-    :saved(kept) => if kept != dusk {
-      migrate(kept)
-      @detour = :overtaken
-      return
-    }
-  }
-
-  // The stars don't wait for an answer, since they're kept either way.
-  @setting = :migration(dusk)
-  if dusk.is_over() and lookahead.report(dusk).verdict is some(verdict) {
-    progress.record(:migration, verdict.stars())
-  }
-}
-
-pub fn replace_saved() {
-  asked = @question.take() else return
-  match asked.entry {
-    :first_dawn(number) => set_out(number, agreed: asked.saved)
-    :day(_) | :correction(_) => count_day(asked.entry, agreed: asked.saved)
-  }
-}
-
-pub fn keep_saved() {
-  asked = @question.take() else return
-  if asked.entry is not :first_dawn(_) { migrate(logbook.saved() else asked.saved) }
-}
-
-// New stars are a surprise until dusk, or until the player leaves the game.
-pub fn stars_to_show(listed: Course) -> Stars {
-  if listed == @course and @phase == :foraging { @former_stars } else { progress.stars_on(listed) }
+  // After the last gap there's no next bridge, so the chart goes on showing the one that's shrunk.
+  if @phase == :building { @forecasts = [forecast(@game, 0)] } else { _ = @forecasts.pop() }
 }
 
 fn forecast(played: Game, ants: Size) -> Int { best_food_with(played.branch, played.bridges, ants) }
-
-task look_ahead {
-  restart on @migration?.number
-
-  if @migration?.number is some(number) { await lookahead.prepare(number) }
-}
 
 // The picture goes on moving even while the column waits.
 pub fn animate(seconds: F64) { @motion.now += seconds }

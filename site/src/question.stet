@@ -1,6 +1,7 @@
 // Asks before a saved migration that's under way is replaced.
 import widgets/dialog
-import ./play { Question }
+import ./logbook { Question }
+import ./migrating
 
 // The press that brought this up mustn't answer it, so a key's repeats don't count.
 pub view KeepOrReplace(question: Question) {
@@ -10,7 +11,7 @@ pub view KeepOrReplace(question: Question) {
     class="question"
     aria-labelledby="question-title"
     aria-describedby="question-detail"
-    on.close={play.keep_saved()}
+    on.close={migrating.answer_keep()}
     on.keydown={if event.repeat { event.prevent_default() }}
   >
     <h2 id="question-title">"Replace migration {saved.number}?"</h2>
@@ -19,8 +20,8 @@ pub view KeepOrReplace(question: Question) {
       if question.entry is not :first_dawn(_) { " Keeping it drops this window's days instead." }
     </p>
     <footer>
-      <button class="primary" autofocus on.click={play.keep_saved()}>"Keep"</button>
-      <button on.click={play.replace_saved()}>"Replace"</button>
+      <button class="primary" autofocus on.click={migrating.answer_keep()}>"Keep"</button>
+      <button on.click={migrating.answer_replace()}>"Replace"</button>
     </footer>
   </dialog.AlertDialog>
 }

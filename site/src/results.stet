@@ -1,5 +1,6 @@
 // The final tally, and a look back at each gap.
 import ./hill { Hill }
+import ./moves
 import ./play
 import ./rules/levels { level_after }
 import ./rules/review { GapReview, Review, Score }
@@ -41,11 +42,11 @@ view WhatNext(is_won: Bool) {
     <button
       class.primary={is_won}
       autofocus={is_won}
-      on.click={play.start(:level(level_after(level)))}
+      on.click={moves.choose(:level(level_after(level)))}
     >
       if level == :wild { "Grow another" } else { "Next branch" }
     </button>
-    <button class.primary={not is_won} autofocus={not is_won} on.click={play.start_over()}>
+    <button class.primary={not is_won} autofocus={not is_won} on.click={moves.start_over()}>
       "Try again"
     </button>
   </div>

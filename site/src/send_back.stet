@@ -1,11 +1,12 @@
 // The button that takes an ant out of the last bridge. It lies over the picture, so that nothing
 // moves as it comes and goes.
 import icons { Icon }
+import ./moves
 import ./play
 import ./space_bar { CommandButton }
 
 pub view SendBack() {
-  if play.can_send_back {
+  if moves.can_send_back {
     <CommandButton
       command={:send_back}
       class="send-back"

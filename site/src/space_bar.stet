@@ -1,6 +1,7 @@
 // Space builds, unless the player has reached one of the commands' buttons by Tab.
 import ./commands { Command }
 import ./holding
+import ./moves
 import ./play
 
 // The button that was last clicked or touched, if Tab hasn't been pressed since. The browser's
@@ -37,7 +38,7 @@ pub fn key_down(event: KeyEvent) {
   if play.phase != :building or has_tabbed_to_button() { return }
   event.prevent_default()
   Window.focus("hold")
-  play.press(:space_bar, event.time_stamp)
+  moves.press(:space_bar, event.time_stamp)
 }
 
 pub fn key_up(event: KeyEvent) {
@@ -45,5 +46,5 @@ pub fn key_up(event: KeyEvent) {
 
   // Some browsers would otherwise click whichever button has the focus.
   event.prevent_default()
-  play.let_go(:space_bar, event.time_stamp)
+  moves.let_go(:space_bar, event.time_stamp)
 }

@@ -3,7 +3,9 @@ import icons { Icon }
 import widgets/tabs
 import ./commands { Command }
 import ./course { courses }
+import ./moves
 import ./play
+import ./progress
 import ./sound
 import ./space_bar { CommandButton }
 import ./stars { StarRow }
@@ -24,11 +26,11 @@ pub view TopBar() {
       aria-label="Branches"
       items={courses}
       selected={play.course}
-      on.select={if value != play.course { play.start(value) }}
+      on.select={if value != play.course { moves.choose(value) }}
     >
       view label(course) {
         <span id="title-{course.name()}">{course.title()}</span>
-        <StarRow earned={play.stars_to_show(course)}/>
+        <StarRow earned={progress.stars_to_show(course)}/>
       }
     </tabs.Tabs>
     <div class="tools">
