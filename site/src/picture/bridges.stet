@@ -12,15 +12,15 @@ import ./spot { Spot, along, length_of, rest_of, spot, spot_of, toward }
 
 const seconds_to_latch_on = 0.6
 
-// `ants` counts those that have latched on, and a part of each one that's doing so or leaving.
-data Chains { gap: Gap, ants: F64 }
+// `members` has a gap's recruits, in the order that they joined. `ants` counts those that have
+// latched on, and a part of each one that's doing so or leaving.
+data Chains { gap: Gap, members: List<Recruit>, ants: F64 }
 
 pub fn bridge_poses(branch: Branch, motion: Motion) -> List<Pose> {
   var poses = List<Pose>()
   for place, gap in branch.gaps {
-    members = motion.recruits.filter(recruit => recruit.place == place)
     chains = chains_of(gap, place, motion)
-    for rank, member in members { poses.push(chains.pose_of(member, rank, motion.now)) }
+    for rank, member in chains.members { poses.push(chains.pose_of(member, rank, motion.now)) }
   }
 
   poses
@@ -31,9 +31,8 @@ pub fn trail_as_drawn(branch: Branch, motion: Motion) -> Trail {
   var stops: List<Stop> = [branch.nest_stop()]
   for place, gap in branch.gaps {
     stops.push(branch.tip_stop(place))
-    members = motion.recruits.filter(recruit => recruit.place == place)
-    if members.count(member => progress(member, motion.now) >= 1.0) >= gap.ants_to_span() {
-      chains = chains_of(gap, place, motion)
+    chains = chains_of(gap, place, motion)
+    if chains.members.count(member => progress(member, motion.now) >= 1.0) >= gap.ants_to_span() {
       stops.push(Stop { place, entry: chains.end_at(:left), exit: chains.end_at(:right) })
     }
   }
@@ -47,8 +46,8 @@ pub fn trail_as_drawn(branch: Branch, motion: Motion) -> Trail {
 // trail's bridge or else at the tip. If it hasn't latched on yet, it goes on to the bridge first.
 pub fn way_out(branch: Branch, motion: Motion, trail: Trail) -> List<Spot> {
   recruit = motion.recruits.last() else panic("nobody is in a bridge")
-  rank = motion.recruits.count(member => member.place == recruit.place) - 1
   chains = chains_of(branch.gaps[recruit.place], recruit.place, motion)
+  rank = chains.members.size - 1
   (wall, way_in) = (wall_of(rank), chains.way_in(recruit, rank, motion.now))
   to_wall =
     rest_of(way_in, length_of(way_in) * progress(recruit, motion.now)) + [chains.anchor(wall)]
@@ -69,7 +68,7 @@ fn chains_of(gap: Gap, place: Int, motion: Motion) -> Chains {
     ants += eased(progress(leaver.recruit, leaver.left_at)) * (1.0 - gone)
   }
 
-  Chains { gap, ants }
+  Chains { gap, members, ants }
 }
 
 fn wall_of(rank: Int) -> Wall {

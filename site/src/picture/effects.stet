@@ -7,7 +7,7 @@ import ./brush { Pen, fill, fill_glow, fill_oval }
 import ./camera { Area }
 import ./motion { Motion, eased }
 import ./pose { Pose }
-import ./spot { Spot, spot, spot_of }
+import ./spot { Spot, middle_of, spot }
 import ./sprites { draw_ants }
 
 // Bridge ants carry nothing, so a recruit drops its crumb.
@@ -56,8 +56,7 @@ data Badge { center: Spot, width: F64, swell: F64 }
 // as it can while it's all in view.
 fn place_badge(gap: Gap, ants: Size, width: F64, age: F64, in_view: Area) -> Badge {
   creep = gap.span(ants)?.creep else first_foothold
-  middle = spot_of(gap.wall_at(:left, creep)).mix(spot_of(gap.wall_at(:right, creep)), 0.5)
-  ahead = middle + spot(0.0, 8.0 + 58.0 * F64(gap.edge.outward))
+  ahead = middle_of(gap, creep) + spot(0.0, 8.0 + 58.0 * F64(gap.edge.outward))
   swell = 1.0 + 0.15 * (-14.0 * age).exp()
 
   reach = spot(width, badge_height) * (swell / 2.0) + spot(badge_margin, badge_margin)

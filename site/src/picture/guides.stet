@@ -6,8 +6,12 @@ import ../rules/trail { Trail, shortest_trail }
 import ./bridges { trail_as_drawn }
 import ./brush { Pen, fill_glow, path_through, stroke }
 import ./motion { Motion }
-import ./spot { spot, spot_of }
+import ./spot { across, spot, spot_of }
 import ./walkers { corners }
+
+// The dark inside of a split shows along its left wall, so the middle of the open part is a little
+// to the right of the gap's own.
+const apparent_middle = 0.53
 
 pub fn draw_guides(pen: Pen, game: Game, motion: Motion) {
   stroke(pen, path_through(corners(game.trail)), 16.0, "rgb(255 240 200 / 0.16)")
@@ -43,7 +47,7 @@ fn dot(pen: Pen, path: Path2D, color: Str) {
 fn draw_arrows(pen: Pen, gap: Gap, now: F64) {
   for i in 0..4 {
     creep = 2 * first_foothold + i * at_mouth / 10
-    middle = spot_of(gap.wall_at(:left, creep)).mix(spot_of(gap.wall_at(:right, creep)), 0.53)
+    middle = across(gap, creep, apparent_middle)
     size = 8.0 + 3.0 * F64(i)
     point = middle + spot(0.0, size * F64(gap.edge.outward))
     arrow = path_through([middle - spot(size, 0.0), point, middle + spot(size, 0.0)])

@@ -17,11 +17,13 @@ pub data Recruit { place: Int, joined_at: F64, from: Pose, turnoff: Spot }
 // column, which is `ant`.
 pub data Leaver { recruit: Recruit, left_at: F64, way: List<Spot>, ant: Ant }
 
-// When a bridge was finished, or let one ant go, and the game as it was until then.
-pub data Release { at: F64, before: Game, leaver: Leaver? = none }
+pub type Cause = release | send_back(Leaver)
+
+// A moment when the column was given its trail afresh, and the game as it was until then.
+pub data Reroute { at: F64, before: Game, cause: Cause }
 
 // Times are in seconds since the game began.
-pub data Motion { now: F64 = 0.0, recruits: List<Recruit> = [], releases: List<Release> = [] }
+pub data Motion { now: F64 = 0.0, recruits: List<Recruit> = [], reroutes: List<Reroute> = [] }
 
 // For a game that's shown long after its bridges were built.
 pub fn Motion.settled(game: Game) -> Motion {
@@ -41,9 +43,20 @@ pub fn Motion.enlist(edit self, place: Int, from: Pose, turnoff: Spot) {
   @recruits.push(Recruit { place, joined_at: @now, from, turnoff })
 }
 
-pub fn Motion.note_release(edit self, before: Game) { @releases.push(Release { at: @now, before }) }
+pub fn Motion.note_release(edit self, before: Game) {
+  @reroutes.push(Reroute { at: @now, before, cause: :release })
+}
 
-pub fn Motion.leavers(self) -> List<Leaver> { @releases.filter_map(release => release.leaver) }
+// The latest recruit leaves its bridge by `way`, and walks again as `ant`.
+pub fn Motion.note_send_back(edit self, before: Game, way: [Spot], ant: Ant) {
+  recruit = @recruits.pop() else panic("nobody is in a bridge")
+  leaver = Leaver { recruit, left_at: @now, way, ant }
+  @reroutes.push(Reroute { at: @now, before, cause: :send_back(leaver) })
+}
+
+pub fn Motion.leavers(self) -> List<Leaver> {
+  @reroutes.filter_map(reroute => if reroute.cause is :send_back(leaver) { leaver } else { none })
+}
 
 // The ant that was sent back just now, and how much of its time in the spotlight is left, from 1 to
 // 0.
@@ -53,13 +66,13 @@ pub fn Motion.spotlight(self) -> (Leaver, F64)? {
   if left > 0.0 { (leaver, left) } else { none }
 }
 
-// The releases that the column is still catching up with, oldest first.
-pub fn Motion.recent_releases(self) -> [Release] {
-  @releases[@releases.count(release => @now - release.at >= seconds_to_reroute)..]
+// The reroutes that the column is still catching up with, oldest first.
+pub fn Motion.recent_reroutes(self) -> [Reroute] {
+  @reroutes[@reroutes.count(reroute => @now - reroute.at >= seconds_to_reroute)..]
 }
 
-// How far the column has got in leaving the trail that it had before this release, from 0 to 1.
-pub fn Release.progress(self, now: F64) -> F64 { eased((now - @at) / seconds_to_reroute) }
+// How far the column has got in leaving the trail that it had before this reroute, from 0 to 1.
+pub fn Reroute.progress(self, now: F64) -> F64 { eased((now - @at) / seconds_to_reroute) }
 
 // Goes from 0 to 1 as `progress` does, but starts and stops gently.
 pub fn eased(progress: F64) -> F64 {

@@ -1,5 +1,6 @@
 // Positions in the picture, which are in paces.
 import vectors { Vec2, vec2 }
+import ../rules/gap { Creep, Gap }
 import ../rules/point { Point, pace }
 
 pub type Spot = Vec2<F64>
@@ -7,6 +8,13 @@ pub type Spot = Vec2<F64>
 pub fn spot(x: F64, y: F64) -> Spot { vec2(x, y) }
 
 pub fn spot_of(point: Point) -> Spot { spot(F64(point.x), F64(point.y)) / F64(pace) }
+
+// The spot that's this part of the way from a gap's left wall to its right.
+pub fn across(gap: Gap, creep: Creep, part: F64) -> Spot {
+  spot_of(gap.wall_at(:left, creep)).mix(spot_of(gap.wall_at(:right, creep)), part)
+}
+
+pub fn middle_of(gap: Gap, creep: Creep) -> Spot { across(gap, creep, 0.5) }
 
 // A step of one pace, at an angle clockwise from the right.
 pub fn toward(angle: F64) -> Spot { spot(angle.cos(), angle.sin()) }

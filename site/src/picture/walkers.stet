@@ -5,7 +5,7 @@ import ../rules/game { Game }
 import ../rules/point { pace }
 import ../rules/trail { Trail }
 import ./bridges { way_out }
-import ./motion { Leaver, Motion, Release }
+import ./motion { Motion, Reroute }
 import ./pose { Pose, quirk }
 import ./spot { Spot, along, length_of, spot, spot_of }
 
@@ -27,17 +27,15 @@ pub fn send_to_bridge(game: Game, edit motion: Motion, joined: [Ant]) {
 // The ant that has just been sent back sets off for the column from where it's drawn.
 pub fn send_to_column(before: Game, game: Game, edit motion: Motion, ant: Ant) {
   way = way_out(game.branch, motion, game.trail) + [drawn_at(game.branch, game.trail, ant)]
-  recruit = motion.recruits.pop() else panic("nobody is in a bridge")
-  leaver = Leaver { recruit, left_at: motion.now, way, ant }
-  motion.releases.push(Release { at: motion.now, before, leaver })
+  motion.note_send_back(before, way, ant)
 }
 
-// A release puts the column on its new trail at once, and the picture takes a moment to catch up.
+// A reroute puts the column on its new trail at once, and the picture takes a moment to catch up.
 fn as_drawn(game: Game, motion: Motion, ants: [Ant]) -> List<Pose> {
   var poses = poses_on(game.branch, game.trail, ants)
-  releases = motion.recent_releases()
+  reroutes = motion.recent_reroutes()
   for i, ant in ants {
-    if catching_up(shifts(releases, game, ant, motion.now), game.branch) is some(at) {
+    if catching_up(shifts(reroutes, game, ant, motion.now), game.branch) is some(at) {
       poses[i].at = at
     }
   }
@@ -45,19 +43,19 @@ fn as_drawn(game: Game, motion: Motion, ants: [Ant]) -> List<Pose> {
   poses
 }
 
-// What one release asks of an ant. It runs by `way` to where it `landed` on the new trail, and then
+// What one reroute asks of an ant. It runs by `way` to where it `landed` on the new trail, and then
 // along that by the paces that it has `marched` since. A straight line could go over a gap.
 data Shift { way: List<Spot>, progress: F64, trail: read Trail, landed: Ant, marched: F64 }
 
-// One shift for each release, given the game that they led to and the ant's place in it.
-fn shifts(releases: [Release], game: Game, ant: Ant, now: F64) -> List<Shift> {
-  require releases.all(release => release.before.branch == game.branch)
+// One shift for each reroute, given the game that they led to and the ant's place in it.
+fn shifts(reroutes: [Reroute], game: Game, ant: Ant, now: F64) -> List<Shift> {
+  require reroutes.all(reroute => reroute.before.branch == game.branch)
 
-  release = releases.last() else return []
-  (before, earlier) = (release.before, releases[..releases.size - 1])
+  reroute = reroutes.last() else return []
+  (before, earlier) = (reroute.before, reroutes[..reroutes.size - 1])
   (branch, former, trail) = (game.branch, before.trail, game.trail)
-  if release.leaver is some(leaver) and leaver.ant.id == ant.id {
-    return [shift_of(release, leaver.way, trail, leaver.ant, ant, now)]
+  if reroute.cause is :send_back(leaver) and leaver.ant.id == ant.id {
+    return [shift_of(reroute, leaver.way, trail, leaver.ant, ant, now)]
   }
 
   if former == trail { return shifts(earlier, game, ant, now) }
@@ -68,15 +66,15 @@ fn shifts(releases: [Release], game: Game, ant: Ant, now: F64) -> List<Shift> {
     + way_off_bridge(before, trail, was)
     + [drawn_at(branch, trail, landed)]
 
-  shifts(earlier, before, was, now) + [shift_of(release, way, trail, landed, ant, now)]
+  shifts(earlier, before, was, now) + [shift_of(reroute, way, trail, landed, ant, now)]
 }
 
-fn shift_of(release: Release, way: [Spot], trail: Trail, landed: Ant, ant: Ant, now: F64) -> Shift {
+fn shift_of(reroute: Reroute, way: [Spot], trail: Trail, landed: Ant, ant: Ant, now: F64) -> Shift {
   marched = F64((ant.position - landed.position).floor_mod(trail.round_trip())) / F64(pace)
-  Shift { way, progress: release.progress(now), trail, landed, marched }
+  Shift { way, progress: reroute.progress(now), trail, landed, marched }
 }
 
-// Where an ant is, if it hasn't caught up. Its shifts join into one path, and a new release only
+// Where an ant is, if it hasn't caught up. Its shifts join into one path, and a new reroute only
 // adds to the end of that, so the ant carries on from where it was.
 fn catching_up(path: [Shift], branch: Branch) -> Spot? {
   var run = path.sum(shift => length_of(shift.way) * shift.progress + shift.marched)

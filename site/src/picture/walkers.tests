@@ -77,7 +77,7 @@ fn watch(edit game: Game, edit motion: Motion, spans: [F64?]) {
         if in_gap(gap, pose.at).is_on_left() == in_gap(gap, before[i].at).is_on_left() { continue }
 
         // An ant that's running to a new trail can be far from where it crossed by the next look.
-        if not motion.recent_releases().is_empty() and is_a_crossing(before[i].at, gap, span) {
+        if not motion.recent_reroutes().is_empty() and is_a_crossing(before[i].at, gap, span) {
           continue
         }
 
@@ -257,7 +257,7 @@ fn has_footing(game: Game, at: Spot) -> Bool {
 fn film(edit game: Game, edit motion: Motion, frames: Int) {
   var before = walker_poses(game, motion)
   for _ in 0..frames {
-    slides = motion.recent_releases().count(release => release.before.recruits > 0)
+    slides = motion.recent_reroutes().count(reroute => reroute.before.recruits > 0)
     _ = game.march(3 * pace, false)
     motion.now += 0.05
     poses = walker_poses(game, motion)

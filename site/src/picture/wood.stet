@@ -4,7 +4,7 @@ import random { Rng }
 import ../rules/branch { Branch }
 import ../rules/gap { Edge, Gap, Wall, at_mouth, half_thickness }
 import ./brush { Pen, fill, path_through, pick, stroke }
-import ./spot { Spot, spot, spot_of }
+import ./spot { Spot, middle_of, spot, spot_of }
 
 // The branch runs on this far to each side of the nest, which is past the edges of the scenery.
 const overrun = 3_200.0
@@ -80,9 +80,7 @@ fn splinters(gap: Gap, wall: Wall, edit rng: Rng) -> List<Spot> {
 // A hairline joins the gap as it's drawn to its true tip.
 fn crack(gap: Gap) -> Path2D {
   path_through(List.filled_by(7, step => {
-    middle =
-      spot_of(gap.wall_at(:left, 200 * step)).mix(spot_of(gap.wall_at(:right, 200 * step)), 0.5)
-    middle + spot(if step % 2 == 0 { -1.0 } else { 1.0 }, 0.0)
+    middle_of(gap, 200 * step) + spot(if step % 2 == 0 { -1.0 } else { 1.0 }, 0.0)
   }))
 }
 
