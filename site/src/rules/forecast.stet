@@ -1,9 +1,8 @@
 // Works out how much food is still within reach, which is what tells whether a recruit pays off.
 import ./branch { Branch, most_ants }
-import ./budget { has_route, shortest_by_recruits }
 import ./harvest { crumb_weight, day_march, days_food, food_gathered }
 import ./route { Prices, Stop, cheapest, cost_of, covers, is_in_order, is_route, recruits_for }
-import ./trail { Length, keeps_to_open_stops, length_is_limited, longest_trail, shortest_trail }
+import ./trail { keeps_to_open_stops, length_is_limited, longest_trail, shortest_trail }
 
 part proofs/forecast
 
@@ -93,73 +92,8 @@ pub fn best_food_with(branch: Branch, bridges: [Size], ants: Size) -> Int {
   best_food(branch, copy bridges + [ants])
 }
 
-// A size for every bridge, the ants that they take in all, and how long the trail then is.
-pub data Shortcut { bridges: List<Size>, ants: Size, length: Length }
-
-// The shortcut's bridges take the ants that it says, and its length doesn't flatter them.
-pub spec fn Shortcut.is_true_of(self, branch: Branch) -> Bool {
-  @bridges.size == branch.gaps.size
-    and @bridges.sum() == @ants
-    and shortest_trail(branch, @bridges).length <= @length
-}
-
-// For any plan, one of these takes no more ants and gives a trail that's no longer.
-pub spec fn are_unbeaten(choices: [Shortcut], branch: Branch) -> Bool {
-  every plan: List<Size> {
-    if is_plan(branch, [], plan) {
-      has_match(choices, plan.sum(), shortest_trail(branch, plan).length)
-    }
-  }
-}
-
-pub spec fn has_match(choices: [Shortcut], ants: Int, length: Int) -> Bool {
-  any choice in choices { choice.ants <= ants and choice.length <= length }
-}
-
-// The best bridges for each number of ants. If ants have a worth beyond today's food, the best plan
-// is still among these.
-pub fn shortcuts(branch: Branch) -> List<Shortcut> {
-  claim every shortcut in result { shortcut.is_true_of(branch) }
-  claim are_unbeaten(result, branch)
-
-  stops = possible_stops(branch, [])
-  routes = shortest_by_recruits(branch.gaps, stops)
-  var found = List<Shortcut>()
-  for ants, cell in routes {
-    invariant every fewer in 0..ants {
-      if routes[fewer] is some(route) { has_match(found, fewer, route.cost) }
-    }
-
-    route = cell else continue
-    bridges = bridges_on(branch, route.stops)
-    proof route_is_a_shortcut(branch, stops, route.stops, bridges)
-    found.push(Shortcut { bridges, ants, length: route.cost })
-  }
-
-  prove every plan: List<Size> {
-    if is_plan(branch, [], plan) {
-      has_match(found, plan.sum(), shortest_trail(branch, plan).length)
-    }
-  } by {
-    plan_is_searched(branch, stops, plan)
-  }
-
-  found
-}
-
-fn bridges_on(branch: Branch, route: [Stop]) -> List<Size> {
-  claim result == plan_for(branch, [], route)
-
-  var plan = branch.gaps.map(_ => Size(0))
-  for stop in route {
-    if 0 <= stop.place < plan.size { plan[stop.place] = stop.recruits }
-  }
-
-  plan
-}
-
 // The stops that are open now, and a bridge of each size at every gap that's still to come.
-fn possible_stops(branch: Branch, bridges: [Size]) -> List<Stop> {
+pub fn possible_stops(branch: Branch, bridges: [Size]) -> List<Stop> {
   claim never panics
   claim result.size > 0 and is_in_order(result) and covers(branch.gaps, result)
   claim result.first() == branch.nest_stop() and result.last() == branch.food_stop()

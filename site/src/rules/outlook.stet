@@ -1,11 +1,12 @@
 // Works out how a migration is best finished, from any dawn and with any colony.
 import ./branch { Branch }
-import ./forecast { Shortcut, are_unbeaten, has_match, is_plan, shortcuts, trail_ignores_colony }
+import ./forecast { is_plan }
 import ./harvest { days_food, food_gathered }
 import ./migration {
   Day, Migration, Number, branch_on, days_of_march, growth_is_limited, hatched_by, is_best_finish,
   largest_colony, shortest_march, staying_behind, trail_is_long,
 }
+import ./shortcut { Shortcut, are_unbeaten, has_match, shortcuts }
 import ./trail { shortest_trail }
 
 part proofs/outlook

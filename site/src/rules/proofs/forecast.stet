@@ -2,7 +2,7 @@
 part of forecast
 
 // A stop is open now, or is a bridge that's still to be built, with the ants that it would take.
-spec fn is_possible(branch: Branch, bridges: [Size], stop: Stop) -> Bool {
+pub spec fn is_possible(branch: Branch, bridges: [Size], stop: Stop) -> Bool {
   branch.is_landmark(bridges, stop) or (stop.place >= bridges.size and is_new_bridge(branch, stop))
 }
 
@@ -14,14 +14,14 @@ spec fn is_new_bridge(branch: Branch, stop: Stop) -> Bool {
 
 spec fn once_built(stop: Stop) -> Stop { Stop { ..stop, recruits: 0 } }
 
-spec fn has_all_possible(branch: Branch, bridges: [Size], stops: [Stop]) -> Bool {
+pub spec fn has_all_possible(branch: Branch, bridges: [Size], stops: [Stop]) -> Bool {
   every stop: Stop {
     if is_possible(branch, bridges, stop) { stops.has(stop) }
   }
 }
 
 // A route's cost is the price of its length and the price of its recruits.
-proof fn cost_splits(prices: Prices, route: [Stop]) {
+pub proof fn cost_splits(prices: Prices, route: [Stop]) {
   require route.size > 0 and route[0].recruits == 0
   claim cost_of(prices, route)
     == prices.length * cost_of(Prices {}, route) + prices.recruit * recruits_for(route)
@@ -30,7 +30,7 @@ proof fn cost_splits(prices: Prices, route: [Stop]) {
 }
 
 // A stop on some plan's trail, as the search sees it.
-spec fn priced(branch: Branch, bridges: [Size], plan: [Size], stop: Stop) -> Stop {
+pub spec fn priced(branch: Branch, bridges: [Size], plan: [Size], stop: Stop) -> Stop {
   claim result.place == stop.place and result.entry == stop.entry and result.exit == stop.exit
 
   if branch.is_landmark(bridges, stop) { return stop }
@@ -63,7 +63,7 @@ proof fn stop_is_paid_for(
 }
 
 // Every plan's trail is among the routes that are searched, and isn't charged for too many ants.
-proof fn trail_is_searched(
+pub proof fn trail_is_searched(
   branch: Branch,
   bridges: [Size],
   stops: [Stop],
@@ -129,7 +129,7 @@ proof fn plan_is_no_better(
 }
 
 // The plan that builds a route's bridges, and no others.
-spec fn plan_for(branch: Branch, bridges: [Size], route: [Stop]) -> [Size] {
+pub spec fn plan_for(branch: Branch, bridges: [Size], route: [Stop]) -> [Size] {
   require bridges.size <= branch.gaps.size
   claim result.size == branch.gaps.size and result[..bridges.size] == bridges
 
@@ -147,7 +147,7 @@ spec fn is_opened_by(branch: Branch, plan: [Size], route: [Stop]) -> Bool {
   every stop in route { branch.is_landmark(plan, once_built(stop)) }
 }
 
-proof fn plan_opens_route(branch: Branch, bridges: [Size], stops: [Stop], route: [Stop]) {
+pub proof fn plan_opens_route(branch: Branch, bridges: [Size], stops: [Stop], route: [Stop]) {
   require bridges.size <= branch.gaps.size and stops.first() == branch.nest_stop()
   require every stop in stops { is_possible(branch, bridges, stop) }
   require is_route(branch.gaps, stops, route)
@@ -164,7 +164,7 @@ proof fn plan_opens_route(branch: Branch, bridges: [Size], stops: [Stop], route:
   }
 }
 
-proof fn route_can_be_walked(branch: Branch, stops: [Stop], plan: List<Size>, route: [Stop]) {
+pub proof fn route_can_be_walked(branch: Branch, stops: [Stop], plan: List<Size>, route: [Stop]) {
   require is_route(branch.gaps, stops, route) and stops.first() == branch.nest_stop()
   require is_opened_by(branch, plan, route)
   claim is_route(branch.gaps, branch.open_stops(plan), route.map(once_built))
@@ -239,37 +239,4 @@ proof fn improving_uses_up_room(walkers: Int, length: Int, others: Int, other_le
   ratio = walkers * ratio_parts / length
   mul_monotonic(ratio * length, walkers * ratio_parts, other_length)
   prove (ratio + 1) * other_length * length <= others * ratio_parts * length
-}
-
-// A shortcut's bridges can be built on a branch with any colony that's large enough.
-pub proof fn trail_ignores_colony(branch: Branch, other: Branch, plan: [Size]) {
-  require other == Branch { ..branch, colony: other.colony }
-  claim shortest_trail(other, plan).length == shortest_trail(branch, plan).length
-}
-
-proof fn route_is_a_shortcut(branch: Branch, stops: [Stop], route: [Stop], plan: List<Size>) {
-  require stops.first() == branch.nest_stop() and plan == plan_for(branch, [], route)
-  require every stop in stops { is_possible(branch, [], stop) }
-  require is_route(branch.gaps, stops, route) and route.last() == branch.food_stop()
-  claim plan.sum() == recruits_for(route)
-  claim shortest_trail(branch, plan).length <= cost_of(Prices {}, route) <= longest_trail
-
-  length_is_limited(branch, stops, route)
-  plan_opens_route(branch, [], stops, route)
-  route_can_be_walked(branch, stops, plan, route)
-}
-
-// The search has weighed a route that's as short as this plan's trail, and takes no more ants.
-proof fn plan_is_searched(branch: Branch, stops: [Stop], plan: List<Size>) {
-  require has_all_possible(branch, [], stops) and stops.first() == branch.nest_stop()
-  require is_plan(branch, [], plan)
-
-  spec trail = shortest_trail(branch, plan)
-  spec route = trail.stops.map(stop => priced(branch, [], plan, stop))
-  claim is_route(branch.gaps, stops, route) and route.last() == branch.food_stop()
-  claim cost_of(Prices {}, route) <= trail.length and recruits_for(route) <= plan.sum()
-
-  trail_is_searched(branch, [], stops, Prices {}, plan, trail.stops)
-  trail_is_searched(branch, [], stops, Prices { length: 0, recruit: 1 }, plan, trail.stops)
-  cost_splits(Prices { length: 0, recruit: 1 }, route)
 }

@@ -118,6 +118,12 @@ proof fn more_ants_never_hurt(most: [Int], choices: [Shortcut], later: [Int]) {
   }
 }
 
+// A shortcut's bridges can be built on a branch with any colony that's large enough.
+proof fn trail_ignores_colony(branch: Branch, other: Branch, plan: [Size]) {
+  require other == Branch { ..branch, colony: other.colony }
+  claim shortest_trail(other, plan).length == shortest_trail(branch, plan).length
+}
+
 spec fn is_next_day(dawn: Migration, dusk: Migration) -> Bool {
   dusk.continues(dawn) and dusk.days.size == dawn.days.size + 1
 }
