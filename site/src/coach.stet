@@ -4,7 +4,7 @@ import ./holding
 import ./play
 import ./rules/game { Game }
 import ./rules/levels { Light }
-import ./rules/payoff { Payoff }
+import ./rules/payoff { Mood, Payoff }
 
 pub view Coach() {
   <p class="coach" role="status">{advice()}</p>
@@ -58,19 +58,22 @@ table introduction(course: Course, light: Light) -> Text {
 }
 
 fn while_building(latest: Payoff?, forecasts: [Int], is_migrating: Bool = false) -> Text {
-  payoff = latest else return "Keep holding. The bridge has to reach across."
-  if payoff.behind_skipping(forecasts) is some(milligrams) {
+  if latest?.behind_skipping(forecasts) is some(milligrams) {
     return "This bridge is still {milligrams.with_commas()} mg behind skipping the gap."
   }
 
-  match (payoff, payoff.mood()) {
-    (:short_by(_), _) => "Keep holding. The bridge has to reach across."
-    (_, :paying) if is_migrating => "Each new ant still adds to today's food."
-    (_, :paying) => "Each new ant is still paying off."
-    (_, :fading) => "The gains are nearly gone."
-    (_, :costing) => "That ant cost more than it saved."
-    (_, :neutral) => "The dotted line is the trail you'd get by letting go."
+  match latest {
+    none | some(:short_by(_)) => "Keep holding. The bridge has to reach across."
+    some(payoff) => about_latest_ant(payoff.mood(), is_migrating)
   }
+}
+
+table about_latest_ant(mood: Mood, is_migrating: Bool) -> Text {
+  :paying  | true  => "Each new ant still adds to today's food."
+  :paying  | false => "Each new ant is still paying off."
+  :fading  | _     => "The gains are nearly gone."
+  :costing | _     => "That ant cost more than it saved."
+  :neutral | _     => "The dotted line is the trail you'd get by letting go."
 }
 
 fn about_last_bridge(game: Game) -> Text? {

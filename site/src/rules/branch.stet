@@ -3,7 +3,7 @@ import ./gap { Gap, ant_reach }
 import ./point { Point }
 import ./route { Stop, covers, has_stop_at, is_in_order, most_gaps }
 
-// The largest colony in the game has 350 ants.
+// This only keeps products within an Int. No colony comes near it, even at the end of a migration.
 pub const most_ants = 10_000
 pub type Colony = Int where 0 <= it <= most_ants
 

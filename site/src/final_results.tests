@@ -1,4 +1,4 @@
-// The final results of migration 7, played in each of the ticket's ways.
+// A migration's final results.
 import test_tabs { BrowserTab, css, wait }
 import ./player {
   branch_tab, build, census, itinerary, open_link, play_through, resume, skip_day, wait_for_dusk,
