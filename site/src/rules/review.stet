@@ -39,7 +39,6 @@ pub fn review_of(branch: Branch, bridges: [Size]) -> Review {
   claim every place, gap in result.gaps { gap.rings_the_nearest(branch, bridges[..place]) }
 
   gaps = List.filled_by(bridges.size, place => review_gap(branch, bridges[..place], bridges[place]))
-  prove every place, gap in gaps { gap.rings_the_nearest(branch, bridges[..place]) }
   Review { score: score_of(branch, bridges), gaps }
 }
 

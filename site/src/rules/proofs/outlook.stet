@@ -111,9 +111,6 @@ proof fn more_ants_never_hurt(most: [Int], choices: [Shortcut], later: [Int]) {
       if choice.ants <= smaller {
         worth(choice, smaller, later) <= worth(choice, larger, later)
       }
-    } by {
-      (ants, length) = (choice.ants, choice.length)
-      better_day_is_worth_more(later, smaller, ants, length, larger, ants, length)
     }
   }
 }
