@@ -1,11 +1,11 @@
 import test_tabs
-import ./player { advice, branch_tab, census, chosen_tab, itinerary, open_link }
+import ./player { advice, branch_tab, census, chosen_tab, itinerary, open_game, open_migration }
 
 with test_tabs
 
 test "the address names a migration while one is shown, and only then" {
   set_time_limit(120s)
-  tab = open_link("/?from=mail")
+  tab = open_game(address: "/?from=mail", is_small: true)
   expect tab.address() == "/?from=mail"
   tab.click(branch_tab("Migration"))
   number = itinerary(tab)[1].strip_prefix("Migration ") else panic("it has no number")
@@ -16,7 +16,7 @@ test "the address names a migration while one is shown, and only then" {
 
 test "a link opens its migration, also in a page that's already open" {
   set_time_limit(120s)
-  tab = open_link("/#migration=99999")
+  tab = open_migration(99999)
   expect itinerary(tab)[..2] == ["Day 1 of 5", "Migration 99999"]
   tab.visit("/#migration=003")
   expect itinerary(tab)[..2] == ["Day 1 of 5", "Migration 3"] and tab.address() == "/#migration=3"
@@ -26,7 +26,7 @@ test "a link opens its migration, also in a page that's already open" {
 
 test "going back to an address with no migration leaves it" {
   set_time_limit(120s)
-  tab = open_link("/")
+  tab = open_game(is_small: true)
   tab.visit("/#migration=3")
   expect census(tab)[0] == "240 walking"
   tab.back()
@@ -36,7 +36,7 @@ test "going back to an address with no migration leaves it" {
 test "a bad number opens First Crack, and says why" {
   set_time_limit(120s)
   link = "/#migration={each("0", "100000", "abc")}"
-  tab = open_link(each(link, "/#migration=7"))
+  tab = open_game(address: each(link, "/#migration=7"), is_small: true)
   if tab.address() != "/" { tab.visit(link) }
   expect advice(tab) == "There's no migration with that number."
   expect census(tab)[0] == "90 walking" and tab.address() == "/"
@@ -46,7 +46,7 @@ test "a bad number opens First Crack, and says why" {
 
 test "an address that ends in something else shows First Crack, and is left as it is" {
   set_time_limit(120s)
-  tab = open_link("/#hello")
+  tab = open_game(address: "/#hello", is_small: true)
   at_first = tab.screen()
   expect chosen_tab(tab) == "First Crack" and tab.address() == "/#hello"
   expect advice(tab).starts_with("Hold to turn marching ants into a bridge.")

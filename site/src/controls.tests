@@ -1,6 +1,7 @@
 import test_tabs { BrowserTab, becomes_true, css, wait }
 import ./player {
-  advice, branch_tab, bridge_ants, census, hold_button, open_game, open_small_game, wait_for_dusk,
+  advice, branch_tab, bridge_ants, census, hold_button, interrupt_hold, open_game, open_level,
+  wait_for_dusk,
 }
 
 with test_tabs
@@ -50,9 +51,8 @@ test "leaving the tab ends a hold without fixing the bridge" {
   tab = open_game()
   tab.key_down("space")
   wait(1s)
-  tab.hide()
   built = bridge_ants(tab)
-  tab.show()
+  interrupt_hold(tab)
   wait(1s)
   tab.key_up("space")
   expect bridge_ants(tab) == built and tab.is_visible("Finish it here")
@@ -165,7 +165,7 @@ const keep_it_down = "Keep the button down to build, or skip this gap."
 test "twenty taps cost no ant and no gap" {
   set_time_limit(120s)
   device = Device.all[each(0..Device.all.size)]
-  tab = open_small_game()
+  tab = open_game(is_small: true)
   for _ in 0..20 {
     press_for(tab, device, 200ms)
     wait(300ms)
@@ -183,8 +183,7 @@ test "a tap neither adds to an unfinished bridge nor finishes it" {
   tab = open_game()
   tab.key_down("space")
   wait(2s)
-  tab.hide()
-  tab.show()
+  interrupt_hold(tab)
   tab.key_up("space")
   built = bridge_ants(tab)
   for device in Device.all {
@@ -218,8 +217,7 @@ test "a hold that no ant joins keeps the gap, and the advice lasts while that ga
 
 test "with the whole colony in one bridge, only skipping passes the next gap" {
   set_time_limit(240s)
-  tab = open_small_game()
-  tab.click(branch_tab("Switchback"))
+  tab = open_level("Switchback")
   tab.key_down("space")
   expect becomes_true(120s, () => bridge_ants(tab) == 150)
   tab.key_up("space")

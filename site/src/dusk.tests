@@ -1,5 +1,5 @@
-import test_tabs { BrowserTab, css, wait }
-import ./player { build, census, itinerary, open_link, play_through, skip_day, wait_for_dusk }
+import test_tabs { BrowserTab, css }
+import ./player { census, itinerary, open_migration, pass_days, play_through, saved_migration }
 
 with test_tabs
 
@@ -7,7 +7,7 @@ fn figures(tab: BrowserTab) -> List<Text> { tab.texts(css(".dusk dd, .dusk .less
 
 test "dusk reports the day in place of stars and charts, and Space goes on to the next" {
   set_time_limit(120s)
-  tab = open_link("/#migration=7")
+  tab = open_migration(7)
   play_through(tab, [7, 8, 9, 9])
   expect tab.texts(css(".dusk dt")) == ["Food", "Cost", "Left behind", "Hatched", "New colony"]
   expect figures(tab) == [
@@ -36,7 +36,7 @@ test "bridges that don't span have a price too, and the best ones cost nothing" 
     ),
     ([4, 7, 0, 0], "2,407 mg | 0 mg | 3 | 24 | 261", "Day 1 was perfectly judged."),
   )
-  tab = open_link("/#migration=7")
+  tab = open_migration(7)
   play_through(tab, bridges)
   expect figures(tab).join(" | ") == "{expected} | {lesson}"
 }
@@ -44,9 +44,8 @@ test "bridges that don't span have a price too, and the best ones cost nothing" 
 test "going back to day 1, or on to a new migration, replaces the saved one once I agree" {
   set_time_limit(120s)
   choice = each("Back to day 1", "New migration")
-  tab = open_link("/#migration=7")
-  skip_day(tab)
-  tab.press("r")
+  tab = open_migration(7)
+  pass_days(tab, 1)
   play_through(tab, [0, 0, 0])
   expect figures(tab)[..5] == ["2,869 mg", "365 mg", "0", "28", "290"]
   tab.click(choice)
@@ -59,7 +58,7 @@ test "going back to day 1, or on to a new migration, replaces the saved one once
 
   number = dawn[1].strip_prefix("Migration ") else panic("it has no number")
   expect tab.address() == "/#migration={number}"
-  expect tab.stored(:local, "migration") == "\{\"number\":{number},\"days\":[]}"
+  expect saved_migration(tab) == "\{\"number\":{number},\"days\":[]}"
   tab.reload()
   expect itinerary(tab) == dawn and census(tab)[0] == "240 walking"
 }

@@ -1,9 +1,10 @@
 // A migration's final results.
 import test_tabs { BrowserTab, css, wait }
 import ./player {
-  branch_tab, build, census, itinerary, open_link, play_through, resume, skip_day, wait_for_dusk,
+  branch_tab, build, census, itinerary, open_at_last_dawn, open_migration, pass_days, play_through,
+  resume, skip_day, stagger_arrivals, wait_for_dusk,
 }
-import ./rules/samples { greedy, idle, perfect, reckless }
+import ./rules/samples { greedy, idle, reckless }
 
 with test_tabs
 
@@ -21,12 +22,8 @@ fn stars(tab: BrowserTab) -> Int {
 
 test "skipping every gap of every day earns nothing, and each day has its cost" {
   set_time_limit(180s)
-  tab = open_link("/#migration=7")
-  for _ in 0..4 {
-    skip_day(tab)
-    tab.press("r")
-  }
-
+  tab = open_migration(7)
+  pass_days(tab, 4)
   play_through(tab, [0, 0, 0, 0, 0])
   expect tab.texts(css("th")) == ["Day", "Colony", "Food", "Left behind", "Hatched", "Cost"]
   expect column(tab, 1) == "1 | 2 | 3 | 4 | 5" and column(tab, 2) == "240 | 262 | 290 | 310 | 337"
@@ -53,10 +50,7 @@ test "skipping every gap of every day earns nothing, and each day has its cost" 
 test "a perfect migration's stars are saved at the last release, and shown at dusk or on return" {
   set_time_limit(180s)
   (last_day, reloads) = each(([9, 9, 8, 6, 12], true), ([9, 9, 7, 7, 11], false))
-  tab = resume(perfect[..4])
-
-  // Without this pause, the ninth and tenth ants arrive in the same frame.
-  wait(900ms)
+  tab = open_at_last_dawn()
   for ants in last_day { build(tab, ants) }
   wait(1s)
   expect stars(tab) == 0 and tab.is_visible(css(".tally"))
@@ -108,10 +102,7 @@ test "the results fit across a phone, either way up, and can be left and come ba
 
 test "sending one back from the very last bridge gives the final results of the smaller one" {
   set_time_limit(180s)
-  tab = resume(perfect[..4])
-
-  // Without this pause, the ninth and tenth ants arrive in the same frame.
-  wait(900ms)
+  tab = open_at_last_dawn()
   for ants in [9, 9, 8, 6, 13] { build(tab, ants) }
   tab.press("b")
   expect stars(tab) == 0
@@ -128,9 +119,7 @@ test "eight ants at every gap of migration 3 earn two stars" {
   tab = resume([4, 3, 3, 4].map(gaps => List.filled(gaps, Size(8))), number: 3)
   expect itinerary(tab)[..3] == ["Day 5 of 5", "Migration 3", "13,230 mg from earlier days"]
   expect census(tab)[0] == "335 walking"
-
-  // Without this pause, the eighth and ninth ants arrive in the same frame.
-  wait(600ms)
+  stagger_arrivals(600ms)
   play_through(tab, [8, 8, 8, 8])
   expect verdict(tab)[..2] == ["Well judged", "17,005 mg"] and tab.count(css(".score .earned")) == 2
   expect verdict(tab)[3..]

@@ -1,7 +1,7 @@
 // The figures here were worked out separately, in floating point, from the shapes in levels.stet.
 import test_tabs { BrowserTab, css, role, wait }
 import ./player {
-  advice, branch_tab, build, census, open_game, open_small_game, wait_for_bridge_ants,
+  advice, branch_tab, build, census, open_game, open_level, stagger_arrivals, wait_for_bridge_ants,
 }
 
 with test_tabs
@@ -73,9 +73,7 @@ test "a recruit that pays off isn't praised while its bridge is behind skipping 
   tab.click(branch_tab("False Economy"))
   build(tab, 15)
   expect gauge(tab) == ["Forecast 2,326 mg"]
-
-  // Without this pause, the ninth and tenth ants arrive in the same frame.
-  wait(1s)
+  stagger_arrivals(1s)
   tab.key_down("space")
   wait_for_bridge_ants(tab, 15 + 9)
   expect advice(tab) == "Keep holding. The bridge has to reach across."
@@ -88,8 +86,7 @@ test "a recruit that pays off isn't praised while its bridge is behind skipping 
 
 test "a bridge that spans, but is out of the way, costs its ants and saves nothing" {
   set_time_limit(120s)
-  tab = open_small_game()
-  tab.click(branch_tab("False Economy"))
+  tab = open_level("False Economy")
   build(tab, 25)
   expect census(tab)[2] == "1,441 paces of trail"
   build(tab, 14)
@@ -99,8 +96,7 @@ test "a bridge that spans, but is out of the way, costs its ants and saves nothi
 
 test "at night, a bridge that has crept too far is said to make the trail longer" {
   set_time_limit(120s)
-  tab = open_small_game()
-  tab.click(branch_tab("Moonrise"))
+  tab = open_level("Moonrise")
   tab.key_down("space")
   wait_for_bridge_ants(tab, 38)
   expect gauge(tab) == ["No forecast", "4 paces longer"]

@@ -1,6 +1,6 @@
 import test_tabs { BrowserTab, css, wait }
 import ./player {
-  advice, branch_tab, build, census, hold_button, itinerary, open_link, skip_day,
+  advice, branch_tab, build, census, itinerary, open_migration, pass_days, skip_day,
   wait_for_bridge_ants,
 }
 
@@ -10,20 +10,19 @@ fn gauge(tab: BrowserTab) -> List<Text> { tab.texts(css(".gauge p, .gauge small"
 
 test "a migration begins with 240 ants, and each dawn's forecast counts the empty gap as skipped" {
   set_time_limit(120s)
-  tab = open_link("/#migration=7")
+  tab = open_migration(7)
   expect itinerary(tab)
     == ["Day 1 of 5", "Migration 7", "0 mg from earlier days", "0 would stay behind"]
   expect census(tab) == ["240 walking", "0 in bridges", "2,179 paces of trail", "0 saved"]
   expect gauge(tab) == ["Today's forecast 2,515 mg", "Stopping early saves ants"]
   expect tab.is_visible("Gap 1 of 4")
-  skip_day(tab)
-  tab.press("r")
+  pass_days(tab, 1)
   expect gauge(tab) == ["Today's forecast 3,314 mg", "Stopping early saves ants"]
 }
 
 test "each day has its own branch, colony and light, and the food of those before it" {
   set_time_limit(120s)
-  tab = open_link("/#migration=7")
+  tab = open_migration(7)
   for (day, gaps, colony, earlier) in [
     (1, 4, 240, "0"),
     (2, 3, 262, "2,203"),
@@ -43,7 +42,7 @@ test "each day has its own branch, colony and light, and the food of those befor
 
 test "the ants that would stay behind are a third of all the bridges so far" {
   set_time_limit(120s)
-  tab = open_link("/#migration=7")
+  tab = open_migration(7)
   build(tab, 2)
   expect itinerary(tab)[3] == "0 would stay behind"
   build(tab, 2)
@@ -53,7 +52,7 @@ test "the ants that would stay behind are a third of all the bridges so far" {
 
 test "the forecast and the advice are about today alone, but only in a migration" {
   set_time_limit(120s)
-  tab = open_link("/#migration=7")
+  tab = open_migration(7)
   tab.key_down("space")
   wait_for_bridge_ants(tab, 5)
   expect gauge(tab) == ["Today's forecast 2,584 mg", "+7 mg"]
@@ -66,7 +65,7 @@ test "the forecast and the advice are about today alone, but only in a migration
 test "a migration's figures and its button fit a phone, either way up, by day and by night" {
   set_time_limit(120s)
   (width, height) = each((360, 660), (740, 360))
-  tab = open_link("/#migration=99999")
+  tab = open_migration(99999)
   tab.resize(width, height)
   for _ in 0..3 {
     wait(100ms)
@@ -75,7 +74,6 @@ test "a migration's figures and its button fit a phone, either way up, by day an
     }
 
     expect not tab.overflows_horizontally(css("html"))
-    skip_day(tab)
-    tab.press("r")
+    pass_days(tab, 1)
   }
 }

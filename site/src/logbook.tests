@@ -1,7 +1,7 @@
 import test_tabs { BrowserTab, css, wait }
 import ./player {
-  advice, branch_tab, bridge_ants, build, census, itinerary, open_at_foraging, open_link, skip_day,
-  wait_for_dusk,
+  advice, branch_tab, bridge_ants, build, census, is_asking, itinerary, open_at_foraging, open_game,
+  open_migration, pass_days, save_migration, saved_migration, skip_day, wait_for_dusk,
 }
 
 with test_tabs
@@ -42,7 +42,7 @@ fn come_back(tab: BrowserTab, way: Return) {
 test "coming back leads on from a day that has counted, and replays one that hasn't" {
   set_time_limit(120s)
   way = Return.all[each(0..Return.all.size)]
-  tab = open_link("/#migration=7")
+  tab = open_migration(7)
   skip_day(tab)
   wait(1s)
   come_back(tab, way)
@@ -55,17 +55,17 @@ test "coming back leads on from a day that has counted, and replays one that has
 // No frame passes before the tab closes, so there's nothing that a player could do sooner.
 test "a day is saved at the moment that its last gap is settled" {
   set_time_limit(120s)
-  tab = open_link("/#migration=7")
+  tab = open_migration(7)
   skip_day(tab)
   tab.close()
-  reopened = open_link("/")
+  reopened = open_game(is_small: true)
   reopened.click(branch_tab("Migration"))
   expect whereabouts(reopened) == second_dawn
 }
 
 test "a number that the tab has drawn is kept, even before its first day counts" {
   set_time_limit(120s)
-  tab = open_link("/")
+  tab = open_game(is_small: true)
   tab.click(branch_tab("Migration"))
   drawn = whereabouts(tab)
   for way in Return.all {
@@ -76,7 +76,7 @@ test "a number that the tab has drawn is kept, even before its first day counts"
 
 test "a link to another migration replaces the saved one only when its first day counts, if I agree" {
   set_time_limit(120s)
-  tab = open_link("/#migration=7")
+  tab = open_migration(7)
   skip_day(tab)
   tab.visit("/#migration=3")
   tab.press("r")
@@ -95,7 +95,7 @@ test "a link to another migration replaces the saved one only when its first day
 
 test "a bad link leaves the saved migration as it was" {
   set_time_limit(120s)
-  tab = open_link("/#migration=7")
+  tab = open_migration(7)
   skip_day(tab)
   for bad in ["0", "100000", "abc"] {
     tab.visit("/#migration={bad}")
@@ -107,7 +107,7 @@ test "a bad link leaves the saved migration as it was" {
 
 test "a saved migration that makes no sense is ignored, and costs no stars" {
   set_time_limit(120s)
-  tab = open_link("/#migration=7")
+  tab = open_migration(7)
   tab.store(:local, "progress", `{"stars":{"switchback":3,"migration":2}}`)
   for (saved, day) in [
     (`{"number":7,"days":[[0,0,0,0]]}`, 2),
@@ -117,7 +117,7 @@ test "a saved migration that makes no sense is ignored, and costs no stars" {
     (`{"number":0,"days":[]}`, 1),
     (`{"number":7,"da`, 1),
   ] {
-    tab.store(:local, "migration", saved)
+    save_migration(tab, saved)
     tab.reload()
     expect itinerary(tab)[..2] == ["Day {day} of 5", "Migration 7"]
       and tab.count(css(".earned")) == 5
@@ -129,9 +129,8 @@ test "a saved migration that makes no sense is ignored, and costs no stars" {
 
 test "two windows on one migration neither lose a day nor count one twice" {
   set_time_limit(120s)
-  (first, second) = (open_link("/#migration=7"), open_link("/#migration=7"))
-  skip_day(first)
-  first.press("r")
+  (first, second) = (open_migration(7), open_migration(7))
+  pass_days(first, 1)
   skip_day(first)
   for _ in 0..4 { second.press("s") }
   expect whereabouts(second) == third_dawn and advice(second).contains("another window")
@@ -143,10 +142,9 @@ test "two windows on one migration neither lose a day nor count one twice" {
 
 test "if the browser can't save, the migration still goes on" {
   set_time_limit(120s)
-  tab = open_link("/#migration=7")
+  tab = open_migration(7)
   tab.set_storage_full(true)
-  skip_day(tab)
-  tab.press("r")
+  pass_days(tab, 1)
   expect whereabouts(tab) == second_dawn
   skip_day(tab)
   come_back(tab, :other_tab)
@@ -166,7 +164,7 @@ test "sending one back after the last gap corrects the saved day at once, and co
   set_time_limit(120s)
   tab = open_at_foraging()
   tab.press("b")
-  expect tab.stored(:local, "migration") == `{"number":7,"days":[[0,0,0,2]]}`
+  expect saved_migration(tab) == `{"number":7,"days":[[0,0,0,2]]}`
   expect itinerary(tab)
     == ["Day 1 of 5", "Migration 7", "0 mg from earlier days", "0 would stay behind"]
   come_back(tab, Return.all[each(0..Return.all.size)])
@@ -188,17 +186,17 @@ test "dusk reports the corrected day, even if the browser couldn't save it" {
 test "sending one back never undoes a later day that another window has saved" {
   set_time_limit(120s)
   first = open_at_foraging()
-  second = open_link("/#migration=7")
+  second = open_migration(7)
   skip_day(second)
   first.press("b")
-  expect first.stored(:local, "migration") == `{"number":7,"days":[[0,0,0,3],[0,0,0]]}`
+  expect saved_migration(first) == `{"number":7,"days":[[0,0,0,3],[0,0,0]]}`
   expect itinerary(first)[0] == "Day 3 of 5" and advice(first).contains("another window")
 }
 
 test "a window that went on from a day before it was corrected takes up the correction" {
   set_time_limit(120s)
   first = open_at_foraging()
-  second = open_link("/#migration=7")
+  second = open_migration(7)
   first.press("b")
   for _ in 0..3 { second.press("s") }
   expect whereabouts(second) == corrected_dawn and advice(second).contains("another window")
@@ -206,33 +204,32 @@ test "a window that went on from a day before it was corrected takes up the corr
 
 test "a day that ends in another migration leaves the saved one's days alone" {
   set_time_limit(120s)
-  first = open_link("/#migration=7")
-  skip_day(first)
-  first.press("r")
+  first = open_migration(7)
+  pass_days(first, 1)
   four_days = `{"number":3,"days":[[0,0,0,0],[0,0,0],[0,0,0],[0,0,0,0]]}`
-  first.store(:local, "migration", four_days, is_heard: each(true, false))
+  save_migration(first, four_days, is_heard: each(true, false))
   skip_day(first)
-  expect first.stored(:local, "migration") == four_days
+  expect saved_migration(first) == four_days
 }
 
 test "nor does sending one back after the last gap replace another migration" {
   set_time_limit(120s)
   tab = open_at_foraging()
   one_day = `{"number":8,"days":[[0,0,0,0]]}`
-  tab.store(:local, "migration", one_day)
+  save_migration(tab, one_day)
   tab.press("b")
-  expect tab.stored(:local, "migration") == one_day
+  expect saved_migration(tab) == one_day
 }
 
 test "a branch and a migration that are each left before dusk don't affect each other" {
   set_time_limit(120s)
-  tab = open_link("/#migration=7")
+  tab = open_migration(7)
   skip_day(tab)
   tab.click(branch_tab("First Crack"))
   build(tab, 20)
   tab.press("b")
   tab.click(branch_tab("Migration"))
-  expect not tab.is_visible(css("dialog")) and not tab.is_visible("Send one back")
+  expect not is_asking(tab) and not tab.is_visible("Send one back")
   tab.press("b")
   expect whereabouts(tab) == second_dawn
   expect tab.count(css("[role=tab]:first-child .earned")) == 3 and tab.count(css(".earned")) == 3

@@ -1,36 +1,55 @@
 // What the page tests do and read, as a player would.
 import json
 import test_tabs { BrowserTab, becomes_true, css, open_blank_tab, wait }
+import ./rules/samples { perfect }
 
 pub const hold_button = "Hold to build"
 
-// Ten frames a second is the fewest at which the game keeps its speed.
-pub fn open_game() -> BrowserTab {
+pub fn branch_tab(title: Str) -> Text { css("[role=tab]", showing: title) }
+
+// Ten frames a second is the fewest at which the game keeps its speed. A small window is quicker to
+// paint, which suits a long test.
+pub fn open_game(address: Str = "/", is_small: Bool = false) -> BrowserTab {
   tab = open_blank_tab()
   tab.set_frame_rate(10)
-  tab.visit("/")
+  if is_small { tab.resize(360, 660) }
+  tab.visit(address)
   tab
 }
 
-// A small window is quicker to paint, which suits a long test.
-pub fn open_small_game() -> BrowserTab {
-  tab = open_game()
-  tab.resize(360, 660)
+pub fn open_level(title: Str) -> BrowserTab {
+  tab = open_game(is_small: true)
+  tab.click(branch_tab(title))
   tab
 }
 
-pub fn census(tab: BrowserTab) -> List<Text> { tab.texts(css(".census p")) }
-
-pub fn advice(tab: BrowserTab) -> Text { tab.texts(css(".coach")).join("") }
-
-pub fn bridge_ants(tab: BrowserTab) -> Int {
-  tab.texts(css(".census b"))[1].to_int() else panic("the census has no number")
+// Follows a link to a migration, and leaves whatever is saved as it is.
+pub fn open_migration(number: Int) -> BrowserTab {
+  open_game(address: "/#migration={number}", is_small: true)
 }
 
-// Two ants can arrive in one slow frame, so a test has to choose a number that is not passed over.
-pub fn wait_for_bridge_ants(tab: BrowserTab, ants: Int) {
-  expect becomes_true(30s, () => bridge_ants(tab) >= ants)
-  expect bridge_ants(tab) == ants
+// Opens a migration with these days already saved.
+pub fn resume(days: [List<Size>], number: Int = 7) -> BrowserTab {
+  tab = open_game(is_small: true)
+  save_migration(tab, "\{\"number\":{number},\"days\":{json.encode(days)}}")
+  tab.visit("/#migration={number}")
+  tab
+}
+
+// Opens day 5 of migration 7, after four perfect days.
+pub fn open_at_last_dawn() -> BrowserTab {
+  tab = resume(perfect[..4])
+  stagger_arrivals(900ms)
+  tab
+}
+
+// Ends day 1 of migration 7 with a bridge of three ants at its last gap, which can give one back.
+pub fn open_at_foraging() -> BrowserTab {
+  tab = open_migration(7)
+  stagger_arrivals(300ms)
+  for ants in [0, 0, 0, 3] { build(tab, ants) }
+  expect saved_migration(tab) == `{"number":7,"days":[[0,0,0,3]]}`
+  tab
 }
 
 // Holds Space until this many more ants have joined, or skips the gap if that's none.
@@ -46,6 +65,22 @@ pub fn build(tab: BrowserTab, ants: Int) {
   tab.key_up("space")
 }
 
+// If this finds one ant too many, the test needs `stagger_arrivals`.
+pub fn wait_for_bridge_ants(tab: BrowserTab, ants: Int) {
+  expect becomes_true(30s, () => bridge_ants(tab) >= ants)
+  expect bridge_ants(tab) == ants
+}
+
+// Two ants can reach a gap in one slow frame, so that a hold passes over the size that a test
+// wants. Letting the column march first changes which ones do. The right pause is found by trying.
+pub fn stagger_arrivals(pause: Duration) { wait(pause) }
+
+// Leaves the window and comes back, which ends a hold without finishing its bridge.
+pub fn interrupt_hold(tab: BrowserTab) {
+  tab.hide()
+  tab.show()
+}
+
 // Builds each bridge in turn, and waits for the day to end.
 pub fn play_through(tab: BrowserTab, bridges: [Int]) {
   for ants in bridges { build(tab, ants) }
@@ -56,43 +91,39 @@ pub fn wait_for_dusk(tab: BrowserTab) {
   expect becomes_true(10s, () => tab.is_visible("Try again") or tab.is_visible("Back to day 1"))
 }
 
-pub fn branch_tab(title: Str) -> Text { css("[role=tab]", showing: title) }
+// Skips every gap that's left, which makes the day count, and stays in that day.
+pub fn skip_day(tab: BrowserTab) {
+  while tab.is_visible(hold_button) { tab.press("s") }
+}
+
+// Skips this many days of a migration, and goes on from each without waiting for dusk.
+pub fn pass_days(tab: BrowserTab, days: Int) {
+  for _ in 0..days {
+    skip_day(tab)
+    expect not is_asking(tab)
+    tab.press("r")
+  }
+}
+
+// Saves this text, as another window would. The page isn't always told of that in time.
+pub fn save_migration(tab: BrowserTab, text: Str, is_heard: Bool = true) {
+  tab.store(:local, "migration", text, is_heard: is_heard)
+}
+
+pub fn saved_migration(tab: BrowserTab) -> Text { tab.stored(:local, "migration") else "nothing" }
+
+pub fn is_asking(tab: BrowserTab) -> Bool { tab.is_visible(css("dialog")) }
 
 pub fn chosen_tab(tab: BrowserTab) -> Text {
   tab.texts(css("[role=tab][aria-selected=true]")).join("")
 }
 
-// Opens a link, in a small window.
-pub fn open_link(address: Str) -> BrowserTab {
-  tab = open_blank_tab()
-  tab.set_frame_rate(10)
-  tab.resize(360, 660)
-  tab.visit(address)
-  tab
+pub fn advice(tab: BrowserTab) -> Text { tab.texts(css(".coach")).join("") }
+
+pub fn census(tab: BrowserTab) -> List<Text> { tab.texts(css(".census p")) }
+
+pub fn bridge_ants(tab: BrowserTab) -> Int {
+  tab.texts(css(".census b"))[1].to_int() else panic("the census has no number")
 }
 
 pub fn itinerary(tab: BrowserTab) -> List<Text> { tab.texts(css(".itinerary p")) }
-
-// Skips every gap that's left, which makes the day count.
-pub fn skip_day(tab: BrowserTab) {
-  while tab.is_visible(hold_button) { tab.press("s") }
-}
-
-// Opens a migration, with these days already saved.
-pub fn resume(days: [List<Size>], number: Int = 7) -> BrowserTab {
-  tab = open_link("/")
-  tab.store(:local, "migration", "\{\"number\":{number},\"days\":{json.encode(days)}}")
-  tab.visit("/#migration={number}")
-  tab
-}
-
-// Ends day 1 of migration 7 with a bridge of three ants at its last gap, which can give one back.
-pub fn open_at_foraging() -> BrowserTab {
-  tab = open_link("/#migration=7")
-
-  // Without this pause, the third and fourth ants arrive in the same frame.
-  wait(300ms)
-  for ants in [0, 0, 0, 3] { build(tab, ants) }
-  expect tab.stored(:local, "migration") == `{"number":7,"days":[[0,0,0,3]]}`
-  tab
-}

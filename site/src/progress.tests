@@ -1,7 +1,5 @@
 import test_tabs { BrowserTab, css, open_tab, wait }
-import ./player {
-  branch_tab, build, open_game, open_small_game, play_through, wait_for_bridge_ants, wait_for_dusk,
-}
+import ./player { branch_tab, build, open_game, play_through, wait_for_bridge_ants, wait_for_dusk }
 
 with test_tabs
 
@@ -61,7 +59,7 @@ fn settle(tab: BrowserTab, ending: Ending) -> Int {
 // No frame passes before the tab closes, so there's nothing that a player could do sooner.
 test "however the last gap is settled, the stars are saved at that moment, and not yet shown" {
   set_time_limit(120s)
-  tab = open_small_game()
+  tab = open_game(is_small: true)
   stars = settle(tab, Ending.all[each(0..Ending.all.size)])
   expect tab.is_visible(css(".tally")) and tab.count(css(".earned")) == 0
   tab.close()
@@ -71,7 +69,7 @@ test "however the last gap is settled, the stars are saved at that moment, and n
 
 test "new stars show at dusk or on leaving the game, and a worse game never hides the old ones" {
   set_time_limit(120s)
-  tab = open_small_game()
+  tab = open_game(is_small: true)
   build(tab, 19)
   wait(1s)
   expect stars_on_tab(tab, 1) == 0
@@ -97,7 +95,7 @@ test "new stars show at dusk or on leaving the game, and a worse game never hide
 test "sending one back saves any new star at once, shows none early, and takes none away" {
   set_time_limit(120s)
   (ants, earned) = each((22, 3), (17, 2))
-  tab = open_small_game()
+  tab = open_game(is_small: true)
   build(tab, ants)
   tab.press("b")
   expect stars_on_tab(tab, 1) == 0

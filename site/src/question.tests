@@ -1,15 +1,13 @@
 import test_tabs { BoundingBox, BrowserTab, css, wait }
 import ./player {
-  advice, build, census, hold_button, itinerary, open_at_foraging, open_link, resume, skip_day,
-  wait_for_dusk,
+  advice, build, census, hold_button, is_asking, itinerary, open_at_foraging, open_at_last_dawn,
+  open_migration, pass_days, resume, save_migration, saved_migration, skip_day, wait_for_dusk,
 }
 import ./rules/samples { idle, perfect }
 
 with test_tabs
 
 const one_day_of_8 = `{"number":8,"days":[[0,0,0,0]]}`
-
-fn is_asking(tab: BrowserTab) -> Bool { tab.is_visible(css("dialog")) }
 
 fn asks_about(tab: BrowserTab, number: Int, days: Str) -> Bool {
   tab.texts(css("dialog h2")) == ["Replace migration {number}?"]
@@ -19,28 +17,18 @@ fn asks_about(tab: BrowserTab, number: Int, days: Str) -> Bool {
 
 fn dawn(tab: BrowserTab) -> Text { (itinerary(tab)[..3] + [census(tab)[0]]).join(" | ") }
 
-fn saved(tab: BrowserTab) -> Text { tab.stored(:local, "migration") else "nothing" }
-
-// Skips this many days, and stays in the last of them.
-fn skip_days(tab: BrowserTab, days: Int) {
-  for day in 0..days {
-    if day > 0 { tab.press("r") }
-    skip_day(tab)
-    expect not is_asking(tab)
-  }
-}
-
 test "each of two windows asks before it replaces the other's migration" {
   set_time_limit(180s)
-  first = open_link("/#migration=7")
-  skip_day(first)
-  first.press("r")
-  second = open_link("/#migration=3")
+  first = open_migration(7)
+  pass_days(first, 1)
+  second = open_migration(3)
   skip_day(second)
   expect asks_about(second, 7, "1 day")
   second.click("Replace")
   second.press("r")
-  skip_days(second, 3)
+  pass_days(second, 2)
+  skip_day(second)
+  expect not is_asking(second)
   skip_day(first)
   expect asks_about(first, 3, "4 days")
 
@@ -68,7 +56,7 @@ test "each of two windows asks before it replaces the other's migration" {
 
 test "sending one back asks too, and Escape keeps" {
   set_time_limit(120s)
-  other = open_link("/#migration=8")
+  other = open_migration(8)
   tab = open_at_foraging()
   skip_day(other)
   other.click("Replace")
@@ -87,8 +75,8 @@ test "sending one back asks too, and Escape keeps" {
 
 // Ends day 1 of migration 7 with a bridge, by Enter, while migration 8 is under way.
 fn open_at_question() -> BrowserTab {
-  tab = open_link("/#migration=7")
-  tab.store(:local, "migration", one_day_of_8)
+  tab = open_migration(7)
+  save_migration(tab, one_day_of_8)
   for _ in 0..3 { tab.press("s") }
   tab.press("enter")
   wait(2s)
@@ -111,12 +99,12 @@ test "the game waits for the answer, whatever else is pressed, and then goes on"
   }
 
   wait(10s)
-  expect tab.screen() == before and saved(tab) == one_day_of_8
+  expect tab.screen() == before and saved_migration(tab) == one_day_of_8
   tab.click("Replace")
   expect tab.is_visible("Send one back")
   tab.press("b")
   wait_for_dusk(tab)
-  expect saved(tab).starts_with(`{"number":7,`) and not is_asking(tab)
+  expect saved_migration(tab).starts_with(`{"number":7,`) and not is_asking(tab)
 }
 
 test "leaving the page, or following a link in it, keeps what's saved" {
@@ -128,12 +116,12 @@ test "leaving the page, or following a link in it, keeps what's saved" {
     else => tab.visit("/#")
   }
 
-  expect saved(tab) == one_day_of_8 and not is_asking(tab) and tab.is_visible(hold_button)
+  expect saved_migration(tab) == one_day_of_8 and not is_asking(tab) and tab.is_visible(hold_button)
 }
 
 test "either answer goes by what's saved when it's given" {
   set_time_limit(120s)
-  tab = open_link("/#migration=7")
+  tab = open_migration(7)
   two_days = `{"number":8,"days":[[0,0,0,0],[0,0,0,0]]}`
   (meanwhile, answer) = each(
     (two_days, "Replace"),
@@ -141,32 +129,32 @@ test "either answer goes by what's saved when it's given" {
     (`{"number":8,"days":[]}`, "Replace"),
     (`{"number":7,"days":[[0,0,0,0],[0,0,0]]}`, "Replace"),
   )
-  tab.store(:local, "migration", one_day_of_8)
+  save_migration(tab, one_day_of_8)
   skip_day(tab)
-  tab.store(:local, "migration", meanwhile, is_heard: false)
+  save_migration(tab, meanwhile, is_heard: false)
 
   if answer == "Keep" {
     tab.click("Keep")
-    expect itinerary(tab)[..2] == ["Day 3 of 5", "Migration 8"] and saved(tab) == meanwhile
+    expect itinerary(tab)[..2] == ["Day 3 of 5", "Migration 8"]
+      and saved_migration(tab) == meanwhile
   } else if meanwhile == two_days {
     tab.double_click("Replace")
-    expect tab.has_text(css("dialog"), "Its 2 days") and saved(tab) == meanwhile
+    expect tab.has_text(css("dialog"), "Its 2 days") and saved_migration(tab) == meanwhile
   } else if meanwhile.starts_with(`{"number":7`) {
     tab.click("Replace")
-    expect advice(tab).contains("another window") and saved(tab) == meanwhile and not is_asking(tab)
+    expect advice(tab).contains("another window")
+      and saved_migration(tab) == meanwhile
+      and not is_asking(tab)
   } else {
     tab.click("Replace")
-    expect saved(tab) == `{"number":7,"days":[[0,0,0,0]]}` and not is_asking(tab)
+    expect saved_migration(tab) == `{"number":7,"days":[[0,0,0,0]]}` and not is_asking(tab)
   }
 }
 
 test "a fifth day's stars are saved before the answer, and kept either way" {
   set_time_limit(180s)
-  tab = resume(perfect[..4])
-  tab.store(:local, "migration", one_day_of_8)
-
-  // Without this pause, the ninth and tenth ants arrive in the same frame.
-  wait(900ms)
+  tab = open_at_last_dawn()
+  save_migration(tab, one_day_of_8)
   for ants in perfect[4] { build(tab, ants) }
   expect asks_about(tab, 8, "1 day") and tab.count(css(".earned")) == 0
   expect tab.stored(:local, "progress") == `{"stars":{"migration":3}}`
@@ -205,9 +193,9 @@ fn expect_answers_clear_of(tab: BrowserTab, pressed: [BoundingBox], width: Int, 
 test "neither answer appears where a button that can bring up the question was" {
   set_time_limit(180s)
   (width, height) = screens[each(0..screens.size)]
-  tab = open_link("/#migration=7")
+  tab = open_migration(7)
   tab.resize(width, height)
-  tab.store(:local, "migration", one_day_of_8)
+  save_migration(tab, one_day_of_8)
   for ants in [0, 0, 1] { build(tab, ants) }
   pressed = [hold_button, "Skip this gap", "Send one back"].map(label => tab.bounding_box(label))
   skip_day(tab)
@@ -221,26 +209,28 @@ test "neither answer appears where a button that can bring up the question was" 
 
 test "a stray touch at dusk throws no day away, and nor does another in the same spot" {
   set_time_limit(120s)
-  tab = open_link("/#migration=7")
+  tab = open_migration(7)
   tab.resize(390, 844)
-  skip_days(tab, 4)
+  pass_days(tab, 3)
+  skip_day(tab)
+  expect not is_asking(tab)
   wait_for_dusk(tab)
-  four_days = saved(tab)
+  four_days = saved_migration(tab)
   label = each("New migration", "Back to day 1")
   button = tab.bounding_box(label)
   tab.tap(label)
-  expect saved(tab) == four_days and asks_about(tab, 7, "4 days")
+  expect saved_migration(tab) == four_days and asks_about(tab, 7, "4 days")
 
   wait(1s)
   question = tab.bounding_box(css("dialog"))
   tab.finger_down(css("dialog"), button.x + 20.0 - question.x, button.y + 20.0 - question.y)
   tab.finger_up()
   tab.press("r")
-  expect saved(tab) == four_days and is_asking(tab)
+  expect saved_migration(tab) == four_days and is_asking(tab)
 
   if label == "New migration" {
     tab.tap("Keep")
-    expect saved(tab) == four_days and tab.texts(css(".dusk dd"))[0] == "2,766 mg"
+    expect saved_migration(tab) == four_days and tab.texts(css(".dusk dd"))[0] == "2,766 mg"
     tab.tap("Next day")
     expect dawn(tab) == "Day 5 of 5 | Migration 7 | 9,912 mg from earlier days | 337 walking"
   } else {
@@ -254,35 +244,36 @@ test "a migration that's finished, or has no days, is replaced with no question"
   tab = resume(idle)
   expect tab.texts(css(".verdict .food")) == ["12,408 mg"]
   tab.click("New migration")
-  expect saved(tab).ends_with(`"days":[]}`) and not is_asking(tab)
+  expect saved_migration(tab).ends_with(`"days":[]}`) and not is_asking(tab)
   tab.visit("/#migration=3")
-  skip_days(tab, 1)
-  expect saved(tab) == `{"number":3,"days":[[0,0,0,0]]}`
+  skip_day(tab)
+  expect saved_migration(tab) == `{"number":3,"days":[[0,0,0,0]]}` and not is_asking(tab)
 }
 
 test "the final results ask about whichever migration is saved by then, and stay if it's kept" {
   set_time_limit(120s)
   tab = resume(idle)
-  tab.store(:local, "migration", one_day_of_8)
+  save_migration(tab, one_day_of_8)
   for label in ["Back to day 1", "New migration"] {
     tab.click(label)
     expect asks_about(tab, 8, "1 day")
     tab.press("escape")
-    expect saved(tab) == one_day_of_8 and tab.texts(css(".verdict .food")) == ["12,408 mg"]
+    expect saved_migration(tab) == one_day_of_8
+      and tab.texts(css(".verdict .food")) == ["12,408 mg"]
   }
 }
 
 test "a yes doesn't cover a day that another window has saved since the question" {
   set_time_limit(120s)
-  first = open_link("/#migration=7")
+  first = open_migration(7)
   skip_day(first)
   wait_for_dusk(first)
   first.click("New migration")
   expect asks_about(first, 7, "1 day")
-  skip_day(open_link("/#migration=7"))
+  skip_day(open_migration(7))
   first.click("Replace")
   expect asks_about(first, 7, "2 days")
-    and saved(first) == `{"number":7,"days":[[0,0,0,0],[0,0,0]]}`
+    and saved_migration(first) == `{"number":7,"days":[[0,0,0,0],[0,0,0]]}`
   first.click("Replace")
-  expect itinerary(first)[0] == "Day 1 of 5" and saved(first).ends_with(`"days":[]}`)
+  expect itinerary(first)[0] == "Day 1 of 5" and saved_migration(first).ends_with(`"days":[]}`)
 }

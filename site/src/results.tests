@@ -1,7 +1,7 @@
 // The figures here were worked out separately, in floating point, from the shapes in levels.stet.
 import test_tabs { BrowserTab, becomes_true, css }
 import ./player {
-  advice, branch_tab, bridge_ants, census, chosen_tab, open_game, open_small_game, play_through,
+  advice, branch_tab, bridge_ants, census, chosen_tab, open_game, open_level, play_through,
   skip_day, wait_for_dusk,
 }
 
@@ -30,8 +30,7 @@ test "stopping at each peak is perfect, and leads on to the next branch" {
 
 test "a wild branch leads on to another, and not to the migration" {
   set_time_limit(120s)
-  tab = open_small_game()
-  tab.click(branch_tab("Wild Branch"))
+  tab = open_level("Wild Branch")
   skip_day(tab)
   wait_for_dusk(tab)
   tab.click("Grow another")
@@ -109,8 +108,7 @@ test "only a key that goes down after the results appear can dismiss them" {
 
 test "the night branches have results too, and lead on to the wild one" {
   set_time_limit(120s)
-  tab = open_small_game()
-  tab.click(branch_tab("Moonrise"))
+  tab = open_level("Moonrise")
   play_through(tab, [13, 14])
   expect score(tab)[..3] == ["Perfect!", "2,443 mg", "500 mg more than with no bridges."]
   tab.click("Next branch")
@@ -127,7 +125,7 @@ test "the night branches have results too, and lead on to the wild one" {
 
 test "one ant too few earns three stars, but isn't perfect" {
   set_time_limit(120s)
-  tab = open_small_game()
+  tab = open_game(is_small: true)
   play_through(tab, [18])
   expect score(tab)[..2] == ["A feast", "2,234 mg"] and tab.count(css(".score .earned")) == 3
   expect advice(tab).starts_with("You won 99% ")

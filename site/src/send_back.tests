@@ -1,18 +1,12 @@
 import test_tabs { BrowserTab, css, role, wait }
 import ./player {
-  advice, branch_tab, bridge_ants, build, census, hold_button, itinerary, open_link,
-  open_small_game, skip_day, wait_for_dusk,
+  advice, branch_tab, bridge_ants, build, census, hold_button, interrupt_hold, itinerary, open_game,
+  open_level, open_migration, skip_day, wait_for_dusk,
 }
 
 with test_tabs
 
 const button = "Send one back"
-
-fn open_branch(title: Str) -> BrowserTab {
-  tab = open_small_game()
-  tab.click(branch_tab(title))
-  tab
-}
 
 fn figures(tab: BrowserTab) -> List<Text> { census(tab)[..3] + tab.texts(css(".gauge p")) }
 
@@ -26,7 +20,7 @@ fn expect_no_offer(tab: BrowserTab) {
 
 test "each bridge gives back one ant, and the game goes on as if it had been let go sooner" {
   set_time_limit(120s)
-  tab = open_branch("Switchback")
+  tab = open_level("Switchback")
   build(tab, 16)
   expect figures(tab)
     == ["134 walking", "16 in bridges", "1,056 paces of trail", "Forecast 2,538 mg"]
@@ -46,7 +40,7 @@ test "each bridge gives back one ant, and the game goes on as if it had been let
 
 test "it's offered from a finished bridge until an ant joins the next, but not during a hold" {
   set_time_limit(120s)
-  tab = open_branch("Switchback")
+  tab = open_level("Switchback")
   expect_no_offer(tab)
   tab.press("s")
   expect_no_offer(tab)
@@ -59,8 +53,7 @@ test "it's offered from a finished bridge until an ant joins the next, but not d
   expect_no_offer(tab)
   expect bridge_ants(tab) == 16
   wait(1s)
-  tab.hide()
-  tab.show()
+  interrupt_hold(tab)
   tab.key_up("space")
   expect tab.is_visible("Finish it here")
   expect_no_offer(tab)
@@ -71,7 +64,7 @@ test "it's offered from a finished bridge until an ant joins the next, but not d
 
 test "skipping a gap, starting over or changing tab ends the offer" {
   set_time_limit(120s)
-  tab = open_branch("False Economy")
+  tab = open_level("False Economy")
   build(tab, 5)
   expect tab.is_visible(button)
   match each("s", "r", "tab") {
@@ -84,7 +77,7 @@ test "skipping a gap, starting over or changing tab ends the offer" {
 
 test "after the last gap, it starts the foraging afresh" {
   set_time_limit(120s)
-  tab = open_small_game()
+  tab = open_game(is_small: true)
   build(tab, 20)
   wait(2s)
   expect tab.texts(css(".food")) != ["0 mg"]
@@ -97,7 +90,7 @@ test "after the last gap, it starts the foraging afresh" {
 
 test "dusk ends the offer" {
   set_time_limit(120s)
-  tab = open_small_game()
+  tab = open_game(is_small: true)
   build(tab, 20)
   wait_for_dusk(tab)
   expect_no_offer(tab)
@@ -106,7 +99,7 @@ test "dusk ends the offer" {
 
 test "at night, the promised walkers and trail follow" {
   set_time_limit(120s)
-  tab = open_branch("Moonrise")
+  tab = open_level("Moonrise")
   build(tab, 14)
   expect tab.texts(css(".offer")) == ["Let go now for 126 walkers on a trail of 1,171 paces."]
   tab.press("b")
@@ -115,7 +108,7 @@ test "at night, the promised walkers and trail follow" {
 
 test "a bridge of one ant becomes a skipped gap" {
   set_time_limit(120s)
-  tab = open_branch("Switchback")
+  tab = open_level("Switchback")
   build(tab, 1)
   tab.press("b")
   expect census(tab)[..3] == ["150 walking", "0 in bridges", "1,389 paces of trail"]
@@ -128,7 +121,7 @@ test "in a migration, it saves the day's cost" {
   set_time_limit(120s)
   (sends_back, report) =
     each((true, "2,407 mg | 0 mg | 3 | 24 | 261"), (false, "2,420 mg | 47 mg | 4 | 24 | 260"))
-  tab = open_link("/#migration=7")
+  tab = open_migration(7)
   for ants in [4, 8] { build(tab, ants) }
   expect census(tab)[0] == "228 walking" and itinerary(tab)[3] == "4 would stay behind"
   expect figures(tab)[3] == "Today's forecast 2,499 mg"
@@ -146,7 +139,7 @@ test "in a migration, it saves the day's cost" {
 test "on a phone it's within reach, and the hold button stays put as it comes and goes" {
   set_time_limit(120s)
   (width, height) = each((320, 570), (360, 660), (740, 360))
-  tab = open_link(each("/#migration=7", "/"))
+  tab = open_game(address: each("/#migration=7", "/"), is_small: true)
   tab.resize(width, height)
   if itinerary(tab).is_empty() { tab.click(branch_tab("Moonrise")) }
 

@@ -1,5 +1,5 @@
 import test_tabs { BrowserTab, css, role, wait }
-import ./player { branch_tab, bridge_ants, build, open_small_game }
+import ./player { bridge_ants, build, interrupt_hold, open_game, open_level }
 
 with test_tabs
 
@@ -17,12 +17,10 @@ fn is_muted(tab: BrowserTab) -> Bool {
 
 // Leaves an unfinished bridge at the first of Switchback's two gaps.
 fn open_half_built() -> BrowserTab {
-  tab = open_small_game()
-  tab.click(branch_tab("Switchback"))
+  tab = open_level("Switchback")
   tab.key_down("space")
   wait(1s)
-  tab.hide()
-  tab.show()
+  interrupt_hold(tab)
   tab.key_up("space")
   expect tab.is_visible("Finish it here")
   tab
@@ -71,14 +69,14 @@ test "after a click or a touch on a button, Space builds, even if Tab had reache
 }
 
 test "Space presses a button that was clicked, once Tab has come back to it" {
-  tab = open_small_game()
+  tab = open_game(is_small: true)
   tab.click(role(:button, "Mute"))
   for key in ["tab", "shift+tab", "space"] { tab.press(key) }
   expect not is_muted(tab)
 }
 
 test "Space presses Mute without ending a hold that Enter began" {
-  tab = open_small_game()
+  tab = open_game(is_small: true)
   tab.press("enter")
   tab_to(tab, "Mute", key: "shift+tab")
   tab.press("space")
@@ -88,7 +86,7 @@ test "Space presses Mute without ending a hold that Enter began" {
 test "with Ctrl, Alt or Meta down, Space starts nothing, but letting go ends its hold" {
   set_time_limit(120s)
   modifier = each("ctrl", "alt", "meta")
-  tab = open_small_game()
+  tab = open_game(is_small: true)
   press_by_tab(tab, "Mute")
   tab.press("{modifier}+space")
   expect is_muted(tab) and tab.is_visible("Gap 1 of 1") and bridge_ants(tab) == 0
@@ -107,7 +105,7 @@ test "with Ctrl, Alt or Meta down, Space starts nothing, but letting go ends its
 }
 
 test "letting go of Space ends its hold, and presses nothing, after Tab has moved to a button" {
-  tab = open_small_game()
+  tab = open_game(is_small: true)
   tab.key_down("space")
   wait(1s)
   tab_to(tab, "Mute", key: "shift+tab")
@@ -118,8 +116,7 @@ test "letting go of Space ends its hold, and presses nothing, after Tab has move
 
 test "Space presses Send one back if Tab reached it, at the next gap and while foraging" {
   set_time_limit(120s)
-  tab = open_small_game()
-  tab.click(branch_tab("Switchback"))
+  tab = open_level("Switchback")
   build(tab, 2)
   tab_to(tab, "Send one back", key: "shift+tab")
   tab.press("space")
@@ -132,8 +129,7 @@ test "Space presses Send one back if Tab reached it, at the next gap and while f
 
 test "Space builds after a click on Send one back, even one that slid off it" {
   set_time_limit(120s)
-  tab = open_small_game()
-  tab.click(branch_tab("Switchback"))
+  tab = open_level("Switchback")
   build(tab, 2)
   tab.hover("Send one back")
   tab.pointer_down()

@@ -1,5 +1,7 @@
 import test_tabs { BrowserTab, TestColor, becomes_true, css, wait }
-import ./player { branch_tab, bridge_ants, build, open_game, open_small_game, wait_for_bridge_ants }
+import ./player {
+  branch_tab, bridge_ants, build, interrupt_hold, open_game, open_level, wait_for_bridge_ants,
+}
 
 with test_tabs
 
@@ -84,9 +86,8 @@ test "a dotted line runs from the nest to the end of the bridge, and never gets 
   wait_for_bridge_ants(tab, 17)
   expect not has_dots_toward_17_ants(tab)
 
-  // This interrupts the hold, so that the last ants latch on and no more join.
-  tab.hide()
-  tab.show()
+  // The last ants latch on, and no more join.
+  interrupt_hold(tab)
   wait(700ms)
   expect has_dots_toward_17_ants(tab)
 }
@@ -109,8 +110,7 @@ test "the column is painted on the detour until the bridge is finished" {
   tab.set_reduced_motion(true)
   tab.key_down("space")
   wait_for_bridge_ants(tab, 17)
-  tab.hide()
-  tab.show()
+  interrupt_hold(tab)
   expect sees_a_crumb(tab, 420.0, -72.0, paces_high: 790.0)
   expect not sees_a_crumb(tab, 420.0, 67.0, paces_high: 790.0)
 
@@ -139,8 +139,7 @@ test "the picture's edge doesn't cut off the label of a bridge at the mouth" {
 
 test "the advice doesn't cover the label at a gap that opens upward" {
   set_time_limit(120s)
-  tab = open_small_game()
-  tab.click(branch_tab("False Economy"))
+  tab = open_level("False Economy")
   tab.key_down("space")
   expect becomes_true(30s, () => bridge_ants(tab) >= 45)
   advice = tab.bounding_box(css(".coach"))

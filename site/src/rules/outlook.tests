@@ -3,8 +3,8 @@ import ./counting { lengths_by_ants }
 import ./levels { Level }
 import ./samples { drawn, perfect, played }
 
-// A slow model, from the rules in README.md. It goes forward through every colony that can be reached,
-// and tries every number of bridge ants, including those that waste some.
+// A slow model, from the rules in README.md. It goes forward through every colony that can be
+// reached, and tries every number of bridge ants, including those that waste some.
 fn by_going_forward(so_far: Migration) -> Int {
   var scores = Map<Int, Int>()
   scores[so_far.colony()] = so_far.score()

@@ -47,8 +47,8 @@ pub fn drawn(number: Number, sizes: [u8; 25], days: Int) -> Migration {
   migration
 }
 
-// Four ways to play migration 7: with no bridges, for the best score, for the most food on each day,
-// and with every ant in a bridge.
+// Four ways to play migration 7: with no bridges, for the best score, for the most food on each
+// day, and with every ant in a bridge.
 pub const idle: List<List<Size>> = [
   [0, 0, 0, 0],
   [0, 0, 0],
