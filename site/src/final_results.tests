@@ -1,8 +1,8 @@
 // A migration's final results.
 import test_tabs { BrowserTab, css, wait }
 import ./player {
-  branch_tab, build, census, itinerary, open_at_last_dawn, open_migration, pass_days, play_through,
-  resume, skip_day, stagger_arrivals, wait_for_dusk,
+  branch_tab, build, itinerary, open_at_last_dawn, open_migration, pass_days, play_through, resume,
+  skip_day, stagger_arrivals, stars_on_tabs, wait_for_dusk, whereabouts,
 }
 import ./rules/samples { greedy, idle, reckless }
 
@@ -13,12 +13,6 @@ fn column(tab: BrowserTab, number: Int) -> Text {
 }
 
 fn verdict(tab: BrowserTab) -> List<Text> { tab.texts(css(".verdict h2, .verdict p")) }
-
-// The stars on Migration's tab, which must be the only one that has any.
-fn stars(tab: BrowserTab) -> Int {
-  expect tab.count(css("[role=tab]:not(:last-child) .earned")) == 0
-  tab.count(css("[role=tab] .earned"))
-}
 
 test "skipping every gap of every day earns nothing, and each day has its cost" {
   set_time_limit(180s)
@@ -36,7 +30,7 @@ test "skipping every gap of every day earns nothing, and each day has its cost" 
     "The best possible is 14,582 mg.",
     "You won 0% of what bridges could add.",
   ]
-  expect stars(tab) == 0 and tab.count(css(".score .earned")) == 0
+  expect stars_on_tabs(tab) == [] and tab.count(css(".score .earned")) == 0
   expect tab.is_visible("The colony arrives with 361 ants.") and not tab.is_visible("Next day")
 
   // Neither Space, which went on from the other dusks, nor starting over throws the results away.
@@ -53,10 +47,10 @@ test "a perfect migration's stars are saved at the last release, and shown at du
   tab = open_at_last_dawn()
   for ants in last_day { build(tab, ants) }
   wait(1s)
-  expect stars(tab) == 0 and tab.is_visible(css(".tally"))
+  expect stars_on_tabs(tab) == [] and tab.is_visible(css(".tally"))
   if reloads { tab.reload() } else { wait_for_dusk(tab) }
 
-  expect stars(tab) == 3 and tab.count(css(".score .earned")) == 3
+  expect stars_on_tabs(tab) == ["Migration: 3"] and tab.count(css(".score .earned")) == 3
   expect verdict(tab)[..2] == ["Perfect!", "14,582 mg"] and verdict(tab)[4].contains(" 100% ")
   expect column(tab, 2) == "240 | 261 | 284 | 298 | 320"
   expect column(tab, 3) == "2,407 mg | 3,405 mg | 2,454 mg | 3,424 mg | 2,892 mg"
@@ -82,11 +76,11 @@ test "the tab's best stars stay on show through a day, and outlast a worse migra
   tab.store(:local, "progress", `{"stars":{"migration":2}}`)
   for _ in 0..2 {
     skip_day(tab)
-    expect stars(tab) == 2
+    expect stars_on_tabs(tab) == ["Migration: 2"]
     tab.press("r")
   }
 
-  expect verdict(tab)[1] == "12,408 mg" and stars(tab) == 2
+  expect verdict(tab)[1] == "12,408 mg" and stars_on_tabs(tab) == ["Migration: 2"]
 }
 
 test "the results fit across a phone, either way up, and can be left and come back to" {
@@ -105,9 +99,9 @@ test "sending one back from the very last bridge gives the final results of the 
   tab = open_at_last_dawn()
   for ants in [9, 9, 8, 6, 13] { build(tab, ants) }
   tab.press("b")
-  expect stars(tab) == 0
+  expect stars_on_tabs(tab) == []
   wait_for_dusk(tab)
-  expect verdict(tab)[..2] == ["Perfect!", "14,582 mg"] and stars(tab) == 3
+  expect verdict(tab)[..2] == ["Perfect!", "14,582 mg"] and stars_on_tabs(tab) == ["Migration: 3"]
 
   tab.reload()
   tab.press("b")
@@ -117,8 +111,8 @@ test "sending one back from the very last bridge gives the final results of the 
 test "eight ants at every gap of migration 3 earn two stars" {
   set_time_limit(180s)
   tab = resume([4, 3, 3, 4].map(gaps => List.filled(gaps, Size(8))), number: 3)
-  expect itinerary(tab)[..3] == ["Day 5 of 5", "Migration 3", "13,230 mg from earlier days"]
-  expect census(tab)[0] == "335 walking"
+  expect whereabouts(tab)
+    == "Day 5 of 5 | Migration 3 | 13,230 mg from earlier days | 335 walking | Gap 1 of 4"
   stagger_arrivals(600ms)
   play_through(tab, [8, 8, 8, 8])
   expect verdict(tab)[..2] == ["Well judged", "17,005 mg"] and tab.count(css(".score .earned")) == 2

@@ -1,17 +1,16 @@
 // The figures here were worked out separately, in floating point, from the shapes in levels.stet.
-import test_tabs { BrowserTab, css, role, wait }
+import test_tabs { css, role, wait }
 import ./player {
-  advice, branch_tab, build, census, open_game, open_level, stagger_arrivals, wait_for_bridge_ants,
+  advice, branch_tab, build, census, gauge, open_game, open_level, stagger_arrivals,
+  wait_for_bridge_ants,
 }
 
 with test_tabs
 
-fn gauge(tab: BrowserTab) -> List<Text> { tab.texts(css(".gauge p")) }
-
 test "the forecast dips until the bridge spans, climbs to a peak, and then falls" {
   set_time_limit(120s)
   tab = open_game()
-  expect gauge(tab) == ["Forecast 1,858 mg"]
+  expect gauge(tab) == ["Forecast 1,858 mg", "Let go when it peaks"]
   tab.key_down("space")
   for (ants, forecast, payoff, said) in [
     (3, "1,796", "2 more to span", "Keep holding. The bridge has to reach across."),
@@ -52,7 +51,7 @@ test "the forecast starts afresh at the next gap, and counts the bridge before i
   tab = open_game()
   tab.click(branch_tab("Switchback"))
   build(tab, 9)
-  expect gauge(tab) == ["Forecast 2,411 mg"]
+  expect gauge(tab) == ["Forecast 2,411 mg", "Let go when it peaks"]
   tab.key_down("space")
   wait_for_bridge_ants(tab, 9 + 12)
   expect gauge(tab) == ["Forecast 2,651 mg", "+12 mg"]
@@ -72,7 +71,7 @@ test "a recruit that pays off isn't praised while its bridge is behind skipping 
   tab = open_game()
   tab.click(branch_tab("False Economy"))
   build(tab, 15)
-  expect gauge(tab) == ["Forecast 2,326 mg"]
+  expect gauge(tab) == ["Forecast 2,326 mg", "Let go when it peaks"]
   stagger_arrivals(1s)
   tab.key_down("space")
   wait_for_bridge_ants(tab, 15 + 9)

@@ -1,12 +1,10 @@
-import test_tabs { BrowserTab, css, wait }
+import test_tabs { css, wait }
 import ./player {
-  advice, branch_tab, build, census, itinerary, open_migration, pass_days, skip_day,
+  advice, branch_tab, build, census, gauge, itinerary, open_migration, pass_days, skip_day,
   wait_for_bridge_ants,
 }
 
 with test_tabs
-
-fn gauge(tab: BrowserTab) -> List<Text> { tab.texts(css(".gauge p, .gauge small")) }
 
 test "a migration begins with 240 ants, and each dawn's forecast counts the empty gap as skipped" {
   set_time_limit(120s)

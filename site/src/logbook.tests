@@ -1,30 +1,17 @@
 import test_tabs { BrowserTab, css, wait }
 import ./player {
-  advice, branch_tab, bridge_ants, build, census, is_asking, itinerary, open_at_foraging, open_game,
-  open_migration, pass_days, save_migration, saved_migration, skip_day, wait_for_dusk,
+  advice, branch_tab, bridge_ants, build, is_asking, itinerary, open_at_foraging, open_game,
+  open_migration, pass_days, save_migration, saved_migration, skip_day, stars_on_tabs,
+  wait_for_dusk, whereabouts,
 }
 
 with test_tabs
 
-fn whereabouts(tab: BrowserTab) -> List<Text> {
-  itinerary(tab)[..3] + [census(tab)[0]] + tab.texts(css(".gap-count"))
-}
+const second_dawn =
+  "Day 2 of 5 | Migration 7 | 2,203 mg from earlier days | 262 walking | Gap 1 of 3"
 
-const second_dawn: List<Text> = [
-  "Day 2 of 5",
-  "Migration 7",
-  "2,203 mg from earlier days",
-  "262 walking",
-  "Gap 1 of 3",
-]
-
-const third_dawn: List<Text> = [
-  "Day 3 of 5",
-  "Migration 7",
-  "5,072 mg from earlier days",
-  "290 walking",
-  "Gap 1 of 5",
-]
+const third_dawn =
+  "Day 3 of 5 | Migration 7 | 5,072 mg from earlier days | 290 walking | Gap 1 of 5"
 
 type Return = start_over | reload | other_tab
 
@@ -80,8 +67,8 @@ test "a link to another migration replaces the saved one only when its first day
   skip_day(tab)
   tab.visit("/#migration=3")
   tab.press("r")
-  expect whereabouts(tab)[..4]
-    == ["Day 1 of 5", "Migration 3", "0 mg from earlier days", "240 walking"]
+  expect whereabouts(tab)
+    == "Day 1 of 5 | Migration 3 | 0 mg from earlier days | 240 walking | Gap 1 of 4"
   come_back(tab, :other_tab)
   expect whereabouts(tab) == second_dawn and tab.address() == "/#migration=7"
 
@@ -89,8 +76,8 @@ test "a link to another migration replaces the saved one only when its first day
   skip_day(tab)
   tab.click("Replace")
   come_back(tab, :other_tab)
-  expect whereabouts(tab)[..4]
-    == ["Day 2 of 5", "Migration 3", "2,027 mg from earlier days", "260 walking"]
+  expect whereabouts(tab)
+    == "Day 2 of 5 | Migration 3 | 2,027 mg from earlier days | 260 walking | Gap 1 of 3"
 }
 
 test "a bad link leaves the saved migration as it was" {
@@ -152,13 +139,8 @@ test "if the browser can't save, the migration still goes on" {
 }
 
 // 238 walkers gather 2,184 mg on the detour. None stays behind, and 21 hatch.
-const corrected_dawn: List<Text> = [
-  "Day 2 of 5",
-  "Migration 7",
-  "2,184 mg from earlier days",
-  "261 walking",
-  "Gap 1 of 3",
-]
+const corrected_dawn =
+  "Day 2 of 5 | Migration 7 | 2,184 mg from earlier days | 261 walking | Gap 1 of 3"
 
 test "sending one back after the last gap corrects the saved day at once, and counts it once" {
   set_time_limit(120s)
@@ -232,5 +214,5 @@ test "a branch and a migration that are each left before dusk don't affect each 
   expect not is_asking(tab) and not tab.is_visible("Send one back")
   tab.press("b")
   expect whereabouts(tab) == second_dawn
-  expect tab.count(css("[role=tab]:first-child .earned")) == 3 and tab.count(css(".earned")) == 3
+  expect stars_on_tabs(tab) == ["First Crack: 3"]
 }

@@ -127,3 +127,21 @@ pub fn bridge_ants(tab: BrowserTab) -> Int {
 }
 
 pub fn itinerary(tab: BrowserTab) -> List<Text> { tab.texts(css(".itinerary p")) }
+
+// Where a migration stands, while a gap is left.
+pub fn whereabouts(tab: BrowserTab) -> Text {
+  (itinerary(tab)[..3] + [census(tab)[0]] + tab.texts(css(".gap-count"))).join(" | ")
+}
+
+pub fn gauge(tab: BrowserTab) -> List<Text> { tab.texts(css(".gauge p, .gauge small")) }
+
+// Each tab that shows any stars, as in "Switchback: 2".
+pub fn stars_on_tabs(tab: BrowserTab) -> List<Text> {
+  var starred = List<Text>()
+  for i, title in tab.texts(css("[role=tab]")) {
+    stars = tab.count(css("[role=tab]:nth-child({i + 1}) .earned"))
+    if stars > 0 { starred.push("{title}: {stars}") }
+  }
+
+  starred
+}

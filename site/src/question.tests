@@ -1,7 +1,8 @@
 import test_tabs { BoundingBox, BrowserTab, css, wait }
 import ./player {
-  advice, build, census, hold_button, is_asking, itinerary, open_at_foraging, open_at_last_dawn,
-  open_migration, pass_days, resume, save_migration, saved_migration, skip_day, wait_for_dusk,
+  advice, build, hold_button, is_asking, itinerary, open_at_foraging, open_at_last_dawn,
+  open_migration, pass_days, resume, save_migration, saved_migration, skip_day, stars_on_tabs,
+  wait_for_dusk, whereabouts,
 }
 import ./rules/samples { idle, perfect }
 
@@ -14,8 +15,6 @@ fn asks_about(tab: BrowserTab, number: Int, days: Str) -> Bool {
     and tab.texts(css("dialog p"))[0].starts_with("Its {days} would go")
     and tab.is_focused("Keep")
 }
-
-fn dawn(tab: BrowserTab) -> Text { (itinerary(tab)[..3] + [census(tab)[0]]).join(" | ") }
 
 test "each of two windows asks before it replaces the other's migration" {
   set_time_limit(180s)
@@ -32,11 +31,11 @@ test "each of two windows asks before it replaces the other's migration" {
   skip_day(first)
   expect asks_about(first, 3, "4 days")
 
-  fifth_dawn = "Day 5 of 5 | Migration 3 | 10,954 mg from earlier days | 347 walking"
+  fifth_dawn = "Day 5 of 5 | Migration 3 | 10,954 mg from earlier days | 347 walking | Gap 1 of 4"
   match each("keep", "replace", "close") {
     "keep" => {
       first.click("Keep")
-      expect dawn(first) == fifth_dawn and first.address() == "/#migration=3"
+      expect whereabouts(first) == fifth_dawn and first.address() == "/#migration=3"
       expect first.is_focused(hold_button)
     }
     "replace" => {
@@ -44,12 +43,13 @@ test "each of two windows asks before it replaces the other's migration" {
       wait_for_dusk(first)
       expect first.texts(css(".dusk dd"))[0] == "2,869 mg" and first.is_focused("Next day")
       first.reload()
-      expect dawn(first) == "Day 3 of 5 | Migration 7 | 5,072 mg from earlier days | 290 walking"
+      expect whereabouts(first)
+        == "Day 3 of 5 | Migration 7 | 5,072 mg from earlier days | 290 walking | Gap 1 of 5"
     }
     else => {
       first.close()
       second.reload()
-      expect dawn(second) == fifth_dawn
+      expect whereabouts(second) == fifth_dawn
     }
   }
 }
@@ -65,11 +65,13 @@ test "sending one back asks too, and Escape keeps" {
   expect asks_about(tab, 8, "1 day")
   if each(true, false) {
     tab.press("escape")
-    expect dawn(tab) == "Day 2 of 5 | Migration 8 | 1,963 mg from earlier days | 259 walking"
+    expect whereabouts(tab)
+      == "Day 2 of 5 | Migration 8 | 1,963 mg from earlier days | 259 walking | Gap 1 of 4"
   } else {
     tab.click("Replace")
     tab.press("r")
-    expect dawn(tab) == "Day 2 of 5 | Migration 7 | 2,184 mg from earlier days | 261 walking"
+    expect whereabouts(tab)
+      == "Day 2 of 5 | Migration 7 | 2,184 mg from earlier days | 261 walking | Gap 1 of 3"
   }
 }
 
@@ -166,7 +168,7 @@ test "a fifth day's stars are saved before the answer, and kept either way" {
     expect tab.texts(css(".verdict .food")) == ["14,582 mg"]
   }
 
-  expect tab.count(css("[role=tab] .earned")) == 3
+  expect stars_on_tabs(tab) == ["Migration: 3"]
 }
 
 const screens: List<(Int, Int)> = [
@@ -232,10 +234,12 @@ test "a stray touch at dusk throws no day away, and nor does another in the same
     tab.tap("Keep")
     expect saved_migration(tab) == four_days and tab.texts(css(".dusk dd"))[0] == "2,766 mg"
     tab.tap("Next day")
-    expect dawn(tab) == "Day 5 of 5 | Migration 7 | 9,912 mg from earlier days | 337 walking"
+    expect whereabouts(tab)
+      == "Day 5 of 5 | Migration 7 | 9,912 mg from earlier days | 337 walking | Gap 1 of 5"
   } else {
     tab.tap("Replace")
-    expect dawn(tab) == "Day 1 of 5 | Migration 7 | 0 mg from earlier days | 240 walking"
+    expect whereabouts(tab)
+      == "Day 1 of 5 | Migration 7 | 0 mg from earlier days | 240 walking | Gap 1 of 4"
   }
 }
 
