@@ -3,6 +3,7 @@ import contextlib, functools, http.server, json, os, pathlib, shutil, signal, su
 import tempfile, threading, time
 
 SOFTWARE_GPU = ["--use-angle=swiftshader", "--ignore-gpu-blocklist", "--enable-gpu-rasterization"]
+BRIDGE_ANTS = "Number(document.querySelectorAll('.census b')[1].textContent)"
 
 
 class Tab:
@@ -29,17 +30,28 @@ class Tab:
             if "id" in reply:
                 return reply["result"]
 
-    def evaluate(self, expression):
+    def run(self, script):
+        """Runs JavaScript in the page for its effect, and waits for any promise that it ends in."""
         reply = self.call(
-            "Runtime.evaluate", expression=expression, returnByValue=True, awaitPromise=True
+            "Runtime.evaluate", expression=script, returnByValue=True, awaitPromise=True
         )
-        return reply["result"]["value"]
+        assert "exceptionDetails" not in reply, reply["exceptionDetails"]
+        return reply["result"]
 
-    def measure(self, selector, function):
-        """Calls a JavaScript function on the ImageData of a screenshot of an element."""
+    def evaluate(self, expression):
+        """The same, for an expression that must have a value."""
+        return self.run(expression)["value"]
+
+    def install(self, script):
+        """Has each page that's visited from now on run this script before its own."""
+        self.call("Page.enable")
+        self.call("Page.addScriptToEvaluateOnNewDocument", source=script)
+
+    def screenshot(self, selector):
+        """Returns JavaScript for a promise of an element's ImageData, as it's shown now."""
         box = f"document.querySelector('{selector}').getBoundingClientRect()"
         png = self.call("Page.captureScreenshot")["data"]
-        return self.evaluate(f"""(async () => {{
+        return f"""(async () => {{
           const bytes = Uint8Array.from(atob('{png}'), letter => letter.charCodeAt())
           const picture = await createImageBitmap(new Blob([bytes])), box = {box}
           const sheet = new OffscreenCanvas(picture.width, picture.height)
@@ -47,7 +59,11 @@ class Tab:
           pen.drawImage(picture, 0, 0)
           const sides = [box.x, box.y, box.width, box.height].map(side => side * devicePixelRatio)
           return pen.getImageData(...sides.map(Math.round))
-        }})().then({function})""")
+        }})()"""
+
+    def measure(self, selector, function):
+        """Calls a JavaScript function on a screenshot of an element."""
+        return self.evaluate(f"{self.screenshot(selector)}.then({function})")
 
     def wait_until(self, condition):
         while not self.evaluate(condition):
@@ -56,11 +72,27 @@ class Tab:
     def wait_for(self, selector):
         self.wait_until(f"document.querySelector('{selector}') != null")
 
+    def wait_for_bridge_ants(self, ants):
+        self.wait_until(f"{BRIDGE_ANTS} >= {ants}")
+
     def visit(self, width, height):
         size = {"width": width, "height": height, "deviceScaleFactor": 1, "mobile": False}
         self.call("Emulation.setDeviceMetricsOverride", **size)
         self.call("Page.navigate", url=self.url)
         self.wait_for("#hold")
+
+    def choose(self, level):
+        self.run(f"document.querySelector('#title-{level}').click()")
+
+    def build_and_interrupt(self, ants):
+        """Holds until there are this many bridge ants, and leaves the bridge unfinished. The page
+        stops the hold itself, by a blur, so that no more join on a slow machine."""
+        self.space("keyDown")
+        self.run(f"""(async () => {{
+          while ({BRIDGE_ANTS} < {ants}) await new Promise(requestAnimationFrame)
+          dispatchEvent(new Event('blur'))
+        }})()""")
+        self.space("keyUp")
 
     def space(self, event):
         self.call("Input.dispatchKeyEvent", type=event, key=" ", windowsVirtualKeyCode=32)

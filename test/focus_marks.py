@@ -26,7 +26,7 @@ def check(tab, when):
 def check_every_focus(tab, when):
     check(tab, when)
     for i in range(tab.evaluate(f"{FOCUSABLE}.length")):
-        tab.call("Runtime.evaluate", expression=f"{FOCUSABLE}[{i}].focus()")
+        tab.run(f"{FOCUSABLE}[{i}].focus()")
         check(tab, when)
         assert tab.evaluate(IS_MARKED), f"{when}, control {i} has no focus mark"
 
@@ -44,7 +44,7 @@ def play(tab):
         check_every_focus(tab, f"At the results at {width} by {height}")
 
     # S skips each gap of a migration, and R goes on without waiting for dusk.
-    tab.evaluate("location.hash = 'migration=7'")
+    tab.run("location.hash = 'migration=7'")
     tab.wait_for(".itinerary")
     check_every_focus(tab, "At a migration's dawn")
     tab.type("ssss")

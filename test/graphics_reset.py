@@ -24,11 +24,11 @@ async function canvasesInUse() {
 function wipe(canvas) {
   canvas.dispatchEvent(new Event('contextlost'))
   canvas.getContext('2d').reset()
-  return canvas.dispatchEvent(new Event('contextrestored'))
+  canvas.dispatchEvent(new Event('contextrestored'))
 }"""
 
 # The picture is read from screenshots, since reading a canvas can move it off the GPU.
-REMEMBER = "({ data }) => (picture = data, true)"
+REMEMBER = "({ data }) => { picture = data }"
 CHANGED_PIXELS = """({ data }) => {
   let count = 0
   for (let at = 0; at < data.length; at += 4) {
@@ -41,14 +41,15 @@ FIGURES = "document.querySelector('.deck').innerText"
 
 
 def freeze_after_first_bridge(tab, level):
-    tab.evaluate(f"isFrozen = false, document.querySelector('#title-{level}').click(), true")
+    tab.run("isFrozen = false")
+    tab.choose(level)
     tab.space("keyDown")
-    tab.wait_until("document.querySelectorAll('.census b')[1].textContent >= 8")
+    tab.wait_for_bridge_ants(8)
     tab.space("keyUp")
     time.sleep(1)
-    tab.evaluate("isFrozen = true")
+    tab.run("isFrozen = true")
     time.sleep(1)
-    tab.measure("canvas", REMEMBER)
+    tab.run(f"{tab.screenshot('canvas')}.then({REMEMBER})")
 
 
 # A slow machine may take a few frames over it.
@@ -72,13 +73,12 @@ def wipe_each_canvas(tab):
     count = tab.evaluate("canvasesInUse().then(canvases => canvases.length)")
     assert count > 1
     for i in range(count):
-        tab.evaluate(f"canvasesInUse().then(canvases => wipe(canvases[{i}]))")
+        tab.run(f"canvasesInUse().then(canvases => wipe(canvases[{i}]))")
         expect_same_picture(tab, f"After canvas {i} was wiped")
 
 
 with open_tab(gpu=True) as tab:
-    tab.call("Page.enable")
-    tab.call("Page.addScriptToEvaluateOnNewDocument", source=WATCHER)
+    tab.install(WATCHER)
     stillness = {"name": "prefers-reduced-motion", "value": "reduce"}
     tab.call("Emulation.setEmulatedMedia", features=[stillness])
     tab.visit(480, 760)

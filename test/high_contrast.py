@@ -39,12 +39,6 @@ ROWS = """pixels => [...document.querySelectorAll('.stars')]
 FAINT_MARKS = """pixels => [...document.querySelectorAll('.hill circle, .hill polyline')]
   .filter(mark => !isPlain(pixels, mark)).map(mark => `${mark.tagName} ${mark.classList}`)"""
 
-# The page does this itself, so that no more ants join on a slow machine.
-INTERRUPT_AT_TEN_ANTS = """(async () => {
-  while (document.querySelectorAll('.census b')[1].textContent < 10) await new Promise(requestAnimationFrame)
-  return dispatchEvent(new Event('blur'))
-})()"""
-
 
 def check(tab, when, stars):
     """`stars` has what the eight tabs have earned, and then any results."""
@@ -64,24 +58,21 @@ def check(tab, when, stars):
 
 
 with open_tab() as tab:
-    tab.call("Page.enable")
-    tab.call("Page.addScriptToEvaluateOnNewDocument", source=EYES)
+    tab.install(EYES)
     tab.visit(1280, 620)
     tab.type("s")
     tab.wait_for(".results")
     check(tab, "After a lean day", [0] * 9)
 
     tab.type("r")
-    tab.space("keyDown")
-    tab.evaluate(INTERRUPT_AT_TEN_ANTS)
-    tab.space("keyUp")
+    tab.build_and_interrupt(10)
     tab.type("s")
     tab.wait_for(".results")
     check(tab, "After a fair haul", [1] + [0] * 7 + [1])
 
     earned = {"first_crack": 1, "switchback": 2, "false_economy": 3, "lightning_scar": 0}
-    tab.evaluate(f"localStorage.progress = '{json.dumps({'stars': earned})}'")
+    tab.run(f"localStorage.progress = '{json.dumps({'stars': earned})}'")
     tab.visit(1280, 620)
     for level in earned:
-        tab.evaluate(f"document.querySelector('#title-{level}').click(), true")
+        tab.choose(level)
         check(tab, f"With {level} chosen", [1, 2, 3] + [0] * 5)

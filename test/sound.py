@@ -25,13 +25,11 @@ window.AudioContext = class extends AudioContext {
 async function stall() {
   stalled = new Promise(resolve => endStall = resolve)
   await audio.suspend()
-  return true
 }
 
 function listenAfresh() {
   notes = peak = 0
   if (audio) speakers.connect(meter = new AnalyserNode(audio, { fftSize: 32768 }))
-  return true
 }
 
 setInterval(() => {
@@ -39,8 +37,6 @@ setInterval(() => {
   meter?.getFloatTimeDomainData(samples)
   peak = samples.reduce((most, sample) => Math.max(most, Math.abs(sample)), peak)
 }, 100)"""
-
-BRIDGE_ANTS = "Number(document.querySelectorAll('.census b')[1].textContent)"
 
 # One note peaks at 0.09.
 TWO_NOTES = 0.18
@@ -59,7 +55,7 @@ def lift(tab):
 def first_hold_on_a_phone(tab):
     tab.visit(390, 844)
     touch(tab, "#hold")
-    tab.wait_until(f"{BRIDGE_ANTS} >= 19")
+    tab.wait_for_bridge_ants(19)
     assert tab.evaluate("audio?.state != 'running'"), "Chromium allowed sound before the first tap"
     lift(tab)
     time.sleep(1.5)
@@ -67,19 +63,16 @@ def first_hold_on_a_phone(tab):
     assert notes <= 2 and peak <= TWO_NOTES, f"The first hold ended in {notes} notes, at {peak:.2f}"
 
     tab.type("r")
-    tab.evaluate("listenAfresh()")
+    tab.run("listenAfresh()")
     touch(tab, "#hold")
-    tab.wait_until(f"{BRIDGE_ANTS} >= 4")
+    tab.wait_for_bridge_ants(4)
     notes, peak = tab.evaluate("[notes, peak]")
     assert notes >= 2 and peak > 0.05, f"The next hold had {notes} notes, at {peak:.2f}"
     lift(tab)
 
 
 def recruits(tab):
-    tab.space("keyDown")
-    tab.wait_until(f"{BRIDGE_ANTS} >= 2")
-    tab.evaluate("dispatchEvent(new Event('blur'))")
-    tab.space("keyUp")
+    tab.build_and_interrupt(2)
 
 
 def release(tab):
@@ -97,12 +90,12 @@ def no_note_is_saved_up(tab):
         for when in ["before", "during"]:
             tab.type("r")
             if when == "before":
-                tab.evaluate("stall()")
+                tab.run("stall()")
             sound(tab)
             if when == "during":
-                tab.evaluate("stall()")
+                tab.run("stall()")
             time.sleep(0.7)
-            tab.evaluate("listenAfresh(), endStall(), audio.resume().then(() => true)")
+            tab.run("listenAfresh(); endStall(); audio.resume()")
             time.sleep(0.7)
             peak = tab.evaluate("peak")
             assert peak == 0, f"A stall {when} the {sound.__name__} ended in sound, at {peak:.2f}"
@@ -116,7 +109,7 @@ def muting_silences_a_whole_game(tab):
     tab.visit(390, 844)
     tab.type("m")
     tab.space("keyDown")
-    tab.wait_until(f"{BRIDGE_ANTS} >= 10")
+    tab.wait_for_bridge_ants(10)
     tab.space("keyUp")
     tab.wait_for(".send-back")
     tab.type("b")
@@ -132,8 +125,7 @@ def muting_silences_a_whole_game(tab):
 
 
 with open_tab() as tab:
-    tab.call("Page.enable")
-    tab.call("Page.addScriptToEvaluateOnNewDocument", source=MICROPHONE)
+    tab.install(MICROPHONE)
     tab.call("Emulation.setTouchEmulationEnabled", enabled=True)
     first_hold_on_a_phone(tab)
     no_note_is_saved_up(tab)
