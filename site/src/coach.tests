@@ -1,6 +1,7 @@
 import ./rules/forecast { best_food_with }
 import ./rules/levels { Level }
 import ./rules/payoff { latest_payoff }
+import ./rules/playing { hold_until }
 import ./rules/point { pace }
 
 // The forecast and the advice during a hold, when the bridges have these sizes.
@@ -8,7 +9,7 @@ fn while_holding(level: Level, sizes: [Int]) -> (Int, Text) {
   var game = Game(level.branch(0))
   for place, ants in sizes {
     if place > 0 { game.release() }
-    while game.recruits < ants { _ = game.march(pace / 20, true) }
+    hold_until(edit game, ants, pace / 20)
     expect game.recruits == ants
   }
 

@@ -1,4 +1,5 @@
 import ../rules/levels { Level }
+import ../rules/playing { watch_hold }
 
 fn shows(camera: Camera, at: Spot, screen: Spot) -> Bool {
   pixel = camera.on_screen(at, screen)
@@ -25,11 +26,10 @@ test "the current gap is always in view, and at the end so is the whole trail" (
 test "a bridge stays in view all the way to the mouth" {
   screen = each(spot(1280.0, 560.0), spot(436.0, 276.0))
   var game = Game(each(Level.first_crack, Level.moonrise).branch(0))
-  while game.recruits < 60 {
-    _ = game.march(500, true)
-    span = game.branch.gaps[0].span(game.recruits) else continue
-    expect shows(framing(game, 9.0, true, screen), spot_of(span.left), screen)
-  }
+  watch_hold(edit game, 60, 500, (held, _) => {
+    span = held.branch.gaps[0].span(held.recruits) else return
+    expect shows(framing(held, 9.0, true, screen), spot_of(span.left), screen)
+  })
 }
 
 test "a bridge that an ant is leaving is in view, with the current gap" (level: Level, seed: u32) {

@@ -1,4 +1,5 @@
 import ../rules/levels { Level }
+import ../rules/playing { watch_hold }
 import ../rules/point { pace }
 import ./bridges { bridge_poses }
 import ./spot { Spot, along, length_of }
@@ -26,13 +27,12 @@ fn stray_dots(game: Game, motion: Motion) -> List<Spot> {
 }
 
 // Holds at the page's speed until the bridge has this many ants, and looks at every frame.
-fn hold_for(edit game: Game, edit motion: Motion, ants: Int) {
-  while game.recruits < ants {
+fn hold_and_check_dots(edit game: Game, edit motion: Motion, ants: Int) {
+  watch_hold(edit game, ants, 28 * pace / 20, (held, joined) => {
     motion.now += 0.05
-    joined = game.march(28 * pace / 20, true)
-    send_to_bridge(game, edit motion, joined)
-    expect stray_dots(game, motion) == []
-  }
+    send_to_bridge(held, edit motion, joined)
+    expect stray_dots(held, motion) == []
+  })
 }
 
 fn release(edit game: Game, edit motion: Motion) {
@@ -42,9 +42,9 @@ fn release(edit game: Game, edit motion: Motion) {
 
 test "the dotted trail keeps to Lightning Scar's second bridge as it grows, and then catches up" {
   var game = Game(Level.lightning_scar.branch(0)), motion = Motion {}
-  hold_for(edit game, edit motion, 13)
+  hold_and_check_dots(edit game, edit motion, 13)
   release(edit game, edit motion)
-  hold_for(edit game, edit motion, 10)
+  hold_and_check_dots(edit game, edit motion, 10)
   expect promised_trail(game, motion) is not none
 
   motion.now += 0.7
@@ -56,7 +56,7 @@ test "on every branch, the dotted trail crosses a gap only where a bridge is dra
   var game = Game(Level.all[each(0..Level.all.size)].branch(71)), motion = Motion {}
   ants = each(7, 24, 40)
   for _ in 0..game.branch.gaps.size {
-    hold_for(edit game, edit motion, ants)
+    hold_and_check_dots(edit game, edit motion, ants)
     release(edit game, edit motion)
   }
 }

@@ -1,5 +1,6 @@
 import ../rules/gap { Gap, at_mouth, first_foothold }
 import ../rules/levels { Level }
+import ../rules/playing { hold_until, watch_hold }
 import ../rules/samples { notched }
 import ./bridges { bridge_poses }
 import ./pose { Look }
@@ -17,7 +18,7 @@ test "every walker is drawn beside the detour, and the laden ones face home" {
 
 test "after a release, the column slides from the old trail to the new one" {
   var game = Game(notched), motion = Motion {}
-  while game.recruits < 32 { _ = game.march(pace / 4, true) }
+  hold_until(edit game, 32, pace / 4)
   before = walker_poses(game, motion)
   motion.note_release(game)
   game.release()
@@ -89,10 +90,6 @@ fn watch(edit game: Game, edit motion: Motion, spans: [F64?]) {
   }
 }
 
-fn recruit(edit game: Game, ants: Int) {
-  while game.recruits < ants and not game.walkers.is_empty() { _ = game.march(pace, true) }
-}
-
 test "a walker is only drawn across a gap on a finished bridge that spans it" (
   level: Level,
   seed: u32,
@@ -101,7 +98,7 @@ test "a walker is only drawn across a gap on a finished bridge that spans it" (
   set_time_limit(120s)
   var game = Game(level.branch(seed)), motion = Motion {}, spans = List<F64?>()
   for place, gap in copy game.branch.gaps {
-    recruit(edit game, sizes[place] % 48)
+    hold_until(edit game, sizes[place] % 48, pace)
     watch(edit game, edit motion, spans)
     spans.push(gap.span(game.recruits).map(span => spot_of(span.left).y))
     motion.note_release(game)
@@ -134,14 +131,14 @@ test "at every gap, the column goes round a bridge that's one ant short, or isn'
   place = each(0..game.branch.gaps.size)
   gap = copy game.branch.gaps[place]
   for _ in 0..place { game.release() }
-  while game.recruits < gap.ants_to_span() - 1 { _ = game.march(pace / 20, true) }
+  hold_until(edit game, gap.ants_to_span() - 1, pace / 20)
 
   var too_short = copy game
   too_short.release()
   expect too_short.bridges.last() == gap.ants_to_span() - 1
   expect crossings(edit too_short, gap).all(from_tip => from_tip.abs() < corner_cut)
 
-  recruit(edit game, 20)
+  hold_until(edit game, 20, pace)
   expect crossings(edit game, gap).all(from_tip => from_tip.abs() < corner_cut)
 
   // Once the same bridge is finished, everyone takes it.
@@ -153,7 +150,7 @@ test "at every gap, the column goes round a bridge that's one ant short, or isn'
 
 test "a column that only grazes a tip keeps to the wood there" {
   var game = Game(Level.false_economy.branch(0)), motion = Motion {}
-  recruit(edit game, 34)
+  hold_until(edit game, 34, pace)
   span = game.branch.gaps[0].span(game.recruits) else panic("there's no span")
   game.release()
   expect game.trail.stops.all(stop => stop.place != 1)
@@ -162,7 +159,7 @@ test "a column that only grazes a tip keeps to the wood there" {
 
 test "a column that leaves a bridge along the gap's wall keeps to the wood there" {
   var game = Game(Level.lightning_scar.branch(0)), motion = Motion {}
-  recruit(edit game, 12)
+  hold_until(edit game, 12, pace)
   span = game.branch.gaps[0].span(game.recruits) else panic("there's no span")
   game.release()
   for _ in 0..80 { watch(edit game, edit motion, [spot_of(span.left).y]) }
@@ -190,7 +187,7 @@ test "an ant joins a bridge when it's abreast of the current gap" (
 test "the first ants to take a new bridge get there by the wood" {
   var game = Game(Level.first_crack.branch(0)), motion = Motion {}
   gap = copy game.branch.gaps[0]
-  recruit(edit game, 19)
+  hold_until(edit game, 19, pace)
   span = gap.span(game.recruits).map(span => spot_of(span.left).y)
   motion.note_release(game)
   game.release()
@@ -210,7 +207,7 @@ test "every walker always has wood or a finished bridge under it" (
   var game = Game(level.branch(seed)), motion = Motion {}, spans = List<F64?>()
   for place in 0..game.branch.gaps.size {
     (size, frames) = turns[place]
-    recruit(edit game, size % 48)
+    hold_until(edit game, size % 48, pace)
     spans.push(game.branch.gaps[place].span(game.recruits).map(span => spot_of(span.left).y))
     motion.note_release(game)
     game.release()
@@ -269,7 +266,7 @@ fn film(edit game: Game, edit motion: Motion, frames: Int) {
 
 test "skipping two gaps just after a release moves no walker" {
   var game = Game(Level.false_economy.branch(0)), motion = Motion {}
-  recruit(edit game, 15)
+  hold_until(edit game, 15, pace)
   for frames in [4, 4, 20] {
     release_in_place(edit game, edit motion)
     film(edit game, edit motion, frames)
@@ -289,7 +286,7 @@ test "no walker jumps, however quickly the gaps follow each other" (
   set_time_limit(120s)
   var game = Game(level.branch(seed)), motion = Motion {}
   for (size, frames) in turns[..game.branch.gaps.size] {
-    recruit(edit game, (size else 0) % 48)
+    hold_until(edit game, (size else 0) % 48, pace)
     release_in_place(edit game, edit motion)
     film(edit game, edit motion, frames % 12)
   }
@@ -307,7 +304,7 @@ test "an ant that joins during a slide sets off from where it's drawn, by the wo
   set_time_limit(120s)
   var game = Game(level.branch(seed)), motion = Motion {}
   for size in sizes[..game.branch.gaps.size - 1] {
-    recruit(edit game, size % 48)
+    hold_until(edit game, size % 48, pace)
     release_in_place(edit game, edit motion)
     for _ in 0..4 {
       motion.now += 0.15
@@ -327,11 +324,8 @@ test "an ant that joins during a slide sets off from where it's drawn, by the wo
 }
 
 // Holds until the bridge has at least this many ants, and has each set off for it.
-fn enlist(edit game: Game, edit motion: Motion, ants: Int) {
-  while game.recruits < ants {
-    joined = game.march(pace, true)
-    send_to_bridge(game, edit motion, joined)
-  }
+fn enlist(edit game: Game, edit motion: Motion, ants: Int, stride: Size) {
+  watch_hold(edit game, ants, stride, (held, joined) => send_to_bridge(held, edit motion, joined))
 }
 
 // Returns the ant that was sent back. Neither it nor any other is drawn in a new place.
@@ -371,7 +365,7 @@ test "when one is sent back, however soon, no ant jumps and the column keeps its
   set_time_limit(120s)
   var game = Game(level.branch(seed)), motion = Motion {}
   for (size, frames) in turns[..min(game.branch.gaps.size, 2)] {
-    enlist(edit game, edit motion, 1 + size % 48)
+    enlist(edit game, edit motion, 1 + size % 48, pace)
     release_in_place(edit game, edit motion)
     film(edit game, edit motion, frames % 20)
     ant = send_back_in_place(edit game, edit motion)
@@ -397,11 +391,7 @@ test "when one is sent back, however soon, no ant jumps and the column keeps its
 test "the ant that's sent back walks out of its bridge, and the bridge closes up behind it" {
   ants = each(1, 4, 5, 6, 19, 20, 60)
   var game = Game(Level.first_crack.branch(0)), motion = Motion {}
-  while game.recruits < ants {
-    joined = game.march(pace / 20, true)
-    send_to_bridge(game, edit motion, joined)
-  }
-
+  enlist(edit game, edit motion, ants, pace / 20)
   release_in_place(edit game, edit motion)
   film(edit game, edit motion, 20)
   ant = send_back_in_place(edit game, edit motion)

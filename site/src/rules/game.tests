@@ -1,9 +1,6 @@
+import ./playing { Move, hold_until, make_moves }
 import ./point { pace }
 import ./samples { notched, zigzag }
-
-fn recruit(edit game: Game, ants: Int) {
-  while game.recruits < ants { _ = game.march(pace / 4, true) }
-}
 
 test "nobody joins a bridge unless the button is held" {
   var game = Game(notched)
@@ -20,7 +17,7 @@ test "ants 20 paces apart join from both sides of the gap" {
 
 test "a bridge only shortens the trail once it's released" {
   var game = Game(notched)
-  recruit(edit game, 32)
+  hold_until(edit game, 32, pace / 4)
   expect game.trail.length == 1_000 * pace
   game.release()
   expect game.trail.length == 600 * pace and game.phase() == :foraging
@@ -28,7 +25,7 @@ test "a bridge only shortens the trail once it's released" {
 
 test "only the walkers gather food, and only until dusk" {
   var game = Game(notched)
-  recruit(edit game, 32)
+  hold_until(edit game, 32, pace / 4)
   game.release()
   _ = game.march(1_200 * pace, true)
   expect game.food() == 680
@@ -47,7 +44,7 @@ test "a colony that's all bridge gathers nothing" {
 fn with_bridges(branch: Branch, sizes: [Int]) -> Game {
   var game = Game(branch)
   for ants in sizes {
-    recruit(edit game, ants)
+    hold_until(edit game, ants, pace / 4)
     game.release()
   }
 
@@ -79,7 +76,7 @@ test "an ant can be sent back once, until another joins, a gap is skipped or dus
   _ = foraging.march(1, false)
   match each("send back", "recruit", "skip") {
     "send back" => _ = game.send_back()
-    "recruit" => recruit(edit game, 1)
+    "recruit" => hold_until(edit game, 1, pace / 4)
     else => game.release()
   }
 
@@ -97,21 +94,11 @@ test "an ant that's sent back takes its place in the column, and overtakes nobod
     <= (ahead.position - behind.position).floor_mod(trip)
 }
 
-type Move = walk(u16) | hold(u16) | release
+// With no hold for everyone, the colony lasts through a long list of moves.
+type SparingMove = Move where it != :hold_for_everyone
 
-test "every ant is in just one place, and the trail never grows" (moves: List<Move>) {
-  var game = Game(zigzag), joined = List<Ant>()
-  for move in moves {
-    length = game.trail.length
-    match move {
-      :walk(stride) => joined.append(game.march(stride, false))
-      :hold(stride) => joined.append(game.march(stride / 4, true))
-      :release => game.release()
-    }
-
-    expect game.trail.length <= length
-    expect game.walkers.all(ant => 0 <= ant.position < game.trail.round_trip())
-  }
-
+test "every ant is in just one place, and the trail never grows" (moves: List<SparingMove>) {
+  var game = Game(zigzag)
+  joined = make_moves(edit game, moves)
   expect (game.walkers + joined).map(ant => ant.id).sorted() == List.filled_by(150, id => id)
 }

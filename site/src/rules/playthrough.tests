@@ -1,38 +1,17 @@
 // Whole games on the branches that players meet, from the first move to the review.
-import ./column { Ant }
 import ./game { Game }
 import ./harvest { day_march }
 import ./levels { Level }
+import ./playing { Move, hold_until, make_moves }
 import ./point { pace }
 import ./review { Review, review_of }
 
-type Move = walk(u16) | hold(u16) | hold_for_everyone | release
 type Moves = List<Move> where it.size <= 24
-
-// Returns the ants that joined a bridge.
-fn make(edit game: Game, move: Move) -> List<Ant> {
-  match move {
-    :walk(stride) => game.march(stride, false)
-    :hold(stride) => game.march(stride / 4, true)
-    :hold_for_everyone => game.march(game.trail.round_trip(), true)
-    :release => {
-      game.release()
-      []
-    }
-  }
-}
 
 // Makes the moves, skips any gaps that are left, and lets the day pass.
 fn play_out(edit game: Game, moves: [Move]) -> Review {
-  var joined = List<Ant>()
-  for move in copy moves + game.branch.gaps.map(_ => Move.release) {
-    length = game.trail.length
-    joined.append(make(edit game, move))
-    expect game.trail.length <= length
-    expect game.walkers.all(ant => 0 <= ant.position < game.trail.round_trip())
-    expect game.bridge_ants() == joined.size
-  }
-
+  skips = game.branch.gaps.map(_ => Move.release)
+  joined = make_moves(edit game, copy moves + skips)
   _ = game.march(day_march, false)
   expect game.phase() == :finished
   everyone = List.filled_by(game.branch.colony, id => id)
@@ -107,7 +86,7 @@ test "sending one back gives the trail and the tally of a bridge that was one an
 
 test "a colony that was all bridge gets one walker back" {
   var game = Game(Level.first_crack.branch(0))
-  for move in [Move.hold_for_everyone, Move.release] { _ = make(edit game, move) }
+  _ = make_moves(edit game, [:hold_for_everyone, :release])
   returning = game.send_back()
   expect game.walkers == [returning] and game.bridges == [89]
   _ = game.march(day_march, false)
@@ -116,7 +95,7 @@ test "a colony that was all bridge gets one walker back" {
 
 test "nobody walks backward to close the hole that a long hold leaves" {
   var game = Game(Level.long_night.branch(0))
-  while game.recruits < 120 { _ = game.march(pace, true) }
+  hold_until(edit game, 120, pace)
   game.release()
   before = copy game.walkers
   _ = game.march(pace, false)
