@@ -1,9 +1,105 @@
-import ../rules/gap { Gap, at_mouth, first_foothold }
+import ../rules/gap { Gap }
 import ../rules/levels { Level }
 import ../rules/playing { hold_until, watch_hold }
 import ../rules/samples { notched }
 import ./bridges { bridge_poses }
+import ./footing {
+  corner_cut, has_footing, has_footing_in_retreat, in_gap, is_a_crossing, leg_reach,
+}
 import ./pose { Look }
+
+// How far the column marches in a frame, and how long the frame lasts.
+data Tempo { paces: Int, seconds: F64 }
+
+const sixty_a_second = Tempo { paces: 1, seconds: 1.0 / 60.0 }
+const twenty_a_second = Tempo { paces: 3, seconds: 0.05 }
+
+// Where the walkers were drawn before a frame, and are after it.
+data Frame { before: List<Pose>, after: List<Pose> }
+
+// Marches for some frames, checks that every walker has its footing after each, and then calls
+// `look`. `sent_back` is an ant that has just left the last bridge, which is still shrinking.
+fn film(
+  edit game: Game,
+  edit motion: Motion,
+  frames: Int,
+  tempo: Tempo,
+  sent_back: Ant?,
+  look: fn(Game, Motion, Frame),
+) {
+  var before = walker_poses(game, motion)
+  for _ in 0..frames {
+    _ = game.march(tempo.paces * pace, false)
+    motion.now += tempo.seconds
+    after = walker_poses(game, motion)
+    expect after.size == game.walkers.size
+    for i, pose in after {
+      match sent_back {
+        none => expect has_footing(game, pose.at)
+        some(ant) => expect game.walkers[i].id == ant.id or has_footing_in_retreat(game, pose.at)
+      }
+    }
+
+    look(game, motion, Frame { before, after })
+    before = after
+  }
+}
+
+fn expect_footing(edit game: Game, edit motion: Motion, frames: Int, tempo: Tempo) {
+  film(edit game, edit motion, frames, tempo, none, (_, _, _) => {})
+}
+
+// The walkers that went from one side of a gap to the other, as where each was and where it is.
+fn Frame.crossers(self, gap: Gap) -> List<(Spot, Spot)> {
+  steps = List.filled_by(@after.size, i => (@before[i].at, @after[i].at))
+  steps.filter(((from, to)) => in_gap(gap, from).is_on_left() != in_gap(gap, to).is_on_left())
+}
+
+// Checks that walkers only pass a gap by its tip or by a finished bridge.
+fn expect_fair_crossings(edit game: Game, edit motion: Motion, frames: Int) {
+  tempo = Tempo { paces: 3, seconds: 0.15 }
+  film(edit game, edit motion, frames, tempo, none, (shown, moving, frame) => {
+    // An ant that's running to a new trail can be far from where it crossed by the next look.
+    may_be_running = not moving.recent_reroutes().is_empty()
+    for place, gap in shown.branch.gaps {
+      for (from, to) in frame.crossers(gap) {
+        expect is_a_crossing(shown, place, to)
+          or (may_be_running and is_a_crossing(shown, place, from))
+      }
+    }
+  })
+}
+
+// The furthest that any walker is drawn from where it was.
+fn longest_step(before: [Pose], after: [Pose]) -> F64 {
+  expect before.size == after.size
+  var longest = 0.0
+  for i, pose in after { longest = max(longest, (pose.at - before[i].at).length()) }
+  longest
+}
+
+fn release_in_place(edit game: Game, edit motion: Motion) {
+  before = walker_poses(game, motion)
+  motion.note_release(game)
+  game.release()
+  expect longest_step(before, walker_poses(game, motion)) < 0.1
+}
+
+// The longest slide, off the middle of a bridge and across the whole branch, is under 900 paces, or
+// 75 in its fastest twentieth of a second. Slides that overlap add up.
+fn longest_fair_step(slides: Int) -> F64 { 5.0 + 75.0 * F64(max(slides, 1)) }
+
+fn slides_under_way(motion: Motion) -> Int {
+  motion.recent_reroutes().count(reroute => reroute.before.recruits > 0)
+}
+
+fn expect_no_jumps(edit game: Game, edit motion: Motion, frames: Int) {
+  var slides = slides_under_way(motion)
+  film(edit game, edit motion, frames, twenty_a_second, none, (_, moving, frame) => {
+    expect longest_step(frame.before, frame.after) < longest_fair_step(slides)
+    slides = slides_under_way(moving)
+  })
+}
 
 test "every walker is drawn beside the detour, and the laden ones face home" {
   poses = walker_poses(Game(notched), Motion {})
@@ -19,75 +115,11 @@ test "every walker is drawn beside the detour, and the laden ones face home" {
 test "after a release, the column slides from the old trail to the new one" {
   var game = Game(notched), motion = Motion {}
   hold_until(edit game, 32, pace / 4)
-  before = walker_poses(game, motion)
-  motion.note_release(game)
-  game.release()
-  for i, pose in walker_poses(game, motion) { expect (pose.at - before[i].at).length() < 0.1 }
+  release_in_place(edit game, edit motion)
 
   // With 32 ants in the bridge, the trail is level.
   motion.now += 1.0
   expect walker_poses(game, motion).all(pose => (pose.at.y - 200.0).abs() <= 23.0)
-}
-
-// Ants walk beside the trail, so they cut the corner at a tip by up to this many paces. The nearest
-// that any bridge comes to its tip is 52.
-const corner_cut = 30.0
-
-// How far an ant's middle may be from the line of the bridge that it's on.
-const leg_reach = 13.0
-
-// A gap is drawn 6 paces narrower on each side than the rules have it.
-const drawn_ledge = 6.0
-
-// Where a spot is in a gap, in paces. On the wood, one of these is negative.
-data InGap { from_tip: F64, from_left: F64, from_right: F64 }
-
-fn in_gap(gap: Gap, at: Spot) -> InGap {
-  from_tip = (at.y - spot_of(gap.tip()).y) * F64(gap.edge.outward)
-  creep = (F64(at_mouth) * from_tip / F64(gap.depth)).to_int_clamped(0, at_mouth)
-  (left, right) = (spot_of(gap.wall_at(:left, creep)), spot_of(gap.wall_at(:right, creep)))
-  InGap { from_tip, from_left: at.x - left.x, from_right: right.x - at.x }
-}
-
-fn InGap.is_on_left(self) -> Bool { @from_left < @from_right }
-
-// Whether a spot is over the gap, and not on a bridge whose y is `span`.
-fn is_in_midair(at: Spot, gap: Gap, span: F64?) -> Bool {
-  if span is some(y) and at.y.is_near(y, leg_reach) { return false }
-  over = in_gap(gap, at)
-  min(over.from_left, over.from_right) >= drawn_ledge
-}
-
-// Whether a spot is level with the way round the gap, or with that bridge.
-fn is_a_crossing(at: Spot, gap: Gap, span: F64?) -> Bool {
-  in_gap(gap, at).from_tip < corner_cut or (span is some(y) and at.y.is_near(y, leg_reach))
-}
-
-// Watches the column for a while. `spans` has the y of each gap's bridge, if that may be crossed.
-fn watch(edit game: Game, edit motion: Motion, spans: [F64?]) {
-  var before = walker_poses(game, motion)
-  for _ in 0..12 {
-    _ = game.march(3 * pace, false)
-    motion.now += 0.15
-    poses = walker_poses(game, motion)
-    expect poses.size == game.walkers.size
-    for place, gap in game.branch.gaps {
-      span = spans.get(place) else none
-      for i, pose in poses {
-        expect not is_in_midair(pose.at, gap, span)
-        if in_gap(gap, pose.at).is_on_left() == in_gap(gap, before[i].at).is_on_left() { continue }
-
-        // An ant that's running to a new trail can be far from where it crossed by the next look.
-        if not motion.recent_reroutes().is_empty() and is_a_crossing(before[i].at, gap, span) {
-          continue
-        }
-
-        expect is_a_crossing(pose.at, gap, span)
-      }
-    }
-
-    before = poses
-  }
 }
 
 test "a walker is only drawn across a gap on a finished bridge that spans it" (
@@ -96,30 +128,24 @@ test "a walker is only drawn across a gap on a finished bridge that spans it" (
   sizes: [u8; 5],
 ) {
   set_time_limit(120s)
-  var game = Game(level.branch(seed)), motion = Motion {}, spans = List<F64?>()
-  for place, gap in copy game.branch.gaps {
-    hold_until(edit game, sizes[place] % 48, pace)
-    watch(edit game, edit motion, spans)
-    spans.push(gap.span(game.recruits).map(span => spot_of(span.left).y))
-    motion.note_release(game)
-    game.release()
-    watch(edit game, edit motion, spans)
+  var game = Game(level.branch(seed)), motion = Motion {}
+  for size in sizes[..game.branch.gaps.size] {
+    hold_until(edit game, size % 48, pace)
+    expect_fair_crossings(edit game, edit motion, 12)
+    release_in_place(edit game, edit motion)
+    expect_fair_crossings(edit game, edit motion, 12)
   }
 }
 
 // How far from a gap's tip each walker is drawn, as it passes from one side to the other.
 fn crossings(edit game: Game, gap: Gap) -> List<F64> {
-  var found = List<F64>(), before = walker_poses(game, Motion {})
+  var found = List<F64>(), motion = Motion {}
   for _ in 0..game.trail.length / (5 * pace) {
-    _ = game.march(5 * pace, false)
-    poses = walker_poses(game, Motion {})
-    for i, pose in poses {
-      now = in_gap(gap, pose.at)
-      if now.is_on_left() != in_gap(gap, before[i].at).is_on_left() { found.push(now.from_tip) }
-    }
+    film(edit game, edit motion, 1, Tempo { paces: 5, seconds: 0.0 }, none, (_, _, frame) => {
+      for (_, to) in frame.crossers(gap) { found.push(in_gap(gap, to).from_tip) }
+    })
 
     if found.size >= 10 { return found }
-    before = poses
   }
 
   panic("nobody is getting past the gap")
@@ -151,18 +177,18 @@ test "at every gap, the column goes round a bridge that's one ant short, or isn'
 test "a column that only grazes a tip keeps to the wood there" {
   var game = Game(Level.false_economy.branch(0)), motion = Motion {}
   hold_until(edit game, 34, pace)
-  span = game.branch.gaps[0].span(game.recruits) else panic("there's no span")
+  expect game.branch.gaps[0].span(game.recruits) is not none
   game.release()
   expect game.trail.stops.all(stop => stop.place != 1)
-  for _ in 0..20 { watch(edit game, edit motion, [spot_of(span.left).y]) }
+  expect_fair_crossings(edit game, edit motion, 240)
 }
 
 test "a column that leaves a bridge along the gap's wall keeps to the wood there" {
   var game = Game(Level.lightning_scar.branch(0)), motion = Motion {}
   hold_until(edit game, 12, pace)
-  span = game.branch.gaps[0].span(game.recruits) else panic("there's no span")
+  expect game.branch.gaps[0].span(game.recruits) is not none
   game.release()
-  for _ in 0..80 { watch(edit game, edit motion, [spot_of(span.left).y]) }
+  expect_fair_crossings(edit game, edit motion, 960)
 }
 
 test "an ant joins a bridge when it's abreast of the current gap" (
@@ -186,16 +212,9 @@ test "an ant joins a bridge when it's abreast of the current gap" (
 
 test "the first ants to take a new bridge get there by the wood" {
   var game = Game(Level.first_crack.branch(0)), motion = Motion {}
-  gap = copy game.branch.gaps[0]
   hold_until(edit game, 19, pace)
-  span = gap.span(game.recruits).map(span => spot_of(span.left).y)
-  motion.note_release(game)
-  game.release()
-  for _ in 0..60 {
-    _ = game.march(pace, false)
-    motion.now += 1.0 / 60.0
-    for pose in walker_poses(game, motion) { expect not is_in_midair(pose.at, gap, span) }
-  }
+  release_in_place(edit game, edit motion)
+  expect_footing(edit game, edit motion, 60, sixty_a_second)
 }
 
 test "every walker always has wood or a finished bridge under it" (
@@ -204,63 +223,13 @@ test "every walker always has wood or a finished bridge under it" (
   turns: [(u8, u8); 5],
 ) {
   set_time_limit(120s)
-  var game = Game(level.branch(seed)), motion = Motion {}, spans = List<F64?>()
-  for place in 0..game.branch.gaps.size {
-    (size, frames) = turns[place]
+  var game = Game(level.branch(seed)), motion = Motion {}
+  for (size, frames) in turns[..game.branch.gaps.size] {
     hold_until(edit game, size % 48, pace)
-    spans.push(game.branch.gaps[place].span(game.recruits).map(span => spot_of(span.left).y))
-    motion.note_release(game)
-    game.release()
+    release_in_place(edit game, edit motion)
 
     // The next release may come before the column has settled.
-    for _ in 0..12 - frames % 12 {
-      _ = game.march(10 * pace, false)
-      motion.now += 0.1
-      for pose in walker_poses(game, motion) {
-        for i, gap in game.branch.gaps {
-          expect not is_in_midair(pose.at, gap, spans.get(i) else none)
-        }
-      }
-    }
-  }
-}
-
-// The furthest that any walker is drawn from where it was.
-fn longest_step(before: [Pose], after: [Pose]) -> F64 {
-  expect before.size == after.size
-  var longest = 0.0
-  for i, pose in after { longest = max(longest, (pose.at - before[i].at).length()) }
-  longest
-}
-
-fn release_in_place(edit game: Game, edit motion: Motion) {
-  before = walker_poses(game, motion)
-  motion.note_release(game)
-  game.release()
-  expect longest_step(before, walker_poses(game, motion)) < 0.1
-}
-
-fn has_footing(game: Game, at: Spot) -> Bool {
-  for place, gap in game.branch.gaps {
-    span = gap.span(game.bridges.get(place) else 0).map(span => spot_of(span.left).y)
-    if is_in_midair(at, gap, span) { return false }
-  }
-
-  true
-}
-
-// Each frame is a twentieth of a second. The longest slide, off the middle of a bridge and across
-// the whole branch, is under 900 paces, or 75 in its fastest frame. Slides that overlap add up.
-fn film(edit game: Game, edit motion: Motion, frames: Int) {
-  var before = walker_poses(game, motion)
-  for _ in 0..frames {
-    slides = motion.recent_reroutes().count(reroute => reroute.before.recruits > 0)
-    _ = game.march(3 * pace, false)
-    motion.now += 0.05
-    poses = walker_poses(game, motion)
-    expect longest_step(before, poses) < 5.0 + 75.0 * F64(max(slides, 1))
-    expect poses.all(pose => has_footing(game, pose.at))
-    before = poses
+    expect_footing(edit game, edit motion, 12 - frames % 12, Tempo { paces: 10, seconds: 0.1 })
   }
 }
 
@@ -269,7 +238,7 @@ test "skipping two gaps just after a release moves no walker" {
   hold_until(edit game, 15, pace)
   for frames in [4, 4, 20] {
     release_in_place(edit game, edit motion)
-    film(edit game, edit motion, frames)
+    expect_no_jumps(edit game, edit motion, frames)
   }
 
   expect game.bridges == [15, 0, 0]
@@ -288,11 +257,11 @@ test "no walker jumps, however quickly the gaps follow each other" (
   for (size, frames) in turns[..game.branch.gaps.size] {
     hold_until(edit game, (size else 0) % 48, pace)
     release_in_place(edit game, edit motion)
-    film(edit game, edit motion, frames % 12)
+    expect_no_jumps(edit game, edit motion, frames % 12)
   }
 
   // And they all get to the trail in the end.
-  film(edit game, edit motion, 19)
+  expect_no_jumps(edit game, edit motion, 19)
   expect walker_poses(game, motion) == poses_on(game.branch, game.trail, game.walkers)
 }
 
@@ -342,21 +311,6 @@ fn send_back_in_place(edit game: Game, edit motion: Motion) -> Ant {
   ant
 }
 
-// Whether a spot is on the wood, or on a bridge. The last bridge may be anywhere between where it
-// was finished and where it is now.
-fn has_footing_in_retreat(game: Game, at: Spot) -> Bool {
-  place = game.bridges.size - 1
-  gap = game.branch.gaps[place]
-  if not is_in_midair(at, gap, none) { return has_footing(game, at) }
-  (from, to) = (line_of(gap, game.finished_with[place]), line_of(gap, game.bridges[place]))
-  min(from, to) - leg_reach <= at.y <= max(from, to) + leg_reach
-}
-
-// The y of a bridge, which hangs from the first foothold if it's too short.
-fn line_of(gap: Gap, ants: Size) -> F64 {
-  spot_of(gap.wall_at(:left, gap.span(ants)?.creep else first_foothold)).y
-}
-
 test "when one is sent back, however soon, no ant jumps and the column keeps its footing" (
   level: Level,
   seed: u32,
@@ -367,24 +321,15 @@ test "when one is sent back, however soon, no ant jumps and the column keeps its
   for (size, frames) in turns[..min(game.branch.gaps.size, 2)] {
     enlist(edit game, edit motion, 1 + size % 48, pace)
     release_in_place(edit game, edit motion)
-    film(edit game, edit motion, frames % 20)
+    expect_no_jumps(edit game, edit motion, frames % 20)
     ant = send_back_in_place(edit game, edit motion)
-    var before = walker_poses(game, motion)
-    for _ in 0..19 {
-      _ = game.march(3 * pace, false)
-      motion.now += 0.05
-      poses = walker_poses(game, motion)
-      expect longest_step(before, poses) < 5.0 + 75.0 * 2.0
-      for i, pose in poses {
-        expect game.walkers[i].id == ant.id or has_footing_in_retreat(game, pose.at)
-      }
+    film(edit game, edit motion, 19, twenty_a_second, ant, (_, _, frame) => {
+      expect longest_step(frame.before, frame.after) < longest_fair_step(2)
+    })
 
-      before = poses
-    }
-
-    expect before.map(pose => pose.at)
-      == poses_on(game.branch, game.trail, game.walkers).map(pose => pose.at)
-    expect before.all(pose => has_footing(game, pose.at))
+    settled = walker_poses(game, motion).map(pose => pose.at)
+    expect settled == poses_on(game.branch, game.trail, game.walkers).map(pose => pose.at)
+    expect settled.all(at => has_footing(game, at))
   }
 }
 
@@ -393,22 +338,20 @@ test "the ant that's sent back walks out of its bridge, and the bridge closes up
   var game = Game(Level.first_crack.branch(0)), motion = Motion {}
   enlist(edit game, edit motion, ants, pace / 20)
   release_in_place(edit game, edit motion)
-  film(edit game, edit motion, 20)
+  expect_no_jumps(edit game, edit motion, 20)
   ant = send_back_in_place(edit game, edit motion)
   rank = game.walkers.find(ant) else panic("it isn't walking")
   var before = bridge_poses(game.branch, motion) + [walker_poses(game, motion)[rank]]
-  for _ in 0..60 {
-    _ = game.march(pace, false)
-    motion.now += 1.0 / 60.0
-    poses = bridge_poses(game.branch, motion) + [walker_poses(game, motion)[rank]]
+  film(edit game, edit motion, 60, sixty_a_second, ant, (shown, moving, frame) => {
+    poses = bridge_poses(shown.branch, moving) + [frame.after[rank]]
     expect poses.size == ants and longest_step(before, poses) < 15.0
 
     // It hung at the very end of the bridge, so it can climb up by the wall.
     at = poses[ants - 1].at
-    over = in_gap(game.branch.gaps[0], at)
-    expect has_footing_in_retreat(game, at) or min(over.from_left, over.from_right) < leg_reach
+    over = in_gap(shown.branch.gaps[0], at)
+    expect has_footing_in_retreat(shown, at) or min(over.from_left, over.from_right) < leg_reach
     before = poses
-  }
+  })
 
   // It ends as a bridge that had been built with one ant fewer.
   sooner = Motion { ..Motion.settled(game), now: motion.now }
