@@ -1,5 +1,8 @@
 import test_tabs { BrowserTab, becomes_true, css, wait }
-import ./player { advice, branch_tab, bridge_ants, census, hold_button, interrupt_hold, open_game, open_level, wait_for_dusk }
+import ./player {
+  advice, branch_tab, bridge_ants, census, hold_button, interrupt_hold, open_game, open_level,
+  wait_for_dusk,
+}
 
 with test_tabs
 

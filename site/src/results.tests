@@ -1,6 +1,9 @@
 // The figures here were worked out separately, in floating point, from the shapes in levels.stet.
 import test_tabs { BrowserTab, becomes_true, css }
-import ./player { advice, branch_tab, bridge_ants, census, chosen_tab, open_game, open_level, play_through, skip_day, wait_for_dusk }
+import ./player {
+  advice, branch_tab, bridge_ants, census, chosen_tab, open_game, open_level, play_through,
+  skip_day, wait_for_dusk,
+}
 
 with test_tabs
 

@@ -1,5 +1,8 @@
 import test_tabs { BrowserTab, css, role, wait }
-import ./player { advice, branch_tab, bridge_ants, build, census, hold_button, interrupt_hold, itinerary, open_game, open_level, open_migration, skip_day, wait_for_dusk }
+import ./player {
+  advice, branch_tab, bridge_ants, build, census, hold_button, interrupt_hold, itinerary, open_game,
+  open_level, open_migration, skip_day, wait_for_dusk,
+}
 
 with test_tabs
 

@@ -1,5 +1,7 @@
 import test_tabs { BrowserTab, TestColor, becomes_true, css, wait }
-import ./player { branch_tab, bridge_ants, build, interrupt_hold, open_game, open_level, wait_for_bridge_ants }
+import ./player {
+  branch_tab, bridge_ants, build, interrupt_hold, open_game, open_level, wait_for_bridge_ants,
+}
 
 with test_tabs
 
